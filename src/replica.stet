@@ -2,8 +2,13 @@
 //
 // In each new view, a copy starts out unusable. If the view has a majority of the roster's votes,
 // the copy collects a report from every copy in the view, itself included, and keeps the newest.
+//
+// Transactions lock a copy until they end. A write is staged, then prepared, which is a vote to
+// commit, and only then applied. A new view frees every lock but a prepared write's, since that may
+// have committed elsewhere. Such a copy is in doubt, and holds up the refresh until it finds out.
 import ./district { Names, Roster, ServerId, outvotes_the_rest }
 import ./membership { View }
+import ./operations { Operation, Outcome, Request, TransactionId }
 
 // The version is the number of committed transactions that have written the roster.
 pub data Content { version: Int, names: Names }
@@ -13,6 +18,16 @@ pub data Report { server: ServerId, view_number: Int, content: Content }
 
 pub type Status = no_majority | refreshing | usable
 
+pub data StagedWrite {
+  transaction: TransactionId,
+  view_number: Int,
+  position: Int,
+  names: Names,
+  is_prepared: Bool = false,
+}
+
+pub type Answer = done(Operation) | not_ready | locked_by(List<TransactionId>)
+
 pub type Replica {
   pub readonly server: ServerId,
   pub readonly roster: Roster,
@@ -20,6 +35,8 @@ pub type Replica {
   pub readonly status: Status,
   pub readonly content: Content,
   pub readonly reports: List<Report> = [],
+  pub readonly readers: List<TransactionId> = [],
+  pub readonly staged: StagedWrite? = none,
 }
   // Rule 1: a copy is usable only in a view that holds a majority of the roster's votes.
   claim (@status != :no_majority) == outvotes_the_rest(@view.members, @roster.holders)
@@ -34,6 +51,12 @@ pub type Replica {
     report.view_number == @view.number and report.content.version <= @content.version
   }
 
+  // A copy that's being written is locked by nobody else.
+  claim if @staged is some(write) { @readers.all(reader => reader == write.transaction) }
+
+  // A copy that's in doubt about a write from an earlier view isn't usable.
+  claim if @staged is some(write) and @status == :usable { write.view_number == @view.number }
+
 fn status_on_entering(view: View, roster: Roster) -> Status {
   if roster.has_majority(view.members) { :refreshing } else { :no_majority }
 }
@@ -43,12 +66,25 @@ pub fn Replica.new(server: ServerId, roster: Roster, view: View) -> Replica {
   Replica { server, roster, view, status: status_on_entering(view, roster), content }
 }
 
-pub fn Replica.enter(edit self, view: View) {
+// Returns the transaction whose write this drops, if any. That one can no longer get this copy's
+// vote, so it's as good as aborted.
+pub fn Replica.enter(edit self, view: View) -> ignorable TransactionId? {
   claim @view == view and @status != :usable and @content == old @content
+  claim if (old self).is_prepared() { @staged == old @staged and result is none }
 
   @view = view
   @status = status_on_entering(view, @roster)
   @reports.clear()
+  @readers.clear()
+  if @is_prepared() { return none }
+  @staged.take()?.transaction
+}
+
+pub fn Replica.is_prepared(self) -> Bool { @staged is some(write) and write.is_prepared }
+
+// Returns the transaction from an earlier view whose outcome this copy is waiting for.
+pub fn Replica.doubt(self) -> TransactionId? {
+  if @status == :usable { none } else { @staged?.transaction }
 }
 
 // Returns the servers whose reports this copy still needs.
@@ -61,25 +97,112 @@ fn has_report(reports: [Report], server: ServerId) -> Bool {
   reports.any(report => report.server == server)
 }
 
-// Returns this copy's report for a view, or none if it isn't in that view.
+// Returns this copy's report for a view, or none if it isn't in that view or may be missing a
+// commit. A write that's only staged doesn't stop it, since that may be waiting for the same
+// refresh.
 pub fn Replica.report(self, view_number: Int) -> Report? {
-  if view_number != @view.number { return none }
+  claim (result is not none) == (view_number == @view.number and not @is_prepared())
+  claim if result is some(report) {
+    report.content == @content and report.view_number == view_number
+  }
+
+  if view_number != @view.number or @is_prepared() { return none }
   Report { server: @server, view_number, content: @content }
 }
 
 pub fn Replica.refresh_from(edit self, report: Report) {
-  claim @view == old @view
+  claim @view == old @view and @staged == old @staged
 
   // A refresh never invents a roster, or goes back to an older one.
   claim @content == old @content
     or (@content == report.content and @content.version > old @content.version)
 
   if @status != :refreshing or report.view_number != @view.number { return }
-  if has_report(@reports, report.server) { return }
+  if @staged is not none or has_report(@reports, report.server) { return }
 
   if report.content.version > @content.version { @content = report.content }
   @reports.push(report)
   if @roster.holders_in(@view.members).all(server => has_report(@reports, server)) {
     @status = :usable
   }
+}
+
+pub fn Replica.lock_holders(self) -> List<TransactionId> {
+  if @staged is some(write) { [write.transaction] } else { @readers }
+}
+
+// Reads the copy or stages a write. A request may be repeated, or overtaken by a later one.
+pub fn Replica.perform(edit self, request: Request) -> Answer {
+  claim @view == old @view and @content == old @content and @status == old @status
+  claim if (old self).is_prepared() { @staged == old @staged }
+
+  // Rule 2: a copy is read or written only once it's been refreshed for the request's view.
+  claim (result is :not_ready) == (@status != :usable or request.view_number != @view.number)
+  claim if result is :done(operation) { operation.view_number == @view.number }
+
+  // A read sees the committed roster, or else its own transaction's write, and never another's.
+  claim if result is :done(operation) and request.action is :read {
+    if @staged is some(write) {
+      write.transaction == request.transaction and operation.names == write.names
+    } else {
+      operation.names == @content.names
+    }
+  }
+
+  if @status != :usable or request.view_number != @view.number { return :not_ready }
+
+  rivals = @lock_holders().filter(holder => holder != request.transaction)
+  can_share = request.action is :read and @staged is none
+  if not rivals.is_empty() and not can_share { return :locked_by(rivals) }
+
+  view_number = @view.number
+  match request.action {
+    :read => {
+      @readers.push_unique(request.transaction)
+      names = if @staged is some(write) { write.names } else { @content.names }
+      :done(Operation { view_number, roster: request.roster, kind: :read, names })
+    }
+    :write(names) => {
+      Request { transaction, position, .. } = request
+      is_repeat = @staged is some(write) and (write.is_prepared or write.position >= position)
+      if not is_repeat {
+        @staged = StagedWrite { transaction, view_number, position, names }
+      }
+
+      :done(Operation { view_number, roster: request.roster, kind: :write, names })
+    }
+  }
+}
+
+// Returns whether this copy votes to commit the transaction.
+pub fn Replica.prepare(edit self, transaction: TransactionId) -> Bool {
+  claim @view == old @view and @content == old @content
+  claim result
+    == (@staged is some(write) and write.transaction == transaction and write.is_prepared)
+
+  edit write = @staged else return false
+  if write.transaction != transaction { return false }
+  write.is_prepared = true
+  true
+}
+
+// Frees the transaction's locks, and applies its write if it committed.
+pub fn Replica.finish(edit self, transaction: TransactionId, outcome: Outcome) {
+  claim @view == old @view
+  claim if old @staged is some(write)
+      and write.transaction == transaction
+      and outcome == :committed {
+    @content.names == write.names and @content.version == old @content.version + 1
+  } else {
+    @content == old @content
+  }
+
+  @readers.retain(reader => reader != transaction)
+  write = @staged else return
+  if write.transaction != transaction { return }
+  if outcome == :committed {
+    @content = Content { version: @content.version + 1, names: write.names }
+  }
+
+  @staged = none
 }

@@ -1,4 +1,6 @@
+import ./district { RosterId }
 import ./fixtures { roster_with, servers }
+import ./operations { Action }
 
 fn view_of(number: Int, members: [Size]) -> View { View { number, members: servers(members) } }
 
@@ -43,4 +45,76 @@ test "a copy reports only for the view that it's in" {
   replica = copy_in(view_of(4, [0, 1]))
   expect replica.report(4) == report_of(0, 4, 0, "Ana")
   expect replica.report(1) is none and replica.report(7) is none
+}
+
+const first = TransactionId { number: 1, home: ServerId(1) }
+const second = TransactionId { number: 2, home: ServerId(1) }
+
+fn usable_copy() -> Replica {
+  var replica = copy_in(view_of(4, [0, 1]))
+  for server in 0..2 { replica.refresh_from(report_of(server, 4, 0, "Ana")) }
+  replica
+}
+
+fn request(transaction: TransactionId, action: Action, position: Int = 0) -> Request {
+  Request { transaction, view_number: 4, position, roster: RosterId(0), action }
+}
+
+fn Replica.names_read_by(edit self, transaction: TransactionId) -> Names? {
+  :done(operation) = @perform(request(transaction, :read)) else return none
+  operation.names
+}
+
+test "a copy isn't read before its refresh, or for another view" {
+  var stale = copy_in(view_of(4, [0, 1])), fresh = usable_copy()
+  expect stale.perform(request(first, :read)) == :not_ready
+  expect fresh.perform(Request { ..request(first, :read), view_number: 1 }) == :not_ready
+  expect fresh.names_read_by(first) == ["Ana"]
+}
+
+test "readers share a copy, and keep a writer out until they end" {
+  var replica = usable_copy()
+  expect replica.names_read_by(first) == ["Ana"] and replica.names_read_by(second) == ["Ana"]
+  expect replica.perform(request(first, :write(["Bo"]))) == :locked_by([second])
+  replica.finish(second, :committed)
+  expect replica.perform(request(first, :write(["Bo"]))) is :done(_)
+}
+
+test "only its own transaction sees a write before it commits" {
+  var replica = usable_copy()
+  _ = replica.perform(request(first, :write(["Bo"])))
+  expect replica.names_read_by(first) == ["Bo"]
+  expect replica.perform(request(second, :read)) == :locked_by([first])
+
+  expect replica.prepare(first) and not replica.prepare(second)
+  outcome = each(Outcome.all)
+  replica.finish(first, outcome)
+  expect replica.names_read_by(second) == [if outcome == :committed { "Bo" } else { "Ana" }]
+}
+
+test "a late write doesn't undo the transaction's next one" {
+  var replica = usable_copy()
+  _ = replica.perform(request(first, :write(["Cy"]), position: 1))
+  _ = replica.perform(request(first, :write(["Bo"]), position: 0))
+  expect replica.names_read_by(first) == ["Cy"]
+}
+
+test "a new view drops a write that isn't prepared, and then it can't be" {
+  var replica = usable_copy()
+  _ = replica.perform(request(first, :write(["Bo"])))
+  expect replica.report(4) is not none
+  expect replica.enter(view_of(7, [0, 2])) == first
+  expect not replica.prepare(first) and replica.lock_holders() == []
+}
+
+test "a prepared write outlasts its view, and holds up the refresh until its outcome is known" {
+  var replica = usable_copy()
+  _ = replica.perform(request(first, :write(["Bo"])))
+  expect replica.prepare(first)
+  replica.enter(view_of(7, [0, 2]))
+  replica.refresh_from(report_of(2, 7, 1, "Bo"))
+  expect replica.doubt() == first and replica.report(7) is none
+
+  replica.finish(first, :committed)
+  expect replica.doubt() is none and replica.report(7) == report_of(0, 7, 1, "Bo")
 }
