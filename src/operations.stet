@@ -19,3 +19,17 @@ pub type Kind = read | write
 
 // A read or a write that a copy has carried out, with the view that the copy was in.
 pub data Operation { view_number: Int, roster: RosterId, kind: Kind, names: Names }
+
+pub type Commit {
+  pub readonly transaction: TransactionId,
+  pub readonly view_number: Int,
+  pub readonly operations: List<Operation>,
+}
+  // Rule 3: a transaction never commits with operations from two different views.
+  claim every operation in @operations { operation.view_number == @view_number }
+
+pub fn Commit.new(transaction: TransactionId, view_number: Int, operations: [Operation]) -> Commit {
+  proved require every operation in operations { operation.view_number == view_number }
+
+  Commit { transaction, view_number, operations }
+}

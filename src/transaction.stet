@@ -1,0 +1,146 @@
+// How a home server runs a transaction, all in the view that it began in.
+//
+// It takes one step at a time, reading one copy or writing every copy in the view. Then it asks the
+// copies that it wrote for their votes, and commits once it has them all.
+import ./district { District, Names, Roster, RosterId, ServerId }
+import ./membership { View }
+import ./operations { Action, Commit, Operation, Request, TransactionId }
+
+// A transaction gives up after this many ticks without moving on, so that its locks are freed.
+const idle_limit = 100
+
+// `add` and `remove` read the roster, and then write it.
+pub type Change = read | write(Names) | add(Text) | remove(Text)
+pub data Step { roster: RosterId, change: Change }
+
+pub type AbortReason = view_changed | no_majority(RosterId) | gave_way(TransactionId) | timed_out
+pub type Ending = committed(Commit) | aborted(AbortReason)
+
+pub data CopyId { server: ServerId, roster: RosterId }
+
+pub type Phase =
+  | performing(Request, awaiting: List<ServerId>)
+  | voting(awaiting: List<CopyId>)
+  | ended(Ending)
+
+pub type Transaction {
+  pub readonly id: TransactionId,
+  pub readonly view: View,
+  pub readonly phase: Phase,
+  pub readonly locked: List<CopyId> = [],  // every copy that it has sent a request to
+  written: List<CopyId> = [],
+  steps_left: List<Step>,  // in reverse, so that the current step is the last
+  operations: List<Operation> = [],
+  idle_ticks: Int = 0,
+}
+  claim every operation in @operations { operation.view_number == @view.number }
+
+pub fn Transaction.new(
+  id: TransactionId,
+  steps: [Step],
+  view: View,
+  district: District,
+) -> Transaction {
+  var transaction = Transaction { id, view, phase: :voting([]), steps_left: steps.reversed() }
+  transaction.start_next_step(district)
+  transaction
+}
+
+// Returns the servers that an action goes to, or none if the view may not use the roster.
+fn servers_for(action: Action, roster: Roster, view: View, home: ServerId) -> List<ServerId>? {
+  claim (result is not none) == roster.has_majority(view.members)
+
+  // Read one copy, and write all of the copies in the view.
+  claim if result is some(servers) {
+    reachable = roster.holders_in(view.members)
+    if action is :read {
+      servers.size == 1 and reachable.has(servers[0])
+    } else {
+      servers == reachable
+    }
+  }
+
+  if not roster.has_majority(view.members) { return none }
+  holders = roster.holders_in(view.members)
+  if action is not :read { holders } else if holders.has(home) { [home] } else { [holders[0]] }
+}
+
+fn Transaction.start_next_step(edit self, district: District) {
+  @idle_ticks = 0
+  Step { roster, change } = @steps_left.last() else return @await_votes(copy @written)
+  action = if change is :write(names) { Action.write(names) } else { Action.read }
+  servers = servers_for(action, district.roster(roster), @view, @id.home)
+    else return @abort(:no_majority(roster))
+
+  for server in servers {
+    @locked.push_unique(CopyId { server, roster })
+    if action is :write(_) { @written.push_unique(CopyId { server, roster }) }
+  }
+
+  position = @operations.size
+  request = Request { transaction: @id, view_number: @view.number, position, roster, action }
+  @phase = :performing(request, servers)
+}
+
+// Takes a copy's answer to a request. Returns whether that was the last one for this operation.
+pub fn Transaction.acknowledge(
+  edit self,
+  from: ServerId,
+  position: Int,
+  operation: Operation,
+  district: District,
+) -> Bool {
+  // An answer from another view never counts, even as one of a write's several.
+  claim if operation.view_number != old @view.number { self == old self }
+
+  :performing(request, awaiting) = edit @phase else return false
+  if position != request.position or operation.view_number != @view.number { return false }
+  awaiting.retain(server => server != from)
+  if not awaiting.is_empty() { return false }
+
+  @operations.push(operation)
+  step = @steps_left.pop() else panic("a request is always for the current step")
+  if names_to_write(step.change, operation.names) is some(names) {
+    @steps_left.push(Step { roster: step.roster, change: :write(names) })
+  }
+
+  @start_next_step(district)
+  true
+}
+
+// Returns what a step still has to write, now that it has read these names.
+fn names_to_write(change: Change, names: Names) -> Names? {
+  match change {
+    :read | :write(_) => none
+    :add(name) => if names.has(name) { names } else { names + [name] }
+    :remove(name) => names.filter(listed => listed != name)
+  }
+}
+
+pub fn Transaction.count_vote(edit self, voter: CopyId) {
+  // A vote commits the transaction only if it was the last one missing.
+  claim if @phase is :ended(_) and @phase != old @phase {
+    old @phase is :voting(awaiting) and awaiting.all(other => other == voter)
+  }
+
+  if @phase is :voting(awaiting) { @await_votes(awaiting.filter(other => other != voter)) }
+}
+
+fn Transaction.await_votes(edit self, take awaiting: List<CopyId>) {
+  @phase = if awaiting.is_empty() {
+    :ended(:committed(Commit(@id, @view.number, @operations)))
+  } else {
+    :voting(awaiting)
+  }
+}
+
+pub fn Transaction.abort(edit self, reason: AbortReason) {
+  claim if old @phase is :ended(_) { @phase == old @phase } else { @phase is :ended(:aborted(_)) }
+
+  if @phase is not :ended(_) { @phase = :ended(:aborted(reason)) }
+}
+
+pub fn Transaction.tick(edit self) {
+  @idle_ticks += 1
+  if @idle_ticks >= idle_limit { @abort(:timed_out) }
+}

@@ -1,0 +1,90 @@
+import ./fixtures { roster_with, servers }
+import ./operations { Kind }
+
+const math = RosterId(0)
+
+fn district() -> District {
+  District { servers: ["a", "b", "c", "d"], rosters: [roster_with([1, 1, 1])] }
+}
+
+// Begins a transaction on math, in view 4.
+fn begin(home: Int, members: [Size], changes: [Change]) -> Transaction {
+  id = TransactionId { number: 1, home: ServerId(home) }
+  steps = changes.map(change => Step { roster: math, change })
+  Transaction(id, steps, View { number: 4, members: servers(members) }, district())
+}
+
+fn operation(kind: Kind, names: Names, view_number: Int = 4) -> Operation {
+  Operation { view_number, roster: math, kind, names }
+}
+
+fn Transaction.answer(edit self, from: Int, position: Int, done: Operation) -> ignorable Bool {
+  @acknowledge(ServerId(from), position, done, district())
+}
+
+fn Transaction.awaits(self, numbers: [Size]) -> Bool {
+  @phase is :performing(_, awaiting) and awaiting == servers(numbers)
+}
+
+test "a read goes to the home's own copy, or else to one in the view" {
+  expect begin(2, [1, 2, 3], [:read]).awaits([2])
+  expect begin(3, [1, 2, 3], [:read]).awaits([1])
+}
+
+test "a transaction that only reads commits without a vote" {
+  var transaction = begin(2, [1, 2], [:read])
+  expect transaction.answer(2, 0, operation(:read, ["Ana"]))
+  expect transaction.phase is :ended(:committed(commit))
+    and commit.operations == [operation(:read, ["Ana"])]
+}
+
+test "an add reads, writes every copy in the view, and commits when they have all voted" {
+  var transaction = begin(2, [1, 2, 3], [:add("Bo")])
+  transaction.answer(2, 0, operation(:read, ["Ana"]))
+  expect transaction.phase is :performing(request, _) and request.action == :write(["Ana", "Bo"])
+  expect transaction.awaits([1, 2])
+
+  for server in [1, 1, 2] {
+    transaction.answer(server, 1, operation(:write, ["Ana", "Bo"]))
+  }
+
+  for _ in 0..2 {
+    transaction.count_vote(CopyId { server: ServerId(1), roster: math })
+  }
+
+  expect transaction.phase is :voting(_)
+
+  transaction.count_vote(CopyId { server: ServerId(2), roster: math })
+  transaction.abort(:view_changed)
+  expect transaction.phase is :ended(:committed(commit)) and commit.operations.size == 2
+}
+
+test "an answer doesn't count if it's from another view, or to an earlier request" {
+  var transaction = begin(2, [1, 2], [:read, :read])
+  expect not transaction.answer(2, 0, operation(:read, ["Bo"], view_number: 7))
+  expect transaction.answer(2, 0, operation(:read, ["Ana"]))
+  expect not transaction.answer(2, 0, operation(:read, ["Ana"]))
+}
+
+test "a transaction aborts if its view has no majority of a roster" {
+  expect begin(2, [2, 3], [:read]).phase == :ended(:aborted(:no_majority(math)))
+}
+
+test "a transaction gives up when it has stopped moving on" {
+  var transaction = begin(2, [1, 2], [:read, :read])
+  for _ in 1..idle_limit { transaction.tick() }
+  transaction.answer(2, 0, operation(:read, ["Ana"]))
+  for _ in 1..idle_limit { transaction.tick() }
+  expect transaction.awaits([2])
+
+  transaction.tick()
+  expect transaction.phase == :ended(:aborted(:timed_out))
+}
+
+test names_to_write {
+  :add("Bo"), ["Ana"]           => ["Ana", "Bo"]
+  :add("Ana"), ["Ana"]          => ["Ana"]
+  :remove("Ana"), ["Ana", "Bo"] => ["Bo"]
+  :remove("Cy"), ["Ana"]        => ["Ana"]
+  :read, ["Ana"]                => none
+}
