@@ -1,0 +1,39 @@
+// What servers send to each other, and what they tell whoever is watching.
+//
+// The network may lose, repeat or reorder any message, so every question is asked again on each
+// tick until it's answered, and it's safe to answer one twice.
+import ./district { Names, RosterId, ServerId }
+import ./membership { View }
+import ./operations { Operation, Outcome, Request, TransactionId }
+import ./replica { Report }
+import ./transaction { Ending }
+
+pub type Message =
+  | membership(membership.Message)
+  | for_copy(RosterId, CopyMessage)
+  | for_home(TransactionId, HomeMessage)
+  | ask_outcome(TransactionId, RosterId)  // from a copy that the transaction has locked
+
+pub type CopyMessage =
+  | ask_report(view_number: Int)
+  | report(Report)
+  | perform(Request)
+  | prepare(TransactionId)
+  | outcome(TransactionId, Outcome)
+
+pub type HomeMessage = done(position: Int, Operation) | vote(RosterId) | give_way(to: TransactionId)
+
+pub data Envelope { to: ServerId, message: Message }
+
+pub type Event =
+  | entered(View)
+  | caught_up(RosterId, Names)
+  | in_doubt(RosterId, TransactionId)
+  | out_of_doubt(RosterId, TransactionId, Outcome)
+  | ended(TransactionId, Ending)
+
+pub data Outbox { envelopes: List<Envelope> = [], events: List<Event> = [] }
+
+pub fn Outbox.send(edit self, to: ServerId, take message: Message) {
+  @envelopes.push(Envelope { to, message })
+}

@@ -1,0 +1,74 @@
+import ./fixtures { roster_with, servers }
+import ./messages { Envelope }
+
+const math = RosterId(0)
+const home = ServerId(2)
+const first = TransactionId { number: 1, home }
+const second = TransactionId { number: 2, home }
+
+fn view_of(number: Int, members: [Size]) -> View { View { number, members: servers(members) } }
+
+fn Store.handle(edit self, message: CopyMessage) -> ignorable Outbox {
+  var out = Outbox {}
+  @receive(home, math, message, edit out)
+  out
+}
+
+// Server 0's store, whose copy has a majority by itself, and is refreshed for view 4.
+fn refreshed_store() -> Store {
+  district = District { servers: ["a", "b", "c"], rosters: [roster_with([2, 1])] }
+  var store = Store(ServerId(0), district, view_of(4, [0, 2]))
+  store.handle(:report(store.replicas[math].report(4) else panic("nothing is prepared")))
+  store
+}
+
+fn write_by(transaction: TransactionId) -> CopyMessage {
+  :perform(Request {
+    transaction,
+    view_number: 4,
+    position: 0,
+    roster: math,
+    action: :write(["Bo"]),
+  })
+}
+
+test "a later transaction waits for an earlier one" {
+  var store = refreshed_store()
+  store.handle(write_by(first))
+  expect store.handle(write_by(second)) == Outbox {}
+}
+
+test "a later transaction is told to give way to an earlier one" {
+  var store = refreshed_store()
+  store.handle(write_by(second))
+  expect store.handle(write_by(first)).envelopes
+    == [Envelope { to: home, message: :for_home(second, :give_way(first)) }]
+}
+
+test "a write is applied once, even if all of its messages come again" {
+  var store = refreshed_store()
+  for _ in 0..2 {
+    store.handle(write_by(first))
+    store.handle(:prepare(first))
+    store.handle(:outcome(first, :committed))
+  }
+
+  expect store.replicas[math].content.version == 1
+}
+
+test "a write that's dropped before its vote is known to have aborted" {
+  var store = refreshed_store(), out = Outbox {}
+  store.handle(write_by(first))
+  store.enter(view_of(7, [0, 1]), edit out)
+  expect store.outcome_of(first) == :aborted and store.handle(:prepare(first)) == Outbox {}
+}
+
+test "a copy that's in doubt asks everyone in its new view" {
+  var store = refreshed_store(), out = Outbox {}
+  store.handle(write_by(first))
+  store.handle(:prepare(first))
+  store.enter(view_of(7, [0, 1]), edit out)
+  expect out.events == [:in_doubt(math, first)] and store.outcome_of(first) is none
+  expect out.envelopes.has(Envelope { to: ServerId(1), message: :ask_outcome(first, math) })
+  expect store.handle(:outcome(first, :aborted)).events == [:out_of_doubt(math, first, :aborted)]
+}
