@@ -1,0 +1,112 @@
+// The rules that each school server follows. It learns of the others only through messages, and of
+// time only through ticks.
+import ./district { District, ServerId }
+import ./membership { Membership }
+import ./messages { HomeMessage, Message, Outbox }
+import ./operations { Outcome, TransactionId }
+import ./store { Store }
+import ./transaction { CopyId, Step, Transaction }
+
+pub type Server {
+  district: Frozen<District>,
+  pub readonly membership: Membership,
+  pub readonly store: Store,
+  pub readonly running: List<Transaction> = [],
+}
+  // The copies are always in the view that the server has agreed to.
+  claim @store.view == @membership.view
+
+pub fn Server.new(me: ServerId, district: Frozen<District>) -> Server {
+  membership = Membership(me, district.servers.size)
+  Server { district, membership, store: Store(me, district, membership.view) }
+}
+
+// Starts a transaction here. No other transaction in the district may have the same number.
+pub fn Server.begin(edit self, number: Int, steps: [Step], edit out: Outbox) {
+  id = TransactionId { number, home: @membership.me }
+  started = Transaction(id, steps, @membership.view, @district)
+  send_requests(started, edit out)
+  @running.push(started)
+  @announce_endings(edit out)
+}
+
+pub fn Server.tick(edit self, edit out: Outbox) {
+  for outgoing in @membership.tick() { out.send(outgoing.to, :membership(outgoing.message)) }
+  @store.ask_for_what_is_missing(edit out)
+  for edit running in @running {
+    running.tick()
+    send_requests(running, edit out)
+  }
+
+  @announce_endings(edit out)
+}
+
+pub fn Server.receive(edit self, from: ServerId, message: Message, edit out: Outbox) {
+  match message {
+    :membership(news) => @follow_view(from, news, edit out)
+    :for_copy(roster, request) => @store.receive(from, roster, request, edit out)
+    :for_home(id, answer) => @advance(id, from, answer, edit out)
+    :ask_outcome(id, roster) => if @store.outcome_of(id) is some(outcome) {
+      out.send(from, :for_copy(roster, :outcome(id, outcome)))
+    }
+  }
+}
+
+fn Server.follow_view(edit self, from: ServerId, news: membership.Message, edit out: Outbox) {
+  replies = @membership.receive(from, news)
+  for outgoing in replies { out.send(outgoing.to, :membership(outgoing.message)) }
+  if @membership.view == @store.view { return }
+
+  out.events.push(:entered(@membership.view))
+  @store.enter(@membership.view, edit out)
+  for edit running in @running { running.abort(:view_changed) }
+  @announce_endings(edit out)
+}
+
+fn Server.advance(
+  edit self,
+  id: TransactionId,
+  from: ServerId,
+  answer: HomeMessage,
+  edit out: Outbox,
+) {
+  edit running = @running.first_where(candidate => candidate.id == id) else return
+  match answer {
+    :done(position, operation) => if running.acknowledge(from, position, operation, @district) {
+      send_requests(running, edit out)
+    }
+    :vote(roster) => running.count_vote(CopyId { server: from, roster })
+    :give_way(earlier) => running.abort(:gave_way(earlier))
+  }
+
+  @announce_endings(edit out)
+}
+
+// Asks each copy that the transaction is still waiting for.
+fn send_requests(running: Transaction, edit out: Outbox) {
+  match running.phase {
+    :performing(request, awaiting) => for server in awaiting {
+      out.send(server, :for_copy(request.roster, :perform(request)))
+    }
+    :voting(awaiting) => for voter in awaiting {
+      out.send(voter.server, :for_copy(voter.roster, :prepare(running.id)))
+    }
+    :ended(_) => {}
+  }
+}
+
+// The outcome is sent just once. A copy that misses it will ask, so it's kept in the store.
+fn Server.announce_endings(edit self, edit out: Outbox) {
+  for running in @running {
+    :ended(ending) = running.phase else continue
+    outcome = if ending is :committed(_) { Outcome.committed } else { Outcome.aborted }
+    @store.record(running.id, outcome)
+    for locked in running.locked {
+      out.send(locked.server, :for_copy(locked.roster, :outcome(running.id, outcome)))
+    }
+
+    out.events.push(:ended(running.id, ending))
+  }
+
+  @running.retain(running => running.phase is not :ended(_))
+}
