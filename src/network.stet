@@ -1,0 +1,69 @@
+// A simulated network, which moves a millisecond at a time. The same seed gives the same run.
+import random
+import ./district { ServerId, server_ids }
+import ./messages { Envelope, Message }
+
+const max_latency_ms = 4
+pub const max_delay_ms = 200
+
+pub type Percent = Int where 0 <= it <= 100
+
+// How many of the messages between servers are lost, sent twice, or held up on the way.
+pub data Faults { lose: Percent = 0, repeat: Percent = 0, delay: Percent = 0 }
+
+pub type Group = List<ServerId>
+pub data Packet { from: ServerId, to: ServerId, message: Message }
+
+pub type Network {
+  pub faults: Faults,
+  pub readonly groups: List<Group> = [],
+  group_of: Map<ServerId, Int> = Map(),
+  rng: random.Rng,
+  now: Int = 0,
+  arrivals: Map<Int, List<Packet>> = Map(),  // by the time that they're due
+}
+
+pub fn Network.new(server_count: Size, faults: Faults, seed: u64) -> Network {
+  var network = Network { faults, rng: random.new(seed) }
+  network.split([server_ids(server_count)])
+  network
+}
+
+// From now on, a server reaches just those in its own group. Each has to be in exactly one.
+pub fn Network.split(edit self, groups: [Group]) {
+  @groups = copy groups
+  for index, group in groups {
+    for server in group { @group_of[server] = index }
+  }
+}
+
+fn Network.connects(self, one: ServerId, other: ServerId) -> Bool {
+  @group_of[one] == @group_of[other]
+}
+
+fn Network.happens(edit self, chance: Percent) -> Bool { @rng.below(100) < chance }
+
+pub fn Network.send(edit self, from: ServerId, envelope: Envelope) {
+  packet = Packet { from, to: envelope.to, message: envelope.message }
+  if from == packet.to { return @schedule(packet, 1) }
+  if not @connects(from, packet.to) or @happens(@faults.lose) { return }
+
+  copies = if @happens(@faults.repeat) { 2 } else { 1 }
+  for _ in 0..copies {
+    delay = if @happens(@faults.delay) { @rng.between(1, max_delay_ms) } else { 0 }
+    latency = @rng.between(1, max_latency_ms)
+    @schedule(packet, latency + delay)
+  }
+}
+
+fn Network.schedule(edit self, take packet: Packet, after_ms: Int) {
+  @arrivals.get_or_insert(@now + after_ms, []).push(packet)
+}
+
+// Lets a millisecond pass, and returns what arrives. A split loses what was on its way across.
+pub fn Network.advance(edit self) -> List<Packet> {
+  @now += 1
+  var due = @arrivals.swap_remove(@now) else []
+  due.retain(packet => @connects(packet.from, packet.to))
+  due
+}
