@@ -1,0 +1,79 @@
+import ./fixtures { servers }
+
+const sample = """
+  # Three schools.
+  servers north east south
+
+  roster math on north=2 south: Ana Zoë  # a comment
+  roster art on east
+  network lose 10% delay 5%
+  at 90 heal
+  at 30 on south: read math; write art Bo Cy; write art
+  at 20 on east : add math Di;remove math Ana
+  at 20 split south north
+  """
+
+test "a scenario with every kind of line" {
+  scenario = parse(sample)
+  holders = [Holder { server: ServerId(0), votes: 2 }, Holder { server: ServerId(2), votes: 1 }]
+  expect scenario.district.servers == ["north", "east", "south"]
+  expect scenario.district.rosters[0] == Roster { name: "math", holders, initial: ["Ana", "Zoë"] }
+  expect scenario.district.rosters[1].initial == []
+  expect scenario.faults == Faults { lose: 10, delay: 5 }
+
+  expect scenario.schedule.map(timed => timed.at_ms) == [20, 20, 30, 90]
+  expect scenario.schedule[0].order is :begin(2, home, steps)
+    and home == ServerId(1)
+    and steps.map(step => step.change) == [:add("Di"), :remove("Ana")]
+  expect scenario.schedule[1].order == :split([servers([0, 2]), servers([1])])
+  expect scenario.schedule[2].order is :begin(1, _, steps)
+    and steps.map(step => step.change) == [:read, :write(["Bo", "Cy"]), :write([])]
+    and steps.map(step => Int(step.roster)) == [0, 1, 1]
+  expect scenario.schedule[3].order == :split([servers([0, 1, 2])])
+}
+
+// Returns how the message begins, for a mistake on the third line.
+fn complaint(line: Str) -> Text {
+  _ = parse("servers a b\nroster r on a\n{line}") catch mistake {
+    expect mistake.line_number == 3
+    return mistake.message.cut(',').0
+  }
+
+  "none"
+}
+
+test complaint {
+  "servers c"                   => "there's already a `servers` line"
+  "view 3"                      => "expected `servers`"
+  "roster r on b"               => "there's already a roster `r`"
+  "roster s on"                 => "expected `roster NAME on SERVER...`"
+  "roster s on c"               => "there's no server `c`"
+  "roster s on a a=2"           => "`a` is listed twice"
+  "roster s on a=0"             => "votes are from 1 to 4294967295"
+  "roster s on a=4294967296"    => "votes are from 1 to 4294967295"
+  "roster s on a: Bo Bo"        => "`Bo` is listed twice"
+  "roster s|t on a"             => "`s|t` can't be a name"
+  "network lose 101%"           => "expected 0% to 100%"
+  "network lose"                => "expected a percentage after `lose`"
+  "network lose 1% lose 2%"     => "`lose` is listed twice"
+  "network drop 1%"             => "expected `lose`"
+  "at -1 heal"                  => "expected a time in milliseconds after `at`"
+  "at 9223372036854775807 heal" => "expected a time in milliseconds after `at`"
+  "at 1 heal a"                 => "expected `heal`"
+  "at 1 split a | a"            => "`a` is listed twice"
+  "at 1 split a |"              => "a group needs at least one server"
+  "at 1 on a read r"            => "expected `on SERVER: STEP; ...`"
+  "at 1 on a:"                  => "expected `read ROSTER`"
+  "at 1 on a: add r"            => "expected `read ROSTER`"
+  "at 1 on a: read s"           => "there's no roster `s`"
+}
+
+test "the servers come first, and there's at least one" {
+  expect parse("# nothing") fails Mistake { line_number: none, .. }
+  expect parse("servers") fails Mistake { line_number: some(1), .. }
+  expect parse("at 1 heal\nservers a") fails Mistake { line_number: some(1), .. }
+}
+
+test "there's only one network line" {
+  expect parse("servers a\nnetwork\nnetwork") fails Mistake { line_number: some(3), .. }
+}
