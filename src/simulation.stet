@@ -1,0 +1,129 @@
+// Plays a scenario on simulated servers, and keeps going until they have nothing more to do.
+import ./district { ServerId, server_ids }
+import ./messages { Event, Outbox }
+import ./network { Faults, Group, Network }
+import ./operations { Commit }
+import ./scenario { Order, Scenario }
+import ./server { Server }
+
+// A tick is longer than a round trip, so a question is repeated only if it's lost or has to wait.
+const tick_ms = 10
+
+// If nothing has happened for this long, there are only heartbeats left. It's time enough for the
+// slowest message to arrive, and for a view change to follow.
+const quiet_ms = network.max_delay_ms + 30 * tick_ms
+
+// A reliable network settles within a few ticks, so this is reached only through a bug.
+const settling_limit_ms = 100 * quiet_ms
+
+pub type Happening = ordered(Order) | seen(ServerId, Event) | faults_stopped
+pub data Entry { at_ms: Int, happening: Happening }
+
+pub data Run {
+  timeline: List<Entry>,
+  commits: List<Commit>,  // in the order that they happened
+  groups: List<Group>,    // these and the servers are as they were at the end
+  servers: List<Server>,
+}
+
+type Simulation {
+  servers: List<Server>,
+  network: Network,
+  now: Int = 0,
+  timeline: List<Entry> = [],
+  commits: List<Commit> = [],
+}
+
+pub fn play(scenario: Scenario, seed: u64) -> Run {
+  district = Frozen.of(scenario.district)
+  var simulation = Simulation {
+    servers: server_ids(district.servers.size).map(me => Server(me, district)),
+    network: Network(district.servers.size, scenario.faults, seed),
+  }
+
+  for timed in scenario.schedule {
+    simulation.run_until(timed.at_ms)
+    simulation.carry_out(timed.order)
+  }
+
+  simulation.settle()
+  Simulation { servers, network, timeline, commits, .. } = take simulation
+  Run { timeline, commits, groups: network.groups, servers }
+}
+
+// Skips the whole ticks of a quiet stretch, so that a time far in the future costs nothing.
+fn Simulation.run_until(edit self, at_ms: Int) {
+  while @now < at_ms {
+    if at_ms - @now >= tick_ms and @is_quiet() {
+      @now += (at_ms - @now) / tick_ms * tick_ms
+    } else {
+      @step()
+    }
+  }
+}
+
+// The last split stays, but the other faults stop once every transaction has ended. Otherwise a
+// lossy network could go on changing views forever.
+fn Simulation.settle(edit self) {
+  while @has_transactions() { @step() }
+  if @network.faults != Faults {} {
+    @network.faults = Faults {}
+    @note(:faults_stopped)
+  }
+
+  deadline = @now + settling_limit_ms
+  while not @is_quiet() {
+    if @now > deadline { panic("the servers never settled on a reliable network") }
+    @step()
+  }
+}
+
+fn Simulation.has_transactions(self) -> Bool {
+  @servers.any(server => not server.running.is_empty())
+}
+
+fn Simulation.is_quiet(self) -> Bool {
+  last_change = @timeline.last()?.at_ms else 0
+  @now - last_change >= quiet_ms and not @has_transactions()
+}
+
+fn Simulation.note(edit self, take happening: Happening) {
+  @timeline.push(Entry { at_ms: @now, happening })
+}
+
+fn Simulation.carry_out(edit self, order: Order) {
+  @note(:ordered(order))
+  match order {
+    :begin(number, home, steps) =>
+      @act(home, (edit server, edit out) => { server.begin(number, steps, edit out) })
+    :split(groups) => @network.split(groups)
+  }
+}
+
+// Lets a millisecond pass.
+fn Simulation.step(edit self) {
+  @now += 1
+  for packet in @network.advance() {
+    @act(
+      packet.to,
+      (edit server, edit out) => server.receive(packet.from, packet.message, edit out),
+    )
+  }
+
+  if @now % tick_ms == 0 {
+    for id in server_ids(@servers.size) {
+      @act(id, (edit server, edit out) => server.tick(edit out))
+    }
+  }
+}
+
+// Has a server do something, and passes on what it sends and tells.
+fn Simulation.act(edit self, id: ServerId, action: fn(edit Server, edit Outbox)) {
+  var out = Outbox {}
+  action(edit @servers[Int(id)], edit out)
+  for envelope in out.envelopes { @network.send(id, envelope) }
+  for event in out.events {
+    if event is :ended(_, :committed(commit)) { @commits.push(commit) }
+    @note(:seen(id, event))
+  }
+}

@@ -1,0 +1,48 @@
+import ./fixtures { servers }
+import ./transaction { AbortReason }
+
+const three_copies = "servers a b c\nroster math on a b c: Ana\n"
+
+fn play_lines(lines: Str, seed: u64 = 1) -> Run { play(scenario.parse(three_copies + lines), seed) }
+
+fn Run.committed(self) -> List<Int> { @commits.map(commit => commit.transaction.number) }
+
+fn Run.abort_reasons(self) -> List<AbortReason> {
+  @timeline.filter_map(entry => {
+    :seen(_, :ended(_, :aborted(reason))) = entry.happening else return none
+    reason
+  })
+}
+
+test "with no orders, nothing happens" {
+  run = play_lines("")
+  expect run.timeline == [] and run.groups == [servers([0, 1, 2])]
+}
+
+test "a split aborts the transaction that it interrupts, and the majority goes on" (seed: u64) {
+  run = play_lines("at 50 on a: add math Bo\nat 51 split c\nat 300 on a: add math Cy", seed)
+  expect run.abort_reasons() == [:view_changed] and run.committed() == [2]
+  expect run.commits[0].operations[1].names == ["Ana", "Cy"]
+}
+
+test "after a heal, the server that was cut off reads what it missed" (seed: u64) {
+  lines = "at 0 split c\nat 200 on a: write math Bo\nat 300 heal\nat 400 on c: read math"
+  run = play_lines(lines, seed)
+  expect run.committed() == [1, 2] and run.commits[1].operations[0].names == ["Bo"]
+}
+
+test "a time far in the future takes no time to reach" {
+  run = play_lines("at 0 split c\nat 70000000000000000 on a: read math")
+  expect run.committed() == [1] and run.commits[0].operations[0].names == ["Ana"]
+}
+
+test "a network that loses everything leaves each server alone, until the faults stop" {
+  run = play_lines("network lose 100%\nat 200 on a: read math")
+  expect run.abort_reasons() is [:no_majority(_)]
+  expect run.servers.all(server => server.membership.view.members == servers([0, 1, 2]))
+}
+
+test "the same seed gives the same run" (seed: u64) {
+  lines = "network lose 30% repeat 10% delay 10%\nat 9 on a: add math Bo\nat 9 on b: add math Cy"
+  expect play_lines(lines, seed).timeline == play_lines(lines, seed).timeline
+}
