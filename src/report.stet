@@ -1,0 +1,135 @@
+// Words a run for people: its timeline, each group's rosters, and the serial history.
+import ./district { District, Names, RosterId, ServerId }
+import ./membership { View }
+import ./messages { Event }
+import ./operations { Commit, TransactionId }
+import ./scenario { Order }
+import ./simulation { Entry, Happening }
+import ./summary { GroupState, RosterState, Summary }
+import ./transaction { AbortReason, Step }
+
+pub fn render(district: District, timeline: [Entry], summary: Summary) -> Text {
+  lines = timeline.filter_map(entry => {
+    "{"{entry.at_ms}".pad_start(4)} ms  {try describe(district, entry.happening)}"
+  })
+
+  var sections: List<Text> = [section("Timeline", lines)]
+  for group in summary.groups { sections.push(group_section(district, group)) }
+  commits = summary.history.commits.map(commit => describe_commit(district, commit))
+  sections.push(section("Equivalent serial history", commits))
+  sections.join("\n")
+}
+
+fn section(title: Str, lines: [Text]) -> Text {
+  if lines.is_empty() { return "{title}\n  (nothing)\n" }
+  "{title}\n{lines.map(line => "  {line}\n").join("")}"
+}
+
+fn label(transaction: TransactionId) -> Text { "T{transaction.number}" }
+fn listed(names: Names) -> Text { "[{names.join(" ")}]" }
+
+fn server_list(district: District, servers: [ServerId]) -> Text {
+  servers.map(server => district.server_name(server)).join(" ")
+}
+
+// Returns none for what isn't worth a line.
+fn describe(district: District, happening: Happening) -> Text? {
+  match happening {
+    :ordered(order) => describe_order(district, order)
+    :seen(server, event) => describe_event(district, server, event)
+    :faults_stopped => "the network stops losing, repeating and delaying messages"
+  }
+}
+
+fn describe_order(district: District, order: Order) -> Text {
+  match order {
+    :begin(number, home, steps) => {
+      described = steps.map(step => describe_step(district, step))
+      "T{number} begins on {district.server_name(home)}: {described.join("; ")}"
+    }
+    :split([_]) => "the district heals"
+    :split(groups) => {
+      "the district splits: {groups.map(group => server_list(district, group)).join(" | ")}"
+    }
+  }
+}
+
+fn describe_step(district: District, step: Step) -> Text {
+  roster = district.roster(step.roster).name
+  match step.change {
+    :read => "read {roster}"
+    :write(names) => "write {roster} {listed(names)}"
+    :add(name) => "add {roster} {name}"
+    :remove(name) => "remove {roster} {name}"
+  }
+}
+
+fn describe_event(district: District, server: ServerId, event: Event) -> Text? {
+  match event {
+    // A view is shown once, when its leader enters it.
+    :entered(view) if view.members[0] != server => none
+    :entered(view) => describe_view(district, view)
+    :caught_up(roster, names) => {
+      "{copy_name(district, server, roster)} is refreshed to {listed(names)}"
+    }
+    :in_doubt(roster, transaction) => {
+      "{copy_name(district, server, roster)} needs the outcome of {label(transaction)}"
+    }
+    :out_of_doubt(roster, transaction, outcome) => {
+      "{copy_name(district, server, roster)} learns that {label(transaction)} {outcome.name}"
+    }
+    :ended(id, :committed(commit)) => "{label(id)} commits in view {commit.view_number}"
+    :ended(id, :aborted(reason)) => "{label(id)} aborts: {describe_abort(district, reason)}"
+  }
+}
+
+fn copy_name(district: District, server: ServerId, roster: RosterId) -> Text {
+  "{district.server_name(server)}'s copy of {district.roster(roster).name}"
+}
+
+fn describe_view(district: District, view: View) -> Text {
+  held = district.rosters.filter(roster => roster.has_majority(view.members))
+  majorities = if held.is_empty() {
+    "no roster"
+  } else {
+    held.map(roster => roster.name).join(", ")
+  }
+
+  "view {view.number} forms: {server_list(district, view.members)}, with a majority of {majorities}"
+}
+
+fn describe_abort(district: District, reason: AbortReason) -> Text {
+  match reason {
+    :view_changed => "its view changed"
+    :no_majority(roster) => "its view has no majority of {district.roster(roster).name}"
+    :gave_way(other) => "it gave way to {label(other)}"
+    :timed_out => "it waited too long for a copy"
+  }
+}
+
+fn group_section(district: District, group: GroupState) -> Text {
+  var lines = List<Text>()
+  for index, roster in district.rosters {
+    votes =
+      "{roster.votes_in(group.view.members)} of {roster.total_votes().with_noun("vote", "votes")}"
+    lines.push("{roster.name} ({votes}): {describe_state(group.rosters[index])}")
+  }
+
+  section("Group {server_list(district, group.view.members)}, in view {group.view.number}", lines)
+}
+
+fn describe_state(state: RosterState) -> Text {
+  match state {
+    :usable(names) => "usable {listed(names)}"
+    :no_majority => "no majority"
+    :in_doubt(doubts) => "waiting for the outcome of {doubts.map(id => label(id)).join(" and ")}"
+  }
+}
+
+fn describe_commit(district: District, commit: Commit) -> Text {
+  operations = commit.operations.map(operation => {
+    "{operation.kind.name} {district.roster(operation.roster).name} {listed(operation.names)}"
+  })
+
+  "{label(commit.transaction)} in view {commit.view_number}: {operations.join("; ")}"
+}
