@@ -4,6 +4,8 @@ import ./district { District, Holder, Names, Roster, RosterId, ServerId, Votes, 
 import ./network { Faults, Group, Percent }
 import ./transaction { Change, Step }
 
+const byte_order_mark = "\u{feff}"
+
 pub type Order =
   | begin(number: Int, home: ServerId, steps: List<Step>)
   | split(List<Group>)  // with just one group, this heals the district
@@ -27,7 +29,7 @@ type Parser {
 
 pub fn parse(text: Str) -> Scenario {
   var parser = Parser {}
-  for index, line in text.lines() {
+  for index, line in text.trim_prefix(byte_order_mark).lines() {
     parser.read_line(line.cut('#').0) catch problem {
       fail Mistake { line_number: index + 1, message: problem.message }
     }

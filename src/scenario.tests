@@ -77,3 +77,7 @@ test "the servers come first, and there's at least one" {
 test "there's only one network line" {
   expect parse("servers a\nnetwork\nnetwork") fails Mistake { line_number: some(3), .. }
 }
+
+test "a file that was saved on Windows" {
+  expect parse("\u{feff}servers a b\r\nat 1 heal\r\n").district.servers == ["a", "b"]
+}
