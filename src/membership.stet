@@ -126,6 +126,13 @@ fn Membership.consider(edit self, leader: ServerId, view: View) -> List<Outgoing
 }
 
 fn Membership.count_acceptance(edit self, from: ServerId, view_number: Int) -> List<Outgoing> {
+  // A leader enters its view only once every member has accepted it.
+  claim if @view != old @view {
+    old @proposal is some(proposed)
+      and proposed.view.number == @view.number
+      and proposed.view.members.all(member => member == from or proposed.accepted_by.has(member))
+  }
+
   edit proposal = @proposal else return []
   if proposal.view.number != view_number { return [] }
   proposal.accepted_by.push_unique(from)

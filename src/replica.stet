@@ -189,6 +189,7 @@ pub fn Replica.prepare(edit self, transaction: TransactionId) -> Bool {
 // Frees the transaction's locks, and applies its write if it committed.
 pub fn Replica.finish(edit self, transaction: TransactionId, outcome: Outcome) {
   claim @view == old @view
+  claim if old @staged?.transaction != transaction { @staged == old @staged }
   claim if old @staged is some(write)
       and write.transaction == transaction
       and outcome == :committed {

@@ -2,7 +2,7 @@
 //
 // It takes one step at a time, reading one copy or writing every copy in the view. Then it asks the
 // copies that it wrote for their votes, and commits once it has them all.
-import ./district { District, Names, Roster, RosterId, ServerId }
+import ./district { District, Names, Roster, RosterId, ServerId, outvotes_the_rest }
 import ./membership { View }
 import ./operations { Action, Commit, Operation, Request, TransactionId }
 
@@ -48,7 +48,7 @@ pub fn Transaction.new(
 
 // Returns the servers that an action goes to, or none if the view may not use the roster.
 fn servers_for(action: Action, roster: Roster, view: View, home: ServerId) -> List<ServerId>? {
-  claim (result is not none) == roster.has_majority(view.members)
+  claim (result is not none) == outvotes_the_rest(view.members, roster.holders)
 
   // Read one copy, and write all of the copies in the view.
   claim if result is some(servers) {
