@@ -21,3 +21,21 @@
 5. Servers that are in the same numbered view agree on who is in it.
 6. Once the connections stop changing, each group ends up in a view of its own, and can use every
    roster that it has a majority for, unless it's waiting for the outcome of a commit.
+
+## Other rules that a user would notice
+- The district starts in view 1, with everyone in it. Later numbers rise but skip, since each server
+  has its own to choose from.
+- Exactly half of the votes isn't a majority. A copy has from 1 to 4,294,967,295 votes.
+- A transaction aborts when its server enters a new view, even if that view could use its rosters.
+  It isn't tried again.
+- A transaction aborts when it reaches a roster that its view has no majority of, or when it has
+  waited a second for one operation or for its votes.
+- When two transactions want the same copy and one is writing, the one with the higher number waits,
+  or aborts if it's holding the lock and hasn't committed yet.
+- Adding a name that's listed, or removing one that isn't, writes the roster back unchanged.
+- A name is one word with none of `: ; , | = #` and no control character. Case matters, and no list
+  has a name twice. A roster is declared before the lines that use it.
+- `at` lines may be in any order. Those with the same time run in the order of their lines.
+- A split replaces the one before it, and loses the messages that were on their way across it.
+- After half a second in which nothing happens and no transaction runs, the simulator skips ahead to
+  the next `at` line, so a lossy network causes no view changes in that stretch.
