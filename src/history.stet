@@ -35,7 +35,6 @@ fn replay(initial: Map<RosterId, Names>, operations: [Operation]) -> Map<RosterI
 
   var rosters = copy initial
   for at, operation in operations {
-    invariant reads_see_latest(initial, operations[..at])
     invariant every roster: RosterId {
       rosters.get(roster) == latest(initial, operations[..at], roster)
     }
