@@ -36,6 +36,23 @@ test "a district of one, from standard input" with scenarios {
   })
 }
 
+test "the timeline tells of a conflict and a heal" with scenarios {
+  input = """
+    servers a b
+    roster math on a b
+    at 50 on a: add math Ana
+    at 50 on b: add math Bo
+    at 200 split a
+    at 300 heal
+    """
+  with_tool(() => {
+    output = run_command("", input: input).stdout
+    expect output.contains(" ms  T2 aborts: it gave way to T1\n")
+    expect output.contains(" 300 ms  the district heals\n")
+    expect output.contains("math (2 of 2 votes): usable [Ana]\n")
+  })
+}
+
 test "a generated scenario can be run" with scenarios {
   with_tool(() => {
     generated = run_command("--generate --seed 7").stdout
