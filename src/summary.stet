@@ -1,7 +1,7 @@
 // Works out what each group can use at the end of a run, and checks it against the serial history.
 //
 // A panic here means that the protocol has a bug. No scenario should be able to cause one.
-import ./district { District, Names, RosterId, outvotes_the_rest }
+import ./district { District, Names, RosterId, ServerId, outvotes_the_rest }
 import ./history { SerialHistory }
 import ./membership { View }
 import ./network { Group }
@@ -15,9 +15,21 @@ pub type RosterState = usable(Names) | no_majority | in_doubt(List<TransactionId
 // It has a state for each of the district's rosters, in order.
 pub data GroupState { view: View, rosters: List<RosterState> }
 
-pub data Summary { groups: List<GroupState>, history: SerialHistory }
+// Only `summarize` can make one, so no report is printed without its checks.
+pub type Summary { pub readonly groups: List<GroupState>, pub readonly history: SerialHistory }
+
+// The view has just this group's servers in it, and each of them is in that view.
+spec fn has_agreed_on(view: View, group: [ServerId], servers: [Server]) -> Bool {
+  view.members == group and every member in group {
+    servers.get(Int(member)) is some(server) and server.membership.view == view
+  }
+}
 
 pub fn summarize(district: District, run: Run) -> Summary {
+  claim is_permutation(result.history.commits, run.commits)
+  claim result.groups.size == run.groups.size
+  claim every at, group in run.groups { has_agreed_on(result.groups[at].view, group, run.servers) }
+
   var initial = Map<RosterId, Names>()
   for index, roster in district.rosters { initial[RosterId(index)] = roster.initial }
   serial = history.serial_history(initial, run.commits)
@@ -28,6 +40,8 @@ pub fn summarize(district: District, run: Run) -> Summary {
 }
 
 fn group_state(group: Group, servers: [Server], serial: SerialHistory) -> GroupState {
+  claim has_agreed_on(result.view, group, servers)
+
   view = servers[Int(group[0])].store.view
   if view.members != group or group.any(member => servers[Int(member)].store.view != view) {
     panic("a group didn't agree on a view of its own")
@@ -50,14 +64,25 @@ fn roster_state(copies: [Replica], latest: Names) -> RosterState {
     }
   }
 
-  if copies.all(replica => replica.status == :no_majority) { return :no_majority }
-  if copies.all(replica => replica.status == :usable) {
-    if copies.any(replica => replica.content.names != latest) {
-      panic("a usable copy differs from the serial history")
-    }
-
-    return :usable(latest)
+  claim (result is :no_majority) == every replica in copies {
+    not outvotes_the_rest(replica.view.members, replica.roster.holders)
   }
+
+  claim every replica in copies {
+    if replica.status == :usable { replica.content.names == latest }
+  }
+
+  // Only a commit with an unknown outcome keeps a majority from using its roster.
+  claim if result is :in_doubt(doubts) {
+    not doubts.is_empty() and every id in doubts { copies.any(replica => replica.doubt() == id) }
+  }
+
+  if copies.any(replica => replica.status == :usable and replica.content.names != latest) {
+    panic("a usable copy differs from the serial history")
+  }
+
+  if copies.all(replica => replica.status == :no_majority) { return :no_majority }
+  if copies.all(replica => replica.status == :usable) { return :usable(latest) }
 
   doubts = Set.of(copies.filter_map(replica => replica.doubt())).into_list()
   if doubts.is_empty() { panic("a refresh stalled, though no copy is in doubt") }

@@ -1,3 +1,7 @@
+import runtime
+import sim
+import tasks
+import ./fixtures { servers }
 import ./scenario
 
 fn summary_of(text: Str, seed: u64) -> Summary {
@@ -52,4 +56,60 @@ test "healing ends every doubt" (seed: u64) {
     name = if summary.history.commits.is_empty() { "Ana" } else { "Bo" }
     expect summary.groups[0].rosters[0] is :usable(names) and names == [name]
   }
+}
+
+// No scenario makes a check fail, so these tests spoil a run's result by hand.
+const pair = "servers a b\nroster math on a b: Ana\n"
+
+fn run_of_pair(lines: Str) -> Run { simulation.play(scenario.parse(pair + lines), 1) }
+
+// Returns the message of the panic that the run causes, if it causes one.
+fn objection_to(run: Run) -> Text? {
+  district = scenario.parse(pair).district
+  sim.allow_panics(1)
+  _ = tasks.isolated(() => summarize(district, run).groups.size) catch _ {
+    return runtime.last_stop()?.message
+  }
+
+  none
+}
+
+test "a group is refused if its view has others in it" {
+  var run = run_of_pair("")
+  expect objection_to(run) is none
+
+  run.groups = [servers([0]), servers([1])]
+  expect objection_to(run) == "a group didn't agree on a view of its own"
+}
+
+test "a group is refused if one of its servers is in an earlier view of the same members" {
+  var run = run_of_pair("at 0 split a\nat 200 heal")
+  expect objection_to(run) is none
+
+  behind = each(0, 1)
+  run.servers[behind] = run_of_pair("").servers[behind]
+  expect objection_to(run) == "a group didn't agree on a view of its own"
+}
+
+test "a refresh that stalls with no copy in doubt is refused" {
+  var run = run_of_pair("")
+  run.servers[1] = Server(ServerId(1), Frozen.of(scenario.parse(pair).district))
+  expect objection_to(run) == "a refresh stalled, though no copy is in doubt"
+}
+
+test "a usable copy that missed a write is refused" {
+  var run = run_of_pair("at 50 on a: write math Bo")
+  expect objection_to(run) is none
+
+  stale = each(0, 1)
+  run.servers[stale] = run_of_pair("").servers[stale]
+  expect objection_to(run) == "a usable copy differs from the serial history"
+}
+
+test "commits with no serial history are refused" {
+  var run = run_of_pair("at 50 on a: write math Bo\nat 150 on b: read math")
+  expect objection_to(run) is none
+
+  run.commits.reverse()
+  expect objection_to(run) == "the committed transactions have no serial history"
 }
