@@ -17,6 +17,11 @@ pub fn server_ids(count: Size) -> List<ServerId> { List.filled_by(count, index =
 pub fn District.server_name(self, server: ServerId) -> Str { @servers[Int(server)] }
 pub fn District.roster(self, roster: RosterId) -> read Roster { @rosters[Int(roster)] }
 
+// The copies of a roster, which has none if it's not in the district.
+pub spec fn District.holders_of(self, roster: RosterId) -> [Holder] {
+  if @rosters.get(Int(roster)) is some(found) { found.holders } else { [] }
+}
+
 pub fn Roster.total_votes(self) -> Int { @holders.sum(holder => Int(holder.votes)) }
 
 pub fn Roster.votes_in(self, group: [ServerId]) -> Int {

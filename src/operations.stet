@@ -20,6 +20,15 @@ pub type Kind = read | write
 // A read or a write that a copy has carried out, with the view that the copy was in.
 pub data Operation { view_number: Int, roster: RosterId, kind: Kind, names: Names }
 
+pub fn Operation.answers(self, request: Request) -> Bool {
+  is_same_action = match request.action {
+    :read => @kind == :read
+    :write(names) => @kind == :write and @names == names
+  }
+
+  is_same_action and @roster == request.roster and @view_number == request.view_number
+}
+
 pub type Commit {
   pub readonly transaction: TransactionId,
   pub readonly view_number: Int,

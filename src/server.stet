@@ -15,6 +15,7 @@ pub type Server {
 }
   // The copies are always in the view that the server has agreed to.
   claim @store.view == @membership.view
+  claim every transaction in @running { transaction.district == @district }
 
 pub fn Server.new(me: ServerId, district: Frozen<District>) -> Server {
   membership = Membership(me, district.servers.size)

@@ -32,8 +32,56 @@ pub type Transaction {
   steps_left: List<Step>,  // in reverse, so that the current step is the last
   operations: List<Operation> = [],
   idle_ticks: Int = 0,
+  pub readonly district: ProofOnly<District>,
+
+  // Who has answered the request at which position, and which copies have voted.
+  answers: ProofOnly<SpecSet<(ServerId, Int)>> = proof_only(SpecSet()),
+  votes: ProofOnly<SpecSet<CopyId>> = proof_only(SpecSet()),
 }
-  claim every operation in @operations { operation.view_number == @view.number }
+  // Rules 1 and 3: every operation is from the transaction's view, on a roster that it may use.
+  claim every operation in @operations {
+    operation.view_number == @view.number
+      and outvotes_the_rest(@view.members, @district.holders_of(operation.roster))
+  }
+
+  // A write is over only when every copy in the view has answered it.
+  claim every position, operation in @operations {
+    if operation.kind == :write {
+      every holder in @district.holders_of(operation.roster) {
+        if @view.members.has(holder.server) {
+          @answers.has((holder.server, position))
+            and @written.has(CopyId { server: holder.server, roster: operation.roster })
+        }
+      }
+    }
+  }
+  claim if @phase is :performing(request, awaiting) and not awaiting.is_empty() {
+    request.transaction == @id
+      and request.view_number == @view.number
+      and request.position == @operations.size
+      and outvotes_the_rest(@view.members, @district.holders_of(request.roster))
+      and if request.action is :write(_) {
+        every holder in @district.holders_of(request.roster) {
+          if @view.members.has(holder.server) {
+            (awaiting.has(holder.server) or @answers.has((holder.server, request.position)))
+              and @written.has(CopyId { server: holder.server, roster: request.roster })
+          }
+        }
+      }
+  }
+
+  // A commit has the vote of every copy that was written, and reports just what was done.
+  claim if @phase is :voting(awaiting) {
+    every voter in @written { awaiting.has(voter) or @votes.has(voter) }
+  }
+  claim if @phase is :ended(:committed(commit)) {
+    commit.transaction == @id
+      and commit.view_number == @view.number
+      and commit.operations == @operations
+      and every voter in @written { @votes.has(voter) }
+  }
+  claim every method except [acknowledge] { @answers == old @answers }
+  claim every method except [count_vote] { @votes == old @votes }
 
 pub fn Transaction.new(
   id: TransactionId,
@@ -41,7 +89,14 @@ pub fn Transaction.new(
   view: View,
   district: District,
 ) -> Transaction {
-  var transaction = Transaction { id, view, phase: :voting([]), steps_left: steps.reversed() }
+  var transaction = Transaction {
+    id,
+    view,
+    phase: :voting([]),
+    steps_left: steps.reversed(),
+    district: proof_only(district),
+  }
+
   transaction.start_next_step(district)
   transaction
 }
@@ -66,13 +121,20 @@ fn servers_for(action: Action, roster: Roster, view: View, home: ServerId) -> Li
 }
 
 fn Transaction.start_next_step(edit self, district: District) {
+  proved require district == @district
+
   @idle_ticks = 0
   Step { roster, change } = @steps_left.last() else return @await_votes(copy @written)
   action = if change is :write(names) { Action.write(names) } else { Action.read }
   servers = servers_for(action, district.roster(roster), @view, @id.home)
     else return @abort(:no_majority(roster))
 
-  for server in servers {
+  for at, server in servers {
+    invariant (old @written).is_prefix_of(@written)
+    invariant if action is :write(_) {
+      every done in servers[..at] { @written.has(CopyId { server: done, roster }) }
+    }
+
     @locked.push_unique(CopyId { server, roster })
     if action is :write(_) { @written.push_unique(CopyId { server, roster }) }
   }
@@ -90,11 +152,17 @@ pub fn Transaction.acknowledge(
   operation: Operation,
   district: District,
 ) -> Bool {
+  proved require district == @district
+
   // An answer from another view never counts, even as one of a write's several.
   claim if operation.view_number != old @view.number { self == old self }
+  claim @answers == old @answers or @answers == (old @answers).with_key((from, position))
 
   :performing(request, awaiting) = edit @phase else return false
-  if position != request.position or operation.view_number != @view.number { return false }
+  if position != request.position or not operation.answers(request) { return false }
+  if not awaiting.has(from) { return false }
+
+  @answers = proof_only(@answers.with_key((from, position)))
   awaiting.retain(server => server != from)
   if not awaiting.is_empty() { return false }
 
@@ -123,10 +191,15 @@ pub fn Transaction.count_vote(edit self, voter: CopyId) {
     old @phase is :voting(awaiting) and awaiting.all(other => other == voter)
   }
 
+  claim @votes == (old @votes).with_key(voter)
+
+  @votes = proof_only(@votes.with_key(voter))
   if @phase is :voting(awaiting) { @await_votes(awaiting.filter(other => other != voter)) }
 }
 
 fn Transaction.await_votes(edit self, take awaiting: List<CopyId>) {
+  proved require every voter in @written { awaiting.has(voter) or @votes.has(voter) }
+
   @phase = if awaiting.is_empty() {
     :ended(:committed(Commit(@id, @view.number, @operations)))
   } else {

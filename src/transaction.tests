@@ -66,6 +66,21 @@ test "an answer doesn't count if it's from another view, or to an earlier reques
   expect not transaction.answer(2, 0, operation(:read, ["Ana"]))
 }
 
+test "an answer doesn't count if it's to another request, or from a copy that wasn't asked" {
+  var transaction = begin(2, [1, 2], [:write(["Bo"])])
+  written = operation(:write, ["Bo"])
+  transaction.answer(1, 0, each(operation(:read, ["Bo"]), operation(:write, ["Cy"]), Operation {
+    ..written,
+    roster: RosterId(1),
+  }))
+
+  transaction.answer(0, 0, written)
+  expect transaction.awaits([1, 2])
+
+  expect not transaction.answer(1, 0, written) and transaction.awaits([2])
+  expect transaction.answer(2, 0, written)
+}
+
 test "a transaction aborts if its view has no majority of a roster" {
   expect begin(2, [2, 3], [:read]).phase == :ended(:aborted(:no_majority(math)))
 }
