@@ -63,6 +63,15 @@ pub fn serial_history(initial: Map<RosterId, Names>, commits: [Commit]) -> Seria
       }
   }
 
+  // Earlier views come first, and within a view, the transactions that committed first.
+  claim if result is some(history) {
+    (every later in 0..history.commits.size {
+      every earlier in 0..later {
+        history.commits[earlier].view_number <= history.commits[later].view_number
+      }
+    }) and keeps_ties(history.commits, commits, (one, other) => one.view_number < other.view_number)
+  }
+
   ordered = commits.sorted_by(commit => commit.view_number)
   rosters = try replay(initial, ordered.flat_map(commit => commit.operations))
   SerialHistory { commits: ordered, rosters }

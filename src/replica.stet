@@ -57,6 +57,18 @@ pub type Replica {
   // A copy that's in doubt about a write from an earlier view isn't usable.
   claim if @staged is some(write) and @status == :usable { write.view_number == @view.number }
 
+  // What a transaction has read stays as it was for as long as it holds the lock.
+  claim @status == :usable or @readers.is_empty()
+  claim every method {
+    if (old @readers).any(reader => @readers.has(reader)) { @content == old @content }
+  }
+
+  // Only a new view or the transaction's own outcome frees a lock.
+  claim every method except [enter, finish] {
+    (every reader in old @readers { @readers.has(reader) })
+      and if old @staged is some(write) { @staged?.transaction == write.transaction }
+  }
+
 fn status_on_entering(view: View, roster: Roster) -> Status {
   if roster.has_majority(view.members) { :refreshing } else { :no_majority }
 }
@@ -149,6 +161,21 @@ pub fn Replica.perform(edit self, request: Request) -> Answer {
     }
   }
 
+  // A read or a write takes its lock, and waits only if another transaction's is in the way.
+  claim if result is :done(operation) {
+    operation.answers(request)
+      and if request.action is :read {
+        @readers.has(request.transaction)
+      } else {
+        @staged?.transaction == request.transaction
+      }
+  }
+
+  claim if result is :locked_by(_) {
+    (@staged is some(write) and write.transaction != request.transaction)
+      or (request.action is :write(_) and @readers.any(reader => reader != request.transaction))
+  }
+
   if @status != :usable or request.view_number != @view.number { return :not_ready }
 
   rivals = @lock_holders().filter(holder => holder != request.transaction)
@@ -190,6 +217,11 @@ pub fn Replica.prepare(edit self, transaction: TransactionId) -> Bool {
 pub fn Replica.finish(edit self, transaction: TransactionId, outcome: Outcome) {
   claim @view == old @view
   claim if old @staged?.transaction != transaction { @staged == old @staged }
+  claim @staged?.transaction != transaction
+  claim every reader: TransactionId {
+    @readers.has(reader) == ((old @readers).has(reader) and reader != transaction)
+  }
+
   claim if old @staged is some(write)
       and write.transaction == transaction
       and outcome == :committed {
