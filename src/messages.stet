@@ -24,6 +24,11 @@ pub type CopyMessage =
 pub type HomeMessage = done(position: Int, Operation) | vote(RosterId) | give_way(to: TransactionId)
 
 pub data Envelope { to: ServerId, message: Message }
+pub data Packet { from: ServerId, to: ServerId, message: Message }
+
+pub spec fn Envelope.sent_by(self, from: ServerId) -> Packet {
+  Packet { from, to: @to, message: @message }
+}
 
 pub type Event =
   | entered(View)

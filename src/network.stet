@@ -1,7 +1,7 @@
 // A simulated network, which moves a millisecond at a time. The same seed gives the same run.
 import random
 import ./district { ServerId, server_ids }
-import ./messages { Envelope, Message }
+import ./messages { Envelope, Packet }
 
 const max_latency_ms = 4
 pub const max_delay_ms = 200
@@ -12,7 +12,6 @@ pub type Percent = Int where 0 <= it <= 100
 pub data Faults { lose: Percent = 0, repeat: Percent = 0, delay: Percent = 0 }
 
 pub type Group = List<ServerId>
-pub data Packet { from: ServerId, to: ServerId, message: Message }
 
 pub type Network {
   pub faults: Faults,
@@ -21,9 +20,16 @@ pub type Network {
   rng: random.Rng,
   now: Int = 0,
   arrivals: Map<Int, List<Packet>> = Map(),  // by the time that they're due
+  pub readonly sent: ProofOnly<SpecSet<Packet>> = proof_only(SpecSet()),
 }
+  claim every _, packets in @arrivals {
+    every packet in packets { @sent.has(packet) }
+  }
+  claim every method except [send] { @sent == old @sent }
 
 pub fn Network.new(server_count: Size, faults: Faults, seed: u64) -> Network {
+  claim result.sent.is_empty()
+
   var network = Network { faults, rng: random.new(seed) }
   network.split([server_ids(server_count)])
   network
@@ -43,8 +49,11 @@ fn Network.connects(self, one: ServerId, other: ServerId) -> Bool {
 
 fn Network.happens(edit self, chance: Percent) -> Bool { @rng.below(100) < chance }
 
-pub fn Network.send(edit self, from: ServerId, envelope: Envelope) {
-  packet = Packet { from, to: envelope.to, message: envelope.message }
+pub fn Network.send(edit self, from: ServerId, take envelope: Envelope) {
+  claim @sent == (old @sent).with_key(envelope.sent_by(from))
+
+  packet = Packet { from, to: envelope.to, message: take envelope.message }
+  @sent = proof_only(@sent.with_key(packet))
   if from == packet.to { return @schedule(packet, 1) }
   if not @connects(from, packet.to) or @happens(@faults.lose) { return }
 
@@ -57,11 +66,16 @@ pub fn Network.send(edit self, from: ServerId, envelope: Envelope) {
 }
 
 fn Network.schedule(edit self, take packet: Packet, after_ms: Int) {
+  proved require @sent.has(packet)
+
   @arrivals.get_or_insert(@now + after_ms, []).push(packet)
 }
 
 // Lets a millisecond pass, and returns what arrives. A split loses what was on its way across.
 pub fn Network.advance(edit self) -> List<Packet> {
+  // It never makes up a message, or changes one's sender or receiver.
+  claim every packet in result { @sent.has(packet) }
+
   @now += 1
   var due = @arrivals.swap_remove(@now) else []
   due.retain(packet => @connects(packet.from, packet.to))

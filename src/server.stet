@@ -56,7 +56,7 @@ pub fn Server.receive(edit self, from: ServerId, message: Message, edit out: Out
 fn Server.follow_view(edit self, from: ServerId, news: membership.Message, edit out: Outbox) {
   replies = @membership.receive(from, news)
   for outgoing in replies { out.send(outgoing.to, :membership(outgoing.message)) }
-  if @membership.view == @store.view { return }
+  if @membership.view.number == @store.view.number { return }
 
   out.events.push(:entered(@membership.view))
   @store.enter(@membership.view, edit out)

@@ -1,11 +1,11 @@
 // Runs servers under an adversary that's harsher than the simulated network. It ticks each at its
 // own pace, cuts links in one direction, and holds, loses or repeats any message.
 import random
+import ./cluster { Cluster, Input }
 import ./district { Holder, Names, Roster, RosterId, server_ids }
 import ./history
 import ./membership { View }
 import ./messages { Envelope }
-import ./operations { Commit }
 import ./transaction { Change }
 
 const server_count = 4
@@ -13,13 +13,11 @@ const server_count = 4
 data InFlight { from: ServerId, envelope: Envelope }
 
 type World {
-  district: District,
-  servers: List<Server>,
+  cluster: Cluster,
   in_flight: List<InFlight> = [],
   held: List<InFlight> = [],
   cut_links: Set<(ServerId, ServerId)> = Set(),
   views: Map<Int, View> = Map(),
-  commits: List<Commit> = [],
   begun: Int = 0,
   ended: Int = 0,
 }
@@ -32,37 +30,32 @@ fn roster(holders: [(Int, u32)]) -> Roster {
 fn World.new() -> World {
   rosters = [roster([(0, 1), (1, 1), (2, 1)]), roster([(1, 1), (2, 1), (3, 2)])]
   district = District { servers: ["a", "b", "c", "d"], rosters }
-  World { district, servers: server_ids(server_count).map(me => Server(me, Frozen.of(district))) }
+  World { cluster: Cluster(Frozen.of(district)) }
 }
 
-fn World.act(edit self, at: Int, action: fn(edit Server, edit Outbox)) {
-  var out = Outbox {}
-  action(edit @servers[at], edit out)
+fn World.act(edit self, at: Int, input: Input) {
+  out = @cluster.step(ServerId(at), input)
   for envelope in out.envelopes { @in_flight.push(InFlight { from: ServerId(at), envelope }) }
   for event in out.events {
     if event is :entered(view) { expect @views.get_or_insert(view.number, view) == view }
-    if event is :ended(_, ending) {
-      @ended += 1
-      if ending is :committed(commit) { @commits.push(commit) }
-    }
+    if event is :ended(_, _) { @ended += 1 }
   }
 }
 
 fn World.deliver(edit self, sent: InFlight) {
   Envelope { to, message } = sent.envelope
   if @cut_links.has((sent.from, to)) { return }
-  @act(Int(to), (edit server, edit out) => server.receive(sent.from, message, edit out))
+  @act(Int(to), :receive(sent.from, message))
 }
 
 fn World.begin(edit self, home: Int, steps: [Step]) {
   @begun += 1
-  number = @begun
-  @act(home, (edit server, edit out) => server.begin(number, steps, edit out))
+  @act(home, :begin(@begun, steps))
 }
 
 fn World.run_fairly(edit self, ticks: Int) {
   for _ in 0..ticks {
-    for at in 0..server_count { @act(at, (edit server, edit out) => server.tick(edit out)) }
+    for at in 0..server_count { @act(at, :tick) }
     while not @in_flight.is_empty() {
       for sent in replace(edit @in_flight, []) { @deliver(sent) }
     }
@@ -96,9 +89,7 @@ fn World.take_random_step(edit self, edit rng: random.Rng) {
     @deliver(@held.swap_remove(rng.below(@held.size)))
   }
 
-  if rng.below(@in_flight.size + 1) == 0 {
-    return @act(rng.below(server_count), (edit server, edit out) => server.tick(edit out))
-  }
+  if rng.below(@in_flight.size + 1) == 0 { return @act(rng.below(server_count), :tick) }
 
   sent = @in_flight.swap_remove(rng.below(@in_flight.size))
   if rng.below(10) == 0 { @held.push(sent) }
@@ -113,8 +104,8 @@ fn World.expect_recovery(edit self) {
   expect @ended == @begun
 
   initial = Map.of_pairs([(RosterId(0), Names()), (RosterId(1), Names())])
-  serial = history.serial_history(initial, @commits) else panic("there's no serial history")
-  for server in @servers {
+  serial = history.serial_history(initial, @cluster.commits) else panic("there's no serial history")
+  for server in @cluster.servers {
     expect server.membership.view.members == server_ids(server_count)
     for id, replica in server.store.replicas {
       expect replica.status == :usable and replica.lock_holders() == []
@@ -130,8 +121,9 @@ test "transactions that add to one roster at the same time lose nobody's name" {
   }
 
   world.expect_recovery()
-  added = world.commits.map(commit => "{Int(commit.transaction.home)}")
-  expect added.has("0") and world.servers[0].store.replicas[RosterId(0)].content.names == added
+  added = world.cluster.commits.map(commit => "{Int(commit.transaction.home)}")
+  expect added.has("0")
+    and world.cluster.servers[0].store.replicas[RosterId(0)].content.names == added
 }
 
 test "two transactions that lock in opposite orders don't wait for each other" {
@@ -142,7 +134,7 @@ test "two transactions that lock in opposite orders don't wait for each other" {
   }
 
   world.expect_recovery()
-  expect world.commits.map(commit => commit.transaction.number) == [1]
+  expect world.cluster.commits.map(commit => commit.transaction.number) == [1]
 }
 
 test "whatever the network does, the history is serial and the district recovers" (seed: u64) {
@@ -155,6 +147,7 @@ test "the adversary lets enough happen for that to mean something" {
   var world = World(), rng = random.new(1)
   for _ in 0..20_000 { world.take_random_step(edit rng) }
   world.expect_recovery()
-  expect Set.of(world.commits.map(commit => commit.view_number)).size >= 15
-  expect world.commits.count(commit => commit.operations.any(done => done.kind == :write)) >= 30
+  expect Set.of(world.cluster.commits.map(commit => commit.view_number)).size >= 15
+  expect world.cluster.commits.count(commit => commit.operations.any(done => done.kind == :write))
+    >= 30
 }

@@ -1,6 +1,7 @@
 // Plays a scenario on simulated servers, and keeps going until they have nothing more to do.
+import ./cluster { Cluster, Input }
 import ./district { ServerId, server_ids }
-import ./messages { Event, Outbox }
+import ./messages { Event, Packet }
 import ./network { Faults, Group, Network }
 import ./operations { Commit }
 import ./scenario { Order, Scenario }
@@ -26,18 +27,13 @@ pub data Run {
   servers: List<Server>,
 }
 
-type Simulation {
-  servers: List<Server>,
-  network: Network,
-  now: Int = 0,
-  timeline: List<Entry> = [],
-  commits: List<Commit> = [],
-}
+type Simulation { cluster: Cluster, network: Network, now: Int = 0, timeline: List<Entry> = [] }
+  claim @cluster.sent.has_all(@network.sent)
 
 pub fn play(scenario: Scenario, seed: u64) -> Run {
   district = Frozen.of(scenario.district)
   var simulation = Simulation {
-    servers: server_ids(district.servers.size).map(me => Server(me, district)),
+    cluster: Cluster(district),
     network: Network(district.servers.size, scenario.faults, seed),
   }
 
@@ -47,8 +43,8 @@ pub fn play(scenario: Scenario, seed: u64) -> Run {
   }
 
   simulation.settle()
-  Simulation { servers, network, timeline, commits, .. } = take simulation
-  Run { timeline, commits, groups: network.groups, servers }
+  Simulation { cluster, network, timeline, .. } = take simulation
+  Run { timeline, commits: cluster.commits, groups: network.groups, servers: cluster.servers }
 }
 
 // Skips the whole ticks of a quiet stretch, so that a time far in the future costs nothing.
@@ -79,7 +75,7 @@ fn Simulation.settle(edit self) {
 }
 
 fn Simulation.has_transactions(self) -> Bool {
-  @servers.any(server => not server.running.is_empty())
+  @cluster.servers.any(server => not server.running.is_empty())
 }
 
 fn Simulation.is_quiet(self) -> Bool {
@@ -94,8 +90,7 @@ fn Simulation.note(edit self, take happening: Happening) {
 fn Simulation.carry_out(edit self, order: Order) {
   @note(:ordered(order))
   match order {
-    :begin(number, home, steps) =>
-      @act(home, (edit server, edit out) => { server.begin(number, steps, edit out) })
+    :begin(number, home, steps) => @act(home, :begin(number, steps))
     :split(groups) => @network.split(groups)
   }
 }
@@ -103,27 +98,22 @@ fn Simulation.carry_out(edit self, order: Order) {
 // Lets a millisecond pass.
 fn Simulation.step(edit self) {
   @now += 1
-  for packet in @network.advance() {
-    @act(
-      packet.to,
-      (edit server, edit out) => server.receive(packet.from, packet.message, edit out),
-    )
-  }
+  for packet in @network.advance() { @act(packet.to, :receive(packet.from, packet.message)) }
 
   if @now % tick_ms == 0 {
-    for id in server_ids(@servers.size) {
-      @act(id, (edit server, edit out) => server.tick(edit out))
-    }
+    for id in server_ids(@cluster.servers.size) { @act(id, :tick) }
   }
 }
 
 // Has a server do something, and passes on what it sends and tells.
-fn Simulation.act(edit self, id: ServerId, action: fn(edit Server, edit Outbox)) {
-  var out = Outbox {}
-  action(edit @servers[Int(id)], edit out)
-  for envelope in out.envelopes { @network.send(id, envelope) }
-  for event in out.events {
-    if event is :ended(_, :committed(commit)) { @commits.push(commit) }
-    @note(:seen(id, event))
+fn Simulation.act(edit self, id: ServerId, input: Input) {
+  proved require if input is :receive(from, message) {
+    @cluster.sent.has(Packet { from, to: id, message })
   }
+
+  claim @cluster.sent.has_all(old @cluster.sent)
+
+  out = @cluster.step(id, input)
+  for envelope in take out.envelopes { @network.send(id, envelope) }
+  for event in out.events { @note(:seen(id, event)) }
 }
