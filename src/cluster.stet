@@ -1,6 +1,10 @@
 // All of a district's servers together. Whoever drives them chooses when each ticks and what
 // arrives, and may lose, repeat or reorder any message, but can't make one up.
+part proofs/views
+
 import ./district { District, ServerId, server_ids }
+import ./facts { Fact, states }
+import ./membership { View }
 import ./messages { Message, Outbox, Packet }
 import ./operations { Commit }
 import ./server { Server }
@@ -12,10 +16,51 @@ pub type Cluster {
   pub readonly servers: List<Server>,
   pub readonly commits: List<Commit> = [],  // in the order that they happened
   pub readonly sent: ProofOnly<SpecSet<Packet>> = proof_only(SpecSet()),
+  pub readonly district: ProofOnly<District>,
+  entered: ProofOnly<List<View>>,  // every view that a server has ever been in
+}
+  // Rule 5: servers that are, or ever were, in the same numbered view agree on who is in it.
+  claim every server in @servers { @entered.has(server.membership.view) }
+  claim every one in @entered {
+    every other in @entered { one.number != other.number or one.members == other.members }
+  }
+  claim every method { (old @entered).is_prefix_of(@entered) }
+
+  // Whatever a server has relied on or sent is true.
+  claim is_district(@servers, @district)
+  claim every view in @entered { is_true(:proposed(view), @servers) }
+  claim relies_on_truth(@servers)
+  claim every packet in @sent.keys() {
+    every fact: Fact {
+      if states(packet.from, packet.to, packet.message, fact) { is_true(fact, @servers) }
+    }
+  }
+
+spec fn is_district(servers: [Server], district: District) -> Bool {
+  every at, server in servers {
+    Int(server.membership.me) == at and server.district == district
+  }
+}
+
+spec fn is_true(fact: Fact, servers: [Server]) -> Bool {
+  any server in servers { server.vouches_for(fact) }
+}
+
+spec fn relies_on_truth(servers: [Server]) -> Bool {
+  every server in servers {
+    every fact: Fact {
+      if server.relies_on(fact) { is_true(fact, servers) }
+    }
+  }
 }
 
 pub fn Cluster.new(district: Frozen<District>) -> Cluster {
-  Cluster { servers: server_ids(district.servers.size).map(me => Server(me, district)) }
+  servers = server_ids(district.servers.size).map(me => Server(me, district))
+  Cluster {
+    servers,
+    district: proof_only(district),
+    entered: proof_only(servers.map(server => server.membership.view)),
+  }
 }
 
 // Has a server take one step, and returns what it sends and tells.
@@ -33,8 +78,17 @@ pub fn Cluster.step(edit self, id: ServerId, input: Input) -> Outbox {
   }
 
   @sent = proof_only(@sent.union(SpecSet.of(out.envelopes.map(envelope => envelope.sent_by(id)))))
+  @entered = proof_only(@entered + [@servers[Int(id)].membership.view])
   for event in out.events {
     if event is :ended(_, :committed(commit)) { @commits.push(commit) }
+  }
+
+  prove every one in @entered {
+    every other in @entered {
+      if one.number == other.number { one == other }
+    }
+  } by {
+    views_agree(@servers, @district, one, other)
   }
 
   out

@@ -27,8 +27,44 @@ pub type Membership {
   highest_number: Int,          // the highest view number that it has heard of
   proposal: Proposal? = none,
   patience: List<Int>,  // for each server, the ticks left until it counts as unreachable
+  proposed: ProofOnly<List<View>> = proof_only([]),  // every view that it has led
 }
   claim @view.number <= @accepted.number
+
+  // A leader uses only its own numbers, and none for two different views.
+  claim 0 <= Int(@me) < @patience.size and @highest_number >= 1
+  claim every view in @proposed {
+    1 < view.number <= @highest_number and (view.number - 1).floor_mod(@patience.size) == Int(@me)
+  }
+  claim every one in @proposed {
+    every other in @proposed { one.number != other.number or one == other }
+  }
+  claim if @proposal is some(proposal) { @proposed.has(proposal.view) }
+  claim every method {
+    @me == old @me
+      and @patience.size == old @patience.size
+      and (old @proposed).is_prefix_of(@proposed)
+  }
+
+pub spec fn Membership.server_count(self) -> Int { @patience.size }
+
+pub spec fn Membership.has_proposed(self, view: View) -> Bool {
+  is_first =
+    view.number == 1 and view.members == range_list(0, @patience.size).map(at => ServerId(at))
+  is_first or @proposed.has(view)
+}
+
+pub proof fn one_view_for_each_number(
+  leader: Membership,
+  one: View,
+  rival: Membership,
+  other: View,
+) {
+  require leader.has_proposed(one), rival.has_proposed(other), one.number == other.number
+  require leader.server_count() == rival.server_count()
+  require leader.me != rival.me or identical(leader, rival)
+  claim one == other
+}
 
 // The whole district starts out in view 1.
 pub fn first_view(server_count: Size) -> View {
@@ -36,9 +72,11 @@ pub fn first_view(server_count: Size) -> View {
 }
 
 pub fn Membership.new(me: ServerId, server_count: Size) -> Membership {
+  proved require 0 <= Int(me) < server_count
+
   view = first_view(server_count)
   patience = List.filled(server_count, silence_limit)
-  Membership { me, view, accepted: view, highest_number: view.number, patience }
+  Membership { me, view, accepted: view, highest_number: 1, patience }
 }
 
 // Returns the leader's next view number above `highest`. The servers take turns at the numbers, so
@@ -62,7 +100,10 @@ fn Membership.heartbeats(self, servers: [ServerId]) -> List<Outgoing> {
 
 // Lets one tick pass, and returns what to send. Anything that went unanswered is sent again.
 pub fn Membership.tick(edit self) -> List<Outgoing> {
-  claim @view == old @view
+  claim @view == old @view and @accepted == old @accepted
+  claim every outgoing in result {
+    if outgoing.message is :invite(view) { @has_proposed(view) }
+  }
 
   for edit ticks_left in @patience {
     if ticks_left > 0 { ticks_left -= 1 }
@@ -73,7 +114,9 @@ pub fn Membership.tick(edit self) -> List<Outgoing> {
     @proposal = none
   } else if @needs_new_view(reachable) {
     @highest_number = next_view_number(@highest_number, @me, @patience.size)
-    @proposal = Proposal { view: View { number: @highest_number, members: reachable } }
+    view = View { number: @highest_number, members: reachable }
+    @proposed = proof_only(@proposed + [view])
+    @proposal = Proposal { view }
   }
 
   @heartbeats(server_ids(@patience.size)) + @invitations()
@@ -95,6 +138,8 @@ fn Membership.invitations(self) -> List<Outgoing> {
 pub fn Membership.receive(edit self, from: ServerId, message: Message) -> List<Outgoing> {
   // A server only moves to a later view, and only to one whose invitation it has accepted.
   claim @view == old @view or (@view == old @accepted and @view.number > old @view.number)
+  claim @accepted == old @accepted or message == :invite(@accepted)
+  claim every outgoing in result { outgoing.message is not :invite(_) }
 
   @patience[Int(from)] = silence_limit
   match message {

@@ -3,6 +3,7 @@
 // The network may lose, repeat or reorder any message, so every question is asked again on each
 // tick until it's answered, and it's safe to answer one twice.
 import ./district { Names, RosterId, ServerId }
+import ./facts { Fact, any_states, states }
 import ./membership { View }
 import ./operations { Operation, Outcome, Request, TransactionId }
 import ./replica { Report }
@@ -40,5 +41,12 @@ pub type Event =
 pub data Outbox { envelopes: List<Envelope> = [], events: List<Event> = [] }
 
 pub fn Outbox.send(edit self, to: ServerId, take message: Message) {
+  claim every from: ServerId {
+    every fact: Fact {
+      any_states(from, @envelopes, fact)
+        == (any_states(from, old @envelopes, fact) or states(from, to, message, fact))
+    }
+  }
+
   @envelopes.push(Envelope { to, message })
 }

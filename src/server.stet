@@ -1,6 +1,7 @@
 // The rules that each school server follows. It learns of the others only through messages, and of
 // time only through ticks.
 import ./district { District, ServerId }
+import ./facts { Fact, adds_only, any_states, states }
 import ./membership { Membership }
 import ./messages { HomeMessage, Message, Outbox }
 import ./operations { Outcome, TransactionId }
@@ -8,7 +9,7 @@ import ./store { Store }
 import ./transaction { CopyId, Step, Transaction }
 
 pub type Server {
-  district: Frozen<District>,
+  pub readonly district: Frozen<District>,
   pub readonly membership: Membership,
   pub readonly store: Store,
   pub readonly running: List<Transaction> = [],
@@ -16,14 +17,61 @@ pub type Server {
   // The copies are always in the view that the server has agreed to.
   claim @store.view == @membership.view
   claim every transaction in @running { transaction.district == @district }
+  claim @membership.server_count() == @district.servers.size
+  claim every method {
+    @membership.me == old @membership.me and @district == old @district
+  }
+
+pub spec fn Server.vouches_for(self, fact: Fact) -> Bool {
+  match fact {
+    :proposed(view) => @membership.has_proposed(view)
+  }
+}
+
+pub spec fn Server.relies_on(self, fact: Fact) -> Bool {
+  match fact {
+    :proposed(view) => view == @membership.view or view == @membership.accepted
+  }
+}
+
+// The server takes back nothing that it vouched for. It relies on and sends only what it vouches
+// for, has been told, or was relying on or sending already.
+pub spec fn Server.follows(
+  self,
+  out: Outbox,
+  before: Server,
+  out_before: Outbox,
+  is_told: fn(Fact) -> Bool,
+) -> Bool {
+  me = @membership.me
+  (every fact: Fact {
+    if before.vouches_for(fact) { @vouches_for(fact) }
+  })
+    and every fact: Fact {
+      if @relies_on(fact) or any_states(me, out.envelopes, fact) {
+        @vouches_for(fact)
+          or is_told(fact)
+          or before.relies_on(fact)
+          or any_states(me, out_before.envelopes, fact)
+      }
+    }
+}
 
 pub fn Server.new(me: ServerId, district: Frozen<District>) -> Server {
+  proved require 0 <= Int(me) < district.servers.size
+  claim result.membership.me == me and result.district == district
+  claim every fact: Fact {
+    if result.relies_on(fact) { result.vouches_for(fact) }
+  }
+
   membership = Membership(me, district.servers.size)
   Server { district, membership, store: Store(me, district, membership.view) }
 }
 
 // Starts a transaction here. No other transaction in the district may have the same number.
 pub fn Server.begin(edit self, number: Int, steps: [Step], edit out: Outbox) {
+  claim @follows(out, old self, old out, _ => false)
+
   id = TransactionId { number, home: @membership.me }
   started = Transaction(id, steps, @membership.view, @district)
   send_requests(started, edit out)
@@ -32,6 +80,8 @@ pub fn Server.begin(edit self, number: Int, steps: [Step], edit out: Outbox) {
 }
 
 pub fn Server.tick(edit self, edit out: Outbox) {
+  claim @follows(out, old self, old out, _ => false)
+
   for outgoing in @membership.tick() { out.send(outgoing.to, :membership(outgoing.message)) }
   @store.ask_for_what_is_missing(edit out)
   for edit running in @running {
@@ -43,6 +93,8 @@ pub fn Server.tick(edit self, edit out: Outbox) {
 }
 
 pub fn Server.receive(edit self, from: ServerId, message: Message, edit out: Outbox) {
+  claim @follows(out, old self, old out, fact => states(from, @membership.me, message, fact))
+
   match message {
     :membership(news) => @follow_view(from, news, edit out)
     :for_copy(roster, request) => @store.receive(from, roster, request, edit out)
@@ -54,6 +106,13 @@ pub fn Server.receive(edit self, from: ServerId, message: Message, edit out: Out
 }
 
 fn Server.follow_view(edit self, from: ServerId, news: membership.Message, edit out: Outbox) {
+  claim @follows(
+    out,
+    old self,
+    old out,
+    fact => states(from, @membership.me, :membership(news), fact),
+  )
+
   replies = @membership.receive(from, news)
   for outgoing in replies { out.send(outgoing.to, :membership(outgoing.message)) }
   if @membership.view.number == @store.view.number { return }
@@ -71,6 +130,13 @@ fn Server.advance(
   answer: HomeMessage,
   edit out: Outbox,
 ) {
+  claim @follows(
+    out,
+    old self,
+    old out,
+    fact => states(from, @membership.me, :for_home(id, answer), fact),
+  )
+
   edit running = @running.first_where(candidate => candidate.id == id) else return
   match answer {
     :done(position, operation) => if running.acknowledge(from, position, operation, @district) {
@@ -85,6 +151,10 @@ fn Server.advance(
 
 // Asks each copy that the transaction is still waiting for.
 fn send_requests(running: Transaction, edit out: Outbox) {
+  claim every from: ServerId {
+    adds_only(from, out.envelopes, old out.envelopes, _ => false)
+  }
+
   match running.phase {
     :performing(request, awaiting) => for server in awaiting {
       out.send(server, :for_copy(request.roster, :perform(request)))
@@ -98,6 +168,8 @@ fn send_requests(running: Transaction, edit out: Outbox) {
 
 // The outcome is sent just once. A copy that misses it will ask, so it's kept in the store.
 fn Server.announce_endings(edit self, edit out: Outbox) {
+  claim @follows(out, old self, old out, _ => false)
+
   for running in @running {
     :ended(ending) = running.phase else continue
     outcome = if ending is :committed(_) { Outcome.committed } else { Outcome.aborted }

@@ -1,5 +1,6 @@
 // All of one server's copies, and the messages that they send and answer.
 import ./district { District, RosterId, ServerId }
+import ./facts { adds_only }
 import ./membership { View }
 import ./messages { CopyMessage, Outbox }
 import ./operations { Outcome, Request, TransactionId }
@@ -28,6 +29,9 @@ pub fn Store.new(me: ServerId, district: District, view: View) -> Store {
 
 pub fn Store.enter(edit self, view: View, edit out: Outbox) {
   claim @view == view
+  claim every sender: ServerId {
+    adds_only(sender, out.envelopes, old out.envelopes, _ => false)
+  }
 
   @view = view
   for roster, edit replica in @replicas {
@@ -40,6 +44,10 @@ pub fn Store.enter(edit self, view: View, edit out: Outbox) {
 
 // Has each copy ask for the reports and the outcomes that it's waiting for.
 pub fn Store.ask_for_what_is_missing(self, edit out: Outbox) {
+  claim every sender: ServerId {
+    adds_only(sender, out.envelopes, old out.envelopes, _ => false)
+  }
+
   for roster, replica in @replicas {
     for server in replica.awaited_reports() {
       out.send(server, :for_copy(roster, :ask_report(@view.number)))
@@ -70,6 +78,9 @@ pub fn Store.receive(
   edit out: Outbox,
 ) {
   claim @view == old @view
+  claim every sender: ServerId {
+    adds_only(sender, out.envelopes, old out.envelopes, _ => false)
+  }
 
   edit replica = @replicas.get(roster) else panic("only a roster's holders get messages about it")
   match message {

@@ -1,0 +1,15 @@
+// Why two servers never differ on who is in a numbered view.
+part of cluster
+
+proof fn views_agree(servers: [Server], district: District, one: View, other: View) {
+  require is_district(servers, district)
+  require is_true(:proposed(one), servers), is_true(:proposed(other), servers)
+  require one.number == other.number
+  claim one == other
+
+  if servers.first_where(server => server.vouches_for(:proposed(one))) is some(leader) {
+    if servers.first_where(server => server.vouches_for(:proposed(other))) is some(rival) {
+      membership.one_view_for_each_number(leader.membership, one, rival.membership, other)
+    }
+  }
+}
