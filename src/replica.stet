@@ -26,6 +26,31 @@ pub data StagedWrite {
   is_prepared: Bool = false,
 }
 
+// What a copy remembers for the proofs. None of it is kept when the program runs.
+pub spec data Diary {
+  refreshes: SpecMap<Int, Refresh> = SpecMap(),  // by the view's number
+  writes: SpecMap<TransactionId, Write> = SpecMap(),
+  outcomes: SpecMap<TransactionId, Outcome> = SpecMap(),  // the first that it had for each
+}
+
+// How a copy became usable in a view, and the version that it had then.
+pub data Refresh { members: List<ServerId>, reports: List<Report>, version: Int }
+
+// The last write that a transaction staged here, and the version that it would replace.
+pub data Write { staged: StagedWrite, base_version: Int }
+
+spec fn Diary.with_write(self, staged: StagedWrite, base_version: Int) -> Diary {
+  Diary { ..self, writes: @writes.with_entry(staged.transaction, Write { staged, base_version }) }
+}
+
+spec fn Diary.with_outcome(self, id: TransactionId, outcome: Outcome) -> Diary {
+  if @outcomes.has(id) {
+    self
+  } else {
+    Diary { ..self, outcomes: @outcomes.with_entry(id, outcome) }
+  }
+}
+
 pub type Answer = done(Operation) | not_ready | locked_by(List<TransactionId>)
 
 pub type Replica {
@@ -37,6 +62,7 @@ pub type Replica {
   pub readonly reports: List<Report> = [],
   pub readonly readers: List<TransactionId> = [],
   pub readonly staged: StagedWrite? = none,
+  pub readonly diary: ProofOnly<Diary> = proof_only(Diary {}),
 }
   // Rule 1: a copy is usable only in a view that holds a majority of the roster's votes.
   claim (@status != :no_majority) == outvotes_the_rest(@view.members, @roster.holders)
@@ -69,6 +95,43 @@ pub type Replica {
       and if old @staged is some(write) { @staged?.transaction == write.transaction }
   }
 
+  // Each refresh heard from all of the copies in a majority, and took the newest.
+  claim @content.version >= 0 and (@content.version > 0 or @content.names == @roster.initial)
+  claim if @status == :usable {
+    @diary.refreshes.get(@view.number) is some(refresh) and refresh.version <= @content.version
+  }
+  claim every number, refresh in @diary.refreshes {
+    (number < @view.number or (number == @view.number and @status == :usable))
+      and outvotes_the_rest(refresh.members, @roster.holders)
+      and every holder in @roster.holders {
+        if refresh.members.has(holder.server) {
+          any report in refresh.reports {
+            report.server == holder.server
+              and report.view_number == number
+              and report.content.version <= refresh.version
+          }
+        }
+      }
+  }
+
+  // A write builds on its view's refresh. It stays staged until it has an outcome, and if that's a
+  // commit, the copy is newer from then on.
+  claim if @staged is some(staged) {
+    @diary.writes.get(staged.transaction) == Write { staged, base_version: @content.version }
+      and not @diary.outcomes.has(staged.transaction)
+      and (staged.is_prepared or @status == :usable)
+  }
+  claim every id, write in @diary.writes {
+    write.staged.transaction == id
+      and @diary.refreshes.get(write.staged.view_number) is some(refresh)
+      and refresh.version <= write.base_version
+      and match @diary.outcomes.get(id) {
+        none => @staged == write.staged
+        some(:committed) => write.base_version < @content.version
+        some(:aborted) => true
+      }
+  }
+
 fn status_on_entering(view: View, roster: Roster) -> Status {
   if roster.has_majority(view.members) { :refreshing } else { :no_majority }
 }
@@ -81,15 +144,19 @@ pub fn Replica.new(server: ServerId, roster: Roster, view: View) -> Replica {
 // Returns the transaction whose write this drops, if any. That one can no longer get this copy's
 // vote, so it's as good as aborted.
 pub fn Replica.enter(edit self, view: View) -> ignorable TransactionId? {
+  proved require view.number > @view.number
   claim @view == view and @status != :usable and @content == old @content
   claim if (old self).is_prepared() { @staged == old @staged and result is none }
 
+  is_prepared = @is_prepared()
   @view = view
   @status = status_on_entering(view, @roster)
   @reports.clear()
   @readers.clear()
-  if @is_prepared() { return none }
-  @staged.take()?.transaction
+  if is_prepared { return none }
+  dropped = try @staged.take()
+  @diary = proof_only(@diary.with_outcome(dropped.transaction, :aborted))
+  dropped.transaction
 }
 
 pub fn Replica.is_prepared(self) -> Bool { @staged is some(write) and write.is_prepared }
@@ -136,6 +203,9 @@ pub fn Replica.refresh_from(edit self, report: Report) {
   @reports.push(report)
   if @roster.holders_in(@view.members).all(server => has_report(@reports, server)) {
     @status = :usable
+    spec refresh = Refresh { members: @view.members, reports: @reports, version: @content.version }
+    @diary =
+      proof_only(Diary { ..@diary, refreshes: @diary.refreshes.with_entry(@view.number, refresh) })
   }
 }
 
@@ -145,6 +215,7 @@ pub fn Replica.lock_holders(self) -> List<TransactionId> {
 
 // Reads the copy or stages a write. A request may be repeated, or overtaken by a later one.
 pub fn Replica.perform(edit self, request: Request) -> Answer {
+  proved require not @diary.outcomes.has(request.transaction)
   claim @view == old @view and @content == old @content and @status == old @status
   claim if (old self).is_prepared() { @staged == old @staged }
 
@@ -167,12 +238,15 @@ pub fn Replica.perform(edit self, request: Request) -> Answer {
       and if request.action is :read {
         @readers.has(request.transaction)
       } else {
-        @staged?.transaction == request.transaction
+        @staged is some(write)
+          and write.transaction == request.transaction
+          and write.position >= request.position
       }
   }
 
   claim if result is :locked_by(_) {
     (@staged is some(write) and write.transaction != request.transaction)
+      or (request.action is :write(_) and @is_prepared())
       or (request.action is :write(_) and @readers.any(reader => reader != request.transaction))
   }
 
@@ -191,9 +265,13 @@ pub fn Replica.perform(edit self, request: Request) -> Answer {
     }
     :write(names) => {
       Request { transaction, position, .. } = request
-      is_repeat = @staged is some(write) and (write.is_prepared or write.position >= position)
+      is_repeat = @staged is some(write) and write.position >= position
       if not is_repeat {
-        @staged = StagedWrite { transaction, view_number, position, names }
+        // A vote is for the write as it stood, so that can't change now.
+        if @is_prepared() { return :locked_by([transaction]) }
+        staged = StagedWrite { transaction, view_number, position, names }
+        @diary = proof_only(@diary.with_write(staged, @content.version))
+        @staged = staged
       }
 
       :done(Operation { view_number, roster: request.roster, kind: :write, names })
@@ -210,6 +288,7 @@ pub fn Replica.prepare(edit self, transaction: TransactionId) -> Bool {
   edit write = @staged else return false
   if write.transaction != transaction { return false }
   write.is_prepared = true
+  @diary = proof_only(@diary.with_write(write, @content.version))
   true
 }
 
@@ -230,6 +309,7 @@ pub fn Replica.finish(edit self, transaction: TransactionId, outcome: Outcome) {
     @content == old @content
   }
 
+  @diary = proof_only(@diary.with_outcome(transaction, outcome))
   @readers.retain(reader => reader != transaction)
   write = @staged else return
   if write.transaction != transaction { return }

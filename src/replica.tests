@@ -99,6 +99,15 @@ test "a late write doesn't undo the transaction's next one" {
   expect replica.names_read_by(first) == ["Cy"]
 }
 
+test "a copy that has voted answers its write again, but takes no further one" {
+  var replica = usable_copy()
+  _ = replica.perform(request(first, :write(["Bo"])))
+  expect replica.prepare(first)
+  expect replica.perform(request(first, :write(["Bo"]))) is :done(_)
+  expect replica.perform(request(first, :write(["Cy"]), position: 1)) == :locked_by([first])
+  expect replica.names_read_by(first) == ["Bo"]
+}
+
 test "a new view drops a write that isn't prepared, and then it can't be" {
   var replica = usable_copy()
   _ = replica.perform(request(first, :write(["Bo"])))

@@ -14,6 +14,11 @@ pub type Store {
   // No copy stays behind in an earlier view.
   claim every _, replica in @replicas { replica.view == @view }
 
+  // The store knows of every transaction that a copy is done with, and so never runs one again.
+  claim every _, replica in @replicas {
+    every id, _ in replica.diary.outcomes { @outcomes.has(id) }
+  }
+
 pub fn Store.new(me: ServerId, district: District, view: View) -> Store {
   claim result.view == view
 
@@ -28,6 +33,7 @@ pub fn Store.new(me: ServerId, district: District, view: View) -> Store {
 }
 
 pub fn Store.enter(edit self, view: View, edit out: Outbox) {
+  proved require view.number > @view.number
   claim @view == view
   claim every sender: ServerId {
     adds_only(sender, out.envelopes, old out.envelopes, _ => false)
@@ -116,7 +122,8 @@ pub fn Store.receive(
 // A request that has to wait gets no answer, and its home sends it again. So that two transactions
 // never wait for each other, the one with the higher number is told to give way ("wound-wait").
 fn perform(edit replica: Replica, request: Request, edit out: Outbox) {
-  claim replica.view == old replica.view
+  proved require not replica.diary.outcomes.has(request.transaction)
+  claim replica.view == old replica.view and replica.diary.outcomes == old replica.diary.outcomes
 
   asker = request.transaction
   match replica.perform(request) {
