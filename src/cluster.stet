@@ -1,6 +1,6 @@
 // All of a district's servers together. Whoever drives them chooses when each ticks and what
 // arrives, and may lose, repeat or reorder any message, but can't make one up.
-part proofs/views
+part proofs/steps, proofs/views
 
 import ./district { District, ServerId, server_ids }
 import ./facts { Fact, states }
@@ -69,6 +69,7 @@ pub fn Cluster.step(edit self, id: ServerId, input: Input) -> Outbox {
   claim @sent
     == (old @sent).union(SpecSet.of(result.envelopes.map(envelope => envelope.sent_by(id))))
 
+  spec before = @servers
   var out = Outbox {}
   edit server = @servers[Int(id)]
   match input {
@@ -77,6 +78,7 @@ pub fn Cluster.step(edit self, id: ServerId, input: Input) -> Outbox {
     :receive(from, message) => server.receive(from, message, edit out)
   }
 
+  proof step_keeps_truth(before, @servers, id, input, out)
   @sent = proof_only(@sent.union(SpecSet.of(out.envelopes.map(envelope => envelope.sent_by(id)))))
   @entered = proof_only(@entered + [@servers[Int(id)].membership.view])
   for event in out.events {

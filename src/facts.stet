@@ -7,13 +7,24 @@
 import ./district { ServerId }
 import ./membership { View }
 import ./messages { Envelope, Message }
+import ./operations { Commit, Outcome, Request, TransactionId }
+import ./transaction { CopyId }
 
-// A view is proposed by the one leader that may use its number.
-pub spec type Fact = proposed(View)
+pub spec type Fact =
+  | proposed(View)                // by the one leader that may use its number
+  | requested(ServerId, Request)  // of that server, by the transaction's home
+  | voted(CopyId, TransactionId)
+  | committed(Commit)
+  | ended(TransactionId, Outcome)  // or, for an abort, can no longer commit
 
-pub spec fn states(_from: ServerId, _to: ServerId, message: Message, fact: Fact) -> Bool {
+pub spec fn states(from: ServerId, to: ServerId, message: Message, fact: Fact) -> Bool {
   match message {
     :membership(:invite(view)) => fact == :proposed(view)
+    // No server can vouch for everything, so none sends a request to another roster's copy.
+    :for_copy(roster, :perform(request)) =>
+      roster != request.roster or fact == :requested(to, request)
+    :for_copy(_, :outcome(id, outcome)) => fact == :ended(id, outcome)
+    :for_home(id, :vote(roster)) => fact == :voted(CopyId { server: from, roster }, id)
     else => false
   }
 }

@@ -6,9 +6,11 @@
 // Transactions lock a copy until they end. A write is staged, then prepared, which is a vote to
 // commit, and only then applied. A new view frees every lock but a prepared write's, since that may
 // have committed elsewhere. Such a copy is in doubt, and holds up the refresh until it finds out.
-import ./district { Names, Roster, ServerId, outvotes_the_rest }
+import ./district { Names, Roster, RosterId, ServerId, outvotes_the_rest }
+import ./facts { Fact }
 import ./membership { View }
 import ./operations { Operation, Outcome, Request, TransactionId }
+import ./transaction { CopyId }
 
 // The version is the number of committed transactions that have written the roster.
 pub data Content { version: Int, names: Names }
@@ -131,6 +133,55 @@ pub type Replica {
         some(:aborted) => true
       }
   }
+  claim every method { @server == old @server and @roster == old @roster }
+
+pub spec fn Replica.vouches_for(self, roster: RosterId, fact: Fact) -> Bool {
+  me = CopyId { server: @server, roster }
+  match fact {
+    :voted(voter, id) =>
+      voter == me and @diary.writes.get(id) is some(write) and write.staged.is_prepared
+    // Its write is gone, and it never voted, so the transaction can't commit.
+    :ended(id, :aborted) => @diary.outcomes.has(id)
+      and @diary.writes.get(id) is some(write)
+      and not write.staged.is_prepared
+    else => false
+  }
+}
+
+pub spec fn Replica.relies_on(self, roster: RosterId, fact: Fact) -> Bool {
+  match fact {
+    :requested(server, request) => server == @server
+      and @diary.writes.get(request.transaction) is some(write)
+      and request == write.staged.request(roster)
+    :ended(id, outcome) => @diary.outcomes.get(id) == outcome
+    else => false
+  }
+}
+
+pub spec fn StagedWrite.request(self, roster: RosterId) -> Request {
+  Request {
+    transaction: @transaction,
+    view_number: @view_number,
+    position: @position,
+    roster,
+    action: :write(@names),
+  }
+}
+
+// The copy takes back nothing, and comes to rely only on what it vouches for or is told.
+pub spec fn Replica.follows(
+  self,
+  before: Replica,
+  roster: RosterId,
+  is_told: fn(Fact) -> Bool,
+) -> Bool {
+  every fact: Fact {
+    (if before.vouches_for(roster, fact) { @vouches_for(roster, fact) })
+      and if @relies_on(roster, fact) {
+        before.relies_on(roster, fact) or @vouches_for(roster, fact) or is_told(fact)
+      }
+  }
+}
 
 fn status_on_entering(view: View, roster: Roster) -> Status {
   if roster.has_majority(view.members) { :refreshing } else { :no_majority }
@@ -145,6 +196,11 @@ pub fn Replica.new(server: ServerId, roster: Roster, view: View) -> Replica {
 // vote, so it's as good as aborted.
 pub fn Replica.enter(edit self, view: View) -> ignorable TransactionId? {
   proved require view.number > @view.number
+  claim every roster: RosterId { @follows(old self, roster, _ => false) }
+  claim if result is some(id) {
+    every roster: RosterId { @vouches_for(roster, :ended(id, :aborted)) }
+  }
+
   claim @view == view and @status != :usable and @content == old @content
   claim if (old self).is_prepared() { @staged == old @staged and result is none }
 
@@ -190,6 +246,7 @@ pub fn Replica.report(self, view_number: Int) -> Report? {
 }
 
 pub fn Replica.refresh_from(edit self, report: Report) {
+  claim every roster: RosterId { @follows(old self, roster, _ => false) }
   claim @view == old @view and @staged == old @staged
 
   // A refresh never invents a roster, or goes back to an older one.
@@ -216,6 +273,14 @@ pub fn Replica.lock_holders(self) -> List<TransactionId> {
 // Reads the copy or stages a write. A request may be repeated, or overtaken by a later one.
 pub fn Replica.perform(edit self, request: Request) -> Answer {
   proved require not @diary.outcomes.has(request.transaction)
+  claim every roster: RosterId {
+    @follows(
+      old self,
+      roster,
+      fact => roster != request.roster or fact == :requested(@server, request),
+    )
+  }
+
   claim @view == old @view and @content == old @content and @status == old @status
   claim if (old self).is_prepared() { @staged == old @staged }
 
@@ -281,6 +346,7 @@ pub fn Replica.perform(edit self, request: Request) -> Answer {
 
 // Returns whether this copy votes to commit the transaction.
 pub fn Replica.prepare(edit self, transaction: TransactionId) -> Bool {
+  claim every roster: RosterId { @follows(old self, roster, _ => false) }
   claim @view == old @view and @content == old @content
   claim result
     == (@staged is some(write) and write.transaction == transaction and write.is_prepared)
@@ -294,6 +360,10 @@ pub fn Replica.prepare(edit self, transaction: TransactionId) -> Bool {
 
 // Frees the transaction's locks, and applies its write if it committed.
 pub fn Replica.finish(edit self, transaction: TransactionId, outcome: Outcome) {
+  claim every roster: RosterId {
+    @follows(old self, roster, fact => fact == :ended(transaction, outcome))
+  }
+
   claim @view == old @view
   claim if old @staged?.transaction != transaction { @staged == old @staged }
   claim @staged?.transaction != transaction

@@ -13,25 +13,49 @@ pub type Server {
   pub readonly membership: Membership,
   pub readonly store: Store,
   pub readonly running: List<Transaction> = [],
+  pub readonly finished: ProofOnly<List<Transaction>> = proof_only([]),
 }
   // The copies are always in the view that the server has agreed to.
   claim @store.view == @membership.view
-  claim every transaction in @running { transaction.district == @district }
+  claim @store.me == @membership.me and @store.district == @district
+
+  // Each transaction is run just once, here, and stays as it was when it ended.
+  claim every transaction in @running {
+    transaction.district == @district and transaction.id.home == @membership.me
+  }
+  claim every transaction in @finished {
+    transaction.district == @district
+      and transaction.id.home == @membership.me
+      and transaction.phase is :ended(_)
+      and @store.outcome_of(transaction.id) is not none
+  }
+  claim every at in 0..@running.size {
+    every earlier in 0..at { @running[earlier].id != @running[at].id }
+  }
+  claim every done in @finished {
+    (every other in @running { other.id != done.id })
+      and every other in @finished { other.id != done.id or identical(other, done) }
+  }
   claim @membership.server_count() == @district.servers.size
   claim every method {
     @membership.me == old @membership.me and @district == old @district
   }
 
 pub spec fn Server.vouches_for(self, fact: Fact) -> Bool {
-  match fact {
-    :proposed(view) => @membership.has_proposed(view)
-  }
+  opaque
+  (fact is :proposed(view) and @membership.has_proposed(view))
+    or @store.vouches_for(fact)
+    or (any transaction in @running { transaction.vouches_for(fact) })
+    or any transaction in @finished { transaction.vouches_for(fact) }
 }
 
 pub spec fn Server.relies_on(self, fact: Fact) -> Bool {
-  match fact {
-    :proposed(view) => view == @membership.view or view == @membership.accepted
-  }
+  opaque
+  fact == :proposed(@membership.view)
+    or fact == :proposed(@membership.accepted)
+    or @store.relies_on(fact)
+    or (any transaction in @running { transaction.relies_on(fact) })
+    or any transaction in @finished { transaction.relies_on(fact) }
 }
 
 // The server takes back nothing that it vouched for. It relies on and sends only what it vouches
@@ -73,6 +97,9 @@ pub fn Server.begin(edit self, number: Int, steps: [Step], edit out: Outbox) {
   claim @follows(out, old self, old out, _ => false)
 
   id = TransactionId { number, home: @membership.me }
+  is_repeat = @store.outcome_of(id) is not none or @running.any(other => other.id == id)
+  if is_repeat { panic("two transactions have the same number") }
+
   started = Transaction(id, steps, @membership.view, @district)
   send_requests(started, edit out)
   @running.push(started)
@@ -152,7 +179,7 @@ fn Server.advance(
 // Asks each copy that the transaction is still waiting for.
 fn send_requests(running: Transaction, edit out: Outbox) {
   claim every from: ServerId {
-    adds_only(from, out.envelopes, old out.envelopes, _ => false)
+    adds_only(from, out.envelopes, old out.envelopes, fact => running.vouches_for(fact))
   }
 
   match running.phase {
@@ -181,5 +208,6 @@ fn Server.announce_endings(edit self, edit out: Outbox) {
     out.events.push(:ended(running.id, ending))
   }
 
+  @finished = proof_only(@finished + @running.filter(running => running.phase is :ended(_)))
   @running.retain(running => running.phase is not :ended(_))
 }

@@ -1,6 +1,6 @@
 // All of one server's copies, and the messages that they send and answer.
 import ./district { District, RosterId, ServerId }
-import ./facts { adds_only }
+import ./facts { Fact, adds_only, states }
 import ./membership { View }
 import ./messages { CopyMessage, Outbox }
 import ./operations { Outcome, Request, TransactionId }
@@ -10,7 +10,18 @@ pub type Store {
   pub readonly view: View,
   pub readonly replicas: Map<RosterId, Replica>,
   outcomes: Map<TransactionId, Outcome> = Map(),  // of every transaction that's known to have ended
+  pub readonly me: ProofOnly<ServerId>,
+  pub readonly district: ProofOnly<District>,
 }
+  claim every id, replica in @replicas {
+    replica.server == @me and @district.rosters.get(Int(id)) == replica.roster
+  }
+  claim every method {
+    @me == old @me
+      and @district == old @district
+      and every id, _ in old @outcomes { @outcomes.has(id) }
+  }
+
   // No copy stays behind in an earlier view.
   claim every _, replica in @replicas { replica.view == @view }
 
@@ -19,8 +30,27 @@ pub type Store {
     every id, _ in replica.diary.outcomes { @outcomes.has(id) }
   }
 
+pub spec fn Store.vouches_for(self, fact: Fact) -> Bool {
+  any roster, replica in @replicas { replica.vouches_for(roster, fact) }
+}
+
+pub spec fn Store.relies_on(self, fact: Fact) -> Bool {
+  (fact is :ended(id, outcome) and @outcomes.get(id) == outcome)
+    or any roster, replica in @replicas { replica.relies_on(roster, fact) }
+}
+
+pub spec fn Store.follows(self, before: Store, is_told: fn(Fact) -> Bool) -> Bool {
+  every fact: Fact {
+    (if before.vouches_for(fact) { @vouches_for(fact) })
+      and if @relies_on(fact) {
+        before.relies_on(fact) or @vouches_for(fact) or is_told(fact)
+      }
+  }
+}
+
 pub fn Store.new(me: ServerId, district: District, view: View) -> Store {
-  claim result.view == view
+  claim result.view == view and result.me == me and result.district == district
+  claim every fact: Fact { not result.relies_on(fact) }
 
   var replicas = Map<RosterId, Replica>()
   for index, roster in district.rosters {
@@ -29,15 +59,14 @@ pub fn Store.new(me: ServerId, district: District, view: View) -> Store {
     }
   }
 
-  Store { view, replicas }
+  Store { view, replicas, me: proof_only(me), district: proof_only(district) }
 }
 
 pub fn Store.enter(edit self, view: View, edit out: Outbox) {
   proved require view.number > @view.number
   claim @view == view
-  claim every sender: ServerId {
-    adds_only(sender, out.envelopes, old out.envelopes, _ => false)
-  }
+  claim @follows(old self, _ => false)
+  claim adds_only(@me, out.envelopes, old out.envelopes, _ => false)
 
   @view = view
   for roster, edit replica in @replicas {
@@ -50,9 +79,7 @@ pub fn Store.enter(edit self, view: View, edit out: Outbox) {
 
 // Has each copy ask for the reports and the outcomes that it's waiting for.
 pub fn Store.ask_for_what_is_missing(self, edit out: Outbox) {
-  claim every sender: ServerId {
-    adds_only(sender, out.envelopes, old out.envelopes, _ => false)
-  }
+  claim adds_only(@me, out.envelopes, old out.envelopes, _ => false)
 
   for roster, replica in @replicas {
     for server in replica.awaited_reports() {
@@ -72,6 +99,9 @@ pub fn Store.outcome_of(self, transaction: TransactionId) -> Outcome? { @outcome
 
 pub fn Store.record(edit self, transaction: TransactionId, outcome: Outcome) {
   claim @view == old @view
+    and identical(@replicas, old @replicas)
+    and @outcome_of(transaction) == outcome
+  claim @follows(old self, fact => fact == :ended(transaction, outcome))
 
   @outcomes[transaction] = outcome
 }
@@ -84,9 +114,8 @@ pub fn Store.receive(
   edit out: Outbox,
 ) {
   claim @view == old @view
-  claim every sender: ServerId {
-    adds_only(sender, out.envelopes, old out.envelopes, _ => false)
-  }
+  claim @follows(old self, fact => states(from, @me, :for_copy(roster, message), fact))
+  claim adds_only(@me, out.envelopes, old out.envelopes, fact => @vouches_for(fact))
 
   edit replica = @replicas.get(roster) else panic("only a roster's holders get messages about it")
   match message {
@@ -124,6 +153,21 @@ pub fn Store.receive(
 fn perform(edit replica: Replica, request: Request, edit out: Outbox) {
   proved require not replica.diary.outcomes.has(request.transaction)
   claim replica.view == old replica.view and replica.diary.outcomes == old replica.diary.outcomes
+  claim replica.server == old replica.server and replica.roster == old replica.roster
+  claim every roster: RosterId {
+    replica.follows(
+      old replica,
+      roster,
+      fact => roster != request.roster or fact == :requested(replica.server, request),
+    )
+  }
+
+  claim adds_only(
+    replica.server,
+    out.envelopes,
+    old out.envelopes,
+    fact => replica.vouches_for(request.roster, fact),
+  )
 
   asker = request.transaction
   match replica.perform(request) {

@@ -3,6 +3,7 @@
 // It takes one step at a time, reading one copy or writing every copy in the view. Then it asks the
 // copies that it wrote for their votes, and commits once it has them all.
 import ./district { District, Names, Roster, RosterId, ServerId, outvotes_the_rest }
+import ./facts { Fact }
 import ./membership { View }
 import ./operations { Action, Commit, Operation, Request, TransactionId }
 
@@ -28,9 +29,9 @@ pub type Transaction {
   pub readonly view: View,
   pub readonly phase: Phase,
   pub readonly locked: List<CopyId> = [],  // every copy that it has sent a request to
-  written: List<CopyId> = [],
+  pub readonly written: List<CopyId> = [],
   steps_left: List<Step>,  // in reverse, so that the current step is the last
-  operations: List<Operation> = [],
+  pub readonly operations: List<Operation> = [],
   idle_ticks: Int = 0,
   pub readonly district: ProofOnly<District>,
 
@@ -59,6 +60,7 @@ pub type Transaction {
     request.transaction == @id
       and request.view_number == @view.number
       and request.position == @operations.size
+      and (every server in awaiting { @view.members.has(server) })
       and outvotes_the_rest(@view.members, @district.holders_of(request.roster))
       and if request.action is :write(_) {
         every holder in @district.holders_of(request.roster) {
@@ -82,6 +84,49 @@ pub type Transaction {
   }
   claim every method except [acknowledge] { @answers == old @answers }
   claim every method except [count_vote] { @votes == old @votes }
+  claim every method {
+    @id == old @id and @view == old @view and @district == old @district
+  }
+
+pub spec fn Transaction.commit(self) -> Commit? {
+  if @phase is :ended(:committed(commit)) { commit } else { none }
+}
+
+// The request is the current one, or was carried out, or else the transaction has aborted.
+pub spec fn Transaction.has_made(self, request: Request) -> Bool {
+  is_current = @phase is :performing(current, awaiting) and current == request and awaiting != []
+  is_done = @operations.get(request.position) is some(operation) and operation.answers(request)
+  request.transaction == @id
+    and request.view_number == @view.number
+    and (is_current or is_done or @phase is :ended(:aborted(_)))
+}
+
+pub spec fn Transaction.vouches_for(self, fact: Fact) -> Bool {
+  match fact {
+    :requested(server, request) => @view.members.has(server) and @has_made(request)
+    :committed(commit) => @commit() == commit
+    :ended(id, outcome) => id == @id
+      and @phase is :ended(ending)
+      and (outcome == :committed) == (ending is :committed(_))
+    else => false
+  }
+}
+
+pub spec fn Transaction.relies_on(self, fact: Fact) -> Bool {
+  match fact {
+    :proposed(view) => view == @view
+    :voted(voter, id) => id == @id and @votes.has(voter)
+    else => false
+  }
+}
+
+// The transaction takes back nothing, and comes to rely only on what it's told.
+pub spec fn Transaction.follows(self, before: Transaction, is_told: fn(Fact) -> Bool) -> Bool {
+  every fact: Fact {
+    (if before.vouches_for(fact) { @vouches_for(fact) })
+      and if @relies_on(fact) { before.relies_on(fact) or is_told(fact) }
+  }
+}
 
 pub fn Transaction.new(
   id: TransactionId,
@@ -89,6 +134,9 @@ pub fn Transaction.new(
   view: View,
   district: District,
 ) -> Transaction {
+  claim result.id == id and result.district == district
+  claim every fact: Fact { result.relies_on(fact) == (fact == :proposed(view)) }
+
   var transaction = Transaction {
     id,
     view,
@@ -154,6 +202,8 @@ pub fn Transaction.acknowledge(
 ) -> Bool {
   proved require district == @district
 
+  claim @follows(old self, _ => false)
+
   // An answer from another view never counts, even as one of a write's several.
   claim if operation.view_number != old @view.number { self == old self }
   claim @answers == old @answers or @answers == (old @answers).with_key((from, position))
@@ -192,6 +242,7 @@ pub fn Transaction.count_vote(edit self, voter: CopyId) {
   }
 
   claim @votes == (old @votes).with_key(voter)
+  claim @follows(old self, fact => fact == :voted(voter, @id))
 
   @votes = proof_only(@votes.with_key(voter))
   if @phase is :voting(awaiting) { @await_votes(awaiting.filter(other => other != voter)) }
@@ -208,12 +259,15 @@ fn Transaction.await_votes(edit self, take awaiting: List<CopyId>) {
 }
 
 pub fn Transaction.abort(edit self, reason: AbortReason) {
+  claim @follows(old self, _ => false)
   claim if old @phase is :ended(_) { @phase == old @phase } else { @phase is :ended(:aborted(_)) }
 
   if @phase is not :ended(_) { @phase = :ended(:aborted(reason)) }
 }
 
 pub fn Transaction.tick(edit self) {
+  claim @follows(old self, _ => false) and @commit() == (old self).commit()
+
   @idle_ticks += 1
   if @idle_ticks >= idle_limit { @abort(:timed_out) }
 }
