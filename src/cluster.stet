@@ -1,14 +1,15 @@
 // All of a district's servers together. Whoever drives them chooses when each ticks and what
 // arrives, and may lose, repeat or reorder any message, but can't make one up.
-part proofs/steps, proofs/views
+part proofs/steps, proofs/views, proofs/outcomes
 
 import ./district { District, ServerId, server_ids }
 import ./facts { Fact, states }
 import ./membership { View }
-import ./messages { Message, Outbox, Packet }
-import ./operations { Commit }
+import ./messages { Message, Outbox, Packet, commits_in }
+import ./operations { Commit, TransactionId }
+import ./replica { Replica }
 import ./server { Server }
-import ./transaction { Step }
+import ./transaction { CopyId, Step, Transaction }
 
 pub type Input = begin(number: Int, List<Step>) | tick | receive(from: ServerId, Message)
 
@@ -26,6 +27,13 @@ pub type Cluster {
   }
   claim every method { (old @entered).is_prefix_of(@entered) }
 
+  // The commits are just those that homes have made, each once. A copy applies a transaction's
+  // write only if it's one of them, and drops the write only if it isn't.
+  claim lists_commits(@commits, @servers)
+  claim every server in @servers { server.has_announced_all() }
+  claim has_right_outcomes(@servers, @commits)
+  claim every method { (old @commits).is_prefix_of(@commits) }
+
   // Whatever a server has relied on or sent is true.
   claim is_district(@servers, @district)
   claim every view in @entered { is_true(:proposed(view), @servers) }
@@ -35,6 +43,21 @@ pub type Cluster {
       if states(packet.from, packet.to, packet.message, fact) { is_true(fact, @servers) }
     }
   }
+
+spec fn replica_at(servers: [Server], at: CopyId) -> Replica? {
+  server = try servers.get(Int(at.server))
+  server.store.replicas.get(at.roster)
+}
+
+spec fn has_right_outcomes(servers: [Server], commits: [Commit]) -> Bool {
+  every at: CopyId {
+    every id: TransactionId {
+      if replica_at(servers, at)?.diary.outcomes.get(id) is some(outcome) {
+        (outcome == :committed) == commits.any(commit => commit.transaction == id)
+      }
+    }
+  }
+}
 
 spec fn is_district(servers: [Server], district: District) -> Bool {
   every at, server in servers {
@@ -56,6 +79,7 @@ spec fn relies_on_truth(servers: [Server]) -> Bool {
 
 pub fn Cluster.new(district: Frozen<District>) -> Cluster {
   servers = server_ids(district.servers.size).map(me => Server(me, district))
+  proof outcomes_agree(servers, district, [])
   Cluster {
     servers,
     district: proof_only(district),
@@ -85,6 +109,9 @@ pub fn Cluster.step(edit self, id: ServerId, input: Input) -> Outbox {
     if event is :ended(_, :committed(commit)) { @commits.push(commit) }
   }
 
+  prove @commits == old @commits + commits_in(out.events)
+  proof step_lists_commits(before, @servers, @district, id, out, old @commits)
+  proof outcomes_agree(@servers, @district, @commits)
   prove every one in @entered {
     every other in @entered {
       if one.number == other.number { one == other }

@@ -5,7 +5,7 @@
 import ./district { Names, RosterId, ServerId }
 import ./facts { Fact, any_states, states }
 import ./membership { View }
-import ./operations { Operation, Outcome, Request, TransactionId }
+import ./operations { Commit, Operation, Outcome, Request, TransactionId }
 import ./replica { Report }
 import ./transaction { Ending }
 
@@ -39,6 +39,10 @@ pub type Event =
   | ended(TransactionId, Ending)
 
 pub data Outbox { envelopes: List<Envelope> = [], events: List<Event> = [] }
+
+pub spec fn commits_in(events: [Event]) -> [Commit] {
+  events.filter_map(event => if event is :ended(_, :committed(commit)) { commit } else { none })
+}
 
 pub fn Outbox.send(edit self, to: ServerId, take message: Message) {
   claim every from: ServerId {

@@ -3,8 +3,8 @@
 import ./district { District, ServerId }
 import ./facts { Fact, adds_only, any_states, states }
 import ./membership { Membership }
-import ./messages { HomeMessage, Message, Outbox }
-import ./operations { Outcome, TransactionId }
+import ./messages { HomeMessage, Message, Outbox, commits_in }
+import ./operations { Commit, Outcome, TransactionId }
 import ./store { Store }
 import ./transaction { CopyId, Step, Transaction }
 
@@ -81,9 +81,30 @@ pub spec fn Server.follows(
     }
 }
 
+pub spec fn Server.has_announced_all(self) -> Bool {
+  every transaction in @running { transaction.phase is not :ended(_) }
+}
+
+// A step commits at most one transaction, tells of just that one, and then changes no copy.
+pub spec fn Server.announces(self, out: Outbox, before: Server, out_before: Outbox) -> Bool {
+  commits = commits_in(out.events)
+  if before.has_announced_all() and commits_in(out_before.events).is_empty() {
+    @has_announced_all()
+      and commits.size <= 1
+      and (commits.is_empty() or identical(@store.replicas, before.store.replicas))
+      and every commit: Commit {
+        commits.has(commit)
+          == (@vouches_for(:committed(commit)) and not before.vouches_for(:committed(commit)))
+      }
+  } else {
+    true
+  }
+}
+
 pub fn Server.new(me: ServerId, district: Frozen<District>) -> Server {
   proved require 0 <= Int(me) < district.servers.size
-  claim result.membership.me == me and result.district == district
+  claim result.membership.me == me and result.district == district and result.running.is_empty()
+  claim every commit: Commit { not result.vouches_for(:committed(commit)) }
   claim every fact: Fact {
     if result.relies_on(fact) { result.vouches_for(fact) }
   }
@@ -94,6 +115,7 @@ pub fn Server.new(me: ServerId, district: Frozen<District>) -> Server {
 
 // Starts a transaction here. No other transaction in the district may have the same number.
 pub fn Server.begin(edit self, number: Int, steps: [Step], edit out: Outbox) {
+  claim @announces(out, old self, old out)
   claim @follows(out, old self, old out, _ => false)
 
   id = TransactionId { number, home: @membership.me }
@@ -107,6 +129,7 @@ pub fn Server.begin(edit self, number: Int, steps: [Step], edit out: Outbox) {
 }
 
 pub fn Server.tick(edit self, edit out: Outbox) {
+  claim @announces(out, old self, old out)
   claim @follows(out, old self, old out, _ => false)
 
   for outgoing in @membership.tick() { out.send(outgoing.to, :membership(outgoing.message)) }
@@ -120,6 +143,7 @@ pub fn Server.tick(edit self, edit out: Outbox) {
 }
 
 pub fn Server.receive(edit self, from: ServerId, message: Message, edit out: Outbox) {
+  claim @announces(out, old self, old out)
   claim @follows(out, old self, old out, fact => states(from, @membership.me, message, fact))
 
   match message {
@@ -133,6 +157,7 @@ pub fn Server.receive(edit self, from: ServerId, message: Message, edit out: Out
 }
 
 fn Server.follow_view(edit self, from: ServerId, news: membership.Message, edit out: Outbox) {
+  claim @announces(out, old self, old out)
   claim @follows(
     out,
     old self,
@@ -157,6 +182,7 @@ fn Server.advance(
   answer: HomeMessage,
   edit out: Outbox,
 ) {
+  claim @announces(out, old self, old out)
   claim @follows(
     out,
     old self,
@@ -173,11 +199,28 @@ fn Server.advance(
     :give_way(earlier) => running.abort(:gave_way(earlier))
   }
 
+  prove if (old self).has_announced_all() {
+    every other in @running { other.id == id or other.commit() is none }
+  }
+
+  prove if (old self).has_announced_all() {
+    @running.count(other => other.commit() is not none) <= 1
+  }
+
+  prove if (old self).has_announced_all() { @running.filter_map(other => other.commit()).size <= 1 }
+  prove every commit: Commit {
+    if (old self).has_announced_all() {
+      @running.filter_map(other => other.commit()).has(commit)
+        == (@vouches_for(:committed(commit)) and not (old self).vouches_for(:committed(commit)))
+    }
+  }
+
   @announce_endings(edit out)
 }
 
 // Asks each copy that the transaction is still waiting for.
 fn send_requests(running: Transaction, edit out: Outbox) {
+  claim identical(out.events, old out.events)
   claim every from: ServerId {
     adds_only(from, out.envelopes, old out.envelopes, fact => running.vouches_for(fact))
   }
@@ -195,6 +238,10 @@ fn send_requests(running: Transaction, edit out: Outbox) {
 
 // The outcome is sent just once. A copy that misses it will ask, so it's kept in the store.
 fn Server.announce_endings(edit self, edit out: Outbox) {
+  claim @has_announced_all() and identical(@store.replicas, old @store.replicas)
+  claim every fact: Fact { @vouches_for(fact) == (old self).vouches_for(fact) }
+  claim commits_in(out.events)
+    == commits_in(old out.events) + (old @running).filter_map(running => running.commit())
   claim @follows(out, old self, old out, _ => false)
 
   for running in @running {

@@ -2,7 +2,7 @@
 import ./district { District, RosterId, ServerId }
 import ./facts { Fact, adds_only, states }
 import ./membership { View }
-import ./messages { CopyMessage, Outbox }
+import ./messages { CopyMessage, Outbox, commits_in }
 import ./operations { Outcome, Request, TransactionId }
 import ./replica { Replica }
 
@@ -14,7 +14,9 @@ pub type Store {
   pub readonly district: ProofOnly<District>,
 }
   claim every id, replica in @replicas {
-    replica.server == @me and @district.rosters.get(Int(id)) == replica.roster
+    replica.server == @me
+      and @district.rosters.get(Int(id)) == replica.roster
+      and replica.roster.holders.any(holder => holder.server == @me)
   }
   claim every method {
     @me == old @me
@@ -66,6 +68,7 @@ pub fn Store.enter(edit self, view: View, edit out: Outbox) {
   proved require view.number > @view.number
   claim @view == view
   claim @follows(old self, _ => false)
+  claim commits_in(out.events) == commits_in(old out.events)
   claim adds_only(@me, out.envelopes, old out.envelopes, _ => false)
 
   @view = view
@@ -114,6 +117,7 @@ pub fn Store.receive(
   edit out: Outbox,
 ) {
   claim @view == old @view
+  claim commits_in(out.events) == commits_in(old out.events)
   claim @follows(old self, fact => states(from, @me, :for_copy(roster, message), fact))
   claim adds_only(@me, out.envelopes, old out.envelopes, fact => @vouches_for(fact))
 
