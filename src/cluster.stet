@@ -1,13 +1,15 @@
 // All of a district's servers together. Whoever drives them chooses when each ticks and what
 // arrives, and may lose, repeat or reorder any message, but can't make one up.
-part proofs/steps, proofs/views, proofs/outcomes
+part proofs/steps, proofs/views, proofs/outcomes, proofs/writes
 
-import ./district { District, ServerId, server_ids }
+import ./district {
+  District, RosterId, ServerId, majorities_share_a_copy, outvotes_the_rest, server_ids,
+}
 import ./facts { Fact, states }
 import ./membership { View }
 import ./messages { Message, Outbox, Packet, commits_in }
 import ./operations { Commit, TransactionId }
-import ./replica { Replica }
+import ./replica { Content, Replica, Write }
 import ./server { Server }
 import ./transaction { CopyId, Step, Transaction }
 
@@ -27,6 +29,14 @@ pub type Cluster {
   }
   claim every method { (old @entered).is_prefix_of(@entered) }
 
+  // Rule 4: no committed write is lost, and no copy ever holds any other.
+  claim every at: CopyId {
+    if replica_at(@servers, at) is some(replica) {
+      has_its_writes(replica, at.roster, @district, @commits)
+    }
+  }
+  claim numbers_writes(@servers, @commits)
+
   // The commits are just those that homes have made, each once. A copy applies a transaction's
   // write only if it's one of them, and drops the write only if it isn't.
   claim lists_commits(@commits, @servers)
@@ -43,6 +53,40 @@ pub type Cluster {
       if states(packet.from, packet.to, packet.message, fact) { is_true(fact, @servers) }
     }
   }
+
+spec fn writers(commits: [Commit], roster: RosterId) -> [Commit] {
+  commits.filter(commit => commit.written(roster) is not none)
+}
+
+// Version n of a roster is what the nth commit that wrote it left there.
+spec fn is_committed(
+  content: Content,
+  roster: RosterId,
+  district: District,
+  commits: [Commit],
+) -> Bool {
+  if content.version == 0 {
+    district.rosters.get(Int(roster))?.initial == content.names
+  } else {
+    writers(commits, roster).get(content.version - 1)?.written(roster) == content.names
+  }
+}
+
+// The copy holds a committed version. If it's usable, that's no older than any write that was
+// committed in an earlier view.
+spec fn has_its_writes(
+  replica: Replica,
+  roster: RosterId,
+  district: District,
+  commits: [Commit],
+) -> Bool {
+  is_committed(replica.content, roster, district, commits)
+    and every index, commit in writers(commits, roster) {
+      if replica.status == :usable and commit.view_number < replica.view.number {
+        index < replica.content.version
+      }
+    }
+}
 
 spec fn replica_at(servers: [Server], at: CopyId) -> Replica? {
   server = try servers.get(Int(at.server))
@@ -80,6 +124,12 @@ spec fn relies_on_truth(servers: [Server]) -> Bool {
 pub fn Cluster.new(district: Frozen<District>) -> Cluster {
   servers = server_ids(district.servers.size).map(me => Server(me, district))
   proof outcomes_agree(servers, district, [])
+  prove every at: CopyId {
+    if replica_at(servers, at) is some(replica) { has_its_writes(replica, at.roster, district, []) }
+  } by {
+    copy_has_its_writes(servers, district, [], at)
+  }
+
   Cluster {
     servers,
     district: proof_only(district),
@@ -112,6 +162,22 @@ pub fn Cluster.step(edit self, id: ServerId, input: Input) -> Outbox {
   prove @commits == old @commits + commits_in(out.events)
   proof step_lists_commits(before, @servers, @district, id, out, old @commits)
   proof outcomes_agree(@servers, @district, @commits)
+  proof {
+    step_keeps_numbers(before, @servers, @district, old @commits)
+    if commits_in(out.events) is [fresh] {
+      prove every at: CopyId { identical(replica_at(@servers, at), replica_at(before, at)) }
+      commit_takes_next_numbers(@servers, @district, old @commits, fresh)
+    }
+  }
+
+  prove every at: CopyId {
+    if replica_at(@servers, at) is some(replica) {
+      has_its_writes(replica, at.roster, @district, @commits)
+    }
+  } by {
+    copy_has_its_writes(@servers, @district, @commits, at)
+  }
+
   prove every one in @entered {
     every other in @entered {
       if one.number == other.number { one == other }

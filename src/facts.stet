@@ -4,18 +4,23 @@
 // *relies on* a fact that it was told and has acted on. A message *states* the facts that its
 // receiver may come to rely on. cluster.stet proves that each of those has a server that vouches
 // for it, and works out the district's rules from there.
-import ./district { ServerId }
+import ./district { RosterId, ServerId }
 import ./membership { View }
 import ./messages { Envelope, Message }
 import ./operations { Commit, Outcome, Request, TransactionId }
+import ./replica { Content, Report }
 import ./transaction { CopyId }
 
 pub spec type Fact =
-  | proposed(View)                // by the one leader that may use its number
+  | proposed(View)  // by the one leader that may use its number
   | requested(ServerId, Request)  // of that server, by the transaction's home
+  | staged(CopyId, TransactionId, position: Int)  // that write, or a later one of the transaction's
+  | based_on(CopyId, TransactionId, version: Int)  // which that transaction's write would replace
   | voted(CopyId, TransactionId)
   | committed(Commit)
   | ended(TransactionId, Outcome)  // or, for an abort, can no longer commit
+  | applied(RosterId, Content, view_number: Int)  // by some copy, from that view or an earlier one
+  | reported(RosterId, Report)  // and it lacks no write that its copy voted for in an earlier view
 
 pub spec fn states(from: ServerId, to: ServerId, message: Message, fact: Fact) -> Bool {
   match message {
@@ -24,9 +29,26 @@ pub spec fn states(from: ServerId, to: ServerId, message: Message, fact: Fact) -
     :for_copy(roster, :perform(request)) =>
       roster != request.roster or fact == :requested(to, request)
     :for_copy(_, :outcome(id, outcome)) => fact == :ended(id, outcome)
+    :for_copy(roster, :report(report)) => fact == :reported(roster, report)
+      or is_applied_by(fact, roster, report.content, report.view_number)
+    :for_home(id, :done(position, operation)) => operation.kind == :write
+      and fact == :staged(CopyId { server: from, roster: operation.roster }, id, position)
     :for_home(id, :vote(roster)) => fact == :voted(CopyId { server: from, roster }, id)
     else => false
   }
+}
+
+// The fact follows from the content's having been applied by this view.
+pub spec fn is_applied_by(
+  fact: Fact,
+  roster: RosterId,
+  content: Content,
+  view_number: Int,
+) -> Bool {
+  fact is :applied(its_roster, its_content, its_view_number)
+    and its_roster == roster
+    and its_content == content
+    and its_view_number >= view_number
 }
 
 pub spec fn any_states(from: ServerId, envelopes: [Envelope], fact: Fact) -> Bool {

@@ -7,7 +7,7 @@
 // commit, and only then applied. A new view frees every lock but a prepared write's, since that may
 // have committed elsewhere. Such a copy is in doubt, and holds up the refresh until it finds out.
 import ./district { Names, Roster, RosterId, ServerId, outvotes_the_rest }
-import ./facts { Fact }
+import ./facts { Fact, is_applied_by }
 import ./membership { View }
 import ./operations { Operation, Outcome, Request, TransactionId }
 import ./transaction { CopyId }
@@ -98,7 +98,6 @@ pub type Replica {
   }
 
   // Each refresh heard from all of the copies in a majority, and took the newest.
-  claim @content.version >= 0 and (@content.version > 0 or @content.names == @roster.initial)
   claim if @status == :usable {
     @diary.refreshes.get(@view.number) is some(refresh) and refresh.version <= @content.version
   }
@@ -138,14 +137,41 @@ pub type Replica {
 pub spec fn Replica.vouches_for(self, roster: RosterId, fact: Fact) -> Bool {
   me = CopyId { server: @server, roster }
   match fact {
-    :voted(voter, id) =>
-      voter == me and @diary.writes.get(id) is some(write) and write.staged.is_prepared
+    :staged(at, id, position) =>
+      at == me and @diary.writes.get(id) is some(write) and write.staged.position >= position
+    :based_on(at, id, version) => at == me and @diary.writes.get(id)?.base_version == version
+    :voted(at, id) => at == me and @diary.writes.get(id)?.staged.is_prepared == true
     // Its write is gone, and it never voted, so the transaction can't commit.
-    :ended(id, :aborted) => @diary.outcomes.has(id)
-      and @diary.writes.get(id) is some(write)
-      and not write.staged.is_prepared
+    :ended(id, :aborted) =>
+      @diary.outcomes.has(id) and @diary.writes.get(id)?.staged.is_prepared == false
+    :applied(its_roster, content, view_number) =>
+      its_roster == roster and @has_applied(content, view_number)
+    :reported(its_roster, report) => its_roster == roster and @stands_by(report)
     else => false
   }
+}
+
+pub spec fn Replica.has_applied(self, content: Content, view_number: Int) -> Bool {
+  (content.version == 0 and content.names == @roster.initial) or any id, write in @diary.writes {
+    @diary.outcomes.get(id) == :committed
+      and write.staged.view_number <= view_number
+      and content.version == write.base_version + 1
+      and content.names == write.staged.names
+  }
+}
+
+// Every write that this copy voted for in an earlier view has an outcome, and if it committed, the
+// report is at least as new. That stays true, since a copy takes no write from a view that it has
+// left.
+pub spec fn Replica.stands_by(self, report: Report) -> Bool {
+  report.server == @server
+    and report.view_number <= @view.number
+    and every id, write in @diary.writes {
+      if write.staged.is_prepared and write.staged.view_number < report.view_number {
+        @diary.outcomes.get(id) is some(outcome)
+          and (outcome == :aborted or write.base_version < report.content.version)
+      }
+    }
 }
 
 pub spec fn Replica.relies_on(self, roster: RosterId, fact: Fact) -> Bool {
@@ -154,7 +180,10 @@ pub spec fn Replica.relies_on(self, roster: RosterId, fact: Fact) -> Bool {
       and @diary.writes.get(request.transaction) is some(write)
       and request == write.staged.request(roster)
     :ended(id, outcome) => @diary.outcomes.get(id) == outcome
-    else => false
+    :reported(its_roster, report) => its_roster == roster
+      and (@reports.has(report)
+        or @diary.refreshes.get(report.view_number)?.reports.has(report) == true)
+    else => is_applied_by(fact, roster, @content, @view.number)
   }
 }
 
@@ -238,7 +267,7 @@ fn has_report(reports: [Report], server: ServerId) -> Bool {
 pub fn Replica.report(self, view_number: Int) -> Report? {
   claim (result is not none) == (view_number == @view.number and not @is_prepared())
   claim if result is some(report) {
-    report.content == @content and report.view_number == view_number
+    report.content == @content and report.view_number == view_number and @stands_by(report)
   }
 
   if view_number != @view.number or @is_prepared() { return none }
@@ -246,7 +275,15 @@ pub fn Replica.report(self, view_number: Int) -> Report? {
 }
 
 pub fn Replica.refresh_from(edit self, report: Report) {
-  claim every roster: RosterId { @follows(old self, roster, _ => false) }
+  claim every roster: RosterId {
+    @follows(
+      old self,
+      roster,
+      fact => fact == :reported(roster, report)
+        or is_applied_by(fact, roster, report.content, report.view_number),
+    )
+  }
+
   claim @view == old @view and @staged == old @staged
 
   // A refresh never invents a roster, or goes back to an older one.

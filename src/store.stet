@@ -52,7 +52,9 @@ pub spec fn Store.follows(self, before: Store, is_told: fn(Fact) -> Bool) -> Boo
 
 pub fn Store.new(me: ServerId, district: District, view: View) -> Store {
   claim result.view == view and result.me == me and result.district == district
-  claim every fact: Fact { not result.relies_on(fact) }
+  claim every fact: Fact {
+    if result.relies_on(fact) { result.vouches_for(fact) }
+  }
 
   var replicas = Map<RosterId, Replica>()
   for index, roster in district.rosters {
@@ -119,7 +121,14 @@ pub fn Store.receive(
   claim @view == old @view
   claim commits_in(out.events) == commits_in(old out.events)
   claim @follows(old self, fact => states(from, @me, :for_copy(roster, message), fact))
-  claim adds_only(@me, out.envelopes, old out.envelopes, fact => @vouches_for(fact))
+  claim adds_only(
+    @me,
+    out.envelopes,
+    old out.envelopes,
+    fact => @vouches_for(fact)
+      or (old self).relies_on(fact)
+      or states(from, @me, :for_copy(roster, message), fact),
+  )
 
   edit replica = @replicas.get(roster) else panic("only a roster's holders get messages about it")
   match message {

@@ -5,7 +5,7 @@
 import ./district { District, Names, Roster, RosterId, ServerId, outvotes_the_rest }
 import ./facts { Fact }
 import ./membership { View }
-import ./operations { Action, Commit, Operation, Request, TransactionId }
+import ./operations { Action, Commit, Kind, Operation, Request, TransactionId }
 
 // A transaction gives up after this many ticks without moving on, so that its locks are freed.
 const idle_limit = 100
@@ -36,7 +36,7 @@ pub type Transaction {
   pub readonly district: ProofOnly<District>,
 
   // Who has answered the request at which position, and which copies have voted.
-  answers: ProofOnly<SpecSet<(ServerId, Int)>> = proof_only(SpecSet()),
+  answers: ProofOnly<SpecSet<(CopyId, Int, Kind)>> = proof_only(SpecSet()),
   votes: ProofOnly<SpecSet<CopyId>> = proof_only(SpecSet()),
 }
   // Rules 1 and 3: every operation is from the transaction's view, on a roster that it may use.
@@ -50,8 +50,8 @@ pub type Transaction {
     if operation.kind == :write {
       every holder in @district.holders_of(operation.roster) {
         if @view.members.has(holder.server) {
-          @answers.has((holder.server, position))
-            and @written.has(CopyId { server: holder.server, roster: operation.roster })
+          at = CopyId { server: holder.server, roster: operation.roster }
+          @answers.has((at, position, :write)) and @written.has(at)
         }
       }
     }
@@ -65,8 +65,9 @@ pub type Transaction {
       and if request.action is :write(_) {
         every holder in @district.holders_of(request.roster) {
           if @view.members.has(holder.server) {
-            (awaiting.has(holder.server) or @answers.has((holder.server, request.position)))
-              and @written.has(CopyId { server: holder.server, roster: request.roster })
+            at = CopyId { server: holder.server, roster: request.roster }
+            (awaiting.has(holder.server) or @answers.has((at, request.position, :write)))
+              and @written.has(at)
           }
         }
       }
@@ -115,6 +116,7 @@ pub spec fn Transaction.vouches_for(self, fact: Fact) -> Bool {
 pub spec fn Transaction.relies_on(self, fact: Fact) -> Bool {
   match fact {
     :proposed(view) => view == @view
+    :staged(at, id, position) => id == @id and @answers.has((at, position, :write))
     :voted(voter, id) => id == @id and @votes.has(voter)
     else => false
   }
@@ -200,19 +202,23 @@ pub fn Transaction.acknowledge(
   operation: Operation,
   district: District,
 ) -> Bool {
+  spec answerer = CopyId { server: from, roster: operation.roster }
   proved require district == @district
-
-  claim @follows(old self, _ => false)
+  claim @follows(
+    old self,
+    fact => operation.kind == :write and fact == :staged(answerer, @id, position),
+  )
 
   // An answer from another view never counts, even as one of a write's several.
   claim if operation.view_number != old @view.number { self == old self }
-  claim @answers == old @answers or @answers == (old @answers).with_key((from, position))
+  claim @answers == old @answers
+    or @answers == (old @answers).with_key((answerer, position, operation.kind))
 
   :performing(request, awaiting) = edit @phase else return false
   if position != request.position or not operation.answers(request) { return false }
   if not awaiting.has(from) { return false }
 
-  @answers = proof_only(@answers.with_key((from, position)))
+  @answers = proof_only(@answers.with_key((answerer, position, operation.kind)))
   awaiting.retain(server => server != from)
   if not awaiting.is_empty() { return false }
 

@@ -35,7 +35,11 @@ proof fn home_relies_on_truth(servers: [Server], district: District, id: Transac
 // What's true of a copy can be read off the copy.
 proof fn look_at_copy(servers: [Server], district: District, at: CopyId, fact: Fact) {
   require is_sound(servers, district), is_true(fact, servers)
-  require fact is :voted(voter, _) and voter == at
+  require match fact {
+    :staged(subject, _, _) | :based_on(subject, _, _) | :voted(subject, _) => subject == at
+    else => fact is :reported(roster, report) and at == CopyId { server: report.server, roster }
+  }
+
   claim replica_at(servers, at) is some(replica) and replica.vouches_for(at.roster, fact)
 }
 
@@ -43,7 +47,7 @@ proof fn copy_relies_on_truth(servers: [Server], district: District, at: CopyId)
   require is_sound(servers, district)
   claim if replica_at(servers, at) is some(replica) {
     replica.server == at.server
-      and replica.roster.holders == district.holders_of(at.roster)
+      and district.rosters.get(Int(at.roster)) == replica.roster
       and (any holder in replica.roster.holders { holder.server == at.server })
       and every fact: Fact {
         if replica.relies_on(at.roster, fact) or replica.vouches_for(at.roster, fact) {
