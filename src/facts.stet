@@ -7,13 +7,15 @@
 import ./district { RosterId, ServerId }
 import ./membership { View }
 import ./messages { Envelope, Message }
-import ./operations { Commit, Outcome, Request, TransactionId }
+import ./operations { Commit, Operation, Outcome, Request, TransactionId }
 import ./replica { Content, Report }
 import ./transaction { CopyId }
 
 pub spec type Fact =
   | proposed(View)  // by the one leader that may use its number
   | requested(ServerId, Request)  // of that server, by the transaction's home
+  | answered(TransactionId, position: Int, Operation)  // a read, by some copy
+  | locked(TransactionId, position: Int, Operation)  // the same, from that copy's committed content
   | staged(CopyId, TransactionId, position: Int)  // that write, or a later one of the transaction's
   | based_on(CopyId, TransactionId, version: Int)  // which that transaction's write would replace
   | voted(CopyId, TransactionId)
@@ -31,10 +33,16 @@ pub spec fn states(from: ServerId, to: ServerId, message: Message, fact: Fact) -
     :for_copy(_, :outcome(id, outcome)) => fact == :ended(id, outcome)
     :for_copy(roster, :report(report)) => fact == :reported(roster, report)
       or is_applied_by(fact, roster, report.content, report.view_number)
-    :for_home(id, :done(position, operation)) => operation.kind == :write
-      and fact == :staged(CopyId { server: from, roster: operation.roster }, id, position)
+    :for_home(id, :done(position, operation)) => fact == answer(from, id, position, operation)
     :for_home(id, :vote(roster)) => fact == :voted(CopyId { server: from, roster }, id)
     else => false
+  }
+}
+
+pub spec fn answer(from: ServerId, id: TransactionId, position: Int, operation: Operation) -> Fact {
+  match operation.kind {
+    :read => :answered(id, position, operation)
+    :write => :staged(CopyId { server: from, roster: operation.roster }, id, position)
   }
 }
 

@@ -32,6 +32,7 @@ pub data StagedWrite {
 pub spec data Diary {
   refreshes: SpecMap<Int, Refresh> = SpecMap(),  // by the view's number
   writes: SpecMap<TransactionId, Write> = SpecMap(),
+  reads: List<Read> = [],
   outcomes: SpecMap<TransactionId, Outcome> = SpecMap(),  // the first that it had for each
 }
 
@@ -40,6 +41,17 @@ pub data Refresh { members: List<ServerId>, reports: List<Report>, version: Int 
 
 // The last write that a transaction staged here, and the version that it would replace.
 pub data Write { staged: StagedWrite, base_version: Int }
+
+// A read that the copy answered, and what it held at the time.
+pub data Read { request: Request, staged: StagedWrite?, content: Content }
+
+pub spec fn Read.gave(self, id: TransactionId, position: Int, operation: Operation) -> Bool {
+  @request.transaction == id
+    and @request.position == position
+    and operation.kind == :read
+    and operation.answers(@request)
+    and operation.names == (@staged?.names else @content.names)
+}
 
 spec fn Diary.with_write(self, staged: StagedWrite, base_version: Int) -> Diary {
   Diary { ..self, writes: @writes.with_entry(staged.transaction, Write { staged, base_version }) }
@@ -134,9 +146,30 @@ pub type Replica {
   }
   claim every method { @server == old @server and @roster == old @roster }
 
+  // A read comes after its view's refresh. Until its transaction has an outcome, the copy takes no
+  // other transaction's write in that view, so it has seen all of those that committed.
+  claim every seen in @diary.reads {
+    reader = seen.request.transaction
+    view_number = seen.request.view_number
+    @diary.refreshes.get(view_number) is some(refresh)
+      and refresh.version <= seen.content.version
+      and if seen.staged is none and not @diary.outcomes.has(reader) {
+        (view_number != @view.number or @readers.has(reader)) and every id, write in @diary.writes {
+          if id != reader and write.staged.view_number == view_number {
+            @diary.outcomes.get(id) is some(outcome)
+              and (outcome == :aborted or write.base_version < seen.content.version)
+          }
+        }
+      }
+  }
+
 pub spec fn Replica.vouches_for(self, roster: RosterId, fact: Fact) -> Bool {
   me = CopyId { server: @server, roster }
   match fact {
+    :answered(id, position, operation) => operation.roster == roster
+      and any seen in @diary.reads { seen.gave(id, position, operation) }
+    :locked(id, position, operation) => operation.roster == roster
+      and any seen in @diary.reads { seen.gave(id, position, operation) and seen.staged is none }
     :staged(at, id, position) =>
       at == me and @diary.writes.get(id) is some(write) and write.staged.position >= position
     :based_on(at, id, version) => at == me and @diary.writes.get(id)?.base_version == version
@@ -176,15 +209,21 @@ pub spec fn Replica.stands_by(self, report: Report) -> Bool {
 
 pub spec fn Replica.relies_on(self, roster: RosterId, fact: Fact) -> Bool {
   match fact {
-    :requested(server, request) => server == @server
-      and @diary.writes.get(request.transaction) is some(write)
-      and request == write.staged.request(roster)
+    :requested(server, request) => server == @server and @has_carried_out(roster, request)
     :ended(id, outcome) => @diary.outcomes.get(id) == outcome
     :reported(its_roster, report) => its_roster == roster
       and (@reports.has(report)
         or @diary.refreshes.get(report.view_number)?.reports.has(report) == true)
-    else => is_applied_by(fact, roster, @content, @view.number)
+    else => is_applied_by(fact, roster, @content, @view.number) or any seen in @diary.reads {
+      is_applied_by(fact, roster, seen.content, seen.request.view_number)
+    }
   }
+}
+
+pub spec fn Replica.has_carried_out(self, roster: RosterId, request: Request) -> Bool {
+  (@diary.writes.get(request.transaction) is some(write)
+      and request == write.staged.request(roster))
+    or any seen in @diary.reads { seen.request == request }
 }
 
 pub spec fn StagedWrite.request(self, roster: RosterId) -> Request {
@@ -230,6 +269,7 @@ pub fn Replica.enter(edit self, view: View) -> ignorable TransactionId? {
     every roster: RosterId { @vouches_for(roster, :ended(id, :aborted)) }
   }
 
+  claim every id, _ in @diary.outcomes { (old @diary.outcomes).has(id) or result == id }
   claim @view == view and @status != :usable and @content == old @content
   claim if (old self).is_prepared() { @staged == old @staged and result is none }
 
@@ -362,6 +402,8 @@ pub fn Replica.perform(edit self, request: Request) -> Answer {
   match request.action {
     :read => {
       @readers.push_unique(request.transaction)
+      spec seen = Read { request, staged: @staged, content: @content }
+      @diary = proof_only(Diary { ..@diary, reads: @diary.reads + [seen] })
       names = if @staged is some(write) { write.names } else { @content.names }
       :done(Operation { view_number, roster: request.roster, kind: :read, names })
     }

@@ -245,6 +245,14 @@ fn Server.announce_endings(edit self, edit out: Outbox) {
   claim @follows(out, old self, old out, _ => false)
 
   for running in @running {
+    invariant @store.follows(old @store, fact => @running.any(other => other.vouches_for(fact)))
+    invariant adds_only(
+      @membership.me,
+      out.envelopes,
+      old out.envelopes,
+      fact => @running.any(other => other.vouches_for(fact)),
+    )
+
     :ended(ending) = running.phase else continue
     outcome = if ending is :committed(_) { Outcome.committed } else { Outcome.aborted }
     @store.record(running.id, outcome)
@@ -257,4 +265,8 @@ fn Server.announce_endings(edit self, edit out: Outbox) {
 
   @finished = proof_only(@finished + @running.filter(running => running.phase is :ended(_)))
   @running.retain(running => running.phase is not :ended(_))
+  prove every fact: Fact { @vouches_for(fact) == (old self).vouches_for(fact) }
+  prove every fact: Fact {
+    if @relies_on(fact) { (old self).relies_on(fact) or (old self).vouches_for(fact) }
+  }
 }

@@ -204,10 +204,7 @@ pub fn Transaction.acknowledge(
 ) -> Bool {
   spec answerer = CopyId { server: from, roster: operation.roster }
   proved require district == @district
-  claim @follows(
-    old self,
-    fact => operation.kind == :write and fact == :staged(answerer, @id, position),
-  )
+  claim @follows(old self, fact => fact == facts.answer(from, @id, position, operation))
 
   // An answer from another view never counts, even as one of a write's several.
   claim if operation.view_number != old @view.number { self == old self }
