@@ -1,6 +1,6 @@
 // All of a district's servers together. Whoever drives them chooses when each ticks and what
 // arrives, and may lose, repeat or reorder any message, but can't make one up.
-part proofs/steps, proofs/views, proofs/outcomes, proofs/writes
+part proofs/steps, proofs/views, proofs/outcomes, proofs/writes, proofs/answers
 
 import ./district {
   District, RosterId, ServerId, majorities_share_a_copy, outvotes_the_rest, server_ids,
@@ -8,7 +8,7 @@ import ./district {
 import ./facts { Fact, states }
 import ./membership { View }
 import ./messages { Message, Outbox, Packet, commits_in }
-import ./operations { Commit, TransactionId }
+import ./operations { Commit, Operation, Request, TransactionId }
 import ./replica { Content, Replica, Write }
 import ./server { Server }
 import ./transaction { CopyId, Step, Transaction }
@@ -35,7 +35,7 @@ pub type Cluster {
       has_its_writes(replica, at.roster, @district, @commits)
     }
   }
-  claim numbers_writes(@servers, @commits)
+  claim numbers_writes(@servers, @commits), has_fair_reads(@servers)
 
   // The commits are just those that homes have made, each once. A copy applies a transaction's
   // write only if it's one of them, and drops the write only if it isn't.
@@ -153,6 +153,7 @@ pub fn Cluster.step(edit self, id: ServerId, input: Input) -> Outbox {
   }
 
   proof step_keeps_truth(before, @servers, id, input, out)
+  proof step_keeps_reads_fair(before, @servers, @district, id, input, out)
   @sent = proof_only(@sent.union(SpecSet.of(out.envelopes.map(envelope => envelope.sent_by(id)))))
   @entered = proof_only(@entered + [@servers[Int(id)].membership.view])
   for event in out.events {

@@ -4,7 +4,7 @@
 // *relies on* a fact that it was told and has acted on. A message *states* the facts that its
 // receiver may come to rely on. cluster.stet proves that each of those has a server that vouches
 // for it, and works out the district's rules from there.
-import ./district { RosterId, ServerId }
+import ./district { Names, RosterId, ServerId }
 import ./membership { View }
 import ./messages { Envelope, Message }
 import ./operations { Commit, Operation, Outcome, Request, TransactionId }
@@ -19,6 +19,9 @@ pub spec type Fact =
   | staged(CopyId, TransactionId, position: Int)  // that write, or a later one of the transaction's
   | based_on(CopyId, TransactionId, version: Int)  // which that transaction's write would replace
   | voted(CopyId, TransactionId)
+  | performed(TransactionId, position: Int, Operation)  // as its home has it
+  | wrote_before(TransactionId, position: Int, RosterId, Names?)
+  | moved_past(TransactionId, position: Int)  // or has aborted
   | committed(Commit)
   | ended(TransactionId, Outcome)  // or, for an abort, can no longer commit
   | applied(RosterId, Content, view_number: Int)  // by some copy, from that view or an earlier one

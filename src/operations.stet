@@ -37,12 +37,12 @@ pub type Commit {
   // Rule 3: a transaction never commits with operations from two different views.
   claim every operation in @operations { operation.view_number == @view_number }
 
-// What the transaction left in a roster, if it wrote it.
-pub spec fn Commit.written(self, roster: RosterId) -> Names? {
-  @operations.last_where(
-    operation => operation.kind == :write and operation.roster == roster
-  )?.names
+// What the operations leave in a roster, if they write it.
+pub spec fn last_written(operations: [Operation], roster: RosterId) -> Names? {
+  operations.last_where(operation => operation.kind == :write and operation.roster == roster)?.names
 }
+
+pub spec fn Commit.written(self, roster: RosterId) -> Names? { last_written(@operations, roster) }
 
 pub fn Commit.new(transaction: TransactionId, view_number: Int, operations: [Operation]) -> Commit {
   proved require every operation in operations { operation.view_number == view_number }

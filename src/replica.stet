@@ -220,6 +220,17 @@ pub spec fn Replica.relies_on(self, roster: RosterId, fact: Fact) -> Bool {
   }
 }
 
+// If the fact is a read's answer, that was given with the reader's write staged as it is now.
+pub spec fn Replica.is_current(self, roster: RosterId, fact: Fact) -> Bool {
+  if fact is :answered(id, position, operation) {
+    operation.roster == roster and any seen in @diary.reads {
+      seen.gave(id, position, operation) and seen.staged == @diary.writes.get(id)?.staged
+    }
+  } else {
+    true
+  }
+}
+
 pub spec fn Replica.has_carried_out(self, roster: RosterId, request: Request) -> Bool {
   (@diary.writes.get(request.transaction) is some(write)
       and request == write.staged.request(roster))
@@ -245,6 +256,9 @@ pub spec fn Replica.follows(
 ) -> Bool {
   every fact: Fact {
     (if before.vouches_for(roster, fact) { @vouches_for(roster, fact) })
+      and (if @vouches_for(roster, fact) {
+        before.vouches_for(roster, fact) or @is_current(roster, fact)
+      })
       and if @relies_on(roster, fact) {
         before.relies_on(roster, fact) or @vouches_for(roster, fact) or is_told(fact)
       }

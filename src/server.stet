@@ -71,6 +71,15 @@ pub spec fn Server.follows(
   (every fact: Fact {
     if before.vouches_for(fact) { @vouches_for(fact) }
   })
+    and (every fact: Fact {
+      if @vouches_for(fact) and not before.vouches_for(fact) {
+        @store.is_current(fact)
+          and if fact is :performed(id, position, operation) and operation.kind == :read {
+            is_told(:answered(id, position, operation))
+              and not before.vouches_for(:moved_past(id, position))
+          }
+      }
+    })
     and every fact: Fact {
       if @relies_on(fact) or any_states(me, out.envelopes, fact) {
         @vouches_for(fact)
@@ -104,7 +113,10 @@ pub spec fn Server.announces(self, out: Outbox, before: Server, out_before: Outb
 pub fn Server.new(me: ServerId, district: Frozen<District>) -> Server {
   proved require 0 <= Int(me) < district.servers.size
   claim result.membership.me == me and result.district == district and result.running.is_empty()
-  claim every commit: Commit { not result.vouches_for(:committed(commit)) }
+  claim every fact: Fact {
+    if result.vouches_for(fact) { fact is :proposed(_) | :applied(_, _, _) | :reported(_, _) }
+  }
+
   claim every fact: Fact {
     if result.relies_on(fact) { result.vouches_for(fact) }
   }

@@ -41,9 +41,15 @@ pub spec fn Store.relies_on(self, fact: Fact) -> Bool {
     or any roster, replica in @replicas { replica.relies_on(roster, fact) }
 }
 
+pub spec fn Store.is_current(self, fact: Fact) -> Bool {
+  fact is not :answered(_, _, _)
+    or any roster, replica in @replicas { replica.is_current(roster, fact) }
+}
+
 pub spec fn Store.follows(self, before: Store, is_told: fn(Fact) -> Bool) -> Bool {
   every fact: Fact {
     (if before.vouches_for(fact) { @vouches_for(fact) })
+      and (if @vouches_for(fact) { before.vouches_for(fact) or @is_current(fact) })
       and if @relies_on(fact) {
         before.relies_on(fact) or @vouches_for(fact) or is_told(fact)
       }
@@ -52,6 +58,10 @@ pub spec fn Store.follows(self, before: Store, is_told: fn(Fact) -> Bool) -> Boo
 
 pub fn Store.new(me: ServerId, district: District, view: View) -> Store {
   claim result.view == view and result.me == me and result.district == district
+  claim every fact: Fact {
+    if result.vouches_for(fact) { fact is :applied(_, _, _) | :reported(_, _) }
+  }
+
   claim every fact: Fact {
     if result.relies_on(fact) { result.vouches_for(fact) }
   }

@@ -5,7 +5,7 @@
 import ./district { District, Names, Roster, RosterId, ServerId, outvotes_the_rest }
 import ./facts { Fact }
 import ./membership { View }
-import ./operations { Action, Commit, Kind, Operation, Request, TransactionId }
+import ./operations { Action, Commit, Kind, Operation, Request, TransactionId, last_written }
 
 // A transaction gives up after this many ticks without moving on, so that its locks are freed.
 const idle_limit = 100
@@ -105,6 +105,12 @@ pub spec fn Transaction.has_made(self, request: Request) -> Bool {
 pub spec fn Transaction.vouches_for(self, fact: Fact) -> Bool {
   match fact {
     :requested(server, request) => @view.members.has(server) and @has_made(request)
+    :performed(id, position, operation) => id == @id and @operations.get(position) == operation
+    :wrote_before(id, position, roster, names) => id == @id
+      and 0 <= position <= @operations.size
+      and last_written(@operations[..position], roster) == names
+    :moved_past(id, position) =>
+      id == @id and (position < @operations.size or @phase is :ended(:aborted(_)))
     :committed(commit) => @commit() == commit
     :ended(id, outcome) => id == @id
       and @phase is :ended(ending)
@@ -122,11 +128,19 @@ pub spec fn Transaction.relies_on(self, fact: Fact) -> Bool {
   }
 }
 
-// The transaction takes back nothing, and comes to rely only on what it's told.
+// The transaction takes back nothing, and comes to rely only on what it's told. It takes a read's
+// answer only while it's waiting for that one.
 pub spec fn Transaction.follows(self, before: Transaction, is_told: fn(Fact) -> Bool) -> Bool {
   every fact: Fact {
     (if before.vouches_for(fact) { @vouches_for(fact) })
-      and if @relies_on(fact) { before.relies_on(fact) or is_told(fact) }
+      and (if @relies_on(fact) { before.relies_on(fact) or is_told(fact) })
+      and if fact is :performed(id, position, operation)
+          and operation.kind == :read
+          and @vouches_for(fact) {
+            before.vouches_for(fact)
+              or (is_told(:answered(id, position, operation))
+                and not before.vouches_for(:moved_past(id, position)))
+          }
   }
 }
 
@@ -136,6 +150,7 @@ pub fn Transaction.new(
   view: View,
   district: District,
 ) -> Transaction {
+  claim result.operations.is_empty()
   claim result.id == id and result.district == district
   claim every fact: Fact { result.relies_on(fact) == (fact == :proposed(view)) }
 

@@ -17,6 +17,8 @@ proof fn look_at_home(servers: [Server], district: District, id: TransactionId, 
   require match fact {
     :requested(_, request) => request.transaction == id
     :committed(commit) => commit.transaction == id
+    :performed(subject, _, _) | :wrote_before(subject, _, _, _) | :moved_past(subject, _) =>
+      subject == id
     else => fact is :ended(ended, :committed) and ended == id
   }
 

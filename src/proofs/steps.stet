@@ -11,6 +11,26 @@ spec fn keeps_truths(before: [Server], after: [Server]) -> Bool {
   }
 }
 
+// One server has taken an input that states only what's true, and the others are as they were.
+spec fn is_step(
+  before: [Server],
+  after: [Server],
+  id: ServerId,
+  input: Input,
+  out: Outbox,
+) -> Bool {
+  at = Int(id)
+  0 <= at < before.size
+    and after.size == before.size
+    and after[at].membership.me == id
+    and (every other in 0..before.size { other == at or identical(after[other], before[other]) })
+    and after[at].follows(out, before[at], Outbox {}, fact => input.states(id, fact))
+    and after[at].announces(out, before[at], Outbox {})
+    and every fact: Fact {
+      if input.states(id, fact) { is_true(fact, before) }
+    }
+}
+
 proof fn step_keeps_truth(
   before: [Server],
   after: [Server],
@@ -18,16 +38,7 @@ proof fn step_keeps_truth(
   input: Input,
   out: Outbox,
 ) {
-  spec at = Int(id)
-
-  require 0 <= at < before.size, after.size == before.size, after[at].membership.me == id
-  require every other in 0..before.size { other == at or identical(after[other], before[other]) }
-  require after[at].follows(out, before[at], Outbox {}, fact => input.states(id, fact))
-  require relies_on_truth(before),
-    every fact: Fact {
-      if input.states(id, fact) { is_true(fact, before) }
-    }
-
+  require is_step(before, after, id, input, out), relies_on_truth(before)
   claim keeps_truths(before, after), relies_on_truth(after)
   claim every envelope in out.envelopes {
     every fact: Fact {
