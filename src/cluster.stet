@@ -1,15 +1,16 @@
 // All of a district's servers together. Whoever drives them chooses when each ticks and what
 // arrives, and may lose, repeat or reorder any message, but can't make one up.
-part proofs/steps, proofs/views, proofs/outcomes, proofs/writes, proofs/answers
+part proofs/steps, proofs/views, proofs/outcomes, proofs/writes, proofs/answers, proofs/reads
 
 import ./district {
   District, RosterId, ServerId, majorities_share_a_copy, outvotes_the_rest, server_ids,
 }
 import ./facts { Fact, states }
+import ./history { as_of, fits_among, is_serializable }
 import ./membership { View }
 import ./messages { Message, Outbox, Packet, commits_in }
-import ./operations { Commit, Operation, Request, TransactionId }
-import ./replica { Content, Replica, Write }
+import ./operations { Commit, Operation, Request, TransactionId, last_written }
+import ./replica { Content, Read, Replica, Write }
 import ./server { Server }
 import ./transaction { CopyId, Step, Transaction }
 
@@ -29,7 +30,9 @@ pub type Cluster {
   }
   claim every method { (old @entered).is_prefix_of(@entered) }
 
-  // Rule 4: no committed write is lost, and no copy ever holds any other.
+  // Rule 4: the commits have a serial history. No committed write is lost, and no copy ever holds
+  // any other.
+  claim is_serializable(@district, @commits)
   claim every at: CopyId {
     if replica_at(@servers, at) is some(replica) {
       has_its_writes(replica, at.roster, @district, @commits)
@@ -168,6 +171,7 @@ pub fn Cluster.step(edit self, id: ServerId, input: Input) -> Outbox {
     if commits_in(out.events) is [fresh] {
       prove every at: CopyId { identical(replica_at(@servers, at), replica_at(before, at)) }
       commit_takes_next_numbers(@servers, @district, old @commits, fresh)
+      commit_fits(@servers, @district, old @commits, fresh)
     }
   }
 

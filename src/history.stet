@@ -1,6 +1,6 @@
 // Puts committed transactions in a serial order, and checks it by running them on single copies.
-import ./district { Names, RosterId }
-import ./operations { Commit, Operation }
+import ./district { District, Names, RosterId }
+import ./operations { Commit, Operation, last_written }
 
 pub type SerialHistory {
   pub readonly commits: List<Commit>,
@@ -24,6 +24,43 @@ pub spec fn reads_see_latest(initial: Map<RosterId, Names>, operations: [Operati
       latest(initial, operations[..at], operation.roster) == operation.names
     }
   }
+}
+
+// What a roster says after those of the commits that are from this view or an earlier one.
+pub spec fn as_of(
+  district: District,
+  commits: [Commit],
+  view_number: Int,
+  roster: RosterId,
+) -> Names? {
+  last = commits.last_where(
+    commit => commit.view_number <= view_number and commit.written(roster) is not none
+  )
+  last?.written(roster) else district.rosters.get(Int(roster))?.initial
+}
+
+// A commit can go after the earlier ones of its own view, and before any of a later view. Its reads
+// are right for that place, and it writes no roster that those later views have used.
+pub spec fn fits_among(district: District, earlier: [Commit], commit: Commit) -> Bool {
+  (every position, operation in commit.operations {
+    if operation.kind == :read {
+      own = last_written(commit.operations[..position], operation.roster)
+      (own else as_of(district, earlier, commit.view_number, operation.roster)) == operation.names
+    }
+  })
+    and every other in earlier {
+      every operation in other.operations {
+        other.view_number <= commit.view_number or commit.written(operation.roster) is none
+      }
+    }
+}
+
+// Takes the commits in the order that they happened.
+pub spec fn is_serializable(district: District, commits: [Commit]) -> Bool {
+  (every at, commit in commits { fits_among(district, commits[..at], commit) })
+    and every at in 0..commits.size {
+      every earlier in 0..at { commits[earlier].transaction != commits[at].transaction }
+    }
 }
 
 // Returns the rosters after the operations, or none if a read would have seen something else.

@@ -97,6 +97,13 @@ spec fn is_up_to(servers: [Server], district: District, commits: [Commit]) -> Bo
     and numbers_writes(servers, commits)
 }
 
+// A transaction has just committed, after these, and no copy has heard yet.
+spec fn is_new(servers: [Server], district: District, commits: [Commit], fresh: Commit) -> Bool {
+  is_up_to(servers, district, commits)
+    and is_true(:committed(fresh), servers)
+    and every commit in commits { commit.transaction != fresh.transaction }
+}
+
 spec fn shared_copy(
   district: District,
   roster: RosterId,
@@ -193,8 +200,7 @@ proof fn commit_is_next(
 ) {
   spec earlier = writers(commits, at.roster)
 
-  require is_up_to(servers, district, commits), is_true(:committed(fresh), servers)
-  require every commit in commits { commit.transaction != fresh.transaction }
+  require is_new(servers, district, commits, fresh)
 
   claim if write_at(servers, at, fresh.transaction) is some(write) {
     write.base_version == earlier.size
@@ -247,10 +253,7 @@ proof fn no_later_view_wrote(
   other: Commit,
   roster: RosterId,
 ) {
-  require is_up_to(servers, district, commits),
-    is_true(:committed(fresh), servers),
-    commits.has(other)
-  require every commit in commits { commit.transaction != fresh.transaction }
+  require is_new(servers, district, commits, fresh), commits.has(other)
   require fresh.written(roster) is not none, other.written(roster) is not none
   claim other.view_number <= fresh.view_number
 
@@ -319,8 +322,7 @@ proof fn commit_takes_next_numbers(
   commits: [Commit],
   fresh: Commit,
 ) {
-  require is_up_to(servers, district, commits), is_true(:committed(fresh), servers)
-  require every commit in commits { commit.transaction != fresh.transaction }
+  require is_new(servers, district, commits, fresh)
   claim numbers_writes(servers, commits + [fresh])
 
   prove every at: CopyId {
