@@ -49,6 +49,7 @@ pub type Cluster {
 
   // Whatever a server has relied on or sent is true.
   claim is_district(@servers, @district)
+  claim every method { @district == old @district }
   claim every view in @entered { is_true(:proposed(view), @servers) }
   claim relies_on_truth(@servers)
   claim every packet in @sent.keys() {
@@ -125,6 +126,8 @@ spec fn relies_on_truth(servers: [Server]) -> Bool {
 }
 
 pub fn Cluster.new(district: Frozen<District>) -> Cluster {
+  claim result.district == district
+
   servers = server_ids(district.servers.size).map(me => Server(me, district))
   proof outcomes_agree(servers, district, [])
   prove every at: CopyId {

@@ -1,4 +1,6 @@
 // Puts committed transactions in a serial order, and checks it by running them on single copies.
+part proofs/ordering
+
 import ./district { District, Names, RosterId }
 import ./operations { Commit, Operation, last_written }
 
@@ -63,6 +65,19 @@ pub spec fn is_serializable(district: District, commits: [Commit]) -> Bool {
     }
 }
 
+// Earlier views come first, and within a view, the transactions that committed first.
+spec fn is_in_view_order(ordered: [Commit], commits: [Commit]) -> Bool {
+  (every later in 0..ordered.size {
+    every earlier in 0..later { ordered[earlier].view_number <= ordered[later].view_number }
+  }) and keeps_ties(ordered, commits, (one, other) => one.view_number < other.view_number)
+}
+
+pub spec fn starts_as(initial: Map<RosterId, Names>, district: District) -> Bool {
+  every roster: RosterId {
+    initial.get(roster) == district.rosters.get(Int(roster))?.initial
+  }
+}
+
 // Returns the rosters after the operations, or none if a read would have seen something else.
 fn replay(initial: Map<RosterId, Names>, operations: [Operation]) -> Map<RosterId, Names>? {
   claim (result is not none) == reads_see_latest(initial, operations)
@@ -100,16 +115,20 @@ pub fn serial_history(initial: Map<RosterId, Names>, commits: [Commit]) -> Seria
       }
   }
 
-  // Earlier views come first, and within a view, the transactions that committed first.
-  claim if result is some(history) {
-    (every later in 0..history.commits.size {
-      every earlier in 0..later {
-        history.commits[earlier].view_number <= history.commits[later].view_number
-      }
-    }) and keeps_ties(history.commits, commits, (one, other) => one.view_number < other.view_number)
+  claim if result is some(history) { is_in_view_order(history.commits, commits) }
+  claim every district: District {
+    if starts_as(initial, district) and is_serializable(district, commits) { result is not none }
   }
 
   ordered = commits.sorted_by(commit => commit.view_number)
+  prove every district: District {
+    if starts_as(initial, district) and is_serializable(district, commits) {
+      reads_see_latest(initial, operations_of(ordered))
+    }
+  } by {
+    commits_replay(initial, district, commits, ordered, ordered.size)
+  }
+
   rosters = try replay(initial, ordered.flat_map(commit => commit.operations))
   SerialHistory { commits: ordered, rosters }
 }

@@ -2,6 +2,7 @@ import cli
 import io
 import system
 import ./generator
+import ./history
 import ./report
 import ./scenario { Mistake }
 import ./simulation
@@ -18,6 +19,9 @@ data Options {
 Options is cli.Cli { file as "FILE" }
 
 fn simulate_text(text: Str, seed: u64) -> Text {
+  // Rule 4: whatever the scenario and the seed, the committed transactions have a serial history.
+  claim history.serial_history never returned none
+
   parsed = scenario.parse(text)
   run = simulation.play(parsed, seed)
   report.render(parsed.district, run.timeline, summary.summarize(parsed.district, run))

@@ -1,6 +1,7 @@
 // Plays a scenario on simulated servers, and keeps going until they have nothing more to do.
 import ./cluster { Cluster, Input }
 import ./district { ServerId, server_ids }
+import ./history { is_serializable }
 import ./messages { Event, Packet }
 import ./network { Faults, Group, Network }
 import ./operations { Commit }
@@ -29,8 +30,11 @@ pub data Run {
 
 type Simulation { cluster: Cluster, network: Network, now: Int = 0, timeline: List<Entry> = [] }
   claim @cluster.sent.has_all(@network.sent)
+  claim every method { @cluster.district == old @cluster.district }
 
 pub fn play(scenario: Scenario, seed: u64) -> Run {
+  claim is_serializable(scenario.district, result.commits)
+
   district = Frozen.of(scenario.district)
   var simulation = Simulation {
     cluster: Cluster(district),

@@ -2,7 +2,7 @@
 //
 // A panic here means that the protocol has a bug. No scenario should be able to cause one.
 import ./district { District, Names, RosterId, ServerId, outvotes_the_rest }
-import ./history { SerialHistory }
+import ./history { SerialHistory, is_serializable, starts_as }
 import ./membership { View }
 import ./network { Group }
 import ./operations { TransactionId }
@@ -26,12 +26,14 @@ spec fn has_agreed_on(view: View, group: [ServerId], servers: [Server]) -> Bool 
 }
 
 pub fn summarize(district: District, run: Run) -> Summary {
+  claim if is_serializable(district, run.commits) { history.serial_history never returned none }
   claim is_permutation(result.history.commits, run.commits)
   claim result.groups.size == run.groups.size
   claim every at, group in run.groups { has_agreed_on(result.groups[at].view, group, run.servers) }
 
   var initial = Map<RosterId, Names>()
   for index, roster in district.rosters { initial[RosterId(index)] = roster.initial }
+  prove starts_as(initial, district)
   serial = history.serial_history(initial, run.commits)
     else panic("the committed transactions have no serial history")
 
