@@ -1,6 +1,9 @@
 // Runs servers under an adversary that's harsher than the simulated network. It ticks each at its
 // own pace, cuts links in one direction, and holds, loses or repeats any message.
 import random
+import runtime
+import sim
+import tasks
 import ./cluster { Cluster, Input }
 import ./district { Holder, Names, Roster, RosterId, server_ids }
 import ./history
@@ -135,6 +138,24 @@ test "two transactions that lock in opposite orders don't wait for each other" {
 
   world.expect_recovery()
   expect world.cluster.commits.map(commit => commit.transaction.number) == [1]
+}
+
+test "a server refuses a number that it has used, while that transaction runs or afterward" {
+  var world = World()
+  steps = [Step { roster: RosterId(0), change: :read }]
+  world.begin(0, steps)
+  if each(false, true) { world.expect_recovery() }
+
+  sim.allow_panics(1)
+  used = world.cluster
+  _ = tasks.isolated(() => {
+    var again = copy used
+    again.step(ServerId(0), :begin(1, steps)).envelopes.size
+  }) catch _ {
+    0
+  }
+
+  expect runtime.last_stop()?.message == "two transactions have the same number"
 }
 
 test "whatever the network does, the history is serial and the district recovers" (seed: u64) {

@@ -58,6 +58,10 @@ pub spec fn Store.follows(self, before: Store, is_told: fn(Fact) -> Bool) -> Boo
 
 pub fn Store.new(me: ServerId, district: District, view: View) -> Store {
   claim result.view == view and result.me == me and result.district == district
+  claim every index, roster in district.rosters {
+    result.replicas.has(RosterId(index)) == roster.holders.any(holder => holder.server == me)
+  }
+
   claim every fact: Fact {
     if result.vouches_for(fact) { fact is :applied(_, _, _) | :reported(_, _) }
   }

@@ -25,11 +25,24 @@ spec fn has_agreed_on(view: View, group: [ServerId], servers: [Server]) -> Bool 
   }
 }
 
+// Each of the group's usable copies says what the serial history leaves in its roster.
+spec fn matches_history(group: [ServerId], servers: [Server], serial: SerialHistory) -> Bool {
+  every member in group {
+    every roster, latest in serial.rosters {
+      if servers.get(Int(member))?.store.replicas.get(roster) is some(replica)
+          and replica.status == :usable {
+        replica.content.names == latest
+      }
+    }
+  }
+}
+
 pub fn summarize(district: District, run: Run) -> Summary {
   claim if is_serializable(district, run.commits) { history.serial_history never returned none }
   claim is_permutation(result.history.commits, run.commits)
   claim result.groups.size == run.groups.size
   claim every at, group in run.groups { has_agreed_on(result.groups[at].view, group, run.servers) }
+  claim every group in run.groups { matches_history(group, run.servers, result.history) }
 
   var initial = Map<RosterId, Names>()
   for index, roster in district.rosters { initial[RosterId(index)] = roster.initial }
@@ -42,7 +55,7 @@ pub fn summarize(district: District, run: Run) -> Summary {
 }
 
 fn group_state(group: Group, servers: [Server], serial: SerialHistory) -> GroupState {
-  claim has_agreed_on(result.view, group, servers)
+  claim has_agreed_on(result.view, group, servers), matches_history(group, servers, serial)
 
   view = servers[Int(group[0])].store.view
   if view.members != group or group.any(member => servers[Int(member)].store.view != view) {
