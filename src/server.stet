@@ -146,11 +146,28 @@ pub fn Server.tick(edit self, edit out: Outbox) {
 
   for outgoing in @membership.tick() { out.send(outgoing.to, :membership(outgoing.message)) }
   @store.ask_for_what_is_missing(edit out)
+  prove adds_only(
+    @membership.me,
+    out.envelopes,
+    old out.envelopes,
+    fact => fact is :proposed(view) and @membership.has_proposed(view),
+  )
+
+  spec sent = out.envelopes
   for edit running in @running {
+    invariant adds_only(
+      @membership.me,
+      out.envelopes,
+      sent,
+      fact => @running.any(other => other.vouches_for(fact)),
+    )
+
     running.tick()
     send_requests(running, edit out)
   }
 
+  prove every at, transaction in @running { transaction.follows((old @running)[at], _ => false) }
+  prove @follows(out, old self, old out, _ => false)
   @announce_endings(edit out)
 }
 

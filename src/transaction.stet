@@ -29,7 +29,7 @@ pub type Transaction {
   pub readonly view: View,
   pub readonly phase: Phase,
   pub readonly locked: List<CopyId> = [],  // every copy that it has sent a request to
-  pub readonly written: List<CopyId> = [],
+  written: List<CopyId> = [],
   steps_left: List<Step>,  // in reverse, so that the current step is the last
   pub readonly operations: List<Operation> = [],
   idle_ticks: Int = 0,
