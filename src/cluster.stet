@@ -23,6 +23,17 @@ pub type Cluster {
   pub readonly district: ProofOnly<District>,
   entered: ProofOnly<List<View>>,  // every view that a server has ever been in
 }
+  // Rule 4: the commits have a serial history. No committed write is lost, and no copy ever holds
+  // any other.
+  claim is_serializable(@district, @commits)
+  claim have_their_writes(@servers, @district, @commits)
+  claim every method { (old @commits).is_prefix_of(@commits) }
+
+  // The commits are just those that homes have made, each once. A copy applies a transaction's
+  // write only if it's one of them, and drops the write only if it isn't.
+  claim lists_commits(@commits, @servers)
+  claim has_right_outcomes(@servers, @commits)
+
   // Rule 5: servers that are, or ever were, in the same numbered view agree on who is in it.
   claim every server in @servers { @entered.has(server.membership.view) }
   claim every one in @entered {
@@ -30,28 +41,12 @@ pub type Cluster {
   }
   claim every method { (old @entered).is_prefix_of(@entered) }
 
-  // Rule 4: the commits have a serial history. No committed write is lost, and no copy ever holds
-  // any other.
-  claim is_serializable(@district, @commits)
-  claim every at: CopyId {
-    if replica_at(@servers, at) is some(replica) {
-      has_its_writes(replica, at.roster, @district, @commits)
-    }
-  }
-  claim numbers_writes(@servers, @commits), has_fair_reads(@servers)
-
-  // The commits are just those that homes have made, each once. A copy applies a transaction's
-  // write only if it's one of them, and drops the write only if it isn't.
-  claim lists_commits(@commits, @servers)
-  claim every server in @servers { server.has_announced_all() }
-  claim has_right_outcomes(@servers, @commits)
-  claim every method { (old @commits).is_prefix_of(@commits) }
-
-  // Whatever a server has relied on or sent is true.
+  // The rest is what carries those rules from one step to the next. The lemmas are in proofs/.
   claim is_district(@servers, @district)
   claim every method { @district == old @district }
+  claim every server in @servers { server.has_announced_all() }
+  claim numbers_writes(@servers, @commits), has_fair_reads(@servers), relies_on_truth(@servers)
   claim every view in @entered { is_true(:proposed(view), @servers) }
-  claim relies_on_truth(@servers)
   claim every packet in @sent.keys() {
     every fact: Fact {
       if states(packet.from, packet.to, packet.message, fact) { is_true(fact, @servers) }
@@ -92,9 +87,24 @@ spec fn has_its_writes(
     }
 }
 
+spec fn have_their_writes(servers: [Server], district: District, commits: [Commit]) -> Bool {
+  every at: CopyId {
+    if replica_at(servers, at) is some(replica) {
+      has_its_writes(replica, at.roster, district, commits)
+    }
+  }
+}
+
 spec fn replica_at(servers: [Server], at: CopyId) -> Replica? {
   server = try servers.get(Int(at.server))
   server.store.replicas.get(at.roster)
+}
+
+spec fn lists_commits(commits: [Commit], servers: [Server]) -> Bool {
+  (every commit: Commit { commits.has(commit) == is_true(:committed(commit), servers) })
+    and every at in 0..commits.size {
+      every earlier in 0..at { commits[earlier].transaction != commits[at].transaction }
+    }
 }
 
 spec fn has_right_outcomes(servers: [Server], commits: [Commit]) -> Bool {
@@ -107,35 +117,12 @@ spec fn has_right_outcomes(servers: [Server], commits: [Commit]) -> Bool {
   }
 }
 
-spec fn is_district(servers: [Server], district: District) -> Bool {
-  every at, server in servers {
-    Int(server.membership.me) == at and server.district == district
-  }
-}
-
-spec fn is_true(fact: Fact, servers: [Server]) -> Bool {
-  any server in servers { server.vouches_for(fact) }
-}
-
-spec fn relies_on_truth(servers: [Server]) -> Bool {
-  every server in servers {
-    every fact: Fact {
-      if server.relies_on(fact) { is_true(fact, servers) }
-    }
-  }
-}
-
 pub fn Cluster.new(district: Frozen<District>) -> Cluster {
   claim result.district == district
 
   servers = server_ids(district.servers.size).map(me => Server(me, district))
   proof outcomes_agree(servers, district, [])
-  prove every at: CopyId {
-    if replica_at(servers, at) is some(replica) { has_its_writes(replica, at.roster, district, []) }
-  } by {
-    copy_has_its_writes(servers, district, [], at)
-  }
-
+  proof copies_have_their_writes(servers, district, [])
   Cluster {
     servers,
     district: proof_only(district),
@@ -158,8 +145,6 @@ pub fn Cluster.step(edit self, id: ServerId, input: Input) -> Outbox {
     :receive(from, message) => server.receive(from, message, edit out)
   }
 
-  proof step_keeps_truth(before, @servers, id, input, out)
-  proof step_keeps_reads_fair(before, @servers, @district, id, input, out)
   @sent = proof_only(@sent.union(SpecSet.of(out.envelopes.map(envelope => envelope.sent_by(id)))))
   @entered = proof_only(@entered + [@servers[Int(id)].membership.view])
   for event in out.events {
@@ -167,32 +152,8 @@ pub fn Cluster.step(edit self, id: ServerId, input: Input) -> Outbox {
   }
 
   prove @commits == old @commits + commits_in(out.events)
-  proof step_lists_commits(before, @servers, @district, id, out, old @commits)
-  proof outcomes_agree(@servers, @district, @commits)
-  proof {
-    step_keeps_numbers(before, @servers, @district, old @commits)
-    if commits_in(out.events) is [fresh] {
-      prove every at: CopyId { identical(replica_at(@servers, at), replica_at(before, at)) }
-      commit_takes_next_numbers(@servers, @district, old @commits, fresh)
-      commit_fits(@servers, @district, old @commits, fresh)
-    }
-  }
-
-  prove every at: CopyId {
-    if replica_at(@servers, at) is some(replica) {
-      has_its_writes(replica, at.roster, @district, @commits)
-    }
-  } by {
-    copy_has_its_writes(@servers, @district, @commits, at)
-  }
-
-  prove every one in @entered {
-    every other in @entered {
-      if one.number == other.number { one == other }
-    }
-  } by {
-    views_agree(@servers, @district, one, other)
-  }
-
+  proof step_keeps_truth(before, @servers, id, input, out)
+  proof step_keeps_rule_4(before, @servers, @district, old @commits, id, input, out)
+  proof entered_views_agree(@servers, @district, @entered)
   out
 }

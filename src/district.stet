@@ -42,8 +42,8 @@ pub fn Roster.has_majority(self, group: [ServerId]) -> Bool {
   inside > @total_votes() - inside
 }
 
-// Two groups with no copy in common never both have a majority. It's also why a refresh can't miss
-// a write: some copy is in both the view that wrote and the view that refreshes.
+// Two groups with no copy in common never both have a majority. `refresh_gets_write`, in
+// proofs/writes.stet, goes on from this to show that a refresh can't miss a write.
 pub proof fn majorities_share_a_copy(holders: [Holder], one: [ServerId], other: [ServerId]) {
   require outvotes_the_rest(one, holders), outvotes_the_rest(other, holders)
   claim any holder in holders { one.has(holder.server) and other.has(holder.server) }

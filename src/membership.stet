@@ -48,6 +48,7 @@ pub type Membership {
 
 pub spec fn Membership.server_count(self) -> Int { @patience.size }
 
+// Every server counts as having proposed the first view.
 pub spec fn Membership.has_proposed(self, view: View) -> Bool {
   is_first =
     view.number == 1 and view.members == range_list(0, @patience.size).map(at => ServerId(at))

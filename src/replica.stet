@@ -6,6 +6,8 @@
 // Transactions lock a copy until they end. A write is staged, then prepared, which is a vote to
 // commit, and only then applied. A new view frees every lock but a prepared write's, since that may
 // have committed elsewhere. Such a copy is in doubt, and holds up the refresh until it finds out.
+part facts/replica
+
 import ./district { Names, Roster, RosterId, ServerId, outvotes_the_rest }
 import ./facts { Fact, is_applied_by }
 import ./membership { View }
@@ -26,43 +28,6 @@ pub data StagedWrite {
   position: Int,
   names: Names,
   is_prepared: Bool = false,
-}
-
-// What a copy remembers for the proofs. None of it is kept when the program runs.
-pub spec data Diary {
-  refreshes: SpecMap<Int, Refresh> = SpecMap(),  // by the view's number
-  writes: SpecMap<TransactionId, Write> = SpecMap(),
-  reads: List<Read> = [],
-  outcomes: SpecMap<TransactionId, Outcome> = SpecMap(),  // the first that it had for each
-}
-
-// How a copy became usable in a view, and the version that it had then.
-pub data Refresh { members: List<ServerId>, reports: List<Report>, version: Int }
-
-// The last write that a transaction staged here, and the version that it would replace.
-pub data Write { staged: StagedWrite, base_version: Int }
-
-// A read that the copy answered, and what it held at the time.
-pub data Read { request: Request, staged: StagedWrite?, content: Content }
-
-pub spec fn Read.gave(self, id: TransactionId, position: Int, operation: Operation) -> Bool {
-  @request.transaction == id
-    and @request.position == position
-    and operation.kind == :read
-    and operation.answers(@request)
-    and operation.names == (@staged?.names else @content.names)
-}
-
-spec fn Diary.with_write(self, staged: StagedWrite, base_version: Int) -> Diary {
-  Diary { ..self, writes: @writes.with_entry(staged.transaction, Write { staged, base_version }) }
-}
-
-spec fn Diary.with_outcome(self, id: TransactionId, outcome: Outcome) -> Diary {
-  if @outcomes.has(id) {
-    self
-  } else {
-    Diary { ..self, outcomes: @outcomes.with_entry(id, outcome) }
-  }
 }
 
 pub type Answer = done(Operation) | not_ready | locked_by(List<TransactionId>)
@@ -163,108 +128,6 @@ pub type Replica {
       }
   }
 
-pub spec fn Replica.vouches_for(self, roster: RosterId, fact: Fact) -> Bool {
-  me = CopyId { server: @server, roster }
-  match fact {
-    :answered(id, position, operation) => operation.roster == roster
-      and any seen in @diary.reads { seen.gave(id, position, operation) }
-    :locked(id, position, operation) => operation.roster == roster
-      and any seen in @diary.reads { seen.gave(id, position, operation) and seen.staged is none }
-    :staged(at, id, position) =>
-      at == me and @diary.writes.get(id) is some(write) and write.staged.position >= position
-    :based_on(at, id, version) => at == me and @diary.writes.get(id)?.base_version == version
-    :voted(at, id) => at == me and @diary.writes.get(id)?.staged.is_prepared == true
-    // Its write is gone, and it never voted, so the transaction can't commit.
-    :ended(id, :aborted) =>
-      @diary.outcomes.has(id) and @diary.writes.get(id)?.staged.is_prepared == false
-    :applied(its_roster, content, view_number) =>
-      its_roster == roster and @has_applied(content, view_number)
-    :reported(its_roster, report) => its_roster == roster and @stands_by(report)
-    else => false
-  }
-}
-
-pub spec fn Replica.has_applied(self, content: Content, view_number: Int) -> Bool {
-  (content.version == 0 and content.names == @roster.initial) or any id, write in @diary.writes {
-    @diary.outcomes.get(id) == :committed
-      and write.staged.view_number <= view_number
-      and content.version == write.base_version + 1
-      and content.names == write.staged.names
-  }
-}
-
-// Every write that this copy voted for in an earlier view has an outcome, and if it committed, the
-// report is at least as new. That stays true, since a copy takes no write from a view that it has
-// left.
-pub spec fn Replica.stands_by(self, report: Report) -> Bool {
-  report.server == @server
-    and report.view_number <= @view.number
-    and every id, write in @diary.writes {
-      if write.staged.is_prepared and write.staged.view_number < report.view_number {
-        @diary.outcomes.get(id) is some(outcome)
-          and (outcome == :aborted or write.base_version < report.content.version)
-      }
-    }
-}
-
-pub spec fn Replica.relies_on(self, roster: RosterId, fact: Fact) -> Bool {
-  match fact {
-    :requested(server, request) => server == @server and @has_carried_out(roster, request)
-    :ended(id, outcome) => @diary.outcomes.get(id) == outcome
-    :reported(its_roster, report) => its_roster == roster
-      and (@reports.has(report)
-        or @diary.refreshes.get(report.view_number)?.reports.has(report) == true)
-    else => is_applied_by(fact, roster, @content, @view.number) or any seen in @diary.reads {
-      is_applied_by(fact, roster, seen.content, seen.request.view_number)
-    }
-  }
-}
-
-// If the fact is a read's answer, that was given with the reader's write staged as it is now.
-pub spec fn Replica.is_current(self, roster: RosterId, fact: Fact) -> Bool {
-  if fact is :answered(id, position, operation) {
-    operation.roster == roster and any seen in @diary.reads {
-      seen.gave(id, position, operation) and seen.staged == @diary.writes.get(id)?.staged
-    }
-  } else {
-    true
-  }
-}
-
-pub spec fn Replica.has_carried_out(self, roster: RosterId, request: Request) -> Bool {
-  (@diary.writes.get(request.transaction) is some(write)
-      and request == write.staged.request(roster))
-    or any seen in @diary.reads { seen.request == request }
-}
-
-pub spec fn StagedWrite.request(self, roster: RosterId) -> Request {
-  Request {
-    transaction: @transaction,
-    view_number: @view_number,
-    position: @position,
-    roster,
-    action: :write(@names),
-  }
-}
-
-// The copy takes back nothing, and comes to rely only on what it vouches for or is told.
-pub spec fn Replica.follows(
-  self,
-  before: Replica,
-  roster: RosterId,
-  is_told: fn(Fact) -> Bool,
-) -> Bool {
-  every fact: Fact {
-    (if before.vouches_for(roster, fact) { @vouches_for(roster, fact) })
-      and (if @vouches_for(roster, fact) {
-        before.vouches_for(roster, fact) or @is_current(roster, fact)
-      })
-      and if @relies_on(roster, fact) {
-        before.relies_on(roster, fact) or @vouches_for(roster, fact) or is_told(fact)
-      }
-  }
-}
-
 fn status_on_entering(view: View, roster: Roster) -> Status {
   if roster.has_majority(view.members) { :refreshing } else { :no_majority }
 }
@@ -278,14 +141,15 @@ pub fn Replica.new(server: ServerId, roster: Roster, view: View) -> Replica {
 // vote, so it's as good as aborted.
 pub fn Replica.enter(edit self, view: View) -> ignorable TransactionId? {
   proved require view.number > @view.number
+  claim @view == view and @status != :usable and @content == old @content
+  claim if (old self).is_prepared() { @staged == old @staged and result is none }
+
   claim every roster: RosterId { @follows(old self, roster, _ => false) }
   claim if result is some(id) {
     every roster: RosterId { @vouches_for(roster, :ended(id, :aborted)) }
   }
 
   claim every id, _ in @diary.outcomes { (old @diary.outcomes).has(id) or result == id }
-  claim @view == view and @status != :usable and @content == old @content
-  claim if (old self).is_prepared() { @staged == old @staged and result is none }
 
   is_prepared = @is_prepared()
   @view = view
@@ -329,6 +193,12 @@ pub fn Replica.report(self, view_number: Int) -> Report? {
 }
 
 pub fn Replica.refresh_from(edit self, report: Report) {
+  claim @view == old @view and @staged == old @staged
+
+  // A refresh never invents a roster, or goes back to an older one.
+  claim @content == old @content
+    or (@content == report.content and @content.version > old @content.version)
+
   claim every roster: RosterId {
     @follows(
       old self,
@@ -337,12 +207,6 @@ pub fn Replica.refresh_from(edit self, report: Report) {
         or is_applied_by(fact, roster, report.content, report.view_number),
     )
   }
-
-  claim @view == old @view and @staged == old @staged
-
-  // A refresh never invents a roster, or goes back to an older one.
-  claim @content == old @content
-    or (@content == report.content and @content.version > old @content.version)
 
   if @status != :refreshing or report.view_number != @view.number { return }
   if @staged is not none or has_report(@reports, report.server) { return }
@@ -364,14 +228,6 @@ pub fn Replica.lock_holders(self) -> List<TransactionId> {
 // Reads the copy or stages a write. A request may be repeated, or overtaken by a later one.
 pub fn Replica.perform(edit self, request: Request) -> Answer {
   proved require not @diary.outcomes.has(request.transaction)
-  claim every roster: RosterId {
-    @follows(
-      old self,
-      roster,
-      fact => roster != request.roster or fact == :requested(@server, request),
-    )
-  }
-
   claim @view == old @view and @content == old @content and @status == old @status
   claim if (old self).is_prepared() { @staged == old @staged }
 
@@ -404,6 +260,14 @@ pub fn Replica.perform(edit self, request: Request) -> Answer {
     (@staged is some(write) and write.transaction != request.transaction)
       or (request.action is :write(_) and @is_prepared())
       or (request.action is :write(_) and @readers.any(reader => reader != request.transaction))
+  }
+
+  claim every roster: RosterId {
+    @follows(
+      old self,
+      roster,
+      fact => roster != request.roster or fact == :requested(@server, request),
+    )
   }
 
   if @status != :usable or request.view_number != @view.number { return :not_ready }
@@ -439,10 +303,11 @@ pub fn Replica.perform(edit self, request: Request) -> Answer {
 
 // Returns whether this copy votes to commit the transaction.
 pub fn Replica.prepare(edit self, transaction: TransactionId) -> Bool {
-  claim every roster: RosterId { @follows(old self, roster, _ => false) }
   claim @view == old @view and @content == old @content
   claim result
     == (@staged is some(write) and write.transaction == transaction and write.is_prepared)
+
+  claim every roster: RosterId { @follows(old self, roster, _ => false) }
 
   edit write = @staged else return false
   if write.transaction != transaction { return false }
@@ -453,10 +318,6 @@ pub fn Replica.prepare(edit self, transaction: TransactionId) -> Bool {
 
 // Frees the transaction's locks, and applies its write if it committed.
 pub fn Replica.finish(edit self, transaction: TransactionId, outcome: Outcome) {
-  claim every roster: RosterId {
-    @follows(old self, roster, fact => fact == :ended(transaction, outcome))
-  }
-
   claim @view == old @view
   claim if old @staged?.transaction != transaction { @staged == old @staged }
   claim @staged?.transaction != transaction
@@ -470,6 +331,10 @@ pub fn Replica.finish(edit self, transaction: TransactionId, outcome: Outcome) {
     @content.names == write.names and @content.version == old @content.version + 1
   } else {
     @content == old @content
+  }
+
+  claim every roster: RosterId {
+    @follows(old self, roster, fact => fact == :ended(transaction, outcome))
   }
 
   @diary = proof_only(@diary.with_outcome(transaction, outcome))

@@ -1,5 +1,7 @@
 // The rules that each school server follows. It learns of the others only through messages, and of
 // time only through ticks.
+part facts/server
+
 import ./district { District, ServerId }
 import ./facts { Fact, adds_only, any_states, states }
 import ./membership { Membership }
@@ -13,7 +15,7 @@ pub type Server {
   pub readonly membership: Membership,
   pub readonly store: Store,
   pub readonly running: List<Transaction> = [],
-  pub readonly finished: ProofOnly<List<Transaction>> = proof_only([]),
+  pub readonly finished: ProofOnly<List<Transaction>> = proof_only([]),  // all that ran here
 }
   // The copies are always in the view that the server has agreed to.
   claim @store.view == @membership.view
@@ -40,75 +42,6 @@ pub type Server {
   claim every method {
     @membership.me == old @membership.me and @district == old @district
   }
-
-pub spec fn Server.vouches_for(self, fact: Fact) -> Bool {
-  opaque
-  (fact is :proposed(view) and @membership.has_proposed(view))
-    or @store.vouches_for(fact)
-    or (any transaction in @running { transaction.vouches_for(fact) })
-    or any transaction in @finished { transaction.vouches_for(fact) }
-}
-
-pub spec fn Server.relies_on(self, fact: Fact) -> Bool {
-  opaque
-  fact == :proposed(@membership.view)
-    or fact == :proposed(@membership.accepted)
-    or @store.relies_on(fact)
-    or (any transaction in @running { transaction.relies_on(fact) })
-    or any transaction in @finished { transaction.relies_on(fact) }
-}
-
-// The server takes back nothing that it vouched for. It relies on and sends only what it vouches
-// for, has been told, or was relying on or sending already.
-pub spec fn Server.follows(
-  self,
-  out: Outbox,
-  before: Server,
-  out_before: Outbox,
-  is_told: fn(Fact) -> Bool,
-) -> Bool {
-  me = @membership.me
-  (every fact: Fact {
-    if before.vouches_for(fact) { @vouches_for(fact) }
-  })
-    and (every fact: Fact {
-      if @vouches_for(fact) and not before.vouches_for(fact) {
-        @store.is_current(fact)
-          and if fact is :performed(id, position, operation) and operation.kind == :read {
-            is_told(:answered(id, position, operation))
-              and not before.vouches_for(:moved_past(id, position))
-          }
-      }
-    })
-    and every fact: Fact {
-      if @relies_on(fact) or any_states(me, out.envelopes, fact) {
-        @vouches_for(fact)
-          or is_told(fact)
-          or before.relies_on(fact)
-          or any_states(me, out_before.envelopes, fact)
-      }
-    }
-}
-
-pub spec fn Server.has_announced_all(self) -> Bool {
-  every transaction in @running { transaction.phase is not :ended(_) }
-}
-
-// A step commits at most one transaction, tells of just that one, and then changes no copy.
-pub spec fn Server.announces(self, out: Outbox, before: Server, out_before: Outbox) -> Bool {
-  commits = commits_in(out.events)
-  if before.has_announced_all() and commits_in(out_before.events).is_empty() {
-    @has_announced_all()
-      and commits.size <= 1
-      and (commits.is_empty() or identical(@store.replicas, before.store.replicas))
-      and every commit: Commit {
-        commits.has(commit)
-          == (@vouches_for(:committed(commit)) and not before.vouches_for(:committed(commit)))
-      }
-  } else {
-    true
-  }
-}
 
 pub fn Server.new(me: ServerId, district: Frozen<District>) -> Server {
   proved require 0 <= Int(me) < district.servers.size

@@ -1,4 +1,6 @@
 // All of one server's copies, and the messages that they send and answer.
+part facts/store
+
 import ./district { District, RosterId, ServerId }
 import ./facts { Fact, adds_only, states }
 import ./membership { View }
@@ -13,6 +15,7 @@ pub type Store {
   pub readonly me: ProofOnly<ServerId>,
   pub readonly district: ProofOnly<District>,
 }
+  // Each copy is this server's, of the roster that it's filed under.
   claim every id, replica in @replicas {
     replica.server == @me
       and @district.rosters.get(Int(id)) == replica.roster
@@ -31,30 +34,6 @@ pub type Store {
   claim every _, replica in @replicas {
     every id, _ in replica.diary.outcomes { @outcomes.has(id) }
   }
-
-pub spec fn Store.vouches_for(self, fact: Fact) -> Bool {
-  any roster, replica in @replicas { replica.vouches_for(roster, fact) }
-}
-
-pub spec fn Store.relies_on(self, fact: Fact) -> Bool {
-  (fact is :ended(id, outcome) and @outcomes.get(id) == outcome)
-    or any roster, replica in @replicas { replica.relies_on(roster, fact) }
-}
-
-pub spec fn Store.is_current(self, fact: Fact) -> Bool {
-  fact is not :answered(_, _, _)
-    or any roster, replica in @replicas { replica.is_current(roster, fact) }
-}
-
-pub spec fn Store.follows(self, before: Store, is_told: fn(Fact) -> Bool) -> Bool {
-  every fact: Fact {
-    (if before.vouches_for(fact) { @vouches_for(fact) })
-      and (if @vouches_for(fact) { before.vouches_for(fact) or @is_current(fact) })
-      and if @relies_on(fact) {
-        before.relies_on(fact) or @vouches_for(fact) or is_told(fact)
-      }
-  }
-}
 
 pub fn Store.new(me: ServerId, district: District, view: View) -> Store {
   claim result.view == view and result.me == me and result.district == district

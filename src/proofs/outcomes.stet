@@ -90,13 +90,6 @@ proof fn commit_is_final(servers: [Server], district: District, commit: Commit) 
   }
 }
 
-spec fn lists_commits(commits: [Commit], servers: [Server]) -> Bool {
-  (every commit: Commit { commits.has(commit) == is_true(:committed(commit), servers) })
-    and every at in 0..commits.size {
-      every earlier in 0..at { commits[earlier].transaction != commits[at].transaction }
-    }
-}
-
 proof fn outcomes_agree(servers: [Server], district: District, commits: [Commit]) {
   require is_sound(servers, district), lists_commits(commits, servers)
   claim has_right_outcomes(servers, commits)

@@ -13,3 +13,15 @@ proof fn views_agree(servers: [Server], district: District, one: View, other: Vi
     }
   }
 }
+
+proof fn entered_views_agree(servers: [Server], district: District, entered: [View]) {
+  require is_district(servers, district),
+    every view in entered { is_true(:proposed(view), servers) }
+  claim every one in entered {
+    every other in entered {
+      if one.number == other.number { one == other }
+    }
+  } by {
+    views_agree(servers, district, one, other)
+  }
+}

@@ -80,7 +80,7 @@ proof fn write_is_final(servers: [Server], district: District, commit: Commit, a
   }
 }
 
-// The copies all staged a roster's nth committed write on top of version n - 1.
+// The copies all staged a roster's nth committed write on top of version n - 1, counting from 1.
 spec fn numbers_writes(servers: [Server], commits: [Commit]) -> Bool {
   every at: CopyId {
     every index, commit in writers(commits, at.roster) {
@@ -352,5 +352,18 @@ proof fn copy_has_its_writes(servers: [Server], district: District, commits: [Co
     } by {
       refresh_gets_write(servers, district, commits, commit, at, replica.view.number)
     }
+  }
+}
+
+proof fn copies_have_their_writes(servers: [Server], district: District, commits: [Commit]) {
+  require is_up_to(servers, district, commits)
+  claim have_their_writes(servers, district, commits)
+
+  prove every at: CopyId {
+    if replica_at(servers, at) is some(replica) {
+      has_its_writes(replica, at.roster, district, commits)
+    }
+  } by {
+    copy_has_its_writes(servers, district, commits, at)
   }
 }
