@@ -99,7 +99,6 @@ pub fn Server.tick(edit self, edit out: Outbox) {
     send_requests(running, edit out)
   }
 
-  prove every at, transaction in @running { transaction.follows((old @running)[at], _ => false) }
   prove @follows(out, old self, old out, _ => false)
   @announce_endings(edit out)
 }

@@ -142,7 +142,6 @@ fn Transaction.start_next_step(edit self, district: District) {
     else return @abort(:no_majority(roster))
 
   for at, server in servers {
-    invariant (old @written).is_prefix_of(@written)
     invariant if action is :write(_) {
       every done in servers[..at] { @written.has(CopyId { server: done, roster }) }
     }

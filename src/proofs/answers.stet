@@ -83,15 +83,12 @@ proof fn current_answer_is_fair(
       and not is_true(:moved_past(id, position), servers) {
     at = CopyId { server, roster: operation.roster }
     copy_relies_on_truth(servers, district, at)
-    prove replica_at(servers, at) is some(replica) and replica.is_current(at.roster, fact)
     if replica_at(servers, at) is some(replica) {
       if replica.diary.reads.first_where(
         seen => seen.gave(id, position, operation)
           and seen.staged == replica.diary.writes.get(id)?.staged
       ) is some(seen) {
         staged_is_latest(servers, district, at, seen.request)
-        prove seen.staged is not none
-          or replica.vouches_for(at.roster, :locked(id, position, operation))
       }
     }
   }
@@ -117,8 +114,6 @@ proof fn step_keeps_reads_fair(
       prove after[Int(id)].vouches_for(fact) and not before[Int(id)].vouches_for(fact)
       if fact is :answered(_, _, _) { current_answer_is_fair(after, district, id, fact) }
       if fact is :performed(reader, position, operation) and operation.kind == :read {
-        look_at_home(after, district, reader, fact)
-        prove reader.home == id
         if is_true(:moved_past(reader, position), before) {
           look_at_home(before, district, reader, :moved_past(reader, position))
         }

@@ -7,23 +7,6 @@ spec fn operations_of(commits: [Commit]) -> [Operation] {
 
 spec fn place_of(commit: Commit, commits: [Commit]) -> Int { commits.find(commit) else 0 }
 
-// One commit goes before another if its view is earlier, or it's the same and it committed first.
-proof fn order_of_two(
-  district: District,
-  commits: [Commit],
-  ordered: [Commit],
-  one: Int,
-  other: Int,
-) {
-  require is_serializable(district, commits), is_in_view_order(ordered, commits)
-  require 0 <= one < other < ordered.size
-  claim ordered[one].view_number < ordered[other].view_number
-    or (ordered[one].view_number == ordered[other].view_number
-      and place_of(ordered[one], commits) < place_of(ordered[other], commits))
-
-  tied_items_kept_order(ordered, commits, one, other, (a, b) => a.view_number < b.view_number)
-}
-
 // A write goes before another use of its roster just if it committed first, in no later view.
 proof fn order_of_write(
   district: District,
@@ -45,13 +28,8 @@ proof fn order_of_write(
     == (place_of(writer, commits) < place_of(user, commits)
       and writer.view_number <= user.view_number)
 
-  if write_at < use_at { order_of_two(district, commits, ordered, write_at, use_at) }
-  if use_at < write_at { order_of_two(district, commits, ordered, use_at, write_at) }
-  prove commits.has(writer) and commits.has(user)
+  // This rules out a write from an earlier view that committed after the use.
   prove fits_among(district, commits[..place_of(writer, commits)], writer)
-  prove if place_of(user, commits) < place_of(writer, commits) {
-    commits[..place_of(writer, commits)].has(user)
-  }
 }
 
 proof fn latest_after_more(
@@ -65,7 +43,6 @@ proof fn latest_after_more(
 
   if more.size > 0 {
     latest_after_more(initial, first, more[..more.size - 1], roster)
-    prove (first + more)[..first.size + more.size - 1] == first + more[..more.size - 1]
   }
 }
 
@@ -77,7 +54,6 @@ proof fn latest_after_commits(initial: Map<RosterId, Names>, commits: [Commit], 
   if commits.last() is some(last) {
     rest = commits[..commits.size - 1]
     latest_after_commits(initial, rest, roster)
-    prove operations_of(commits) == operations_of(rest) + last.operations
     latest_after_more(initial, operations_of(rest), last.operations, roster)
   }
 }
@@ -107,17 +83,11 @@ proof fn same_last_write(
   )
   if in_order is some(index) {
     order_of_write(district, commits, ordered, index, at, roster)
-    prove commits.has(ordered[index])
-    prove earlier[place_of(ordered[index], commits)] == ordered[index]
-    prove in_time is some(place) and place >= place_of(ordered[index], commits)
   }
 
   if in_time is some(place) {
     moved_to = place_of(commits[place], ordered)
-    prove ordered.has(commits[place])
-    prove place_of(ordered[moved_to], commits) == place
     order_of_write(district, commits, ordered, moved_to, at, roster)
-    prove in_order is some(index) and index >= moved_to
     if in_order is some(index) {
       order_of_write(district, commits, ordered, moved_to, index, roster)
     }
@@ -148,8 +118,6 @@ proof fn read_replays(
   }
 
   roster = operations[position].roster
-  prove commits.has(ordered[at])
-  prove fits_among(district, commits[..place_of(ordered[at], commits)], ordered[at])
   latest_after_more(initial, operations_of(ordered[..at]), operations[..position], roster)
   latest_after_commits(initial, ordered[..at], roster)
   same_last_write(district, commits, ordered, at, roster)
@@ -168,11 +136,6 @@ proof fn more_reads_see_latest(
   }
 
   claim reads_see_latest(initial, first + more)
-
-  prove every at in 0..(first + more).size {
-    (first + more)[..at]
-      == if at < first.size { first[..at] } else { first + more[..at - first.size] }
-  }
 }
 
 proof fn commits_replay(
@@ -205,6 +168,5 @@ proof fn commits_replay(
     }
 
     more_reads_see_latest(initial, operations_of(ordered[..at]), ordered[at].operations)
-    prove operations_of(ordered[..count]) == operations_of(ordered[..at]) + ordered[at].operations
   }
 }

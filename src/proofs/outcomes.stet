@@ -80,7 +80,6 @@ proof fn commit_is_final(servers: [Server], district: District, commit: Commit) 
   require is_sound(servers, district), is_true(:committed(commit), servers)
   claim not is_true(:ended(commit.transaction, :aborted), servers)
 
-  look_at_home(servers, district, commit.transaction, :committed(commit))
   prove every server in servers {
     every roster, replica in server.store.replicas {
       not replica.vouches_for(roster, :ended(commit.transaction, :aborted))
@@ -117,7 +116,6 @@ proof fn outcome_agrees(
     (outcome == :committed) == commits.any(commit => commit.transaction == id)
   }
 
-  copy_relies_on_truth(servers, district, at)
   home_relies_on_truth(servers, district, id)
   if commits.first_where(commit => commit.transaction == id) is some(commit) {
     commit_is_final(servers, district, commit)

@@ -189,7 +189,4 @@ proof fn commit_fits(servers: [Server], district: District, commits: [Commit], f
   } by {
     no_later_view_used(servers, district, commits, fresh, other, position, operation)
   }
-
-  prove fits_among(district, commits, fresh)
-  prove every at in 0..=commits.size { (commits + [fresh])[..at] == commits[..at] }
 }

@@ -22,6 +22,7 @@ proof fn entered_views_agree(servers: [Server], district: District, entered: [Vi
       if one.number == other.number { one == other }
     }
   } by {
+    // Both were proposed by the one leader that may use that number.
     views_agree(servers, district, one, other)
   }
 }

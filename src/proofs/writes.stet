@@ -21,7 +21,6 @@ proof fn view_was_proposed(servers: [Server], district: District, commit: Commit
   }
 
   look_at_home(servers, district, commit.transaction, :committed(commit))
-  home_relies_on_truth(servers, district, commit.transaction)
 }
 
 // Every copy in a committed transaction's view has staged its write, or a later one.
@@ -42,7 +41,6 @@ proof fn write_reached(
     and write.staged.position >= position
 
   look_at_home(servers, district, commit.transaction, :committed(commit))
-  home_relies_on_truth(servers, district, commit.transaction)
   look_at_copy(servers, district, at, :staged(at, commit.transaction, position))
 }
 
@@ -66,8 +64,6 @@ proof fn write_is_final(servers: [Server], district: District, commit: Commit, a
   look_at_home(servers, district, id, :committed(commit))
   if write_at(servers, at, id) is some(write) {
     look_at_home(servers, district, id, :requested(at.server, write.staged.request(at.roster)))
-    prove commit.operations.get(write.staged.position) is some(operation)
-      and operation.answers(write.staged.request(at.roster))
   }
 
   if commit.operations.find_last_where(
@@ -341,7 +337,6 @@ proof fn copy_has_its_writes(servers: [Server], district: District, commits: [Co
   }
 
   if replica_at(servers, at) is some(replica) {
-    copy_relies_on_truth(servers, district, at)
     content_was_committed(
       servers, district, commits, at.roster, replica.content, replica.view.number,
     )
