@@ -87,7 +87,7 @@ spec fn has_its_writes(
     }
 }
 
-spec fn have_their_writes(servers: [Server], district: District, commits: [Commit]) -> Bool {
+pub spec fn have_their_writes(servers: [Server], district: District, commits: [Commit]) -> Bool {
   every at: CopyId {
     if replica_at(servers, at) is some(replica) {
       has_its_writes(replica, at.roster, district, commits)
@@ -100,7 +100,7 @@ spec fn replica_at(servers: [Server], at: CopyId) -> Replica? {
   server.store.replicas.get(at.roster)
 }
 
-spec fn lists_commits(commits: [Commit], servers: [Server]) -> Bool {
+pub spec fn lists_commits(commits: [Commit], servers: [Server]) -> Bool {
   (every commit: Commit { commits.has(commit) == is_true(:committed(commit), servers) })
     and every at in 0..commits.size {
       every earlier in 0..at { commits[earlier].transaction != commits[at].transaction }

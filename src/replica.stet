@@ -166,6 +166,12 @@ pub fn Replica.is_prepared(self) -> Bool { @staged is some(write) and write.is_p
 
 // Returns the transaction from an earlier view whose outcome this copy is waiting for.
 pub fn Replica.doubt(self) -> TransactionId? {
+  claim if @staged is some(write) and write.is_prepared and write.view_number < @view.number {
+    result == write.transaction
+  } else {
+    result is none
+  }
+
   if @status == :usable { none } else { @staged?.transaction }
 }
 

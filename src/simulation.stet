@@ -1,5 +1,5 @@
 // Plays a scenario on simulated servers, and keeps going until they have nothing more to do.
-import ./cluster { Cluster, Input }
+import ./cluster { Cluster, Input, have_their_writes, lists_commits }
 import ./district { ServerId, server_ids }
 import ./history { is_serializable }
 import ./messages { Event, Packet }
@@ -34,6 +34,8 @@ type Simulation { cluster: Cluster, network: Network, now: Int = 0, timeline: Li
 
 pub fn play(scenario: Scenario, seed: u64) -> Run {
   claim is_serializable(scenario.district, result.commits)
+  claim lists_commits(result.commits, result.servers)
+  claim have_their_writes(result.servers, scenario.district, result.commits)
 
   district = Frozen.of(scenario.district)
   var simulation = Simulation {
