@@ -62,8 +62,12 @@ The rules that a server follows use only messages and ticks. They're in these fi
 | transaction.stet | Which copies a transaction uses, and when it commits |
 | server.stet | How those fit together |
 
-network.stet and simulation.stet play a scenario, history.stet and summary.stet check the result,
-and report.stet prints it.
+cluster.stet puts the servers together, and has the claims about all of them at once. network.stet
+and simulation.stet play a scenario, history.stet and summary.stet check the result, and report.stet
+prints it.
+
+facts.stet and the folders facts/ and proofs/ are only for the proofs, and none of their code runs.
+To follow the argument, read facts.stet, the claims on `Cluster`, and then proofs/writes.stet.
 
 ## What's proved
 
@@ -77,23 +81,59 @@ These are about one server's rules, and hold whatever messages it gets, in whate
 - **A transaction never commits with operations from two different views.** A copy marks each
   operation with the view that it's in, and an answer with another view's mark doesn't count.
 - A read sees the copy's committed roster or its own transaction's write, and never another's.
+- A read or a write takes its lock, which only a new view or its transaction's outcome frees. While
+  a read holds its lock, the copy's committed roster doesn't change.
 - The copies chosen for a write are all of those in the view, and for a read, one of them.
+- A write is over only when every copy in the view has answered it. A transaction commits only with
+  the vote of each of those copies, for every roster that it wrote.
 - A server only moves to a later view, and only to one that it accepted. Its copies move with it.
+
+These are about the servers together, in a district of any size. They hold after every step, however
+the servers tick, and whichever messages are lost, repeated or reordered. They rely on no message
+being made up or changed, which is proved of the simulated network.
+
+- **The committed transactions always have a serial history.** It has each of them once, in the
+  order of their views, and within a view in the order that they committed. Run that way on a single
+  copy of each roster, every read sees just what it saw in the run.
+- **No committed write is lost.** A copy that's usable in a view holds every write that was
+  committed in an earlier view, or a committed write that came after it.
+- **No aborted write is kept.** A copy's committed roster is always the initial one, or one that a
+  committed transaction left. A copy never applies a write that didn't commit, or drops one that
+  did.
+- **Servers that are, or ever were, in the same numbered view agree on who is in it.**
+
+### Where the proofs stop
+
+- They say that nothing wrong happens, and not that anything does. Servers that never changed views
+  or never committed would meet them, and so would a run that panics.
+- A commit is proved to have the reads and writes that the copies carried out. That those are the
+  ones that the scenario's steps ask for is only tested.
+- They begin with a scenario that has been read, and end before the report is worded.
+- Servers keep all that they know, and don't crash.
 
 ## What's checked on every run
 
-Before it prints anything, the simulator replays the serial history on a single copy of each roster.
-It stops with a panic unless every read sees what it saw in the run, every usable copy ends up as
-the history says, and each group has agreed on its view. The replay is proved to accept just those
-histories in which every read sees the latest write.
+Before it prints anything, the simulator stops with a panic unless all of these are so:
+
+- The servers have settled, and each group has agreed on a view with just its own servers in it.
+- Every usable copy ends up as the serial history says, which includes its own view's writes.
+- A group that has a majority for a roster can use it, unless a copy is waiting for the outcome of a
+  commit from an earlier view.
+- The serial history replays on a single copy of each roster. This one is proved never to fail.
+- No server was given the same transaction number twice.
+
+It's proved that a run which passes has agreed views and usable copies that match its history, and
+that a roster is called waiting only if a copy is in doubt. The replay is proved to accept just
+those histories in which every read sees the latest write. Tests spoil a run by hand in each of
+those ways, and see that it's refused.
 
 ## What's only tested
 
-- That the servers together always produce a serial history, and so pass that check.
-- That they agree on each view's members, settle after a split, and recover from a heal.
-- That a server passes each message to the right copy or transaction, and waits for every written
-  copy's answer and vote.
-- Reading scenarios, the simulated network, and the wording of the report.
+- That the servers always pass the other checks: they settle after a split, and recover from a heal.
+- That transactions do commit, that each one ends, and that two never wait for each other.
+- That a transaction's reads and writes follow its steps, such as `add` and `remove`.
+- That a doubt lasts only while the transaction's home is out of reach.
+- Reading scenarios, the simulated network's timing and faults, and the wording of the report.
 
 The tests compare generated scenarios with a plain model. They also run servers under an adversary
 that cuts links in one direction, and holds, loses and repeats any message.
