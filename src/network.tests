@@ -46,3 +46,13 @@ test "a split loses what's on its way, and what's sent before it heals" {
   network.split([servers([0, 1])])
   expect network.arrivals_within(max_latency_ms) == []
 }
+
+test "a split loses what's on its way, even if it heals before that would have arrived" {
+  var network = Network(2, Faults { delay: 100 }, 1)
+  network.send_many(1)
+  network.split([servers([0]), servers([1])])
+  expect network.arrivals_within(20) == []
+
+  network.split([servers([0, 1])])
+  expect network.arrivals_within(max_latency_ms + max_delay_ms).size == 0
+}
