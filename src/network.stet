@@ -25,6 +25,11 @@ pub type Network {
   claim every _, packets in @arrivals {
     every packet in packets { @sent.has(packet) }
   }
+
+  // Nothing is ever on its way across a split, so nothing is left to arrive when that heals.
+  claim every _, packets in @arrivals {
+    every packet in packets { @group_of.get(packet.from) == @group_of.get(packet.to) }
+  }
   claim every method except [send] { @sent == old @sent }
 
 pub fn Network.new(server_count: Size, faults: Faults, seed: u64) -> Network {
@@ -66,7 +71,7 @@ pub fn Network.send(edit self, from: ServerId, take envelope: Envelope) {
 }
 
 fn Network.schedule(edit self, take packet: Packet, after_ms: Int) {
-  proved require @sent.has(packet)
+  proved require @sent.has(packet), @group_of.get(packet.from) == @group_of.get(packet.to)
 
   @arrivals.get_or_insert(@now + after_ms, []).push(packet)
 }
@@ -75,6 +80,7 @@ fn Network.schedule(edit self, take packet: Packet, after_ms: Int) {
 pub fn Network.advance(edit self) -> List<Packet> {
   // It never makes up a message, or changes one's sender or receiver.
   claim every packet in result { @sent.has(packet) }
+  claim every packet in result { @group_of.get(packet.from) == @group_of.get(packet.to) }
 
   @now += 1
   var due = @arrivals.swap_remove(@now) else []
