@@ -41,10 +41,15 @@ pub fn Network.new(server_count: Size, faults: Faults, seed: u64) -> Network {
 }
 
 // From now on, a server reaches just those in its own group. Each has to be in exactly one.
+// What was on its way between two groups is lost.
 pub fn Network.split(edit self, groups: [Group]) {
   @groups = copy groups
   for index, group in groups {
     for server in group { @group_of[server] = index }
+  }
+
+  for _, edit packets in @arrivals {
+    packets.retain(packet => @group_of[packet.from] == @group_of[packet.to])
   }
 }
 
@@ -76,14 +81,12 @@ fn Network.schedule(edit self, take packet: Packet, after_ms: Int) {
   @arrivals.get_or_insert(@now + after_ms, []).push(packet)
 }
 
-// Lets a millisecond pass, and returns what arrives. A split loses what was on its way across.
+// Lets a millisecond pass, and returns what arrives.
 pub fn Network.advance(edit self) -> List<Packet> {
   // It never makes up a message, or changes one's sender or receiver.
   claim every packet in result { @sent.has(packet) }
   claim every packet in result { @group_of.get(packet.from) == @group_of.get(packet.to) }
 
   @now += 1
-  var due = @arrivals.swap_remove(@now) else []
-  due.retain(packet => @connects(packet.from, packet.to))
-  due
+  @arrivals.swap_remove(@now) else []
 }
