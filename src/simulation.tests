@@ -36,6 +36,13 @@ test "a time far in the future takes no time to reach" {
   expect run.committed() == [1] and run.commits[0].operations[0].names == ["Ana"]
 }
 
+const seven_servers = "servers a b c d e f g\nroster math on a b c: Ana\n"
+
+test "a time far in the future is reached even if losses keep changing the views" {
+  text = seven_servers + "network lose 97%\nat 70000000000000000 on a: read math"
+  expect play(scenario.parse(text), 1).abort_reasons() is [:no_majority(_)]
+}
+
 test "a network that loses everything leaves each server alone, until the faults stop" {
   run = play_lines("network lose 100%\nat 200 on a: read math")
   expect run.abort_reasons() is [:no_majority(_)]
