@@ -43,6 +43,15 @@ test "a time far in the future is reached even if losses keep changing the views
   expect play(scenario.parse(text), 1).abort_reasons() is [:no_majority(_)]
 }
 
+test "however bad the network, a long wait ends, and its timeline covers less than a minute" (
+  faults: Faults,
+  seed: u64,
+) {
+  lines = "at 0 split a\nat 86400000 on b: read math"
+  run = play(Scenario { ..scenario.parse(seven_servers + lines), faults }, seed)
+  expect run.timeline.all(entry => entry.at_ms < 60_000 or entry.at_ms >= 86_400_000)
+}
+
 test "a network that loses everything leaves each server alone, until the faults stop" {
   run = play_lines("network lose 100%\nat 200 on a: read math")
   expect run.abort_reasons() is [:no_majority(_)]
