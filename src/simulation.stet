@@ -15,6 +15,10 @@ const tick_ms = 10
 // slowest message to arrive, and for a view change to follow.
 const quiet_ms = network.max_delay_ms + 30 * tick_ms
 
+// A lossy network may keep the servers changing views forever, so a wait in which no transaction
+// runs is played for no longer than this.
+const longest_wait_ms = 30_000
+
 // A reliable network settles within a few ticks, so this is reached only through a bug.
 const settling_limit_ms = 100 * quiet_ms
 
@@ -53,10 +57,13 @@ pub fn play(scenario: Scenario, seed: u64) -> Run {
   Run { timeline, commits: cluster.commits, groups: network.groups, servers: cluster.servers }
 }
 
-// Skips the whole ticks of a quiet stretch, so that a time far in the future costs nothing.
+// Skips the whole ticks of a quiet stretch, so that a time far in the future costs little.
 fn Simulation.run_until(edit self, at_ms: Int) {
+  var idle_since = @now
   while @now < at_ms {
-    if at_ms - @now >= tick_ms and @is_quiet() {
+    if @has_transactions() { idle_since = @now }
+    can_skip = @is_quiet() or @now - idle_since >= longest_wait_ms
+    if can_skip and at_ms - @now >= tick_ms {
       @now += (at_ms - @now) / tick_ms * tick_ms
     } else {
       @step()

@@ -49,7 +49,9 @@ test "however bad the network, a long wait ends, and its timeline covers less th
 ) {
   lines = "at 0 split a\nat 86400000 on b: read math"
   run = play(Scenario { ..scenario.parse(seven_servers + lines), faults }, seed)
-  expect run.timeline.all(entry => entry.at_ms < 60_000 or entry.at_ms >= 86_400_000)
+
+  // Only whole ticks are skipped.
+  expect run.timeline.all(entry => entry.at_ms < 60_000 or entry.at_ms > 86_400_000 - tick_ms)
 }
 
 test "a network that loses everything leaves each server alone, until the faults stop" {
