@@ -54,6 +54,14 @@ test "however bad the network, a long wait ends, and its timeline covers less th
   expect run.timeline.all(entry => entry.at_ms < 60_000 or entry.at_ms > 86_400_000 - tick_ms)
 }
 
+const ten_servers = "servers a b c d e f g h i j\nroster math on a f g: Ana\n"
+
+test "an hour after a split on a lossy network, the minority can't still read" {
+  text = ten_servers + "network lose 70%\nat 400 split a b c d e\nat 3600000 on a: read math"
+  run = play(scenario.parse(text), 1)
+  expect run.committed() == [] and run.abort_reasons() is [:no_majority(_)]
+}
+
 test "a network that loses everything leaves each server alone, until the faults stop" {
   run = play_lines("network lose 100%\nat 200 on a: read math")
   expect run.abort_reasons() is [:no_majority(_)]
