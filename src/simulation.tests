@@ -1,3 +1,4 @@
+import random
 import ./fixtures { servers }
 import ./transaction { AbortReason }
 
@@ -60,6 +61,26 @@ test "an hour after a split on a lossy network, the minority can't still read" {
   text = ten_servers + "network lose 70%\nat 400 split a b c d e\nat 3600000 on a: read math"
   run = play(scenario.parse(text), 1)
   expect run.committed() == [] and run.abort_reasons() is [:no_majority(_)]
+}
+
+test "however bad the network, no view reaches across a split once a long wait is over" (
+  seed: u64,
+) {
+  // Views are slowest to form at middling losses, which a generated Faults seldom has.
+  var rng = random.new(seed)
+  faults = Faults { lose: rng.below(101), repeat: rng.below(101), delay: rng.below(101) }
+  lines = "at 400 split a b c d e\nat 3600000 split a b c d e"
+  run = play(Scenario { ..scenario.parse(ten_servers + lines), faults }, seed)
+
+  // Each server has entered a view that's all on one side.
+  waited = run.timeline.filter(entry => entry.at_ms < 3_600_000)
+  for server in server_ids(10) {
+    expect waited.any(entry => {
+      entry.happening is :seen(at, :entered(view))
+        and at == server
+        and run.groups.any(group => view.members.all(member => group.has(member)))
+    })
+  }
 }
 
 test "a network that loses everything leaves each server alone, until the faults stop" {
