@@ -37,6 +37,8 @@
   has a name twice. A roster is declared before the lines that use it.
 - `at` lines may be in any order. Those with the same time run in the order of their lines.
 - A split replaces the one before it, and loses the messages that were on their way across it.
-- After half a second in which nothing happens and no transaction runs, the simulator skips ahead to
-  the next `at` line, so a lossy network causes no view changes in that stretch. If losses keep the
-  views changing, it skips ahead after 30 seconds with no `at` line and no transaction.
+- Once each group is in a view of its own, and half a second has passed in which nothing happens and
+  no transaction runs, the simulator skips ahead to the next `at` line. So a lossy network causes no
+  view changes in that stretch. If losses keep the servers from getting there, it skips ahead after
+  30 seconds with no `at` line and no transaction. The timeline says so, and they resume as they
+  were.

@@ -53,6 +53,15 @@ test "the timeline tells of a conflict and a heal" with scenarios {
   })
 }
 
+test "the timeline tells when a wait is cut short, and only then" with scenarios {
+  with_tool(() => {
+    expect run_command("", input: "servers a b\nnetwork lose 100%\nat 90000 heal").stdout
+      .contains("30000 ms  the servers haven't settled, but the rest of the wait is skipped\n")
+    expect not run_command("", input: "servers a b\nat 0 split a\nat 90000 heal").stdout
+      .contains("wait")
+  })
+}
+
 test "a generated scenario can be run" with scenarios {
   with_tool(() => {
     generated = run_command("--generate --seed 7").stdout

@@ -37,6 +37,7 @@ fn describe(district: District, happening: Happening) -> Text? {
   match happening {
     :ordered(order) => describe_order(district, order)
     :seen(server, event) => describe_event(district, server, event)
+    :wait_cut_short => "the servers haven't settled, but the rest of the wait is skipped"
     :faults_stopped => "the network stops losing, repeating and delaying messages"
   }
 }

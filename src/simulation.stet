@@ -11,18 +11,18 @@ import ./server { Server }
 // A tick is longer than a round trip, so a question is repeated only if it's lost or has to wait.
 const tick_ms = 10
 
-// If nothing has happened for this long, there are only heartbeats left. It's time enough for the
-// slowest message to arrive, and for a view change to follow.
+// If nothing has happened for this long and nothing is being lost, there are only heartbeats left.
+// It's time enough for the slowest message to arrive, and for a view change to follow.
 const quiet_ms = network.max_delay_ms + 30 * tick_ms
 
-// A lossy network may keep the servers changing views forever, so a wait in which no transaction
-// runs is played for no longer than this.
+// A lossy network may keep the servers from ever settling, so a wait in which no transaction runs
+// is played for no longer than this.
 const longest_wait_ms = 30_000
 
 // A reliable network settles within a few ticks, so this is reached only through a bug.
 const settling_limit_ms = 100 * quiet_ms
 
-pub type Happening = ordered(Order) | seen(ServerId, Event) | faults_stopped
+pub type Happening = ordered(Order) | seen(ServerId, Event) | wait_cut_short | faults_stopped
 pub data Entry { at_ms: Int, happening: Happening }
 
 pub data Run {
@@ -62,8 +62,9 @@ fn Simulation.run_until(edit self, at_ms: Int) {
   var idle_since = @now
   while @now < at_ms {
     if @has_transactions() { idle_since = @now }
-    can_skip = @is_quiet() or @now - idle_since >= longest_wait_ms
-    if can_skip and at_ms - @now >= tick_ms {
+    has_settled = @is_quiet() and @has_agreed_on_views()
+    if at_ms - @now >= tick_ms and (has_settled or @now - idle_since >= longest_wait_ms) {
+      if not has_settled { @note(:wait_cut_short) }
       @now += (at_ms - @now) / tick_ms * tick_ms
     } else {
       @step()
@@ -94,6 +95,15 @@ fn Simulation.has_transactions(self) -> Bool {
 fn Simulation.is_quiet(self) -> Bool {
   last_change = @timeline.last()?.at_ms else 0
   @now - last_change >= quiet_ms and not @has_transactions()
+}
+
+// On a lossy network, a view can take longer to form than it takes for the timeline to go quiet.
+fn Simulation.has_agreed_on_views(self) -> Bool {
+  @network.groups.all(group => {
+    view = @cluster.servers[Int(group[0])].membership.view
+    view.members == group
+      and group.all(member => @cluster.servers[Int(member)].membership.view == view)
+  })
 }
 
 fn Simulation.note(edit self, take happening: Happening) {

@@ -63,7 +63,13 @@ test "an hour after a split on a lossy network, the minority can't still read" {
   expect run.committed() == [] and run.abort_reasons() is [:no_majority(_)]
 }
 
-test "however bad the network, no view reaches across a split once a long wait is over" (
+test "a wait is cut short if losses and delays keep the views from forming" {
+  lines = "network lose 70% repeat 28% delay 84%\nat 400 split a b c d e\nat 3600000 heal"
+  run = play(scenario.parse(ten_servers + lines), 7)
+  expect run.timeline.has(Entry { at_ms: 30_400, happening: :wait_cut_short })
+}
+
+test "after a long wait no view reaches across a split, or else the timeline warns of it" (
   seed: u64,
 ) {
   // Views are slowest to form at middling losses, which a generated Faults seldom has.
@@ -72,8 +78,13 @@ test "however bad the network, no view reaches across a split once a long wait i
   lines = "at 400 split a b c d e\nat 3600000 split a b c d e"
   run = play(Scenario { ..scenario.parse(ten_servers + lines), faults }, seed)
 
-  // Each server has entered a view that's all on one side.
   waited = run.timeline.filter(entry => entry.at_ms < 3_600_000)
+  if waited.last() is some(Entry { at_ms, happening: :wait_cut_short }) {
+    expect at_ms == 400 + longest_wait_ms
+    return
+  }
+
+  // Each server has entered a view that's all on one side.
   for server in server_ids(10) {
     expect waited.any(entry => {
       entry.happening is :seen(at, :entered(view))
