@@ -53,6 +53,23 @@ test "the timeline tells of a conflict and a heal" with scenarios {
   })
 }
 
+test "a copy that missed two writes is refreshed once, to the later one" with scenarios {
+  input = """
+    servers a b c
+    roster math on a=3 b c
+    at 0 split c
+    at 100 on a: write math Ana
+    at 200 split b | c
+    at 300 on a: write math Bo
+    at 400 heal
+    """
+  with_tool(() => {
+    output = run_command("--seed {each(1..9)}", input: input).stdout
+    refreshes = output.lines().filter_map(line => line.cut_text("c's copy of math ").1)
+    expect refreshes == ["is refreshed to [Bo]"]
+  })
+}
+
 test "the timeline tells when a wait is cut short, and only then" with scenarios {
   with_tool(() => {
     expect run_command("", input: "servers a b\nnetwork lose 100%\nat 90000 heal").stdout
