@@ -123,6 +123,13 @@ pub fn Store.receive(
       or states(from, @me, :for_copy(roster, message), fact),
   )
 
+  // A copy is called refreshed only when it's usable, and with the roster that it then holds.
+  claim every event in out.events {
+    if event is :caught_up(id, names) and not (old out.events).has(event) {
+      @replicas.get(id) is some(fresh) and fresh.status == :usable and fresh.content.names == names
+    }
+  }
+
   edit replica = @replicas.get(roster) else panic("only a roster's holders get messages about it")
   match message {
     :ask_report(view_number) => if replica.report(view_number) is some(report) {
