@@ -32,6 +32,7 @@
   waited a second for one operation or for its votes.
 - When two transactions want the same copy and one is writing, the one with the higher number waits,
   or aborts if it's holding the lock and hasn't committed yet.
+- The timeline tells of a refresh once it's complete, and only if the copy was out of date.
 - Adding a name that's listed, or removing one that isn't, writes the roster back unchanged.
 - A name is one word with none of `: ; , | = #` and no control character. Case matters, and no list
   has a name twice. A roster is declared before the lines that use it.

@@ -39,6 +39,7 @@ pub type Replica {
   pub readonly status: Status,
   pub readonly content: Content,
   pub readonly reports: List<Report> = [],
+  was_behind: Bool = false,  // whether it has taken a newer report since it was last usable
   pub readonly readers: List<TransactionId> = [],
   pub readonly staged: StagedWrite? = none,
   pub readonly diary: ProofOnly<Diary> = proof_only(Diary {}),
@@ -198,7 +199,8 @@ pub fn Replica.report(self, view_number: Int) -> Report? {
   Report { server: @server, view_number, content: @content }
 }
 
-pub fn Replica.refresh_from(edit self, report: Report) {
+// Returns whether this completes the refresh of a copy that was behind.
+pub fn Replica.refresh_from(edit self, report: Report) -> ignorable Bool {
   claim @view == old @view and @staged == old @staged
 
   // A refresh never invents a roster, or goes back to an older one.
@@ -214,17 +216,24 @@ pub fn Replica.refresh_from(edit self, report: Report) {
     )
   }
 
-  if @status != :refreshing or report.view_number != @view.number { return }
-  if @staged is not none or has_report(@reports, report.server) { return }
+  if @status != :refreshing or report.view_number != @view.number { return false }
+  if @staged is not none or has_report(@reports, report.server) { return false }
 
-  if report.content.version > @content.version { @content = report.content }
-  @reports.push(report)
-  if @roster.holders_in(@view.members).all(server => has_report(@reports, server)) {
-    @status = :usable
-    spec refresh = Refresh { members: @view.members, reports: @reports, version: @content.version }
-    @diary =
-      proof_only(Diary { ..@diary, refreshes: @diary.refreshes.with_entry(@view.number, refresh) })
+  if report.content.version > @content.version {
+    @content = report.content
+    @was_behind = true
   }
+
+  @reports.push(report)
+  if not @roster.holders_in(@view.members).all(server => has_report(@reports, server)) {
+    return false
+  }
+
+  @status = :usable
+  spec refresh = Refresh { members: @view.members, reports: @reports, version: @content.version }
+  @diary =
+    proof_only(Diary { ..@diary, refreshes: @diary.refreshes.with_entry(@view.number, refresh) })
+  replace(edit @was_behind, false)
 }
 
 pub fn Replica.lock_holders(self) -> List<TransactionId> {

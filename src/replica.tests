@@ -41,6 +41,17 @@ test "a new view needs a new refresh, and reports from other views don't count" 
   expect replica.awaited_reports() == servers([0, 1]) and replica.content.names == ["Ana"]
 }
 
+test "a copy that was behind says so once, when it's usable, even if that's in a later view" {
+  var replica = copy_in(view_of(4, [0, 1]))
+  expect not replica.refresh_from(report_of(1, 4, 1, "Bo"))
+
+  for number in [7, 10] {
+    replica.enter(view_of(number, [0, 1]))
+    expect not replica.refresh_from(report_of(0, number, 1, "Bo"))
+    expect replica.refresh_from(report_of(1, number, 1, "Bo")) == (number == 7)
+  }
+}
+
 test "a copy reports only for the view that it's in" {
   replica = copy_in(view_of(4, [0, 1]))
   expect replica.report(4) == report_of(0, 4, 0, "Ana")

@@ -135,12 +135,8 @@ pub fn Store.receive(
     :ask_report(view_number) => if replica.report(view_number) is some(report) {
       out.send(from, :for_copy(roster, :report(report)))
     }
-    :report(report) => {
-      version = replica.content.version
-      replica.refresh_from(report)
-      if replica.content.version > version {
-        out.events.push(:caught_up(roster, replica.content.names))
-      }
+    :report(report) => if replica.refresh_from(report) {
+      out.events.push(:caught_up(roster, replica.content.names))
     }
 
     // A request that comes after its transaction's outcome could apply a write for a second time.
