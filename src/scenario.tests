@@ -68,6 +68,12 @@ test complaint {
   "at 1 on a: read s"           => "there's no roster `s`"
 }
 
+test "a name can't have any kind of space in it" {
+  name = "Ana{each("\u{a0}", "\u{2009}", "\u{3000}")}Bo"
+  line = each("roster s on a: {name}", "roster {name} on a", "at 1 on a: add r {name}")
+  expect complaint(line) == "`{name}` can't be a name"
+}
+
 test "the servers come first, and there's at least one" {
   expect parse("# nothing") fails Mistake { line_number: none, .. }
   expect parse("servers") fails Mistake { line_number: some(1), .. }
