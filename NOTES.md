@@ -34,8 +34,9 @@
   or aborts if it's holding the lock and hasn't committed yet.
 - The timeline tells of a refresh once it's complete, and only if the copy was out of date.
 - Adding a name that's listed, or removing one that isn't, writes the roster back unchanged.
-- A name is one word with none of `: ; , | = #` and no control character. Case matters, and no list
-  has a name twice. A roster is declared before the lines that use it.
+- A name is one word with none of `: ; , | = #`, no control character and no space of any kind.
+  Names are compared byte for byte, so case matters, and no list has a name twice.
+- A roster is declared before the lines that use it.
 - `at` lines may be in any order. Those with the same time run in the order of their lines.
 - A split replaces the one before it, and loses the messages that were on their way across it.
 - Once each group is in a view of its own, and half a second has passed in which nothing happens and

@@ -72,6 +72,11 @@ fn first_word(text: Str) -> (Str, Str) {
 }
 
 fn checked_name(word: Str) -> Text {
+  // Words are split only at ASCII spaces, and any other kind would make one name look like two.
+  if word.chars.any(char => char.is_space()) {
+    fail problem("`{word}` can't be a name, as it has a special space in it")
+  }
+
   if word.chars.any(char => char is ':' | ';' | ',' | '|' | '=' or char.is_unsafe_to_print()) {
     fail problem("`{word}` can't be a name, as it has one of : ; , | = or a control character")
   }
