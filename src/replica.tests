@@ -1,4 +1,4 @@
-import ./district { RosterId }
+import ./district { RosterId, Votes }
 import ./fixtures { roster_with, servers }
 import ./operations { Action }
 
@@ -137,4 +137,12 @@ test "a prepared write outlasts its view, and holds up the refresh until its out
 
   replica.finish(first, :committed)
   expect replica.doubt() is none and replica.report(7) == report_of(0, 7, 1, "Bo")
+}
+
+test "a refresh among thousands of copies doesn't search all of them for each report" {
+  count = 4_000
+  view = View { number: 4, members: district.server_ids(count) }
+  var replica = Replica(ServerId(0), roster_with(List.filled(count, Votes(1))), view)
+  for server in 0..count { replica.refresh_from(report_of(server, 4, 0, "Ana")) }
+  expect replica.status == :usable
 }
