@@ -39,6 +39,7 @@ pub type Replica {
   pub readonly status: Status,
   pub readonly content: Content,
   pub readonly reports: List<Report> = [],
+  pub readonly awaited_reports: List<ServerId>,  // the servers whose reports it still needs
   was_behind: Bool = false,  // whether it has taken a newer report since it was last usable
   pub readonly readers: List<TransactionId> = [],
   pub readonly staged: StagedWrite? = none,
@@ -55,6 +56,15 @@ pub type Replica {
   }
   claim every report in @reports {
     report.view_number == @view.number and report.content.version <= @content.version
+  }
+
+  // A refresh waits for just those copies in the view that haven't reported.
+  claim every server: ServerId {
+    @awaited_reports.has(server)
+      == (@status == :refreshing
+        and @view.members.has(server)
+        and @roster.holders.any(holder => holder.server == server)
+        and not @reports.any(report => report.server == server))
   }
 
   // A copy that's being written is locked by nobody else.
@@ -129,13 +139,16 @@ pub type Replica {
       }
   }
 
-fn status_on_entering(view: View, roster: Roster) -> Status {
-  if roster.has_majority(view.members) { :refreshing } else { :no_majority }
+// Returns a copy's status as it enters a view, and the servers whose reports it needs there.
+fn on_entering(view: View, roster: Roster) -> (Status, List<ServerId>) {
+  if not roster.has_majority(view.members) { return (:no_majority, []) }
+  (:refreshing, roster.holders_in(view.members))
 }
 
 pub fn Replica.new(server: ServerId, roster: Roster, view: View) -> Replica {
   content = Content { version: 0, names: roster.initial }
-  Replica { server, roster, view, status: status_on_entering(view, roster), content }
+  (status, awaited_reports) = on_entering(view, roster)
+  Replica { server, roster, view, status, content, awaited_reports }
 }
 
 // Returns the transaction whose write this drops, if any. That one can no longer get this copy's
@@ -154,7 +167,9 @@ pub fn Replica.enter(edit self, view: View) -> ignorable TransactionId? {
 
   is_prepared = @is_prepared()
   @view = view
-  @status = status_on_entering(view, @roster)
+  (status, awaited_reports) = on_entering(view, @roster)
+  @status = status
+  @awaited_reports = awaited_reports
   @reports.clear()
   @readers.clear()
   if is_prepared { return none }
@@ -174,16 +189,6 @@ pub fn Replica.doubt(self) -> TransactionId? {
   }
 
   if @status == :usable { none } else { @staged?.transaction }
-}
-
-// Returns the servers whose reports this copy still needs.
-pub fn Replica.awaited_reports(self) -> List<ServerId> {
-  if @status != :refreshing { return [] }
-  @roster.holders_in(@view.members).filter(server => not has_report(@reports, server))
-}
-
-fn has_report(reports: [Report], server: ServerId) -> Bool {
-  reports.any(report => report.server == server)
 }
 
 // Returns this copy's report for a view, or none if it isn't in that view or may be missing a
@@ -216,8 +221,8 @@ pub fn Replica.refresh_from(edit self, report: Report) -> ignorable Bool {
     )
   }
 
-  if @status != :refreshing or report.view_number != @view.number { return false }
-  if @staged is not none or has_report(@reports, report.server) { return false }
+  if report.view_number != @view.number or @staged is not none { return false }
+  if not @awaited_reports.has(report.server) { return false }
 
   if report.content.version > @content.version {
     @content = report.content
@@ -225,9 +230,8 @@ pub fn Replica.refresh_from(edit self, report: Report) -> ignorable Bool {
   }
 
   @reports.push(report)
-  if not @roster.holders_in(@view.members).all(server => has_report(@reports, server)) {
-    return false
-  }
+  @awaited_reports.retain(server => server != report.server)
+  if not @awaited_reports.is_empty() { return false }
 
   @status = :usable
   spec refresh = Refresh { members: @view.members, reports: @reports, version: @content.version }

@@ -16,7 +16,7 @@ test "a copy is usable once every copy in the view has reported, and holds the n
   replica.refresh_from(report_of(1, 4, 2, "Cy"))
   replica.refresh_from(report_of(2, 4, 1, "Bo"))
   replica.refresh_from(report_of(2, 4, 1, "Bo"))
-  expect replica.status == :refreshing and replica.awaited_reports() == servers([0])
+  expect replica.status == :refreshing and replica.awaited_reports == servers([0])
 
   replica.refresh_from(report_of(0, 4, 0, "Ana"))
   expect replica.status == :usable and replica.content == Content { version: 2, names: ["Cy"] }
@@ -25,7 +25,7 @@ test "a copy is usable once every copy in the view has reported, and holds the n
 test "a copy isn't refreshed in a view with no majority" {
   var replica = copy_in(view_of(4, [0, 8, 9]))
   replica.refresh_from(report_of(0, 4, 0, "Ana"))
-  expect replica.status == :no_majority and replica.awaited_reports() == []
+  expect replica.status == :no_majority and replica.awaited_reports == []
 }
 
 test "a new view needs a new refresh, and reports from other views don't count" {
@@ -38,7 +38,7 @@ test "a new view needs a new refresh, and reports from other views don't count" 
     replica.refresh_from(report_of(server, each(4, 10), 5, "Bo"))
   }
 
-  expect replica.awaited_reports() == servers([0, 1]) and replica.content.names == ["Ana"]
+  expect replica.awaited_reports == servers([0, 1]) and replica.content.names == ["Ana"]
 }
 
 test "a copy that was behind says so once, when it's usable, even if that's in a later view" {

@@ -80,7 +80,7 @@ pub fn Store.ask_for_what_is_missing(self, edit out: Outbox) {
   claim adds_only(@me, out.envelopes, old out.envelopes, _ => false)
 
   for roster, replica in @replicas {
-    for server in replica.awaited_reports() {
+    for server in replica.awaited_reports {
       out.send(server, :for_copy(roster, :ask_report(@view.number)))
     }
 
