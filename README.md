@@ -86,6 +86,8 @@ These are about one server's rules, and hold whatever messages it gets, in whate
 - The copies chosen for a write are all of those in the view, and for a read, one of them.
 - A write is over only when every copy in the view has answered it. A transaction commits only with
   the vote of each of those copies, for every roster that it wrote.
+- A transaction commits only when it has done every step on its line of the scenario, in order, and
+  nothing else. An `add` or a `remove` changes whether its own name is listed, and no other.
 - A server only moves to a later view, and only to one that it accepted. Its copies move with it.
 
 These are about the servers together, in a district of any size. They hold after every step, however
@@ -106,8 +108,6 @@ being made up or changed, which is proved of the simulated network.
 
 - They say that nothing wrong happens, and not that anything does. Servers that never changed views
   or never committed would meet them, and so would a run that panics.
-- A commit is proved to have the reads and writes that the copies carried out. That those are the
-  ones that the scenario's steps ask for is only tested.
 - They begin with a scenario that has been read, and end before the report is worded.
 - Servers keep all that they know, and don't crash.
 
@@ -131,7 +131,7 @@ those ways, and see that it's refused.
 
 - That the servers always pass the other checks: they settle after a split, and recover from a heal.
 - That transactions do commit, that each one ends, and that two never wait for each other.
-- That a transaction's reads and writes follow its steps, such as `add` and `remove`.
+- That `add` and `remove` keep a roster's names in order, and never list one twice.
 - That a doubt lasts only while the transaction's home is out of reach.
 - Reading scenarios, the simulated network's timing and faults, and the wording of the report.
 

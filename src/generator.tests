@@ -95,6 +95,25 @@ test "after a last heal, every roster is usable" (scenario_seed: u64, network_se
   expect result.groups[0].rosters.all(state => state is :usable(_))
 }
 
+type Few = Int where 0 <= it <= 11
+
+test "a long transaction on a long roster does all of its steps" (picks: List<(Few, Few)>) {
+  kinds: List<Text> = ["read", "add", "remove", "add", "remove", "write"]
+  steps = picks.map(((kind, name)) => {
+    roster = if kind < kinds.size { "math" } else { "art" }
+    verb = kinds[kind % kinds.size]
+    if verb == "read" { "read {roster}" } else { "{verb} {roster} {name}" }
+  })
+
+  text = """
+    servers a b c
+    roster math on a b: 0 1 2 3 4 5 6 7 8 9 10
+    roster art on b c
+    at 20 on a: {(steps + ["read math"]).join("; ")}
+    """
+  expect check_run(text, 1).history.commits.size == 1
+}
+
 test "generated scenarios commit in many views, and some end in doubt" {
   var later_commits = 0, doubts = 0
   for seed in 0..100 {

@@ -7,6 +7,7 @@ import ./network { Faults, Group, Network }
 import ./operations { Commit }
 import ./scenario { Order, Scenario }
 import ./server { Server }
+import ./transaction { Transaction }
 
 // A tick is longer than a round trip, so a question is repeated only if it's lost or has to wait.
 const tick_ms = 10
@@ -111,6 +112,11 @@ fn Simulation.note(edit self, take happening: Happening) {
 }
 
 fn Simulation.carry_out(edit self, order: Order) {
+  // A transaction is given just the steps on its own line of the scenario.
+  claim before Transaction.new(id, given, _, _) {
+    order is :begin(number, _, steps) and id.number == number and given == steps
+  }
+
   @note(:ordered(order))
   match order {
     :begin(number, home, steps) => @act(home, :begin(number, steps))

@@ -16,6 +16,34 @@ const idle_limit = 100
 pub type Change = read | write(Names) | add(Text) | remove(Text)
 pub data Step { roster: RosterId, change: Change }
 
+// An `add` or a `remove` changes whether its own name is listed, and no other.
+spec fn is_change_of(change: Change, before: Names, after: Names) -> Bool {
+  match change {
+    :read | :write(_) => false
+    :add(name) => every other: Text { after.has(other) == (before.has(other) or other == name) }
+    :remove(name) => every other: Text { after.has(other) == (before.has(other) and other != name) }
+  }
+}
+
+// The operations are just what the steps ask for: all of them, in order, and nothing more.
+spec fn carries_out(operations: [Operation], steps: [Step]) -> Bool {
+  Step { roster, change } = steps.last() else return operations.is_empty()
+  last = operations.last() else return false
+  earlier = operations[..operations.size - 1]
+  earlier_steps = steps[..steps.size - 1]
+  last.roster == roster and match change {
+    :read => last.kind == :read and carries_out(earlier, earlier_steps)
+    :write(names) =>
+      last.kind == :write and last.names == names and carries_out(earlier, earlier_steps)
+    :add(_) | :remove(_) => last.kind == :write
+      and earlier.last() is some(seen)
+      and seen.kind == :read
+      and seen.roster == roster
+      and is_change_of(change, seen.names, last.names)
+      and carries_out(earlier[..earlier.size - 1], earlier_steps)
+  }
+}
+
 pub type AbortReason = view_changed | no_majority(RosterId) | gave_way(TransactionId) | timed_out
 pub type Ending = committed(Commit) | aborted(AbortReason)
 
@@ -36,6 +64,7 @@ pub type Transaction {
   pub readonly operations: List<Operation> = [],
   idle_ticks: Int = 0,
   pub readonly district: ProofOnly<District>,
+  pub readonly steps: ProofOnly<List<Step>>,  // all that it was given
 
   // Who has answered the request at which position, and which copies have voted.
   answers: ProofOnly<SpecSet<(CopyId, Int, Kind)>> = proof_only(SpecSet()),
@@ -85,10 +114,22 @@ pub type Transaction {
       and commit.operations == @operations
       and every voter in @written { @votes.has(voter) }
   }
+
+  // A transaction commits only when it has done all of its steps, and just those.
+  claim if @phase is :ended(:committed(commit)) { carries_out(commit.operations, @steps) }
+  claim has_got_to(@steps_left, @steps, @operations)
+  claim if @phase is :performing(request, awaiting) and not awaiting.is_empty() {
+    @steps_left.last() is some(step)
+      and request.roster == step.roster
+      and request.action
+        == if step.change is :write(names) { Action.write(names) } else { Action.read }
+  }
+  claim if @phase is :voting(awaiting) and not awaiting.is_empty() { @steps_left.is_empty() }
+
   claim every method except [acknowledge] { @answers == old @answers }
   claim every method except [count_vote] { @votes == old @votes }
   claim every method {
-    @id == old @id and @view == old @view and @district == old @district
+    @id == old @id and @view == old @view and @district == old @district and @steps == old @steps
   }
 
 pub fn Transaction.new(
@@ -98,7 +139,7 @@ pub fn Transaction.new(
   district: District,
 ) -> Transaction {
   claim result.operations.is_empty()
-  claim result.id == id and result.district == district
+  claim result.id == id and result.district == district and result.steps == steps
   claim every fact: Fact { result.relies_on(fact) == (fact == :proposed(view)) }
 
   var transaction = Transaction {
@@ -107,6 +148,7 @@ pub fn Transaction.new(
     phase: :voting([]),
     steps_left: steps.reversed(),
     district: proof_only(district),
+    steps: proof_only(steps),
   }
 
   transaction.start_next_step(district)
@@ -209,11 +251,14 @@ pub fn Transaction.count_vote(edit self, voter: CopyId) {
   claim @follows(old self, fact => fact == :voted(voter, @id))
 
   @votes = proof_only(@votes.with_key(voter))
-  if @phase is :voting(awaiting) { @await_votes(awaiting.filter(other => other != voter)) }
+  if @phase is :voting(awaiting) and awaiting.has(voter) {
+    @await_votes(awaiting.filter(other => other != voter))
+  }
 }
 
 fn Transaction.await_votes(edit self, take awaiting: List<CopyId>) {
   proved require every voter in @written { awaiting.has(voter) or @votes.has(voter) }
+  proved require @steps_left.is_empty()
 
   @phase = if awaiting.is_empty() {
     :ended(:committed(Commit(@id, @view.number, @operations)))

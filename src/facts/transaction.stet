@@ -5,6 +5,25 @@ pub spec fn Transaction.commit(self) -> Commit? {
   if @phase is :ended(:committed(commit)) { commit } else { none }
 }
 
+// The operations carry out the steps that aren't left. The current one may be halfway through, with
+// its read done and only its write left.
+spec fn has_got_to(steps_left: [Step], steps: [Step], operations: [Operation]) -> Bool {
+  current = steps_left.last() else return carries_out(operations, steps)
+  done = steps.size - steps_left.size
+  if done < 0 { return false }
+
+  is_halfway = operations.last() is some(seen)
+    and seen.kind == :read
+    and seen.roster == steps[done].roster
+    and current.roster == seen.roster
+    and current.change is :write(names)
+    and is_change_of(steps[done].change, seen.names, names)
+    and carries_out(operations[..operations.size - 1], steps[..done])
+
+  (every at in 0..steps_left.size - 1 { steps_left[at] == steps[steps.size - 1 - at] })
+    and (is_halfway or (current == steps[done] and carries_out(operations, steps[..done])))
+}
+
 // The request is the current one, or was carried out, or else the transaction has aborted.
 pub spec fn Transaction.has_made(self, request: Request) -> Bool {
   is_current = @phase is :performing(current, awaiting) and current == request and awaiting != []
