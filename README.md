@@ -122,10 +122,11 @@ Before it prints anything, the simulator stops with a panic unless all of these 
 - The serial history replays on a single copy of each roster. This one is proved never to fail.
 - No server was given the same transaction number twice.
 
-It's proved that a run which passes has agreed views and usable copies that match its history, and
-that a roster is called waiting only if a copy is in doubt. The replay is proved to accept just
-those histories in which every read sees the latest write. Tests spoil a run by hand in each of
-those ways, and see that it's refused.
+It's proved that a run which passes has agreed views and usable copies that match its history. For
+each group and roster, it says "no majority" just when the group has none, "usable" only if all of
+the group's copies are, and "waiting" only if one of them is in doubt. The replay is proved to
+accept just those histories in which every read sees the latest write. Tests spoil a run by hand in
+each of those ways, and see that it's refused.
 
 ## What's only tested
 

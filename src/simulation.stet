@@ -1,5 +1,5 @@
 // Plays a scenario on simulated servers, and keeps going until they have nothing more to do.
-import ./cluster { Cluster, Input, have_their_writes, lists_commits }
+import ./cluster { Cluster, Input, have_their_writes, is_district, lists_commits }
 import ./district { ServerId, server_ids }
 import ./history { is_serializable }
 import ./messages { Event, Packet }
@@ -38,6 +38,7 @@ type Simulation { cluster: Cluster, network: Network, now: Int = 0, timeline: Li
   claim every method { @cluster.district == old @cluster.district }
 
 pub fn play(scenario: Scenario, seed: u64) -> Run {
+  claim is_district(result.servers, scenario.district)
   claim is_serializable(scenario.district, result.commits)
   claim lists_commits(result.commits, result.servers)
   claim have_their_writes(result.servers, scenario.district, result.commits)

@@ -15,11 +15,14 @@ pub type Store {
   pub readonly me: ProofOnly<ServerId>,
   pub readonly district: ProofOnly<District>,
 }
-  // Each copy is this server's, of the roster that it's filed under.
+  // Each copy is this server's, of the roster that it's filed under, and none is missing.
   claim every id, replica in @replicas {
     replica.server == @me
       and @district.rosters.get(Int(id)) == replica.roster
       and replica.roster.holders.any(holder => holder.server == @me)
+  }
+  claim every index, roster in @district.rosters {
+    if roster.holders.any(holder => holder.server == @me) { @replicas.has(RosterId(index)) }
   }
   claim every method {
     @me == old @me

@@ -1,6 +1,7 @@
 // Works out what each group can use at the end of a run, and checks it against the serial history.
 //
 // A panic here means that the protocol has a bug. No scenario should be able to cause one.
+import ./cluster { is_district }
 import ./district { District, Names, RosterId, ServerId, outvotes_the_rest }
 import ./history { SerialHistory, is_serializable, starts_as }
 import ./membership { View }
@@ -37,12 +38,44 @@ spec fn matches_history(group: [ServerId], servers: [Server], serial: SerialHist
   }
 }
 
+// A roster is called usable only if the group has a majority of its votes, and each of the group's
+// copies is usable. A group with a majority is otherwise waiting for a copy that's in doubt.
+spec fn describes_rosters(
+  states: [RosterState],
+  group: [ServerId],
+  servers: [Server],
+  district: District,
+  serial: SerialHistory,
+) -> Bool {
+  states.size == district.rosters.size and every index, roster in district.rosters {
+    id = RosterId(index)
+    has_majority = outvotes_the_rest(group, roster.holders)
+    match states[index] {
+      :no_majority => not has_majority
+      :usable(names) => has_majority and serial.rosters.get(id) == names and every member in group {
+        if copy_at(servers, member, id) is some(replica) { replica.status == :usable }
+      }
+      :in_doubt(doubts) => has_majority and not doubts.is_empty() and every doubt in doubts {
+        any member in group { copy_at(servers, member, id)?.doubt() == doubt }
+      }
+    }
+  }
+}
+
+spec fn copy_at(servers: [Server], server: ServerId, roster: RosterId) -> Replica? {
+  servers.get(Int(server))?.store.replicas.get(roster)
+}
+
 pub fn summarize(district: District, run: Run) -> Summary {
+  proved require is_district(run.servers, district)
   claim if is_serializable(district, run.commits) { history.serial_history never returned none }
   claim is_permutation(result.history.commits, run.commits)
   claim result.groups.size == run.groups.size
   claim every at, group in run.groups { has_agreed_on(result.groups[at].view, group, run.servers) }
   claim every group in run.groups { matches_history(group, run.servers, result.history) }
+  claim every at, group in run.groups {
+    describes_rosters(result.groups[at].rosters, group, run.servers, district, result.history)
+  }
 
   var initial = Map<RosterId, Names>()
   for index, roster in district.rosters { initial[RosterId(index)] = roster.initial }
@@ -50,31 +83,54 @@ pub fn summarize(district: District, run: Run) -> Summary {
   serial = history.serial_history(initial, run.commits)
     else panic("the committed transactions have no serial history")
 
-  groups = run.groups.map(group => group_state(group, run.servers, serial))
+  groups = run.groups.map(group => group_state(group, run.servers, district, serial))
   Summary { groups, history: serial }
 }
 
-fn group_state(group: Group, servers: [Server], serial: SerialHistory) -> GroupState {
+fn group_state(
+  group: Group,
+  servers: [Server],
+  district: District,
+  serial: SerialHistory,
+) -> GroupState {
+  proved require is_district(servers, district)
   claim has_agreed_on(result.view, group, servers), matches_history(group, servers, serial)
+  claim describes_rosters(result.rosters, group, servers, district, serial)
 
   view = servers[Int(group[0])].store.view
   if view.members != group or group.any(member => servers[Int(member)].store.view != view) {
     panic("a group didn't agree on a view of its own")
   }
 
-  rosters = serial.rosters.map((roster, latest) => {
-    copies = group.filter_map(member => servers[Int(member)].store.replicas.get(roster))
-    roster_state(copies, latest)
+  rosters = List.filled_by(district.rosters.size, index => {
+    roster_state(copies_in(group, servers, RosterId(index)), serial.rosters[RosterId(index)])
   })
 
   GroupState { view, rosters }
+}
+
+fn copies_in(group: Group, servers: [Server], roster: RosterId) -> List<Replica> {
+  claim every member in group {
+    if copy_at(servers, member, roster) is some(replica) {
+      any found in result { identical(found, replica) }
+    }
+  }
+
+  claim every found in result {
+    any member in group {
+      copy_at(servers, member, roster) is some(replica) and identical(found, replica)
+    }
+  }
+
+  group.filter_map(member => servers[Int(member)].store.replicas.get(roster))
 }
 
 // Takes one group's copies of a roster, and what the serial history leaves in it.
 fn roster_state(copies: [Replica], latest: Names) -> RosterState {
   claim if result is :usable(names) {
     names == latest and not copies.is_empty() and every replica in copies {
-      outvotes_the_rest(replica.view.members, replica.roster.holders)
+      replica.status == :usable
+        and outvotes_the_rest(replica.view.members, replica.roster.holders)
         and replica.content.names == names
     }
   }

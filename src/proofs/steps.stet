@@ -2,7 +2,7 @@
 // add up to rule 4.
 part of cluster
 
-spec fn is_district(servers: [Server], district: District) -> Bool {
+pub spec fn is_district(servers: [Server], district: District) -> Bool {
   every at, server in servers {
     Int(server.membership.me) == at and server.district == district
   }
