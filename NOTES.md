@@ -4,10 +4,16 @@
 - **What if a split hides a commit from a majority?** A copy may have voted to commit a write, and
   then lost touch with every server that knows the outcome. Either guess could be wrong, so the
   roster stays unusable until one of them is back, even in a view that has a majority of its votes.
-  The spec says "only in a view holding a majority", and not "in every such view".
-- **Must the serial history follow the clock?** I took it that it needn't. A server that hasn't yet
-  noticed a split may still read its own copy in the old view. That transaction goes before the
-  newer view's, even if one of those committed a moment sooner.
+  The spec says "only in a view holding a majority", and not "in every such view". It waits even if
+  another copy in the view has got that very write by a refresh, since reports don't carry outcomes.
+  If they did, that case could go on safely. To see it, put a roster on `a b c`, and run
+  `at 0 split c`, a write on `a` at 200, `at 212 split b` and `at 500 split a`.
+- **Must the serial history follow the clock?** I took it that it needn't. A server may read its own
+  copy in the old view until it enters a new one, even once it has stopped hearing the others. That
+  transaction goes before the newer view's, even if one of those committed sooner. On a reliable
+  network that lasts about 60 ms, but with 70% of messages lost, ten servers can take many seconds.
+  The alternative is to refuse reads whenever a server can't hear a majority, which would shorten
+  that time, and abort more transactions on a lossy network.
 - **Do servers crash?** The spec speaks only of connections, so they don't. A server that's split
   off by itself stands for one that's down and keeps all that it knew.
 

@@ -30,7 +30,9 @@ The first scenario ends like this:
 
 It exits with 1 for a mistake in the scenario, 2 for a bad option or a file that it can't read, and
 3 if output was lost. Every server sends heartbeats to every other, so a run's cost grows with the
-square of their number: two simulated seconds of 500 servers take about ten real ones.
+square of their number: two simulated seconds of 500 servers take about ten real ones. It also grows
+with the square of the transactions that run at once: 8,000 that add to one roster at the same
+moment take three seconds and over a gigabyte.
 
 ## Scenarios
 
@@ -47,8 +49,9 @@ Times are in milliseconds. Transactions are called T1, T2 and so on, in the orde
 `add` and `remove` read the roster and then write it, and `write` replaces it.
 
 A message takes 1 to 4 ms, or up to 200 ms more if it's delayed. A server notices a split after
-about 60 ms. Once every transaction has ended, the network stops losing, repeating and delaying
-messages, and the servers settle within the groups of the last split.
+about 60 ms, though losses can hold up its new view for much longer. Once every transaction has
+ended, the network stops losing, repeating and delaying messages, and the servers settle within the
+groups of the last split.
 
 ## The code
 
@@ -92,7 +95,8 @@ These are about one server's rules, and hold whatever messages it gets, in whate
 
 These are about the servers together, in a district of any size. They hold after every step, however
 the servers tick, and whichever messages are lost, repeated or reordered. They rely on no message
-being made up or changed, which is proved of the simulated network.
+being made up or changed, which is proved of the simulated network. So is that no message crosses a
+split.
 
 - **The committed transactions always have a serial history.** It has each of them once, in the
   order of their views, and within a view in the order that they committed. Run that way on a single
@@ -134,7 +138,8 @@ each of those ways, and see that it's refused.
 - That transactions do commit, that each one ends, and that two never wait for each other.
 - That `add` and `remove` keep a roster's names in order, and never list one twice.
 - That a doubt lasts only while the transaction's home is out of reach.
-- Reading scenarios, the simulated network's timing and faults, and the wording of the report.
+- Reading scenarios, the simulated network's timing and faults, when a wait is skipped, and the
+  wording of the report.
 
 The tests compare generated scenarios with a plain model. They also run servers under an adversary
 that cuts links in one direction, and holds, loses and repeats any message.
