@@ -43,6 +43,12 @@ pub fn Network.new(server_count: Size, faults: Faults, seed: u64) -> Network {
 // From now on, a server reaches just those in its own group. Each has to be in exactly one.
 // What was on its way between two groups is lost.
 pub fn Network.split(edit self, groups: [Group]) {
+  claim every group in groups {
+    every server in group {
+      @group_of.get(server) is some(index) and groups.get(index)?.has(server) == true
+    }
+  }
+
   @groups = copy groups
   for index, group in groups {
     for server in group { @group_of[server] = index }
