@@ -1,52 +1,58 @@
 # Notes
 
 ## Open questions about the spec
-- **What if a split hides a commit from a majority?** A copy may have voted to commit a write, and
-  then lost touch with every server that knows the outcome. Either guess could be wrong, so the
-  roster stays unusable until one of them is back, even in a view that has a majority of its votes.
-  The spec says "only in a view holding a majority", and not "in every such view". It waits even if
-  another copy in the view has got that very write by a refresh, since reports don't carry outcomes.
-  If they did, that case could go on safely. To see it, put a roster on `a b c`, and run
-  `at 0 split c`, a write on `a` at 200, `at 212 split b` and `at 500 split a`.
-- **Must the serial history follow the clock?** I took it that it needn't. A server may read its own
-  copy in the old view until it enters a new one, even once it has stopped hearing the others. That
-  transaction goes before the newer view's, even if one of those committed sooner. On a reliable
-  network that lasts about 60 ms, but with 70% of messages lost, ten servers can take many seconds.
-  The alternative is to refuse reads whenever a server can't hear a majority, which would shorten
-  that time, and abort more transactions on a lossy network.
-- **Do servers crash?** The spec speaks only of connections, so they don't. A server that's split
-  off by itself stands for one that's down and keeps all that it knew.
+- **What goes first within one millisecond?** The ticket on trying again doesn't say. I took it that
+  messages and ticks do, then the tries and deadlines that are due, in order of their transactions'
+  numbers, and then the `at` lines. So a try that's due at 300 begins before `at 300 heal`.
 
 ## Rules that must always hold
 1. A roster is usable only in a view that holds a majority of its copies' votes, so two separate
    groups never both have the right to use it.
 2. No copy is read before it has been refreshed for that view.
 3. A transaction never commits with operations from two different views.
-4. The committed transactions could have run one at a time on a single copy of each roster, in the
-   order that's printed. No committed write is lost, and no aborted write is ever seen.
+4. The committed and declined transactions could have run one at a time on a single copy of each
+   roster, in the order that's printed. No committed write is lost, and no aborted write is ever
+   seen.
 5. Servers that are in the same numbered view agree on who is in it.
 6. Once the connections stop changing, each group ends up in a view of its own, and can use every
    roster that it has a majority for, unless it's waiting for the outcome of a commit.
+7. However often it's tried, a transaction takes effect at most once, and never if it's declined or
+   failed.
+8. At its place in the serial history, all of a committed transaction's conditions are true, and a
+   declined one's stated reason is true.
+9. Every transaction ends, with exactly one result.
 
 ## Other rules that a user would notice
 - The district starts in view 1, with everyone in it. Later numbers rise but skip, since each server
   has its own to choose from.
 - Exactly half of the votes isn't a majority. A copy has from 1 to 4,294,967,295 votes.
 - A transaction aborts when its server enters a new view, even if that view could use its rosters.
-  It isn't tried again.
+  It's tried again only if it has a deadline.
 - A transaction aborts when it reaches a roster that its view has no majority of, or when it has
   waited a second for one operation or for its votes.
 - When two transactions want the same copy and one is writing, the one with the higher number waits,
-  or aborts if it's holding the lock and hasn't committed yet.
+  or aborts if it's holding the lock and hasn't committed yet. Every try ranks by its transaction's
+  number, so a try waits for a lock that an earlier try of its own has left behind.
+- A transaction is declined at its first false condition, so it doesn't reach the rosters of its
+  later steps, and needs no majority of them.
+- After an abort for no majority, the next try is 50 ms after the first view that its server enters,
+  whoever is in that view, and even if another follows in those 50 ms.
+- If the next try would be at the deadline or after it, the transaction gives up at the deadline,
+  and no sooner. One that has no deadline fails with no `gives up` line.
+- A roster stays unusable while a copy in the view is waiting for the outcome of a write that it
+  voted for, even in a view with a majority, and even if another copy there has got that write.
+- The serial history follows views, and not the clock. A server reads in its old view until it
+  enters another, even once it has stopped hearing the others.
+- Servers don't crash. One that's split off by itself stands for one that's down.
 - The timeline tells of a refresh once it's complete, and only if the copy was out of date.
 - Adding a name that's listed, or removing one that isn't, writes the roster back unchanged.
 - A name is one word with none of `: ; , | = #`, no control character and no space of any kind.
   Names are compared byte for byte, so case matters, and no list has a name twice.
-- A roster is declared before the lines that use it.
+- A roster is declared before the lines that use it. A lone carriage return ends no line.
 - `at` lines may be in any order. Those with the same time run in the order of their lines.
 - A split replaces the one before it, and loses the messages that were on their way across it.
 - Once each group is in a view of its own, and half a second has passed in which nothing happens and
-  no transaction runs, the simulator skips ahead to the next `at` line. So a lossy network causes no
-  view changes in that stretch. If losses keep the servers from getting there, it skips ahead after
-  30 seconds with no `at` line and no transaction. The timeline says so, and they resume as they
-  were.
+  no try runs, the simulator skips ahead to the next `at` line, try or deadline. So a lossy network
+  causes no view changes in that stretch. If losses keep the servers from getting there, it skips
+  ahead after 30 seconds with no `at` line and no try. The timeline says so, and they resume as they
+  were. A deadline that passes doesn't start those 30 seconds again.
