@@ -12,9 +12,9 @@ import ./messages { Message, Outbox, Packet, commits_in }
 import ./operations { Commit, Operation, Request, TransactionId, last_written }
 import ./replica { Content, Read, Replica, Write }
 import ./server { Server }
-import ./transaction { CopyId, Step, Transaction }
+import ./transaction { CopyId, Steps, Transaction }
 
-pub type Input = begin(number: Int, List<Step>) | tick | receive(from: ServerId, Message)
+pub type Input = begin(number: Int, Steps) | tick | receive(from: ServerId, Message)
 
 pub type Cluster {
   pub readonly servers: List<Server>,

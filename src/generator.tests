@@ -1,7 +1,7 @@
 // Plays generated scenarios, and checks each run against the spec in a slow and plain way, with
 // none of the program's own checks.
 import ./district { Names, Roster, ServerId, server_ids }
-import ./operations { Commit }
+import ./operations { Commit, Finding }
 import ./scenario { Scenario }
 import ./simulation
 import ./summary
@@ -26,12 +26,17 @@ fn steps_of(parsed: Scenario, number: Int) -> List<Step> {
 
 // Runs the scenario's own steps on single copies, and expects just what the commit recorded.
 fn run_alone(edit rosters: List<Names>, steps: [Step], commit: Commit) {
-  var expected = List<Text>()
+  var expected = List<Text>(), declined_for: Finding? = none
   for step in steps {
     edit names = rosters[Int(step.roster)]
     if step.change is not :write(_) { expected.push("read {Int(step.roster)} {names}") }
     match step.change {
       :read => continue
+      :has(name) | :lacks(name) => {
+        if names.has(name) == (step.change is :has(_)) { continue }
+        declined_for = Finding { roster: step.roster, name, is_listed: names.has(name) }
+        break
+      }
       :write(written) => names = written
       :add(name) => names.push_unique(name)
       :remove(name) => names.retain(listed => listed != name)
@@ -41,6 +46,7 @@ fn run_alone(edit rosters: List<Names>, steps: [Step], commit: Commit) {
   }
 
   expect commit.operations.map(done => "{done.kind} {Int(done.roster)} {done.names}") == expected
+  expect commit.declined_for == declined_for
 }
 
 fn check_run(text: Str, seed: u64) -> summary.Summary {

@@ -79,6 +79,53 @@ test "the timeline tells when a wait is cut short, and only then" with scenarios
   })
 }
 
+const booking_district = """
+  servers north east south
+  roster free on north east south: Ana
+  roster art on north east south
+  roster gym on north east south
+
+  """
+
+test "a second booking is declined, and has its place in the serial history" with scenarios {
+  lines = """
+    at 5 on north: if free has Ana; if art lacks Ana; remove free Ana; add art Ana
+    at 200 on east: if gym lacks Ana; if free has Ana; if art has Bo; remove free Ana; add gym Ana
+    at 300 on south: if art has Ana
+    """
+  expected = """
+    Timeline
+         5 ms  T1 begins on north: if free has Ana; if art lacks Ana; remove free Ana; add art Ana
+        45 ms  T1 commits in view 1
+       200 ms  T2 begins on east: if gym lacks Ana; if free has Ana; if art has Bo; remove free Ana; add gym Ana
+       204 ms  T2 is declined in view 1: free lacks Ana
+       300 ms  T3 begins on south: if art has Ana
+       302 ms  T3 commits in view 1
+
+    Group north east south, in view 1
+      free (3 of 3 votes): usable []
+      art (3 of 3 votes): usable [Ana]
+      gym (3 of 3 votes): usable []
+
+    Equivalent serial history
+      T1 in view 1: read free [Ana]; read art []; read free [Ana]; write free []; read art []; write art [Ana]
+      T2 in view 1: read gym []; read free []; declined
+      T3 in view 1: read art [Ana]
+
+    """
+  with_tool(() => {
+    expect run_command("", input: booking_district + lines) == CommandResult { stdout: expected }
+  })
+}
+
+test "a condition after another step is a mistake" with scenarios {
+  input = booking_district + "at 5 on north: remove free Ana; if art lacks Ana; add art Ana\n"
+  stderr = "rosters: line 5: a condition can't come after another kind of step\n"
+  with_tool(() => {
+    expect run_command("", input: input) == CommandResult { exit_code: 1, stderr }
+  })
+}
+
 test "a generated scenario can be run" with scenarios {
   with_tool(() => {
     generated = run_command("--generate --seed 7").stdout

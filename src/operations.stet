@@ -29,13 +29,30 @@ pub fn Operation.answers(self, request: Request) -> Bool {
   is_same_action and @roster == request.roster and @view_number == request.view_number
 }
 
+// Whether a roster listed a name when it was read.
+pub data Finding { roster: RosterId, name: Text, is_listed: Bool }
+
+// Nothing was written, and the last read saw what the finding says.
+pub spec fn only_finds(operations: [Operation], finding: Finding) -> Bool {
+  (every operation in operations { operation.kind == :read })
+    and operations.last() is some(last)
+    and last.roster == finding.roster
+    and last.names.has(finding.name) == finding.is_listed
+}
+
+// A transaction that's declined commits the reads that it has done, so every rule for a commit
+// covers it too.
 pub type Commit {
   pub readonly transaction: TransactionId,
   pub readonly view_number: Int,
   pub readonly operations: List<Operation>,
+  pub readonly declined_for: Finding?,
 }
   // Rule 3: a transaction never commits with operations from two different views.
   claim every operation in @operations { operation.view_number == @view_number }
+
+  // Rules 7 and 8: a declined transaction has no effect, and its reason is what it read.
+  claim if @declined_for is some(finding) { only_finds(@operations, finding) }
 
 // What the operations leave in a roster, if they write it.
 pub spec fn last_written(operations: [Operation], roster: RosterId) -> Names? {
@@ -44,8 +61,14 @@ pub spec fn last_written(operations: [Operation], roster: RosterId) -> Names? {
 
 pub spec fn Commit.written(self, roster: RosterId) -> Names? { last_written(@operations, roster) }
 
-pub fn Commit.new(transaction: TransactionId, view_number: Int, operations: [Operation]) -> Commit {
+pub fn Commit.new(
+  transaction: TransactionId,
+  view_number: Int,
+  operations: [Operation],
+  declined_for: Finding? = none,
+) -> Commit {
   proved require every operation in operations { operation.view_number == view_number }
+  proved require if declined_for is some(finding) { only_finds(operations, finding) }
 
-  Commit { transaction, view_number, operations }
+  Commit { transaction, view_number, operations, declined_for }
 }

@@ -2,7 +2,7 @@
 import ./district { District, Names, RosterId, ServerId }
 import ./membership { View }
 import ./messages { Event }
-import ./operations { Commit, TransactionId }
+import ./operations { Commit, Finding, TransactionId }
 import ./scenario { Order }
 import ./simulation { Entry, Happening }
 import ./summary { GroupState, RosterState, Summary }
@@ -62,6 +62,8 @@ fn describe_step(district: District, step: Step) -> Text {
     :write(names) => "write {roster} {listed(names)}"
     :add(name) => "add {roster} {name}"
     :remove(name) => "remove {roster} {name}"
+    :has(name) => "if {roster} has {name}"
+    :lacks(name) => "if {roster} lacks {name}"
   }
 }
 
@@ -79,7 +81,11 @@ fn describe_event(district: District, server: ServerId, event: Event) -> Text? {
     :out_of_doubt(roster, transaction, outcome) => {
       "{copy_name(district, server, roster)} learns that {label(transaction)} {outcome.name}"
     }
-    :ended(id, :committed(commit)) => "{label(id)} commits in view {commit.view_number}"
+    :ended(id, :committed(commit)) => if commit.declined_for is some(finding) {
+      "{label(id)} is declined in view {commit.view_number}: {describe_finding(district, finding)}"
+    } else {
+      "{label(id)} commits in view {commit.view_number}"
+    }
     :ended(id, :aborted(reason)) => "{label(id)} aborts: {describe_abort(district, reason)}"
   }
 }
@@ -97,6 +103,11 @@ fn describe_view(district: District, view: View) -> Text {
   }
 
   "view {view.number} forms: {server_list(district, view.members)}, with a majority of {majorities}"
+}
+
+fn describe_finding(district: District, finding: Finding) -> Text {
+  verb = if finding.is_listed { "has" } else { "lacks" }
+  "{district.roster(finding.roster).name} {verb} {finding.name}"
 }
 
 fn describe_abort(district: District, reason: AbortReason) -> Text {
@@ -128,9 +139,10 @@ fn describe_state(state: RosterState) -> Text {
 }
 
 fn describe_commit(district: District, commit: Commit) -> Text {
-  operations = commit.operations.map(operation => {
+  var parts = commit.operations.map(operation => {
     "{operation.kind.name} {district.roster(operation.roster).name} {listed(operation.names)}"
   })
 
-  "{label(commit.transaction)} in view {commit.view_number}: {operations.join("; ")}"
+  if commit.declined_for is not none { parts.push("declined") }
+  "{label(commit.transaction)} in view {commit.view_number}: {parts.join("; ")}"
 }

@@ -2,12 +2,12 @@
 // format.
 import ./district { District, Holder, Names, Roster, RosterId, ServerId, Votes, server_ids }
 import ./network { Faults, Group, Percent }
-import ./transaction { Change, Step }
+import ./transaction { Change, Step, Steps }
 
 const byte_order_mark = "\u{feff}"
 
 pub type Order =
-  | begin(number: Int, home: ServerId, steps: List<Step>)
+  | begin(number: Int, home: ServerId, steps: Steps)
   | split(List<Group>)  // with just one group, this heals the district
 
 pub data Timed { at_ms: Size, order: Order }
@@ -197,7 +197,8 @@ fn Parser.read_split(self, text: Str) -> Order {
 fn Parser.read_transaction(edit self, text: Str) -> Order {
   (name, some(rest)) = text.cut(':') else fail problem("expected `on SERVER: STEP; ...`")
   home = @server_named(name.trim())
-  steps = word_lists(rest, ';').map(words => @read_step(words))
+  steps = Steps.of(word_lists(rest, ';').map(words => @read_step(words)))
+    else fail problem("a condition can't come after another kind of step")
   @transaction_count += 1
   :begin(@transaction_count, home, steps)
 }
@@ -208,6 +209,9 @@ fn Parser.read_step(self, words: [Str]) -> Step {
     ["write", _, ..] => :write(distinct_names(words[2..]))
     ["add", _, name] => :add(checked_name(name))
     ["remove", _, name] => :remove(checked_name(name))
+    ["if", _, "has", name] => :has(checked_name(name))
+    ["if", _, "lacks", name] => :lacks(checked_name(name))
+    ["if", ..] => fail problem("expected `if ROSTER has NAME` or `if ROSTER lacks NAME`")
     else => fail problem(
       "expected `read ROSTER`, `write ROSTER NAME...`, `add ROSTER NAME` or `remove ROSTER NAME`"
     )

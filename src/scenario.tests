@@ -66,6 +66,20 @@ test complaint {
   "at 1 on a:"                  => "expected `read ROSTER`"
   "at 1 on a: add r"            => "expected `read ROSTER`"
   "at 1 on a: read s"           => "there's no roster `s`"
+  "at 1 on a: if r has"         => "expected `if ROSTER has NAME` or `if ROSTER lacks NAME`"
+  "at 1 on a: if r is Bo"       => "expected `if ROSTER has NAME` or `if ROSTER lacks NAME`"
+  "at 1 on a: if r has Bo Cy"   => "expected `if ROSTER has NAME` or `if ROSTER lacks NAME`"
+  "at 1 on a: if s has Bo"      => "there's no roster `s`"
+  "at 1 on a: if r lacks B=o"   => "`B=o` can't be a name"
+}
+
+test "conditions come before all other steps, and may be the only ones" {
+  expect complaint("at 1 on a: if r has Bo; if r lacks Cy{each("", "; read r")}") == "none"
+
+  start = each("", "if r has Bo; ")
+  other = each("read r", "write r", "add r Bo", "remove r Bo")
+  expect complaint("at 1 on a: {start}{other}; if r {each("has", "lacks")} Bo; read r")
+    == "a condition can't come after another kind of step"
 }
 
 test "a name can't have any kind of space in it" {

@@ -8,7 +8,7 @@ import ./membership { Membership }
 import ./messages { HomeMessage, Message, Outbox, commits_in }
 import ./operations { Commit, Outcome, TransactionId }
 import ./store { Store }
-import ./transaction { CopyId, Step, Transaction }
+import ./transaction { CopyId, Steps, Transaction }
 
 pub type Server {
   pub readonly district: Frozen<District>,
@@ -59,7 +59,7 @@ pub fn Server.new(me: ServerId, district: Frozen<District>) -> Server {
 }
 
 // Starts a transaction here. No other transaction in the district may have the same number.
-pub fn Server.begin(edit self, number: Int, steps: [Step], edit out: Outbox) {
+pub fn Server.begin(edit self, number: Int, steps: Steps, edit out: Outbox) {
   claim @announces(out, old self, old out)
   claim @follows(out, old self, old out, _ => false)
 

@@ -1,31 +1,42 @@
 // How a home server runs a transaction, all in the view that it began in.
 //
 // It takes one step at a time, reading one copy or writing every copy in the view. Then it asks the
-// copies that it wrote for their votes, and commits once it has them all.
+// copies that it wrote for their votes, and commits once it has them all. At a false condition it's
+// declined, and commits just what it has read.
 part facts/transaction
 
 import ./district { District, Names, Roster, RosterId, ServerId, outvotes_the_rest }
 import ./facts { Fact }
 import ./membership { View }
-import ./operations { Action, Commit, Kind, Operation, Request, TransactionId, last_written }
+import ./operations {
+  Action, Commit, Finding, Kind, Operation, Request, TransactionId, last_written,
+}
 
 // A transaction gives up after this many ticks without moving on, so that its locks are freed.
 const idle_limit = 100
 
-// `add` and `remove` read the roster, and then write it.
-pub type Change = read | write(Names) | add(Text) | remove(Text)
+// `add` and `remove` read the roster, and then write it. `has` and `lacks` are conditions, and read
+// it.
+pub type Change = read | write(Names) | add(Text) | remove(Text) | has(Text) | lacks(Text)
 pub data Step { roster: RosterId, change: Change }
+
+fn Step.is_condition(self) -> Bool { @change is :has(_) | :lacks(_) }
+
+// The conditions come first, so a transaction that's declined has written nothing.
+pub type Steps = List<Step>
+  where every at in 1..it.size { it[at - 1].is_condition() or not it[at].is_condition() }
 
 // An `add` or a `remove` changes whether its own name is listed, and no other.
 spec fn is_change_of(change: Change, before: Names, after: Names) -> Bool {
   match change {
-    :read | :write(_) => false
+    :read | :write(_) | :has(_) | :lacks(_) => false
     :add(name) => every other: Text { after.has(other) == (before.has(other) or other == name) }
     :remove(name) => every other: Text { after.has(other) == (before.has(other) and other != name) }
   }
 }
 
-// The operations are just what the steps ask for: all of them, in order, and nothing more.
+// The operations are just what the steps ask for: all of them, in order, and nothing more. Each
+// condition is true of what was read for it.
 spec fn carries_out(operations: [Operation], steps: [Step]) -> Bool {
   Step { roster, change } = steps.last() else return operations.is_empty()
   last = operations.last() else return false
@@ -33,6 +44,10 @@ spec fn carries_out(operations: [Operation], steps: [Step]) -> Bool {
   earlier_steps = steps[..steps.size - 1]
   last.roster == roster and match change {
     :read => last.kind == :read and carries_out(earlier, earlier_steps)
+    :has(name) =>
+      last.kind == :read and last.names.has(name) and carries_out(earlier, earlier_steps)
+    :lacks(name) =>
+      last.kind == :read and not last.names.has(name) and carries_out(earlier, earlier_steps)
     :write(names) =>
       last.kind == :write and last.names == names and carries_out(earlier, earlier_steps)
     :add(_) | :remove(_) => last.kind == :write
@@ -42,6 +57,17 @@ spec fn carries_out(operations: [Operation], steps: [Step]) -> Bool {
       and is_change_of(change, seen.names, last.names)
       and carries_out(earlier[..earlier.size - 1], earlier_steps)
   }
+}
+
+// The last operation is for a condition that the finding makes false, and the earlier ones carry
+// out the steps before that.
+spec fn stops_at(finding: Finding, operations: [Operation], steps: [Step]) -> Bool {
+  at = operations.size - 1
+  steps.get(at) is some(step)
+    and step.roster == finding.roster
+    and step.change
+      == (if finding.is_listed { Change.lacks(finding.name) } else { Change.has(finding.name) })
+    and carries_out(operations[..at], steps[..at])
 }
 
 pub type AbortReason = view_changed | no_majority(RosterId) | gave_way(TransactionId) | timed_out
@@ -115,9 +141,15 @@ pub type Transaction {
       and every voter in @written { @votes.has(voter) }
   }
 
-  // A transaction commits only when it has done all of its steps, and just those.
-  claim if @phase is :ended(:committed(commit)) { carries_out(commit.operations, @steps) }
-  claim has_got_to(@steps_left, @steps, @operations)
+  // A transaction commits only when it has done all of its steps, and just those. It's declined
+  // only at its first false condition.
+  claim if @phase is :ended(:committed(commit)) {
+    match commit.declined_for {
+      none => carries_out(commit.operations, @steps)
+      some(finding) => stops_at(finding, commit.operations, @steps)
+    }
+  }
+  claim @phase is :ended(_) or has_got_to(@steps_left, @steps, @operations)
   claim if @phase is :performing(request, awaiting) and not awaiting.is_empty() {
     @steps_left.last() is some(step)
       and request.roster == step.roster
@@ -134,7 +166,7 @@ pub type Transaction {
 
 pub fn Transaction.new(
   id: TransactionId,
-  steps: [Step],
+  steps: Steps,
   view: View,
   district: District,
 ) -> Transaction {
@@ -224,6 +256,11 @@ pub fn Transaction.acknowledge(
 
   @operations.push(operation)
   step = @steps_left.pop() else panic("a request is always for the current step")
+  if finding_against(step, operation.names) is some(finding) {
+    @phase = :ended(:committed(Commit(@id, @view.number, @operations, finding)))
+    return true
+  }
+
   if names_to_write(step.change, operation.names) is some(names) {
     @steps_left.push(Step { roster: step.roster, change: :write(names) })
   }
@@ -232,10 +269,19 @@ pub fn Transaction.acknowledge(
   true
 }
 
+// Returns what was found, if the step is a condition that's false of these names.
+fn finding_against(step: Step, names: Names) -> Finding? {
+  match step.change {
+    :has(name) if not names.has(name) => Finding { roster: step.roster, name, is_listed: false }
+    :lacks(name) if names.has(name) => Finding { roster: step.roster, name, is_listed: true }
+    else => none
+  }
+}
+
 // Returns what a step still has to write, now that it has read these names.
 fn names_to_write(change: Change, names: Names) -> Names? {
   match change {
-    :read | :write(_) => none
+    :read | :write(_) | :has(_) | :lacks(_) => none
     :add(name) => if names.has(name) { names } else { names + [name] }
     :remove(name) => names.filter(listed => listed != name)
   }

@@ -59,6 +59,28 @@ test "an add reads, writes every copy in the view, and commits when they have al
   expect transaction.phase is :ended(:committed(commit)) and commit.operations.size == 2
 }
 
+test "a transaction goes on past true conditions" {
+  var transaction = begin(2, [1, 2], [:has("Ana"), :lacks("Bo"), :write(["Bo"])])
+  for position in 0..2 { transaction.answer(2, position, operation(:read, ["Ana"])) }
+  expect transaction.phase is :performing(request, _) and request.action == :write(["Bo"])
+}
+
+test "a transaction is declined at its first false condition, with no vote" {
+  var transaction = begin(2, [1, 2], [:has("Ana"), :lacks("Ana"), :has("Bo"), :write(["Bo"])])
+  seen = operation(:read, ["Ana"])
+  for position in 0..3 { transaction.answer(2, position, seen) }
+  transaction.abort(:view_changed)
+  expect transaction.phase is :ended(:committed(commit))
+    and commit.operations == [seen, seen]
+    and commit.declined_for == Finding { roster: math, name: "Ana", is_listed: true }
+}
+
+test "an answer from another view doesn't decline a transaction" {
+  var transaction = begin(2, [1, 2], [:has("Bo")])
+  expect not transaction.answer(2, 0, operation(:read, ["Ana"], view_number: 7))
+  expect transaction.awaits([2])
+}
+
 test "an answer doesn't count if it's from another view, or to an earlier request" {
   var transaction = begin(2, [1, 2], [:read, :read])
   expect not transaction.answer(2, 0, operation(:read, ["Bo"], view_number: 7))
