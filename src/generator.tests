@@ -18,7 +18,7 @@ fn has_most_votes(roster: Roster, group: [ServerId]) -> Bool {
 
 fn steps_of(parsed: Scenario, number: Int) -> List<Step> {
   for timed in parsed.schedule {
-    if timed.order is :begin(found, _, steps) and found == number { return steps }
+    if timed.order is :begin(job) and job.number == number { return job.steps }
   }
 
   panic("a transaction committed that nobody began")
@@ -59,7 +59,7 @@ fn check_run(text: Str, seed: u64) -> summary.Summary {
     if entry.happening is :seen(_, :ended(id, _)) { id.number } else { none }
   })
 
-  begun = parsed.schedule.count(timed => timed.order is :begin(_, _, _))
+  begun = parsed.schedule.count(timed => timed.order is :begin(_))
   expect endings.sorted() == List.filled_by(begun, index => index + 1)
 
   var views = Map.of_pairs([(1, server_ids(parsed.district.servers.size))])

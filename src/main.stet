@@ -14,17 +14,24 @@ data Options {
   file: cli.File?,  // the scenario, which is otherwise read from standard input
   seed: u64 = 1,    // chooses the network's timing and faults, or the generated scenario
   generate: Bool,   // print a made-up scenario, and don't run one
-} where not generate or file is none, "--generate doesn't read a FILE"
+  results: Bool,    // print only a line for each transaction, with its result
+}
+  where not generate or file is none, "--generate doesn't read a FILE",
+    not (generate and results), "--generate doesn't run a scenario, so it has no --results"
 
 Options is cli.Cli { file as "FILE" }
 
-fn simulate_text(text: Str, seed: u64) -> Text {
+fn simulate_text(text: Str, seed: u64, only_results: Bool) -> Text {
   // Rule 4: whatever the scenario and the seed, the committed transactions have a serial history.
   claim history.serial_history never returned none
 
   parsed = scenario.parse(text)
   run = simulation.play(parsed, seed)
-  report.render(parsed.district, run.timeline, summary.summarize(parsed.district, run))
+
+  // This also checks the run, so it comes before either kind of report.
+  checked = summary.summarize(parsed.district, run)
+  if only_results { return report.render_results(parsed.district, run.results) }
+  report.render(parsed.district, run.timeline, checked)
 }
 
 fn complain(exit_code: u8, message: Str) -> u8 {
@@ -50,6 +57,9 @@ fn main() -> u8 {
 
   input = io.reader_or_stdin(options.file?.path()).read_all() catch e { return complain(2, "{e}") }
   text = input.utf8() else return complain(1, "the scenario isn't UTF-8")
-  output = simulate_text(text, options.seed) catch mistake { return complain(1, describe(mistake)) }
+  output = simulate_text(text, options.seed, options.results) catch mistake {
+    return complain(1, describe(mistake))
+  }
+
   print(output)
 }

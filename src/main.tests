@@ -126,6 +126,26 @@ test "a condition after another step is a mistake" with scenarios {
   })
 }
 
+test "the results are in order of number, whatever the order of the times" with scenarios {
+  lines = """
+    at 400 on east: if art lacks Bo; add art Bo
+    at 0 split north
+    at 200 on south: add art Bo
+    at 200 on north: add art Cy
+    """
+  stdout = """
+    T1 declined: art has Bo
+    T2 committed
+    T3 failed: its view has no majority of art
+
+    """
+  with_tool(() => {
+    expect run_command("--results", input: booking_district + lines) == CommandResult { stdout }
+    expect run_command("--results", input: booking_district) == CommandResult {}
+    expect run_command("--results --generate").exit_code == 2
+  })
+}
+
 test "a generated scenario can be run" with scenarios {
   with_tool(() => {
     generated = run_command("--generate --seed 7").stdout

@@ -1,5 +1,7 @@
-// Words a run for people: its timeline, each group's rosters, and the serial history.
+// Words a run for people: its timeline, each group's rosters, and the serial history. Or
+// else just each transaction's result.
 import ./district { District, Names, RosterId, ServerId }
+import ./ledger { Job, Result }
 import ./membership { View }
 import ./messages { Event }
 import ./operations { Commit, Finding, TransactionId }
@@ -18,6 +20,21 @@ pub fn render(district: District, timeline: [Entry], summary: Summary) -> Text {
   commits = summary.history.commits.map(commit => describe_commit(district, commit))
   sections.push(section("Equivalent serial history", commits))
   sections.join("\n")
+}
+
+pub fn render_results(district: District, results: Map<Int, Result>) -> Text {
+  results.keys()
+    .sorted()
+    .map(number => "T{number} {describe_result(district, results[number])}\n")
+    .join("")
+}
+
+fn describe_result(district: District, ending: Result) -> Text {
+  match ending {
+    :committed => "committed"
+    :declined(finding) => "declined: {describe_finding(district, finding)}"
+    :failed(reason) => "failed: {describe_abort(district, reason)}"
+  }
 }
 
 fn section(title: Str, lines: [Text]) -> Text {
@@ -44,7 +61,7 @@ fn describe(district: District, happening: Happening) -> Text? {
 
 fn describe_order(district: District, order: Order) -> Text {
   match order {
-    :begin(number, home, steps) => {
+    :begin(Job { number, home, steps }) => {
       described = steps.map(step => describe_step(district, step))
       "T{number} begins on {district.server_name(home)}: {described.join("; ")}"
     }

@@ -1,13 +1,14 @@
 // Reads a scenario: the district, its network's faults, and what happens when. README.md has the
 // format.
 import ./district { District, Holder, Names, Roster, RosterId, ServerId, Votes, server_ids }
+import ./ledger { Job }
 import ./network { Faults, Group, Percent }
 import ./transaction { Change, Step, Steps }
 
 const byte_order_mark = "\u{feff}"
 
 pub type Order =
-  | begin(number: Int, home: ServerId, steps: Steps)
+  | begin(Job)
   | split(List<Group>)  // with just one group, this heals the district
 
 pub data Timed { at_ms: Size, order: Order }
@@ -200,7 +201,7 @@ fn Parser.read_transaction(edit self, text: Str) -> Order {
   steps = Steps.of(word_lists(rest, ';').map(words => @read_step(words)))
     else fail problem("a condition can't come after another kind of step")
   @transaction_count += 1
-  :begin(@transaction_count, home, steps)
+  :begin(Job { number: @transaction_count, home, steps })
 }
 
 fn Parser.read_step(self, words: [Str]) -> Step {

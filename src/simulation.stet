@@ -2,6 +2,7 @@
 import ./cluster { Cluster, Input, have_their_writes, is_district, lists_commits }
 import ./district { ServerId, server_ids }
 import ./history { is_serializable }
+import ./ledger { Ledger, Result }
 import ./messages { Event, Packet }
 import ./network { Faults, Group, Network }
 import ./operations { Commit }
@@ -28,12 +29,19 @@ pub data Entry { at_ms: Int, happening: Happening }
 
 pub data Run {
   timeline: List<Entry>,
-  commits: List<Commit>,  // in the order that they happened
-  groups: List<Group>,    // these and the servers are as they were at the end
+  commits: List<Commit>,      // in the order that they happened
+  results: Map<Int, Result>,  // by the transaction's number
+  groups: List<Group>,        // these and the servers are as they were at the end
   servers: List<Server>,
 }
 
-type Simulation { cluster: Cluster, network: Network, now: Int = 0, timeline: List<Entry> = [] }
+type Simulation {
+  cluster: Cluster,
+  network: Network,
+  ledger: Ledger = Ledger(),
+  now: Int = 0,
+  timeline: List<Entry> = [],
+}
   claim @cluster.sent.has_all(@network.sent)
   claim every method { @cluster.district == old @cluster.district }
 
@@ -55,8 +63,14 @@ pub fn play(scenario: Scenario, seed: u64) -> Run {
   }
 
   simulation.settle()
-  Simulation { cluster, network, timeline, .. } = take simulation
-  Run { timeline, commits: cluster.commits, groups: network.groups, servers: cluster.servers }
+  Simulation { cluster, network, ledger, timeline, .. } = take simulation
+  Run {
+    timeline,
+    commits: cluster.commits,
+    results: ledger.results(),
+    groups: network.groups,
+    servers: cluster.servers,
+  }
 }
 
 // Skips the whole ticks of a quiet stretch, so that a time far in the future costs little.
@@ -115,12 +129,15 @@ fn Simulation.note(edit self, take happening: Happening) {
 fn Simulation.carry_out(edit self, order: Order) {
   // A transaction is given just the steps on its own line of the scenario.
   claim before Transaction.new(id, given, _, _) {
-    order is :begin(number, _, steps) and id.number == number and given == steps
+    order is :begin(job) and id.number == job.number and given == job.steps
   }
 
   @note(:ordered(order))
   match order {
-    :begin(number, home, steps) => @act(home, :begin(number, steps))
+    :begin(job) => {
+      @ledger.open(job)
+      @act(job.home, :begin(job.number, job.steps))
+    }
     :split(groups) => @network.split(groups)
   }
 }
@@ -145,5 +162,8 @@ fn Simulation.act(edit self, id: ServerId, input: Input) {
 
   out = @cluster.step(id, input)
   for envelope in take out.envelopes { @network.send(id, envelope) }
-  for event in out.events { @note(:seen(id, event)) }
+  for event in out.events {
+    @note(:seen(id, event))
+    @ledger.observe(event)
+  }
 }
