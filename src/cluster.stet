@@ -14,7 +14,7 @@ import ./replica { Content, Read, Replica, Write }
 import ./server { Server }
 import ./transaction { CopyId, Steps, Transaction }
 
-pub type Input = begin(number: Int, Steps) | tick | receive(from: ServerId, Message)
+pub type Input = begin(number: Int, attempt: Int, Steps) | tick | receive(from: ServerId, Message)
 
 pub type Cluster {
   pub readonly servers: List<Server>,
@@ -140,7 +140,7 @@ pub fn Cluster.step(edit self, id: ServerId, input: Input) -> Outbox {
   var out = Outbox {}
   edit server = @servers[Int(id)]
   match input {
-    :begin(number, steps) => server.begin(number, steps, edit out)
+    :begin(number, attempt, steps) => server.begin(number, attempt, steps, edit out)
     :tick => server.tick(edit out)
     :receive(from, message) => server.receive(from, message, edit out)
   }

@@ -1,8 +1,10 @@
 // What a transaction asks of a copy, and what it gets back.
 import ./district { Names, RosterId, ServerId }
 
-// The home is the server that runs the transaction, and the only one that can commit it.
-pub data TransactionId { number: Int, home: ServerId }
+// One try of a transaction. The servers treat each try as a transaction of its own, so nothing
+// that's left over from one counts for the next. The home is the server that runs it, and the only
+// one that can commit it.
+pub data TransactionId { number: Int, home: ServerId, attempt: Int = 1 }
 
 pub type Outcome = committed | aborted
 pub type Action = read | write(Names)

@@ -42,7 +42,11 @@ fn section(title: Str, lines: [Text]) -> Text {
   "{title}\n{lines.map(line => "  {line}\n").join("")}"
 }
 
-fn label(transaction: TransactionId) -> Text { "T{transaction.number}" }
+fn label(transaction: TransactionId) -> Text {
+  TransactionId { number, attempt, .. } = transaction
+  if attempt == 1 { "T{number}" } else { "T{number}.{attempt}" }
+}
+
 fn listed(names: Names) -> Text { "[{names.join(" ")}]" }
 
 fn server_list(district: District, servers: [ServerId]) -> Text {

@@ -58,12 +58,12 @@ pub fn Server.new(me: ServerId, district: Frozen<District>) -> Server {
   Server { district, membership, store: Store(me, district, membership.view) }
 }
 
-// Starts a transaction here. No other transaction in the district may have the same number.
-pub fn Server.begin(edit self, number: Int, steps: Steps, edit out: Outbox) {
+// Starts a try here. No other transaction in the district may have the same number.
+pub fn Server.begin(edit self, number: Int, attempt: Int, steps: Steps, edit out: Outbox) {
   claim @announces(out, old self, old out)
   claim @follows(out, old self, old out, _ => false)
 
-  id = TransactionId { number, home: @membership.me }
+  id = TransactionId { number, home: @membership.me, attempt }
   is_repeat = @store.outcome_of(id) is not none or @running.any(other => other.id == id)
   if is_repeat { panic("two transactions have the same number") }
 

@@ -53,7 +53,7 @@ fn World.deliver(edit self, sent: InFlight) {
 
 fn World.begin(edit self, home: Int, steps: [Step]) {
   @begun += 1
-  @act(home, :begin(@begun, steps))
+  @act(home, :begin(@begun, 1, steps))
 }
 
 fn World.run_fairly(edit self, ticks: Int) {
@@ -150,7 +150,7 @@ test "a server refuses a number that it has used, while that transaction runs or
   used = world.cluster
   _ = tasks.isolated(() => {
     var again = copy used
-    again.step(ServerId(0), :begin(1, steps)).envelopes.size
+    again.step(ServerId(0), :begin(1, 1, steps)).envelopes.size
   }) catch _ {
     0
   }

@@ -136,7 +136,7 @@ fn Simulation.carry_out(edit self, order: Order) {
   match order {
     :begin(job) => {
       @ledger.open(job)
-      @act(job.home, :begin(job.number, job.steps))
+      @act(job.home, :begin(job.number, 1, job.steps))
     }
     :split(groups) => @network.split(groups)
   }

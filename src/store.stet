@@ -162,6 +162,7 @@ pub fn Store.receive(
 
 // A request that has to wait gets no answer, and its home sends it again. So that two transactions
 // never wait for each other, the one with the higher number is told to give way ("wound-wait").
+// Every try has its transaction's number, so it doesn't lose its rank by being tried again.
 fn perform(edit replica: Replica, request: Request, edit out: Outbox) {
   proved require not replica.diary.outcomes.has(request.transaction)
   claim replica.view == old replica.view and replica.diary.outcomes == old replica.diary.outcomes

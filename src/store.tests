@@ -45,6 +45,31 @@ test "a later transaction is told to give way to an earlier one" {
     == [Envelope { to: home, message: :for_home(second, :give_way(first)) }]
 }
 
+test "every try ranks by its transaction's number" {
+  var store = refreshed_store()
+  (first_again, second_again) =
+    (TransactionId { ..first, attempt: 9 }, TransactionId { ..second, attempt: 2 })
+  store.handle(write_by(second_again))
+  expect store.handle(write_by(second)) == Outbox {}
+  expect store.handle(write_by(first_again)).envelopes
+    == [Envelope { to: home, message: :for_home(second_again, :give_way(first_again)) }]
+}
+
+test "a try waits for its earlier try's lock, and that one's late messages leave it alone" {
+  var store = refreshed_store()
+  again = TransactionId { ..first, attempt: 2 }
+  store.handle(write_by(first))
+  expect store.handle(write_by(again)) == Outbox {}
+
+  store.handle(:outcome(first, :aborted))
+  store.handle(write_by(again))
+  for late in [write_by(first), :prepare(first), :outcome(first, :aborted)] {
+    expect store.handle(late) == Outbox {}
+  }
+
+  expect store.replicas[math].lock_holders() == [again] and not store.replicas[math].is_prepared()
+}
+
 test "a write is applied once, even if all of its messages come again" {
   var store = refreshed_store()
   for _ in 0..2 {
