@@ -90,7 +90,7 @@ const booking_district = """
 test "a second booking is declined, and has its place in the serial history" with scenarios {
   lines = """
     at 5 on north: if free has Ana; if art lacks Ana; remove free Ana; add art Ana
-    at 200 on east: if gym lacks Ana; if free has Ana; if art has Bo; remove free Ana; add gym Ana
+    at 200 on east until 900: if gym lacks Ana; if free has Ana; if art has Bo; remove free Ana; add gym Ana
     at 300 on south: if art has Ana
     """
   expected = """
@@ -143,6 +143,116 @@ test "the results are in order of number, whatever the order of the times" with 
     expect run_command("--results", input: booking_district + lines) == CommandResult { stdout }
     expect run_command("--results", input: booking_district) == CommandResult {}
     expect run_command("--results --generate").exit_code == 2
+  })
+}
+
+test "with no majority, a transaction is tried after its server's next view, and then gives up"
+    with scenarios {
+  input = """
+    servers north east south
+    roster art on east south: Cy
+    at 0 split north
+    at 200 on north until 5000: add art Bo
+    at 300 split south
+    """
+  stdout = """
+    Timeline
+         0 ms  the district splits: north | east south
+        62 ms  view 4 forms: north, with a majority of no roster
+        67 ms  view 2 forms: east south, with a majority of art
+       200 ms  T1 begins on north: add art Bo
+       200 ms  T1 aborts: its view has no majority of art
+       300 ms  the district splits: south | north east
+       322 ms  view 7 forms: north east, with a majority of no roster
+       352 ms  view 3 forms: south, with a majority of no roster
+       372 ms  T1.2 begins on north: add art Bo
+       372 ms  T1.2 aborts: its view has no majority of art
+      5000 ms  T1 gives up
+
+    Group south, in view 3
+      art (1 of 2 votes): no majority
+
+    Group north east, in view 7
+      art (1 of 2 votes): no majority
+
+    Equivalent serial history
+      (nothing)
+
+    """
+  with_tool(() => {
+    expect run_command("", input: input) == CommandResult { stdout }
+  })
+}
+
+fn expect_results(input: Str, lines: [Str]) {
+  stdout = lines.join("\n") + "\n"
+  with_tool(() => {
+    expect run_command("--results", input: input) == CommandResult { stdout }
+  })
+}
+
+test "only a distant deadline sees a transaction through an hour's outage" with scenarios {
+  lines = """
+    at 0 split north
+    at 200 on north until 7200000: add art Bo
+    at 200 on north until 1000: add art Cy
+    at 200 on north: add art Di
+    at 3600000 heal
+    at 3700000 on east: if art lacks Cy; if art lacks Di; if art lacks Bo; add art Bo
+    """
+  expect_results(booking_district + lines, [
+    "T1 committed",
+    "T2 failed: its view has no majority of art",
+    "T3 failed: its view has no majority of art",
+    "T4 declined: art has Bo",
+  ])
+}
+
+test "of two bookings at the same moment, the lower number gets the substitute" with scenarios {
+  lines = """
+    at 10 on north until 2000: if free has Ana; remove free Ana; add art Ana
+    at 10 on east until 2000: if free has Ana; remove free Ana; add gym Ana
+    """
+  expect_results(booking_district + lines, ["T1 committed", "T2 declined: free lacks Ana"])
+}
+
+test "a booking that's cut off is declined after the heal, if another was made meanwhile"
+    with scenarios {
+  lines = """
+    at 10 on north until 2000: if free has Ana; remove free Ana; add art Ana
+    at 12 split north
+    at 20 on east until 2000: if free has Ana; remove free Ana; add gym Ana
+    at 1000 heal
+    at 3000 on south: if gym has Ana; if art lacks Ana
+    """
+  expect_results(booking_district + lines, [
+    "T1 declined: free lacks Ana",
+    "T2 committed",
+    "T3 committed",
+  ])
+}
+
+test "a transaction that can never commit ends, however distant its deadline" with scenarios {
+  input = """
+    servers office east west
+    roster math on east west: Ana
+    at 50 on office: write math Bo
+    at 64 split office
+    at 200 on east until 9999999999999: if math has Ana; remove math Ana
+    at 200 on office until 9999999999999: read math
+    """
+  expect_results(input, [
+    "T1 committed",
+    "T2 failed: it waited too long for a copy",
+    "T3 failed: its view has no majority of math",
+  ])
+}
+
+test "a deadline at its transaction's own time is a mistake" with scenarios {
+  input = booking_district + "at 5 on north until 6: read art\nat 50 on north until 50: read art\n"
+  stderr = "rosters: line 6: the deadline has to be later than 50\n"
+  with_tool(() => {
+    expect run_command("", input: input) == CommandResult { exit_code: 1, stderr }
   })
 }
 

@@ -1,11 +1,10 @@
 // Words a run for people: its timeline, each group's rosters, and the serial history. Or
 // else just each transaction's result.
 import ./district { District, Names, RosterId, ServerId }
-import ./ledger { Job, Result }
+import ./ledger { Result }
 import ./membership { View }
 import ./messages { Event }
 import ./operations { Commit, Finding, TransactionId }
-import ./scenario { Order }
 import ./simulation { Entry, Happening }
 import ./summary { GroupState, RosterState, Summary }
 import ./transaction { AbortReason, Step }
@@ -56,23 +55,18 @@ fn server_list(district: District, servers: [ServerId]) -> Text {
 // Returns none for what isn't worth a line.
 fn describe(district: District, happening: Happening) -> Text? {
   match happening {
-    :ordered(order) => describe_order(district, order)
-    :seen(server, event) => describe_event(district, server, event)
-    :wait_cut_short => "the servers haven't settled, but the rest of the wait is skipped"
-    :faults_stopped => "the network stops losing, repeating and delaying messages"
-  }
-}
-
-fn describe_order(district: District, order: Order) -> Text {
-  match order {
-    :begin(Job { number, home, steps }) => {
+    :began(id, steps) => {
       described = steps.map(step => describe_step(district, step))
-      "T{number} begins on {district.server_name(home)}: {described.join("; ")}"
+      "{label(id)} begins on {district.server_name(id.home)}: {described.join("; ")}"
     }
+    :gave_up(number) => "T{number} gives up"
     :split([_]) => "the district heals"
     :split(groups) => {
       "the district splits: {groups.map(group => server_list(district, group)).join(" | ")}"
     }
+    :seen(server, event) => describe_event(district, server, event)
+    :wait_cut_short => "the servers haven't settled, but the rest of the wait is skipped"
+    :faults_stopped => "the network stops losing, repeating and delaying messages"
   }
 }
 

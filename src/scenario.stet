@@ -161,7 +161,7 @@ fn parse_percent(word: Str) -> Percent? {
   Percent.of(try digits.parse_digits(10))
 }
 
-// at MS heal, at MS split GROUPS, or at MS on SERVER: STEPS
+// at MS heal, at MS split GROUPS, or at MS on SERVER [until MS]: STEPS
 fn Parser.read_timed(edit self, text: Str) {
   (time, after_time) = first_word(text)
   at_ms = parse_time(time) else fail problem("expected a time in milliseconds after `at`")
@@ -169,7 +169,7 @@ fn Parser.read_timed(edit self, text: Str) {
   order = match keyword {
     "heal" if rest.is_blank() => Order.split([server_ids(@district.servers.size)])
     "split" => @read_split(rest)
-    "on" => @read_transaction(rest)
+    "on" => @read_transaction(rest, at_ms)
     else => fail problem("expected `heal`, `split SERVER... | SERVER...` or `on SERVER: STEP; ...`")
   }
 
@@ -195,13 +195,23 @@ fn Parser.read_split(self, text: Str) -> Order {
   :split(groups)
 }
 
-fn Parser.read_transaction(edit self, text: Str) -> Order {
-  (name, some(rest)) = text.cut(':') else fail problem("expected `on SERVER: STEP; ...`")
-  home = @server_named(name.trim())
+fn Parser.read_transaction(edit self, text: Str, at_ms: Size) -> Order {
+  (heading, some(rest)) = text.cut(':') else fail problem("expected `on SERVER: STEP; ...`")
+  (name, after_name) = first_word(heading)
+  (keyword, time) = first_word(after_name)
+  has_deadline = keyword == "until"
+  home = @server_named(if has_deadline { name } else { heading.trim() })
+  deadline: Size? = if has_deadline { read_deadline(time.trim(), at_ms) } else { none }
   steps = Steps.of(word_lists(rest, ';').map(words => @read_step(words)))
     else fail problem("a condition can't come after another kind of step")
   @transaction_count += 1
-  :begin(Job { number: @transaction_count, home, steps })
+  :begin(Job { number: @transaction_count, home, steps, deadline })
+}
+
+fn read_deadline(digits: Str, at_ms: Size) -> Size {
+  deadline = parse_time(digits) else fail problem("expected a time in milliseconds after `until`")
+  if deadline <= at_ms { fail problem("the deadline has to be later than {at_ms}") }
+  deadline
 }
 
 fn Parser.read_step(self, words: [Str]) -> Step {

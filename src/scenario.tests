@@ -73,6 +73,17 @@ test complaint {
   "at 1 on a: if r lacks B=o"   => "`B=o` can't be a name"
 }
 
+test "a deadline is a time that's later than its `at`" {
+  expect parse("servers until\nroster r on until\nat 5 on until until 6 : read r").schedule[0].order
+    is :begin(Job { deadline: some(6), .. })
+  expect complaint("at 5 on a until {each(0, 4, 5)}: read r")
+    == "the deadline has to be later than 5"
+  expect complaint(
+    "at 5 on a until {each("", "-9", "+9", "9.5", "soon", "9 10", "9223372036854775807")}: read r"
+  ) == "expected a time in milliseconds after `until`"
+  expect complaint("at 5 on a till 9: read r") == "there's no server `a till 9`"
+}
+
 test "conditions come before all other steps, and may be the only ones" {
   expect complaint("at 1 on a: if r has Bo; if r lacks Cy{each("", "; read r")}") == "none"
 

@@ -5,10 +5,10 @@ import ./history { is_serializable }
 import ./ledger { Ledger, Result }
 import ./messages { Event, Packet }
 import ./network { Faults, Group, Network }
-import ./operations { Commit }
+import ./operations { Commit, TransactionId }
 import ./scenario { Order, Scenario }
 import ./server { Server }
-import ./transaction { Transaction }
+import ./transaction { Steps, Transaction }
 
 // A tick is longer than a round trip, so a question is repeated only if it's lost or has to wait.
 const tick_ms = 10
@@ -17,14 +17,21 @@ const tick_ms = 10
 // It's time enough for the slowest message to arrive, and for a view change to follow.
 const quiet_ms = network.max_delay_ms + 30 * tick_ms
 
-// A lossy network may keep the servers from ever settling, so a wait in which no transaction runs
+// A lossy network may keep the servers from ever settling, so a wait in which no try runs
 // is played for no longer than this.
 const longest_wait_ms = 30_000
 
 // A reliable network settles within a few ticks, so this is reached only through a bug.
 const settling_limit_ms = 100 * quiet_ms
 
-pub type Happening = ordered(Order) | seen(ServerId, Event) | wait_cut_short | faults_stopped
+pub type Happening =
+  | began(TransactionId, Steps)
+  | gave_up(number: Int)
+  | split(List<Group>)
+  | seen(ServerId, Event)
+  | wait_cut_short
+  | faults_stopped
+
 pub data Entry { at_ms: Int, happening: Happening }
 
 pub data Run {
@@ -40,6 +47,7 @@ type Simulation {
   network: Network,
   ledger: Ledger = Ledger(),
   now: Int = 0,
+  idle_since: Int = 0,  // the last time that had an `at` line or a running try
   timeline: List<Entry> = [],
 }
   claim @cluster.sent.has_all(@network.sent)
@@ -73,17 +81,26 @@ pub fn play(scenario: Scenario, seed: u64) -> Run {
   }
 }
 
-// Skips the whole ticks of a quiet stretch, so that a time far in the future costs little.
 fn Simulation.run_until(edit self, at_ms: Int) {
-  var idle_since = @now
-  while @now < at_ms {
-    if @has_transactions() { idle_since = @now }
-    has_settled = @is_quiet() and @has_agreed_on_views()
-    if at_ms - @now >= tick_ms and (has_settled or @now - idle_since >= longest_wait_ms) {
-      if not has_settled { @note(:wait_cut_short) }
-      @now += (at_ms - @now) / tick_ms * tick_ms
-    } else {
-      @step()
+  while @now < at_ms { @move_toward(min(at_ms, @ledger.next_due() else at_ms)) }
+}
+
+// Lets a millisecond pass, or else skips the whole ticks of a quiet stretch, so that a time far in
+// the future costs little. No try or deadline is due before that time.
+fn Simulation.move_toward(edit self, at_ms: Int) {
+  if @has_running_tries() { @idle_since = @now }
+  has_settled = @is_quiet() and @has_agreed_on_views()
+  if at_ms - @now >= tick_ms and (has_settled or @now - @idle_since >= longest_wait_ms) {
+    if not has_settled { @note(:wait_cut_short) }
+    @now += (at_ms - @now) / tick_ms * tick_ms
+  } else {
+    @step()
+  }
+
+  while @ledger.decide_next(@now) is some(decision) {
+    match decision {
+      :try_again(number) => @begin_try(number)
+      :give_up(number) => @note(:gave_up(number))
     }
   }
 }
@@ -91,7 +108,10 @@ fn Simulation.run_until(edit self, at_ms: Int) {
 // The last split stays, but the other faults stop once every transaction has ended. Otherwise a
 // lossy network could go on changing views forever.
 fn Simulation.settle(edit self) {
-  while @has_transactions() { @step() }
+  while @has_running_tries() or @ledger.next_due() is not none {
+    @move_toward(@ledger.next_due() else (@now + 1))
+  }
+
   if @network.faults != Faults {} {
     @network.faults = Faults {}
     @note(:faults_stopped)
@@ -104,13 +124,13 @@ fn Simulation.settle(edit self) {
   }
 }
 
-fn Simulation.has_transactions(self) -> Bool {
+fn Simulation.has_running_tries(self) -> Bool {
   @cluster.servers.any(server => not server.running.is_empty())
 }
 
 fn Simulation.is_quiet(self) -> Bool {
   last_change = @timeline.last()?.at_ms else 0
-  @now - last_change >= quiet_ms and not @has_transactions()
+  @now - last_change >= quiet_ms and not @has_running_tries()
 }
 
 // On a lossy network, a view can take longer to form than it takes for the timeline to go quiet.
@@ -132,14 +152,25 @@ fn Simulation.carry_out(edit self, order: Order) {
     order is :begin(job) and id.number == job.number and given == job.steps
   }
 
-  @note(:ordered(order))
+  @idle_since = @now
   match order {
     :begin(job) => {
       @ledger.open(job)
-      @act(job.home, :begin(job.number, 1, job.steps))
+      @begin_try(job.number)
     }
-    :split(groups) => @network.split(groups)
+    :split(groups) => {
+      @note(:split(groups))
+      @network.split(groups)
+    }
   }
+}
+
+// Begins the try that the ledger has just counted.
+fn Simulation.begin_try(edit self, number: Int) {
+  progress = @ledger.transactions[number]
+  @idle_since = @now
+  @note(:began(progress.id(), progress.job.steps))
+  @act(progress.job.home, :begin(number, progress.attempt, progress.job.steps))
 }
 
 // Lets a millisecond pass.
@@ -164,6 +195,6 @@ fn Simulation.act(edit self, id: ServerId, input: Input) {
   for envelope in take out.envelopes { @network.send(id, envelope) }
   for event in out.events {
     @note(:seen(id, event))
-    @ledger.observe(event)
+    @ledger.observe(id, event, @now)
   }
 }
