@@ -193,8 +193,8 @@ fn Simulation.act(edit self, id: ServerId, input: Input) {
 
   out = @cluster.step(id, input)
   for envelope in take out.envelopes { @network.send(id, envelope) }
-  for event in out.events {
-    @note(:seen(id, event))
+  for event in take out.events {
     @ledger.observe(id, event, @now)
+    @note(:seen(id, event))
   }
 }
