@@ -184,6 +184,24 @@ test "with no majority, a transaction is tried after its server's next view, and
   })
 }
 
+test "a later try has its own name in doubts and in the serial history" with scenarios {
+  input = """
+    servers office east west
+    roster math on east west: Ana
+    at 0 split office
+    at 200 on office until 900: write math Bo
+    at 300 heal
+    at 390 split office
+    """
+  with_tool(() => {
+    output = run_command("", input: input).stdout
+    expect output.contains(" ms  T1.2 commits in view ")
+    expect output.contains(" ms  east's copy of math needs the outcome of T1.2\n")
+    expect output.contains("math (2 of 2 votes): waiting for the outcome of T1.2\n")
+    expect output.contains("history\n  T1.2 in view ")
+  })
+}
+
 fn expect_results(input: Str, lines: [Str]) {
   stdout = lines.join("\n") + "\n"
   with_tool(() => {

@@ -104,3 +104,86 @@ test "the same seed gives the same run" (seed: u64) {
   lines = "network lose 30% repeat 10% delay 10%\nat 9 on a: add math Bo\nat 9 on b: add math Cy"
   expect play_lines(lines, seed).timeline == play_lines(lines, seed).timeline
 }
+
+// Returns when each of a transaction's tries began.
+fn Run.tries_of(self, number: Int) -> List<Int> {
+  @timeline.filter_map(entry => {
+    if entry.happening is :began(id, _) and id.number == number { entry.at_ms } else { none }
+  })
+}
+
+fn Run.gave_up_at(self, number: Int) -> Int? {
+  @timeline.first_where(entry => entry.happening == :gave_up(number))?.at_ms
+}
+
+// T1 leaves math in doubt, so each of T2's tries waits for a second and aborts.
+fn play_in_doubt(deadline: Int, lines: Str = "") -> Run {
+  text = """
+    servers a b c
+    roster math on b c: Ana
+    at 50 on a: write math Bo
+    at 64 split a
+    at 200 on b until {deadline}: add math Cy
+    {lines}
+    """
+  play(scenario.parse(text), 1)
+}
+
+// Returns when T2's tries began, and when it gave up.
+fn times_in_doubt(deadline: Int) -> (List<Int>, Int?) {
+  run = play_in_doubt(deadline)
+  (run.tries_of(2), run.gave_up_at(2))
+}
+
+test times_in_doubt {
+  201  => ([200], 1200)
+  1200 => ([200], 1200)
+  1201 => ([200], 1201)
+  1250 => ([200], 1250)
+  1251 => ([200, 1250], 2250)
+}
+
+test "a transaction gives up as its 100th try aborts" {
+  run = play_in_doubt(9_999_999_999_999)
+  expect run.tries_of(2) == List.filled_by(100, index => 200 + 1050 * index)
+  expect run.gave_up_at(2) == 105_150 and run.results[2] == :failed(:timed_out)
+}
+
+test "the 100th try is the last, even if it had no majority" {
+  splits = List.filled_by(
+    120,
+    index => "at {index * 1000} split a{if index % 2 == 0 { "" } else { " d" }}\n",
+  )
+  text = "servers a b c d\nroster math on a b c\nat 500 on a until 999999: read math\n"
+  run = play(scenario.parse(text + splits.join("")), 1)
+  expect run.tries_of(1).size == 100 and run.gave_up_at(1) == run.tries_of(1).last()
+}
+
+test "a try that's running at its deadline can still commit" {
+  run = play_lines("at 50 on a until 51: add math Bo")
+  expect run.results[1] == :committed and run.gave_up_at(1) is none
+}
+
+test "a failure has its last try's reason" {
+  run = play_in_doubt(9_000, "at 1500 split b")
+  expect run.abort_reasons() is [:timed_out, :view_changed, :no_majority(_)]
+  expect run.results[2] is :failed(:no_majority(_)) and run.gave_up_at(2) == 9_000
+}
+
+test "the faults go on while a transaction is between tries" {
+  run = play_lines("network lose 1%\nat 0 split a\nat 300 on a until 3600007: read math")
+  expect run.timeline.has(Entry { at_ms: 3_600_007, happening: :faults_stopped })
+}
+
+test "many distant deadlines share one wait for servers that can't settle" {
+  lines = List.filled_by(1_000, index => "at 200 on a until {(index + 1) * 3_600_000}: read math\n")
+  run = play_lines("network lose 100%\n" + lines.join(""))
+  waits = run.timeline.filter(entry => entry.happening == :wait_cut_short)
+  expect waits[0].at_ms == 30_200 and waits[1].at_ms == 3_600_000
+  expect run.gave_up_at(1_000) == 3_600_000_000
+}
+
+test "a try goes before an `at` line of the same time" {
+  timeline = play_in_doubt(9_000, "at 1250 heal").timeline.filter(entry => entry.at_ms == 1250)
+  expect timeline.map(entry => entry.happening) is [:began(_, _), :split(_)]
+}
