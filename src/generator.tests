@@ -1,9 +1,10 @@
 // Plays generated scenarios, and checks each run against the spec in a slow and plain way, with
 // none of the program's own checks.
-import ./district { Names, Roster, ServerId, server_ids }
-import ./operations { Commit, Finding }
+import ./district { Names, Roster, RosterId, ServerId, server_ids }
+import ./ledger { Job, Result }
+import ./operations { Commit, Finding, TransactionId }
 import ./scenario { Scenario }
-import ./simulation
+import ./simulation { Entry }
 import ./summary
 import ./transaction { Step }
 
@@ -49,18 +50,67 @@ fn run_alone(edit rosters: List<Names>, steps: [Step], commit: Commit) {
   expect commit.declined_for == declined_for
 }
 
+// Expects that the timeline tells of just the tries that the ticket calls for, each at its time and
+// with one ending, and of giving up only when that's due. Returns what the result should be.
+fn follow_tries(job: Job, first_ms: Int, timeline: [Entry]) -> Result {
+  told = List.filled_by(timeline.size, at => at).filter(at => match timeline[at].happening {
+    :began(id, _) | :seen(_, :ended(id, _)) => id.number == job.number
+    :gave_up(number) => number == job.number
+    else => false
+  })
+
+  var begins_ms = first_ms
+  for attempt in 1..=100 {
+    id = TransactionId { number: job.number, home: job.home, attempt }
+    [begin_at, end_at, ..] =
+      told[2 * (attempt - 1)..] else panic("a try is missing, or never ended")
+    rest = told[2 * attempt..].map(at => timeline[at])
+    expect timeline[begin_at] == Entry { at_ms: begins_ms, happening: :began(id, job.steps) }
+    :seen(server, :ended(ended, ending)) =
+      timeline[end_at].happening else panic("a try never ended")
+    expect server == job.home and ended == id
+
+    if ending is not :aborted(_) or job.deadline is none { expect rest == [] }
+    reason = match ending {
+      :committed(commit) =>
+        return commit.declined_for.map(found => Result.declined(found)) else :committed
+      :aborted(why) => why
+    }
+
+    deadline = job.deadline else return :failed(reason)
+    aborted_ms = timeline[end_at].at_ms
+    next_view = timeline[end_at..].first_where(entry => {
+      entry.happening is :seen(at, :entered(_)) and at == job.home
+    })
+
+    begins_ms = 50
+      + if reason is :no_majority(_) { next_view?.at_ms else deadline } else { aborted_ms }
+    if attempt == 100 or begins_ms >= deadline {
+      at_ms = if attempt == 100 { aborted_ms } else { max(aborted_ms, deadline) }
+      expect rest == [Entry { at_ms, happening: :gave_up(job.number) }]
+      return :failed(reason)
+    }
+  }
+
+  panic("the 100th try is the last")
+}
+
 fn check_run(text: Str, seed: u64) -> summary.Summary {
   parsed = scenario.parse(text)
   run = simulation.play(parsed, seed)
   result = summary.summarize(parsed.district, run)
 
   // Every transaction ends, and just once.
-  endings = run.timeline.filter_map(entry => {
-    if entry.happening is :seen(_, :ended(id, _)) { id.number } else { none }
-  })
+  jobs = parsed.schedule.count(timed => timed.order is :begin(_))
+  expect run.results.keys().sorted() == List.filled_by(jobs, index => index + 1)
+  for timed in parsed.schedule {
+    :begin(job) = timed.order else continue
+    expect run.results[job.number] == follow_tries(job, timed.at_ms, run.timeline)
 
-  begun = parsed.schedule.count(timed => timed.order is :begin(_))
-  expect endings.sorted() == List.filled_by(begun, index => index + 1)
+    // It's in the serial history once, unless it failed.
+    expect result.history.commits.count(commit => commit.transaction.number == job.number)
+      == if run.results[job.number] is :failed(_) { 0 } else { 1 }
+  }
 
   var views = Map.of_pairs([(1, server_ids(parsed.district.servers.size))])
   for entry in run.timeline {
@@ -74,7 +124,9 @@ fn check_run(text: Str, seed: u64) -> summary.Summary {
     steps = steps_of(parsed, commit.transaction.number)
     run_alone(edit rosters, steps, commit)
     members = views[commit.view_number]
-    expect steps.all(step => has_most_votes(parsed.district.roster(step.roster), members))
+    expect commit.operations.all(
+      done => has_most_votes(parsed.district.roster(done.roster), members)
+    )
   }
 
   for at, group in result.groups {
@@ -99,6 +151,79 @@ test "a generated scenario keeps every rule" (scenario_seed: u64, network_seed: 
 test "after a last heal, every roster is usable" (scenario_seed: u64, network_seed: u64) {
   result = check_run(generate(scenario_seed) + "at 2000 heal", network_seed)
   expect result.groups[0].rosters.all(state => state is :usable(_))
+}
+
+// Gives most of a generated scenario's transactions a deadline, and some of them conditions.
+fn with_bookings(seed: u64) -> Text {
+  var rng = random.new(seed)
+  lines = generate(seed).lines().map(line => {
+    ["at", time, "on", ..] = line.words().list() else return "{line}\n"
+    (heading, some(rest)) = line.cut(':') else panic("a transaction has steps")
+    longest = rng.choice([60, 300, 3_000, 1_000_000_000_000]) else panic("it has choices")
+    deadline = (time.to_int() else panic("a time is a number")) + rng.between(1, longest)
+    conditions = List.filled_by(rng.below(3), _ => {
+      verb = if rng.below(4) == 0 { "has" } else { "lacks" }
+      " if {pick(edit rng, subjects[..2])} {verb} {pick(edit rng, substitutes)};"
+    })
+
+    "{heading}{if rng.below(5) > 0 { " until {deadline}" } else { "" }}:{conditions.join("")}{rest}\n"
+  })
+
+  lines.join("")
+}
+
+test "a generated scenario with conditions and deadlines keeps every rule" (
+  scenario_seed: u64,
+  network_seed: u64,
+) {
+  _ = check_run(with_bookings(scenario_seed) + each("", "at 2000 heal"), network_seed)
+}
+
+test "those scenarios have later tries that commit, and others that are declined" {
+  var later = List<Commit>()
+  for seed in 0..20 {
+    commits = check_run(with_bookings(u64(seed)), 1).history.commits
+    later.append(commits.filter(commit => commit.transaction.attempt > 1))
+  }
+
+  declined = later.count(commit => commit.declined_for is not none)
+  expect declined >= 10 and later.size - declined >= 10
+}
+
+test "however bad the network, tries keep to their times" (seed: u64) {
+  var rng = random.new(seed)
+  text = """
+    servers a b c
+    roster math on a b c
+    network lose {rng.below(101)}% repeat {rng.below(101)}% delay {rng.below(101)}%
+    at 10 on a until 45003: add math Ana
+    at 10 on b until 70000000000000000: add math Bo
+    at 20 split a
+    at 200 on a until 70000000000000000: if math lacks Bo; add math Cy
+    at 3600000 heal
+    """
+  _ = check_run(text, seed)
+}
+
+test "bookings at the same time, through outages, put each substitute in just one class" (
+  seed: u64,
+) {
+  var rng = random.new(seed)
+  (servers, names) = (schools[..4], substitutes[..3])
+  var text = "servers {servers.join(" ")}\nnetwork lose 10% repeat 10% delay 5%\nat 1000 heal\n"
+  text.add("roster free on north east south: {names.join(" ")}\n")
+  for subject in subjects {
+    text.add("roster {subject} on east south west\n")
+    text.add("at {rng.below(300)} split {groups(edit rng, servers)}\n")
+    for name in names {
+      text.add("at {rng.below(40)} on {pick(edit rng, servers)} until 1000000: ")
+      text.add("if free has {name}; remove free {name}; add {subject} {name}\n")
+    }
+  }
+
+  rosters = check_run(text, seed).history.rosters
+  expect rosters[RosterId(0)] == []
+    and rosters.values().flat_map(listed => listed).sorted() == names
 }
 
 type Few = Int where 0 <= it <= 11
