@@ -90,7 +90,7 @@ pub type Transaction {
   pub readonly operations: List<Operation> = [],
   idle_ticks: Int = 0,
   pub readonly district: ProofOnly<District>,
-  pub readonly steps: ProofOnly<List<Step>>,  // all that it was given
+  pub readonly steps: ProofOnly<Steps>,  // all that it was given
 
   // Who has answered the request at which position, and which copies have voted.
   answers: ProofOnly<SpecSet<(CopyId, Int, Kind)>> = proof_only(SpecSet()),
@@ -150,6 +150,11 @@ pub type Transaction {
     }
   }
   claim @phase is :ended(_) or has_got_to(@steps_left, @steps, @operations)
+  claim if @phase is not :ended(_) and @steps_left.last() is some(step) and step.is_condition() {
+    @operations.size == @steps.size - @steps_left.size
+      and @written.is_empty()
+      and every operation in @operations { operation.kind == :read }
+  }
   claim if @phase is :performing(request, awaiting) and not awaiting.is_empty() {
     @steps_left.last() is some(step)
       and request.roster == step.roster
@@ -207,7 +212,7 @@ fn servers_for(action: Action, roster: Roster, view: View, home: ServerId) -> Li
 }
 
 fn Transaction.start_next_step(edit self, district: District) {
-  proved require district == @district
+  proved require district == @district, @phase is not :ended(_)
 
   @idle_ticks = 0
   Step { roster, change } = @steps_left.last() else return @await_votes(copy @written)
@@ -304,7 +309,7 @@ pub fn Transaction.count_vote(edit self, voter: CopyId) {
 
 fn Transaction.await_votes(edit self, take awaiting: List<CopyId>) {
   proved require every voter in @written { awaiting.has(voter) or @votes.has(voter) }
-  proved require @steps_left.is_empty()
+  proved require @steps_left.is_empty(), @phase is not :ended(_)
 
   @phase = if awaiting.is_empty() {
     :ended(:committed(Commit(@id, @view.number, @operations)))
