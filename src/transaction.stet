@@ -3,10 +3,11 @@
 // It takes one step at a time, reading one copy or writing every copy in the view. Then it asks the
 // copies that it wrote for their votes, and commits once it has them all. At a false condition it's
 // declined, and commits just what it has read.
-part facts/transaction
+part facts/transaction, proofs/conditions
 
 import ./district { District, Names, Roster, RosterId, ServerId, outvotes_the_rest }
 import ./facts { Fact }
+import ./history { first_reads_see_earlier_commits, latest, operations_of, reads_see_latest }
 import ./membership { View }
 import ./operations {
   Action, Commit, Finding, Kind, Operation, Request, TransactionId, last_written,

@@ -1,7 +1,7 @@
 // Why commits that each fit among the earlier ones can be replayed in the order of their views.
 part of history
 
-spec fn operations_of(commits: [Commit]) -> [Operation] {
+pub spec fn operations_of(commits: [Commit]) -> [Operation] {
   commits.flat_map(commit => commit.operations)
 }
 
@@ -169,4 +169,27 @@ proof fn commits_replay(
 
     more_reads_see_latest(initial, operations_of(ordered[..at]), ordered[at].operations)
   }
+}
+
+// Until a commit has written anything, it reads what the commits before it left.
+pub proof fn first_reads_see_earlier_commits(
+  initial: Map<RosterId, Names>,
+  serial: [Commit],
+  place: Int,
+  position: Int,
+) {
+  spec operations = serial[place].operations
+  spec before = operations_of(serial[..place])
+
+  require 0 <= place < serial.size, 0 <= position < operations.size
+  require reads_see_latest(initial, operations_of(serial))
+  require every at in 0..position + 1 { operations[at].kind == :read }
+
+  claim latest(initial, before, operations[position].roster) == operations[position].names
+
+  prove serial == serial[..place] + [serial[place]] + serial[place + 1..]
+  prove operations_of(serial) == before + operations + operations_of(serial[place + 1..])
+  prove operations_of(serial)[before.size + position] == operations[position]
+  prove operations_of(serial)[..before.size + position] == before + operations[..position]
+  latest_after_more(initial, before, operations[..position], operations[position].roster)
 }

@@ -1,0 +1,74 @@
+// Why what a transaction found is true at its place in the serial history.
+part of transaction
+
+spec fn Step.is_met_by(self, names: Names) -> Bool {
+  match @change {
+    :has(name) => names.has(name)
+    :lacks(name) => not names.has(name)
+    else => true
+  }
+}
+
+// Each of the conditions at the start has one operation, which is a read that meets it.
+proof fn conditions_were_read(operations: [Operation], steps: [Step], count: Int) {
+  require carries_out(operations, steps), 0 <= count <= steps.size
+  require every at in 0..count { steps[at].is_condition() }
+  decreases steps.size
+  claim count <= operations.size and (count < steps.size or count == operations.size)
+  claim every at in 0..count {
+    operations[at].kind == :read
+      and operations[at].roster == steps[at].roster
+      and steps[at].is_met_by(operations[at].names)
+  }
+
+  if steps.last() is some(last) {
+    used = if last.change is :add(_) | :remove(_) { 2 } else { 1 }
+    conditions_were_read(
+      operations[..operations.size - used],
+      steps[..steps.size - 1],
+      min(count, steps.size - 1),
+    )
+  }
+}
+
+proof fn only_conditions_before(steps: Steps, at: Int) {
+  require 0 <= at < steps.size, steps[at].is_condition()
+  decreases at
+  claim every earlier in 0..at { steps[earlier].is_condition() }
+
+  if at > 0 { only_conditions_before(steps, at - 1) }
+}
+
+// Rule 8, for a history whose reads see the latest writes, as `serial_history` claims of its own.
+pub proof fn conditions_hold_in_history(
+  transaction: Transaction,
+  initial: Map<RosterId, Names>,
+  serial: [Commit],
+  place: Int,
+) {
+  spec commit = serial[place]
+  spec before = operations_of(serial[..place])
+
+  require 0 <= place < serial.size, transaction.commit() == commit
+  require reads_see_latest(initial, operations_of(serial))
+
+  claim if commit.declined_for is some(finding) {
+    latest(initial, before, finding.roster)?.has(finding.name) == finding.is_listed
+  }
+
+  claim every at, step in transaction.steps {
+    if commit.declined_for is none and step.is_condition() {
+      latest(initial, before, step.roster) is some(names) and step.is_met_by(names)
+    }
+  } by {
+    if commit.declined_for is none and step.is_condition() {
+      only_conditions_before(transaction.steps, at)
+      conditions_were_read(commit.operations, transaction.steps, at + 1)
+      first_reads_see_earlier_commits(initial, serial, place, at)
+    }
+  }
+
+  if commit.declined_for is not none {
+    first_reads_see_earlier_commits(initial, serial, place, commit.operations.size - 1)
+  }
+}
