@@ -8,7 +8,7 @@ import ./district {
 import ./facts { Fact, states }
 import ./history { as_of, fits_among, is_serializable }
 import ./membership { View }
-import ./messages { Message, Outbox, Packet, commits_in }
+import ./messages { Message, Outbox, Packet, commits_in, ended_in, ends_each_once }
 import ./operations { Commit, Operation, Request, TransactionId, last_written }
 import ./replica { Content, Read, Replica, Write }
 import ./server { Server }
@@ -118,7 +118,8 @@ spec fn has_right_outcomes(servers: [Server], commits: [Commit]) -> Bool {
 }
 
 pub fn Cluster.new(district: Frozen<District>) -> Cluster {
-  claim result.district == district
+  claim result.district == district and result.commits.is_empty()
+  claim every id: TransactionId { not result.runs(id) }
 
   servers = server_ids(district.servers.size).map(me => Server(me, district))
   proof outcomes_agree(servers, district, [])
@@ -130,11 +131,27 @@ pub fn Cluster.new(district: Frozen<District>) -> Cluster {
   }
 }
 
+pub spec fn Cluster.runs(self, id: TransactionId) -> Bool {
+  @servers.get(Int(id.home)) is some(home) and home.runs(id)
+}
+
+pub spec fn Input.begins(self, home: ServerId, id: TransactionId) -> Bool {
+  self is :begin(number, attempt, _) and id == TransactionId { number, home, attempt }
+}
+
 // Has a server take one step, and returns what it sends and tells.
 pub fn Cluster.step(edit self, id: ServerId, input: Input) -> Outbox {
   proved require if input is :receive(from, message) { @sent.has(Packet { from, to: id, message }) }
   claim @sent
     == (old @sent).union(SpecSet.of(result.envelopes.map(envelope => envelope.sent_by(id))))
+
+  // A try runs from when it's begun until its ending is told of, and only that ending commits it.
+  claim @commits == old @commits + commits_in(result.events), ends_each_once(result.events)
+  claim every one: TransactionId {
+    has_ended = ended_in(result.events).has(one)
+    (@runs(one) or has_ended) == ((old self).runs(one) or input.begins(id, one))
+      and not (@runs(one) and has_ended)
+  }
 
   spec before = @servers
   var out = Outbox {}

@@ -1,7 +1,7 @@
 // Follows each transaction from its first try to its result, and decides when it's tried again.
 import sorted { SortedSet }
 import ./district { ServerId }
-import ./messages { Event }
+import ./messages { Event, commits_in, ended_in, ends_each_once }
 import ./operations { Commit, Finding, TransactionId }
 import ./transaction { AbortReason, Ending, Steps }
 
@@ -12,7 +12,7 @@ const pause_ms = 50
 pub data Job { number: Int, home: ServerId, steps: Steps, deadline: Size? }
 
 pub type Result = committed | declined(Finding) | failed(AbortReason)
-pub type Stage = running | between_tries(AbortReason, deadline: Size) | ended(Result)
+pub type Stage = running | between_tries(AbortReason) | ended(Result)
 
 // The attempt is that of its latest try.
 pub data Progress { job: Job, attempt: Int, stage: Stage }
@@ -28,28 +28,110 @@ pub type Ledger {
 
   // For each transaction that's between tries, when it's tried again or given up, and its number.
   alarms: SortedSet<(Int, Int)> = SortedSet(),
+  pub readonly commits: ProofOnly<List<Commit>> = proof_only([]),  // all that it has been told of
+}
+  claim every number, progress in @transactions {
+    progress.job.number == number and 1 <= progress.attempt <= max_tries
+  }
+
+  // Rule 7: a commit ends its transaction, and nothing else gives it a result but a failure.
+  claim commits_each_once(@commits)
+  claim every commit in @commits {
+    @transactions.get(commit.transaction.number)?.stage is some(:ended(ending))
+      and ending.is_that_of(commit)
+  }
+  claim every number, progress in @transactions {
+    if progress.stage is :ended(ending) and ending is not :failed(_) {
+      any commit in @commits { commit.transaction.number == number }
+    }
+  }
+
+  // Rule 9: a result is final. Every try is of the same job.
+  claim every method {
+    every number, earlier in old @transactions {
+      @transactions.get(number) is some(progress)
+        and progress.job == earlier.job
+        and (earlier.stage is not :ended(_) or progress == earlier)
+    }
+  }
+
+spec fn Result.is_that_of(self, commit: Commit) -> Bool {
+  match self {
+    :committed => commit.declined_for is none
+    :declined(finding) => commit.declined_for == finding
+    :failed(_) => false
+  }
+}
+
+// No two tries of a transaction have both committed.
+pub spec fn commits_each_once(commits: [Commit]) -> Bool {
+  every at in 0..commits.size {
+    every earlier in 0..at {
+      commits[earlier].transaction.number != commits[at].transaction.number
+    }
+  }
+}
+
+// A transaction has failed just if it has no commit, and otherwise its result is that commit's.
+pub spec fn matches_commits(results: Map<Int, Result>, commits: [Commit]) -> Bool {
+  (every commit in commits {
+    results.get(commit.transaction.number)?.is_that_of(commit) == true
+  })
+    and every number, ending in results {
+      ending is :failed(_) or any commit in commits { commit.transaction.number == number }
+    }
+}
+
+pub spec fn Ledger.runs(self, id: TransactionId) -> Bool {
+  @transactions.get(id.number) is some(progress)
+    and progress.stage == :running
+    and progress.id() == id
 }
 
 pub fn Ledger.new() -> Ledger { Ledger {} }
 
 // The caller begins the first try.
 pub fn Ledger.open(edit self, job: Job) {
+  claim @transactions.get(job.number) == Progress { job, attempt: 1, stage: :running }
+
   if @transactions.has(job.number) { panic("two transactions have the same number") }
   @transactions[job.number] = Progress { job, attempt: 1, stage: :running }
 }
 
 // Takes what a server has just told of.
-pub fn Ledger.observe(edit self, server: ServerId, event: Event, now: Int) {
-  if event is :entered(_) { @wake_for_view(server, now) }
-  if event is :ended(id, ending) { @record_ending(id, ending, now) }
+pub fn Ledger.observe(edit self, server: ServerId, events: [Event], now: Int) {
+  proved require ends_each_once(events), every id in ended_in(events) { @runs(id) }
+  claim @commits == old @commits + commits_in(events)
+  claim every id: TransactionId {
+    @runs(id) == ((old self).runs(id) and not ended_in(events).has(id))
+  }
+
+  for at, event in events {
+    invariant @commits == old @commits + commits_in(events[..at])
+    invariant every id: TransactionId {
+      @runs(id) == ((old self).runs(id) and not ended_in(events[..at]).has(id))
+    }
+
+    if event is :entered(_) { @wake_for_view(server, now) }
+    if event is :ended(id, ending) {
+      prove ended_in(events) == ended_in(events[..at]) + [id] + ended_in(events[at + 1..])
+      prove ended_in(events)[ended_in(events[..at]).size] == id
+      @record_ending(id, ending, now)
+    }
+  }
 }
 
 fn Ledger.record_ending(edit self, id: TransactionId, ending: Ending, now: Int) {
+  proved require @runs(id), if ending is :committed(commit) { commit.transaction == id }
+
   edit progress = @transactions[id.number]
   match ending {
-    :committed(commit) => progress.stage = :ended(result_of(commit))
+    :committed(commit) => {
+      progress.stage = :ended(result_of(commit))
+      @commits = proof_only(@commits + [commit])
+    }
     :aborted(reason) => if progress.job.deadline is some(deadline) {
-      progress.stage = :between_tries(reason, deadline)
+      progress.stage = :between_tries(reason)
       _ = @alarms.add((due_after_abort(reason, progress.attempt, deadline, now), id.number))
     } else {
       progress.stage = :ended(:failed(reason))
@@ -86,11 +168,25 @@ pub fn Ledger.next_due(self) -> Int? { @alarms.first()?.0 }
 
 // Decides on the first transaction that's due, if any. The caller begins its next try.
 pub fn Ledger.decide_next(edit self, now: Int) -> Decision? {
+  claim every id: TransactionId {
+    if (old self).runs(id) { @runs(id) }
+  }
+
+  // A try follows only an abort, and begins only before the deadline.
+  claim if result is some(:try_again(number)) {
+    (old @transactions).get(number)?.stage is some(:between_tries(_))
+      and @transactions.get(number) is some(progress)
+      and progress.stage == :running
+      and progress.job.deadline is some(deadline)
+      and now < deadline
+  }
+
   if try @next_due() > now { return none }
   (_, number) = try @alarms.pop_first()
   edit progress = @transactions[number]
-  :between_tries(reason, deadline) =
+  :between_tries(reason) =
     progress.stage else panic("only a transaction that's between tries is due")
+  deadline = progress.job.deadline else panic("only a transaction with a deadline is due")
   if not may_try_again(progress.attempt, deadline, now) {
     progress.stage = :ended(:failed(reason))
     return :give_up(number)
@@ -103,6 +199,9 @@ pub fn Ledger.decide_next(edit self, now: Int) -> Decision? {
 
 // Returns each transaction's result, by its number.
 pub fn Ledger.results(self) -> Map<Int, Result> {
+  claim matches_commits(result, @commits)
+  claim every number: Int { result.has(number) == @transactions.has(number) }
+
   var results = Map<Int, Result>()
   for number, progress in @transactions {
     :ended(ending) = progress.stage else panic("a transaction never ended")

@@ -44,6 +44,21 @@ pub spec fn commits_in(events: [Event]) -> [Commit] {
   events.filter_map(event => if event is :ended(_, :committed(commit)) { commit } else { none })
 }
 
+pub spec fn ended_in(events: [Event]) -> [TransactionId] {
+  events.filter_map(event => if event is :ended(id, _) { id } else { none })
+}
+
+// No try ends twice, and a commit is told of under its own try's id.
+pub spec fn ends_each_once(events: [Event]) -> Bool {
+  ended = ended_in(events)
+  (every at in 0..ended.size {
+    every earlier in 0..at { ended[earlier] != ended[at] }
+  })
+    and every event in events {
+      if event is :ended(id, :committed(commit)) { commit.transaction == id }
+    }
+}
+
 pub fn Outbox.send(edit self, to: ServerId, take message: Message) {
   claim every from: ServerId {
     every fact: Fact {

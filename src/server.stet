@@ -5,7 +5,7 @@ part facts/server
 import ./district { District, ServerId }
 import ./facts { Fact, adds_only, any_states, states }
 import ./membership { Membership }
-import ./messages { HomeMessage, Message, Outbox, commits_in }
+import ./messages { HomeMessage, Message, Outbox, commits_in, ended_in, ends_each_once }
 import ./operations { Commit, Outcome, TransactionId }
 import ./store { Store }
 import ./transaction { CopyId, Steps, Transaction }
@@ -61,6 +61,12 @@ pub fn Server.new(me: ServerId, district: Frozen<District>) -> Server {
 // Starts a try here. No other transaction in the district may have the same number.
 pub fn Server.begin(edit self, number: Int, attempt: Int, steps: Steps, edit out: Outbox) {
   claim @announces(out, old self, old out)
+  claim @accounts_for_tries(out, old self, old out, TransactionId {
+    number,
+    home: @membership.me,
+    attempt,
+  })
+
   claim @follows(out, old self, old out, _ => false)
 
   id = TransactionId { number, home: @membership.me, attempt }
@@ -75,6 +81,7 @@ pub fn Server.begin(edit self, number: Int, attempt: Int, steps: Steps, edit out
 
 pub fn Server.tick(edit self, edit out: Outbox) {
   claim @announces(out, old self, old out)
+  claim @accounts_for_tries(out, old self, old out, none)
   claim @follows(out, old self, old out, _ => false)
 
   for outgoing in @membership.tick() { out.send(outgoing.to, :membership(outgoing.message)) }
@@ -105,6 +112,7 @@ pub fn Server.tick(edit self, edit out: Outbox) {
 
 pub fn Server.receive(edit self, from: ServerId, message: Message, edit out: Outbox) {
   claim @announces(out, old self, old out)
+  claim @accounts_for_tries(out, old self, old out, none)
   claim @follows(out, old self, old out, fact => states(from, @membership.me, message, fact))
 
   match message {
@@ -119,6 +127,7 @@ pub fn Server.receive(edit self, from: ServerId, message: Message, edit out: Out
 
 fn Server.follow_view(edit self, from: ServerId, news: membership.Message, edit out: Outbox) {
   claim @announces(out, old self, old out)
+  claim @accounts_for_tries(out, old self, old out, none)
   claim @follows(
     out,
     old self,
@@ -144,6 +153,7 @@ fn Server.advance(
   edit out: Outbox,
 ) {
   claim @announces(out, old self, old out)
+  claim @accounts_for_tries(out, old self, old out, none)
   claim @follows(
     out,
     old self,
@@ -203,9 +213,17 @@ fn Server.announce_endings(edit self, edit out: Outbox) {
   claim every fact: Fact { @vouches_for(fact) == (old self).vouches_for(fact) }
   claim commits_in(out.events)
     == commits_in(old out.events) + (old @running).filter_map(running => running.commit())
+  claim @accounts_for_tries(out, old self, old out, none)
   claim @follows(out, old self, old out, _ => false)
 
-  for running in @running {
+  for at, running in @running {
+    invariant if ended_in(old out.events).is_empty() {
+      ends_each_once(out.events) and every id: TransactionId {
+        ended_in(out.events).has(id)
+          == any other in @running[..at] { other.id == id and other.phase is :ended(_) }
+      }
+    }
+
     invariant @store.follows(old @store, fact => @running.any(other => other.vouches_for(fact)))
     invariant adds_only(
       @membership.me,

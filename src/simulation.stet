@@ -2,7 +2,7 @@
 import ./cluster { Cluster, Input, have_their_writes, is_district, lists_commits }
 import ./district { ServerId, server_ids }
 import ./history { is_serializable }
-import ./ledger { Ledger, Result }
+import ./ledger { Ledger, Result, commits_each_once, matches_commits }
 import ./messages { Event, Packet }
 import ./network { Faults, Group, Network }
 import ./operations { Commit, TransactionId }
@@ -51,6 +51,13 @@ type Simulation {
   timeline: List<Entry> = [],
 }
   claim @cluster.sent.has_all(@network.sent)
+  claim @ledger.commits == @cluster.commits
+  claim every id: TransactionId {
+    if @cluster.runs(id) { @ledger.runs(id) }
+  }
+  claim every method {
+    every number, _ in old @ledger.transactions { @ledger.transactions.has(number) }
+  }
   claim every method { @cluster.district == old @cluster.district }
 
 pub fn play(scenario: Scenario, seed: u64) -> Run {
@@ -59,13 +66,24 @@ pub fn play(scenario: Scenario, seed: u64) -> Run {
   claim lists_commits(result.commits, result.servers)
   claim have_their_writes(result.servers, scenario.district, result.commits)
 
+  // Rules 7 and 9: each transaction has a result, and takes effect once or not at all, as that
+  // says.
+  claim commits_each_once(result.commits), matches_commits(result.results, result.commits)
+  claim every timed in scenario.schedule {
+    if timed.order is :begin(job) { result.results.has(job.number) }
+  }
+
   district = Frozen.of(scenario.district)
   var simulation = Simulation {
     cluster: Cluster(district),
     network: Network(district.servers.size, scenario.faults, seed),
   }
 
-  for timed in scenario.schedule {
+  for at, timed in scenario.schedule {
+    invariant every done in scenario.schedule[..at] {
+      if done.order is :begin(job) { simulation.ledger.transactions.has(job.number) }
+    }
+
     simulation.run_until(timed.at_ms)
     simulation.carry_out(timed.order)
   }
@@ -147,6 +165,8 @@ fn Simulation.note(edit self, take happening: Happening) {
 }
 
 fn Simulation.carry_out(edit self, order: Order) {
+  claim if order is :begin(job) { @ledger.transactions.has(job.number) }
+
   // A transaction is given just the steps on its own line of the scenario.
   claim before Transaction.new(id, given, _, _) {
     order is :begin(job) and id.number == job.number and given == job.steps
@@ -167,6 +187,13 @@ fn Simulation.carry_out(edit self, order: Order) {
 
 // Begins the try that the ledger has just counted.
 fn Simulation.begin_try(edit self, number: Int) {
+  proved require @ledger.transactions.get(number)?.stage == :running
+
+  // Every try starts from the first step.
+  claim before Transaction.new(id, given, _, _) {
+    id.number == number and (old @ledger.transactions).get(number)?.job.steps == given
+  }
+
   progress = @ledger.transactions[number]
   @idle_since = @now
   @note(:began(progress.id(), progress.job.steps))
@@ -189,12 +216,14 @@ fn Simulation.act(edit self, id: ServerId, input: Input) {
     @cluster.sent.has(Packet { from, to: id, message })
   }
 
+  proved require if input is :begin(number, attempt, _) {
+    @ledger.runs(TransactionId { number, home: id, attempt })
+  }
+
   claim @cluster.sent.has_all(old @cluster.sent)
 
   out = @cluster.step(id, input)
+  @ledger.observe(id, out.events, @now)
   for envelope in take out.envelopes { @network.send(id, envelope) }
-  for event in take out.events {
-    @ledger.observe(id, event, @now)
-    @note(:seen(id, event))
-  }
+  for event in take out.events { @note(:seen(id, event)) }
 }

@@ -4,7 +4,7 @@ part facts/store
 import ./district { District, RosterId, ServerId }
 import ./facts { Fact, adds_only, states }
 import ./membership { View }
-import ./messages { CopyMessage, Outbox, commits_in }
+import ./messages { CopyMessage, Outbox, commits_in, ended_in }
 import ./operations { Outcome, Request, TransactionId }
 import ./replica { Replica }
 
@@ -67,6 +67,7 @@ pub fn Store.enter(edit self, view: View, edit out: Outbox) {
   claim @view == view
   claim @follows(old self, _ => false)
   claim commits_in(out.events) == commits_in(old out.events)
+  claim ended_in(out.events) == ended_in(old out.events)
   claim adds_only(@me, out.envelopes, old out.envelopes, _ => false)
 
   @view = view
@@ -116,6 +117,7 @@ pub fn Store.receive(
 ) {
   claim @view == old @view
   claim commits_in(out.events) == commits_in(old out.events)
+  claim ended_in(out.events) == ended_in(old out.events)
   claim @follows(old self, fact => states(from, @me, :for_copy(roster, message), fact))
   claim adds_only(
     @me,

@@ -70,3 +70,26 @@ pub spec fn Server.announces(self, out: Outbox, before: Server, out_before: Outb
     true
   }
 }
+
+pub spec fn Server.runs(self, id: TransactionId) -> Bool {
+  any transaction in @running { transaction.id == id }
+}
+
+// Each try that was running or has just begun is either still running or is told of as ended.
+pub spec fn Server.accounts_for_tries(
+  self,
+  out: Outbox,
+  before: Server,
+  out_before: Outbox,
+  begun: TransactionId?,
+) -> Bool {
+  ended = ended_in(out.events)
+  if ended_in(out_before.events).is_empty() {
+    ends_each_once(out.events) and every id: TransactionId {
+      (@runs(id) or ended.has(id)) == (before.runs(id) or begun == id)
+        and not (@runs(id) and ended.has(id))
+    }
+  } else {
+    true
+  }
+}
