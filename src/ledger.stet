@@ -108,6 +108,8 @@ pub fn Ledger.observe(edit self, server: ServerId, events: [Event], now: Int) {
 
   for at, event in events {
     invariant @commits == old @commits + commits_in(events[..at])
+
+    // No try ends twice, so each is still running when its own ending is reached.
     invariant every id: TransactionId {
       @runs(id) == ((old self).runs(id) and not ended_in(events[..at]).has(id))
     }

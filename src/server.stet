@@ -106,7 +106,6 @@ pub fn Server.tick(edit self, edit out: Outbox) {
     send_requests(running, edit out)
   }
 
-  prove @follows(out, old self, old out, _ => false)
   @announce_endings(edit out)
 }
 

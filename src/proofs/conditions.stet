@@ -31,14 +31,6 @@ proof fn conditions_were_read(operations: [Operation], steps: [Step], count: Int
   }
 }
 
-proof fn only_conditions_before(steps: Steps, at: Int) {
-  require 0 <= at < steps.size, steps[at].is_condition()
-  decreases at
-  claim every earlier in 0..at { steps[earlier].is_condition() }
-
-  if at > 0 { only_conditions_before(steps, at - 1) }
-}
-
 // Rule 8, for a history whose reads see the latest writes, as `serial_history` claims of its own.
 pub proof fn conditions_hold_in_history(
   transaction: Transaction,
@@ -62,7 +54,6 @@ pub proof fn conditions_hold_in_history(
     }
   } by {
     if commit.declined_for is none and step.is_condition() {
-      only_conditions_before(transaction.steps, at)
       conditions_were_read(commit.operations, transaction.steps, at + 1)
       first_reads_see_earlier_commits(initial, serial, place, at)
     }

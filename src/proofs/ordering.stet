@@ -187,9 +187,5 @@ pub proof fn first_reads_see_earlier_commits(
 
   claim latest(initial, before, operations[position].roster) == operations[position].names
 
-  prove serial == serial[..place] + [serial[place]] + serial[place + 1..]
-  prove operations_of(serial) == before + operations + operations_of(serial[place + 1..])
-  prove operations_of(serial)[before.size + position] == operations[position]
-  prove operations_of(serial)[..before.size + position] == before + operations[..position]
   latest_after_more(initial, before, operations[..position], operations[position].roster)
 }
