@@ -8,8 +8,8 @@ import ./transaction { AbortReason, Ending, Steps }
 const max_tries = 100
 const pause_ms = 50
 
-// A transaction as its line of the scenario gives it.
-pub data Job { number: Int, home: ServerId, steps: Steps, deadline: Size? }
+// A transaction as its line of the scenario gives it. All of its tries share the steps.
+pub data Job { number: Int, home: ServerId, steps: Frozen<Steps>, deadline: Size? }
 
 pub type Result = committed | declined(Finding) | failed(AbortReason)
 pub type Stage = running | between_tries(AbortReason) | ended(Result)

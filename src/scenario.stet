@@ -205,7 +205,7 @@ fn Parser.read_transaction(edit self, text: Str, at_ms: Size) -> Order {
   steps = Steps.of(word_lists(rest, ';').map(words => @read_step(words)))
     else fail problem("a condition can't come after another kind of step")
   @transaction_count += 1
-  :begin(Job { number: @transaction_count, home, steps, deadline })
+  :begin(Job { number: @transaction_count, home, steps: Frozen.of(steps), deadline })
 }
 
 fn read_deadline(digits: Str, at_ms: Size) -> Size {

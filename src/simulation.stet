@@ -25,7 +25,7 @@ const longest_wait_ms = 30_000
 const settling_limit_ms = 100 * quiet_ms
 
 pub type Happening =
-  | began(TransactionId, Steps)
+  | began(TransactionId, Frozen<Steps>)
   | gave_up(number: Int)
   | split(List<Group>)
   | seen(ServerId, Event)
@@ -223,7 +223,7 @@ fn Simulation.act(edit self, id: ServerId, input: Input) {
   claim @cluster.sent.has_all(old @cluster.sent)
 
   out = @cluster.step(id, input)
-  @ledger.observe(id, out.events, @now)
+  if not out.events.is_empty() { @ledger.observe(id, out.events, @now) }
   for envelope in take out.envelopes { @network.send(id, envelope) }
   for event in take out.events { @note(:seen(id, event)) }
 }
