@@ -54,5 +54,5 @@
 - Once each group is in a view of its own, and half a second has passed in which nothing happens and
   no try runs, the simulator skips ahead to the next `at` line, try or deadline. So a lossy network
   causes no view changes in that stretch. If losses keep the servers from getting there, it skips
-  ahead after 30 seconds with no `at` line and no try. The timeline says so, and they resume as they
-  were. A deadline that passes doesn't start those 30 seconds again.
+  ahead after 30 seconds with no `at` line, try or deadline. The timeline says so, and they resume
+  as they were.

@@ -47,7 +47,7 @@ type Simulation {
   network: Network,
   ledger: Ledger = Ledger(),
   now: Int = 0,
-  idle_since: Int = 0,  // the last time that had an `at` line or a running try
+  idle_since: Int = 0,  // the last time that had an `at` line, a try or a deadline
   timeline: List<Entry> = [],
 }
   claim @cluster.sent.has_all(@network.sent)
@@ -116,6 +116,7 @@ fn Simulation.move_toward(edit self, at_ms: Int) {
   }
 
   while @ledger.decide_next(@now) is some(decision) {
+    @idle_since = @now
     match decision {
       :try_again(number) => @begin_try(number)
       :give_up(number) => @note(:gave_up(number))
@@ -195,7 +196,6 @@ fn Simulation.begin_try(edit self, number: Int) {
   }
 
   progress = @ledger.transactions[number]
-  @idle_since = @now
   @note(:began(progress.id(), progress.job.steps))
   @act(progress.job.home, :begin(number, progress.attempt, progress.job.steps))
 }

@@ -175,12 +175,21 @@ test "the faults go on while a transaction is between tries" {
   expect run.timeline.has(Entry { at_ms: 3_600_007, happening: :faults_stopped })
 }
 
-test "many distant deadlines share one wait for servers that can't settle" {
-  lines = List.filled_by(1_000, index => "at 200 on a until {(index + 1) * 3_600_000}: read math\n")
-  run = play_lines("network lose 100%\n" + lines.join(""))
-  waits = run.timeline.filter(entry => entry.happening == :wait_cut_short)
-  expect waits[0].at_ms == 30_200 and waits[1].at_ms == 3_600_000
-  expect run.gave_up_at(1_000) == 3_600_000_000
+// Returns when waits were cut short, among a hundred deadlines that are this far apart.
+fn waits_cut_short(network_line: Str, gap_ms: Int) -> List<Int> {
+  lines = List.filled_by(100, index => "at 200 on a until {(index + 1) * gap_ms}: read math\n")
+  run = play_lines("{network_line}\nat 0 split a\n{lines.join("")}")
+  expect run.gave_up_at(100) == 100 * gap_ms
+  run.timeline.filter(entry => entry.happening == :wait_cut_short).map(entry => entry.at_ms)
+}
+
+test "giving up doesn't make settled servers look unsettled" {
+  expect waits_cut_short("", each(400, 3_600_000)) == []
+}
+
+test "servers that can't settle get 30 seconds before each distant deadline" {
+  expect waits_cut_short("network lose 100%", 3_600_000)
+    == List.filled_by(100, index => max(200, index * 3_600_000) + 30_000)
 }
 
 test "a try goes before an `at` line of the same time" {
