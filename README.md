@@ -9,6 +9,7 @@ copy, and writes every copy in the view.
     tmp/main scenarios/split.txt                 # splits the district during a transaction
     tmp/main scenarios/doubt.txt                 # splits it during a commit
     tmp/main scenarios/split.txt --seed 2        # the same scenario, with other network timing
+    tmp/main scenarios/split.txt --results       # prints only each transaction's result
     tmp/main --generate --seed 7 | tmp/main      # makes up a scenario, and runs it
 
 It prints a timeline, then each group's rosters as they are at the end, and then a serial history.
@@ -48,10 +49,34 @@ moment take three seconds and over a gigabyte.
 Times are in milliseconds. Transactions are called T1, T2 and so on, in the order of their lines.
 `add` and `remove` read the roster and then write it, and `write` replaces it.
 
+### Conditions and deadlines
+
+    at 20 on east until 2000: if free has Ana; if art lacks Ana; remove free Ana; add art Ana
+
+`if ROSTER has NAME` and `if ROSTER lacks NAME` read their roster, and come before all other steps.
+At the first that's false, the transaction is *declined*. It writes nothing, and its reads so far
+have their place in the serial history.
+
+`until` gives a deadline, which has to be later than the `at`. A transaction that has one is tried
+again whenever it aborts, from its first step and on the same server. Its tries are called T2, T2.2,
+T2.3 and so on. The next begins 50 ms after the abort, or if there was no majority, 50 ms after its
+server next enters a view. Tries begin only before the deadline, and one that's running then runs to
+its end. The transaction gives up when its 100th try aborts, or its deadline has come and no try is
+running.
+
+`--results` prints only a line for each transaction, in order of number. A failure gives its last
+try's reason, and an abort with no deadline is a failure too.
+
+    T1 committed
+    T2 declined: free lacks Ana
+    T3 failed: its view has no majority of art
+
+### The network
+
 A message takes 1 to 4 ms, or up to 200 ms more if it's delayed. A server notices a split after
 about 60 ms, though losses can hold up its new view for much longer. Once every transaction has
-ended, the network stops losing, repeating and delaying messages, and the servers settle within the
-groups of the last split.
+its result, the network stops losing, repeating and delaying messages, and the servers settle within
+the groups of the last split.
 
 ## The code
 
@@ -66,13 +91,16 @@ The rules that a server follows use only messages and ticks. They're in these fi
 | server.stet | How those fit together |
 
 cluster.stet puts the servers together, and has the claims about all of them at once. network.stet
-and simulation.stet play a scenario, history.stet and summary.stet check the result, and report.stet
-prints it.
+and simulation.stet play a scenario, and ledger.stet decides when a transaction is tried again, and
+keeps its result. history.stet and summary.stet check the run, and report.stet prints it.
 
 facts.stet and the folders facts/ and proofs/ are only for the proofs, and none of their code runs.
 To follow the argument, read facts.stet, the claims on `Cluster`, and then proofs/writes.stet.
 
 ## What's proved
+
+To the servers, each try is a transaction of its own, and one that's declined commits just its
+reads. So the first two lists cover every try, and what they say of a commit holds for a decline.
 
 These are about one server's rules, and hold whatever messages it gets, in whatever order.
 
@@ -90,7 +118,8 @@ These are about one server's rules, and hold whatever messages it gets, in whate
 - A write is over only when every copy in the view has answered it. A transaction commits only with
   the vote of each of those copies, for every roster that it wrote.
 - A transaction commits only when it has done every step on its line of the scenario, in order, and
-  nothing else. An `add` or a `remove` changes whether its own name is listed, and no other.
+  nothing else, or is declined at its first false condition, having written nothing. An `add` or a
+  `remove` changes whether its own name is listed, and no other.
 - A server only moves to a later view, and only to one that it accepted. Its copies move with it.
 
 These are about the servers together, in a district of any size. They hold after every step, however
@@ -108,6 +137,17 @@ split.
   did.
 - **Servers that are, or ever were, in the same numbered view agree on who is in it.**
 
+These are about a transaction with all of its tries, in any run of a scenario.
+
+- **However often it's tried, a transaction takes effect at most once, and never if it's declined or
+  failed.** At most one of its tries commits or is declined, and its result is that try's. It has
+  failed only if there's no such try.
+- **At its place in the serial history, all of a committed transaction's conditions are true, and a
+  declined one's stated reason is true.**
+- A result never changes, and a run that finishes has one for every transaction.
+- A transaction is tried again only if it has a deadline that hasn't come, and has at most 100
+  tries. Each is given the same steps.
+
 ### Where the proofs stop
 
 - They say that nothing wrong happens, and not that anything does. Servers that never changed views
@@ -124,7 +164,8 @@ Before it prints anything, the simulator stops with a panic unless all of these 
 - A group that has a majority for a roster can use it, unless a copy is waiting for the outcome of a
   commit from an earlier view.
 - The serial history replays on a single copy of each roster. This one is proved never to fail.
-- No server was given the same transaction number twice.
+- No two transactions have the same number, and no server was given the same try twice.
+- Every transaction has its result.
 
 It's proved that a run which passes has agreed views and usable copies that match its history. For
 each group and roster, it says "no majority" just when the group has none, "usable" only if all of
@@ -136,6 +177,7 @@ each of those ways, and see that it's refused.
 
 - That the servers always pass the other checks: they settle after a split, and recover from a heal.
 - That transactions do commit, that each one ends, and that two never wait for each other.
+- When a transaction is tried again or gives up, and that a failure has its last try's reason.
 - That `add` and `remove` keep a roster's names in order, and never list one twice.
 - That a doubt lasts only while the transaction's home is out of reach.
 - Reading scenarios, the simulated network's timing and faults, when a wait is skipped, and the
