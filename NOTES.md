@@ -1,9 +1,11 @@
 # Notes
 
 ## Open questions about the spec
-- **What goes first within one millisecond?** The ticket on trying again doesn't say. I took it that
-  messages and ticks do, then the tries and deadlines that are due, in order of their transactions'
-  numbers, and then the `at` lines. So a try that's due at 300 begins before `at 300 heal`.
+- **Is a roster usable before its first refresh?** The ticket's `at 0 show` says `usable`, though
+  the servers refresh their copies in view 1 too, in about the first 20 ms. So a show doesn't wait
+  for that one refresh, which can't change a copy. Transactions still do, as rule 2 requires.
+- **Is a roster usable just after a split or a heal?** I took it that it's `not ready` until the
+  group is in a view of its own, even if some transactions could still commit in the old view.
 
 ## Rules that must always hold
 1. A roster is usable only in a view that holds a majority of its copies' votes, so two separate
@@ -21,6 +23,8 @@
 8. At its place in the serial history, all of a committed transaction's conditions are true, and a
    declined one's stated reason is true.
 9. Every transaction ends, with exactly one result.
+10. With its `show` lines taken out, a scenario prints just the same for the same seed, apart from
+    their sections.
 
 ## Other rules that a user would notice
 - The district starts in view 1, with everyone in it. Later numbers rise but skip, since each server
@@ -50,9 +54,17 @@
   Names are compared byte for byte, so case matters, and no list has a name twice.
 - A roster is declared before the lines that use it. A lone carriage return ends no line.
 - `at` lines may be in any order. Those with the same time run in the order of their lines.
+- Within one millisecond, messages and ticks go first, then the tries and deadlines that are due, in
+  order of their transactions' numbers, and then the `at` lines, shows among them.
+- A show's groups and votes are those of the last split or heal, whether or not the servers have
+  noticed it. A group with a majority is waiting for an outcome if any of its copies is, even before
+  it has a view of its own.
+- A show lists a write from the moment that it commits, even if a copy hasn't heard so yet, and
+  never before. A write that's under way in the group's own view leaves the roster `usable`.
+- A show in a stretch that's skipped sees the servers as they were when the skip began.
 - A split replaces the one before it, and loses the messages that were on their way across it.
 - Once each group is in a view of its own, and half a second has passed in which nothing happens and
   no try runs, the simulator skips ahead to the next `at` line, try or deadline. So a lossy network
   causes no view changes in that stretch. If losses keep the servers from getting there, it skips
   ahead after 30 seconds with no `at` line, try or deadline. The timeline says so, and they resume
-  as they were.
+  as they were. A show doesn't count as an `at` line here.
