@@ -126,6 +126,15 @@ test "a condition after another step is a mistake" with scenarios {
   })
 }
 
+test "the message for an unknown step lists every kind" with scenarios {
+  input = booking_district + "at 5 on north: book art Ana\n"
+  stderr = "rosters: line 5: expected `read ROSTER`, `write ROSTER NAME...`, `add ROSTER NAME`, "
+    + "`remove ROSTER NAME`, `if ROSTER has NAME` or `if ROSTER lacks NAME`\n"
+  with_tool(() => {
+    expect run_command("", input: input) == CommandResult { exit_code: 1, stderr }
+  })
+}
+
 test "the results are in order of number, whatever the order of the times" with scenarios {
   lines = """
     at 400 on east: if art lacks Bo; add art Bo

@@ -224,7 +224,8 @@ fn Parser.read_step(self, words: [Str]) -> Step {
     ["if", _, "lacks", name] => :lacks(checked_name(name))
     ["if", ..] => fail problem("expected `if ROSTER has NAME` or `if ROSTER lacks NAME`")
     else => fail problem(
-      "expected `read ROSTER`, `write ROSTER NAME...`, `add ROSTER NAME` or `remove ROSTER NAME`"
+      "expected `read ROSTER`, `write ROSTER NAME...`, `add ROSTER NAME`, `remove ROSTER NAME`, "
+        + "`if ROSTER has NAME` or `if ROSTER lacks NAME`"
     )
   }
 
