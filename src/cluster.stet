@@ -9,6 +9,7 @@ import ./facts { Fact, states }
 import ./history { as_of, fits_among, is_serializable }
 import ./membership { View }
 import ./messages { Message, Outbox, Packet, commits_in, ended_in, ends_each_once }
+import ./network { Group }
 import ./operations { Commit, Operation, Request, TransactionId, last_written }
 import ./replica { Content, Read, Replica, Write }
 import ./server { Server }
@@ -129,6 +130,12 @@ pub fn Cluster.new(district: Frozen<District>) -> Cluster {
     district: proof_only(district),
     entered: proof_only(servers.map(server => server.membership.view)),
   }
+}
+
+// All of the group's servers are in the same view, which has just them in it.
+pub fn has_own_view(group: Group, servers: [Server]) -> Bool {
+  view = servers[Int(group[0])].membership.view
+  view.members == group and group.all(member => servers[Int(member)].membership.view == view)
 }
 
 pub spec fn Cluster.runs(self, id: TransactionId) -> Bool {

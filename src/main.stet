@@ -25,13 +25,16 @@ fn simulate_text(text: Str, seed: u64, only_results: Bool) -> Text {
   // Rule 4: whatever the scenario and the seed, the committed transactions have a serial history.
   claim history.serial_history never returned none
 
-  parsed = scenario.parse(text)
+  var parsed = scenario.parse(text)
+
+  // The results have no sections for shows, so those aren't worked out.
+  if only_results { parsed.schedule.retain(timed => timed.order is not :show) }
   run = simulation.play(parsed, seed)
 
   // This also checks the run, so it comes before either kind of report.
   checked = summary.summarize(parsed.district, run)
   if only_results { return report.render_results(parsed.district, run.results) }
-  report.render(parsed.district, run.timeline, checked)
+  report.render(parsed.district, run.timeline, run.snapshots, checked)
 }
 
 fn complain(exit_code: u8, message: Str) -> u8 {

@@ -1,20 +1,27 @@
-// Words a run for people: its timeline, each group's rosters, and the serial history. Or
-// else just each transaction's result.
+// Words a run for people: its timeline, each group's rosters at each show and at the end, and the
+// serial history. Or else just each transaction's result.
 import ./district { District, Names, RosterId, ServerId }
 import ./ledger { Result }
 import ./membership { View }
 import ./messages { Event }
+import ./onlooker { Snapshot }
 import ./operations { Commit, Finding, TransactionId }
 import ./simulation { Entry, Happening }
 import ./summary { GroupState, RosterState, Summary }
 import ./transaction { AbortReason, Step }
 
-pub fn render(district: District, timeline: [Entry], summary: Summary) -> Text {
+pub fn render(
+  district: District,
+  timeline: [Entry],
+  snapshots: [Snapshot],
+  summary: Summary,
+) -> Text {
   lines = timeline.filter_map(entry => {
     "{"{entry.at_ms}".pad_start(4)} ms  {try describe(district, entry.happening)}"
   })
 
   var sections: List<Text> = [section("Timeline", lines)]
+  for snapshot in snapshots { sections.push(show_section(district, snapshot)) }
   for group in summary.groups { sections.push(group_section(district, group)) }
   commits = summary.history.commits.map(commit => describe_commit(district, commit))
   sections.push(section("Equivalent serial history", commits))
@@ -134,15 +141,24 @@ fn describe_abort(district: District, reason: AbortReason) -> Text {
   }
 }
 
+fn show_section(district: District, snapshot: Snapshot) -> Text {
+  lines = roster_lines(district, snapshot.group, snapshot.rosters)
+  section("At {snapshot.at_ms} ms, group {server_list(district, snapshot.group)}", lines)
+}
+
 fn group_section(district: District, group: GroupState) -> Text {
+  lines = roster_lines(district, group.view.members, group.rosters)
+  section("Group {server_list(district, group.view.members)}, in view {group.view.number}", lines)
+}
+
+fn roster_lines(district: District, group: [ServerId], states: [RosterState]) -> List<Text> {
   var lines = List<Text>()
   for index, roster in district.rosters {
-    votes =
-      "{roster.votes_in(group.view.members)} of {roster.total_votes().with_noun("vote", "votes")}"
-    lines.push("{roster.name} ({votes}): {describe_state(group.rosters[index])}")
+    votes = "{roster.votes_in(group)} of {roster.total_votes().with_noun("vote", "votes")}"
+    lines.push("{roster.name} ({votes}): {describe_state(states[index])}")
   }
 
-  section("Group {server_list(district, group.view.members)}, in view {group.view.number}", lines)
+  lines
 }
 
 fn describe_state(state: RosterState) -> Text {
@@ -150,6 +166,7 @@ fn describe_state(state: RosterState) -> Text {
     :usable(names) => "usable {listed(names)}"
     :no_majority => "no majority"
     :in_doubt(doubts) => "waiting for the outcome of {doubts.map(id => label(id)).join(" and ")}"
+    :not_ready => "not ready"
   }
 }
 

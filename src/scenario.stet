@@ -10,6 +10,7 @@ const byte_order_mark = "\u{feff}"
 pub type Order =
   | begin(Job)
   | split(List<Group>)  // with just one group, this heals the district
+  | show
 
 pub data Timed { at_ms: Size, order: Order }
 
@@ -161,16 +162,20 @@ fn parse_percent(word: Str) -> Percent? {
   Percent.of(try digits.parse_digits(10))
 }
 
-// at MS heal, at MS split GROUPS, or at MS on SERVER [until MS]: STEPS
+// at MS heal, at MS show, at MS split GROUPS, or at MS on SERVER [until MS]: STEPS
 fn Parser.read_timed(edit self, text: Str) {
   (time, after_time) = first_word(text)
   at_ms = parse_time(time) else fail problem("expected a time in milliseconds after `at`")
   (keyword, rest) = first_word(after_time)
   order = match keyword {
     "heal" if rest.is_blank() => Order.split([server_ids(@district.servers.size)])
+    "show" if rest.is_blank() => :show
+    "show" => fail problem("expected nothing after `show`")
     "split" => @read_split(rest)
     "on" => @read_transaction(rest, at_ms)
-    else => fail problem("expected `heal`, `split SERVER... | SERVER...` or `on SERVER: STEP; ...`")
+    else => fail problem(
+      "expected `heal`, `show`, `split SERVER... | SERVER...` or `on SERVER: STEP; ...`"
+    )
   }
 
   @schedule.push(Timed { at_ms, order })

@@ -60,6 +60,8 @@ test complaint {
   "at -1 heal"                  => "expected a time in milliseconds after `at`"
   "at 9223372036854775807 heal" => "expected a time in milliseconds after `at`"
   "at 1 heal a"                 => "expected `heal`"
+  "at 1 show r"                 => "expected nothing after `show`"
+  "at 1 show  # a comment"      => "none"
   "at 1 split a | a"            => "`a` is listed twice"
   "at 1 split a |"              => "a group needs at least one server"
   "at 1 on a read r"            => "expected `on SERVER: STEP; ...`"

@@ -1,12 +1,13 @@
 // Plays a scenario on simulated servers, and keeps going until they have nothing more to do.
-import ./cluster { Cluster, Input, have_their_writes, is_district, lists_commits }
+import ./cluster { Cluster, Input, has_own_view, have_their_writes, is_district, lists_commits }
 import ./district { ServerId, server_ids }
 import ./history { is_serializable }
 import ./ledger { Ledger, Result, commits_each_once, matches_commits }
 import ./messages { Event, Packet }
 import ./network { Faults, Group, Network }
+import ./onlooker { Onlooker, Snapshot }
 import ./operations { Commit, TransactionId }
-import ./scenario { Order, Scenario }
+import ./scenario { Scenario, Timed }
 import ./server { Server }
 import ./transaction { Steps, Transaction }
 
@@ -36,6 +37,7 @@ pub data Entry { at_ms: Int, happening: Happening }
 
 pub data Run {
   timeline: List<Entry>,
+  snapshots: List<Snapshot>,  // one for each group at each show
   commits: List<Commit>,      // in the order that they happened
   results: Map<Int, Result>,  // by the transaction's number
   groups: List<Group>,        // these and the servers are as they were at the end
@@ -45,9 +47,10 @@ pub data Run {
 type Simulation {
   cluster: Cluster,
   network: Network,
+  onlooker: Onlooker,
   ledger: Ledger = Ledger(),
   now: Int = 0,
-  idle_since: Int = 0,  // the last time that had an `at` line, a try or a deadline
+  idle_since: Int = 0,  // the last time that had a try, a deadline or an `at` line but a show
   timeline: List<Entry> = [],
 }
   claim @cluster.sent.has_all(@network.sent)
@@ -77,6 +80,7 @@ pub fn play(scenario: Scenario, seed: u64) -> Run {
   var simulation = Simulation {
     cluster: Cluster(district),
     network: Network(district.servers.size, scenario.faults, seed),
+    onlooker: Onlooker(district),
   }
 
   for at, timed in scenario.schedule {
@@ -84,14 +88,17 @@ pub fn play(scenario: Scenario, seed: u64) -> Run {
       if done.order is :begin(job) { simulation.ledger.transactions.has(job.number) }
     }
 
-    simulation.run_until(timed.at_ms)
-    simulation.carry_out(timed.order)
+    // Waiting for a show would change what's skipped. It's answered as its time goes by.
+    if timed.order is not :show { simulation.run_until(timed.at_ms) }
+    simulation.carry_out(timed)
   }
 
   simulation.settle()
-  Simulation { cluster, network, ledger, timeline, .. } = take simulation
+  simulation.look_through(Int.max_value())
+  Simulation { cluster, network, onlooker, ledger, timeline, .. } = take simulation
   Run {
     timeline,
+    snapshots: onlooker.snapshots,
     commits: cluster.commits,
     results: ledger.results(),
     groups: network.groups,
@@ -99,8 +106,21 @@ pub fn play(scenario: Scenario, seed: u64) -> Run {
   }
 }
 
+// Gets to an `at` line's turn, which comes after the shows that are before it in the schedule.
 fn Simulation.run_until(edit self, at_ms: Int) {
   while @now < at_ms { @move_toward(min(at_ms, @ledger.next_due() else at_ms)) }
+  @look_through(at_ms)
+  @idle_since = @now
+}
+
+// Nothing happens between the two times, so the shows in that stretch see things as they stand.
+fn Simulation.move_clock(edit self, by_ms: Int) {
+  @look_through(@now + by_ms - 1)
+  @now += by_ms
+}
+
+fn Simulation.look_through(edit self, last_ms: Int) {
+  @onlooker.look_through(last_ms, @cluster, @network.groups)
 }
 
 // Lets a millisecond pass, or else skips the whole ticks of a quiet stretch, so that a time far in
@@ -110,7 +130,7 @@ fn Simulation.move_toward(edit self, at_ms: Int) {
   has_settled = @is_quiet() and @has_agreed_on_views()
   if at_ms - @now >= tick_ms and (has_settled or @now - @idle_since >= longest_wait_ms) {
     if not has_settled { @note(:wait_cut_short) }
-    @now += (at_ms - @now) / tick_ms * tick_ms
+    @move_clock((at_ms - @now) / tick_ms * tick_ms)
   } else {
     @step()
   }
@@ -154,27 +174,22 @@ fn Simulation.is_quiet(self) -> Bool {
 
 // On a lossy network, a view can take longer to form than it takes for the timeline to go quiet.
 fn Simulation.has_agreed_on_views(self) -> Bool {
-  @network.groups.all(group => {
-    view = @cluster.servers[Int(group[0])].membership.view
-    view.members == group
-      and group.all(member => @cluster.servers[Int(member)].membership.view == view)
-  })
+  @network.groups.all(group => has_own_view(group, @cluster.servers))
 }
 
 fn Simulation.note(edit self, take happening: Happening) {
   @timeline.push(Entry { at_ms: @now, happening })
 }
 
-fn Simulation.carry_out(edit self, order: Order) {
-  claim if order is :begin(job) { @ledger.transactions.has(job.number) }
+fn Simulation.carry_out(edit self, timed: Timed) {
+  claim if timed.order is :begin(job) { @ledger.transactions.has(job.number) }
 
   // A transaction is given just the steps on its own line of the scenario.
   claim before Transaction.new(id, given, _, _) {
-    order is :begin(job) and id.number == job.number and given == job.steps
+    timed.order is :begin(job) and id.number == job.number and given == job.steps
   }
 
-  @idle_since = @now
-  match order {
+  match timed.order {
     :begin(job) => {
       @ledger.open(job)
       @begin_try(job.number)
@@ -183,6 +198,7 @@ fn Simulation.carry_out(edit self, order: Order) {
       @note(:split(groups))
       @network.split(groups)
     }
+    :show => @onlooker.add_show(timed.at_ms)
   }
 }
 
@@ -202,7 +218,7 @@ fn Simulation.begin_try(edit self, number: Int) {
 
 // Lets a millisecond pass.
 fn Simulation.step(edit self) {
-  @now += 1
+  @move_clock(1)
   for packet in @network.advance() { @act(packet.to, :receive(packet.from, packet.message)) }
 
   if @now % tick_ms == 0 {

@@ -11,7 +11,8 @@ import ./replica { Replica }
 import ./server { Server }
 import ./simulation { Run }
 
-pub type RosterState = usable(Names) | no_majority | in_doubt(List<TransactionId>)
+// Only a show can find a roster that's not ready, since the servers have settled by the end.
+pub type RosterState = usable(Names) | no_majority | in_doubt(List<TransactionId>) | not_ready
 
 // It has a state for each of the district's rosters, in order.
 pub data GroupState { view: View, rosters: List<RosterState> }
@@ -58,6 +59,7 @@ spec fn describes_rosters(
       :in_doubt(doubts) => has_majority and not doubts.is_empty() and every doubt in doubts {
         any member in group { copy_at(servers, member, id)?.doubt() == doubt }
       }
+      :not_ready => false
     }
   }
 }
@@ -109,7 +111,7 @@ fn group_state(
   GroupState { view, rosters }
 }
 
-fn copies_in(group: Group, servers: [Server], roster: RosterId) -> List<Replica> {
+pub fn copies_in(group: Group, servers: [Server], roster: RosterId) -> List<Replica> {
   claim every member in group {
     if copy_at(servers, member, roster) is some(replica) {
       any found in result { identical(found, replica) }
@@ -155,7 +157,11 @@ fn roster_state(copies: [Replica], latest: Names) -> RosterState {
   if copies.all(replica => replica.status == :no_majority) { return :no_majority }
   if copies.all(replica => replica.status == :usable) { return :usable(latest) }
 
-  doubts = Set.of(copies.filter_map(replica => replica.doubt())).into_list()
+  doubts = doubts_of(copies)
   if doubts.is_empty() { panic("a refresh stalled, though no copy is in doubt") }
   :in_doubt(doubts)
+}
+
+pub fn doubts_of(copies: [Replica]) -> List<TransactionId> {
+  Set.of(copies.filter_map(replica => replica.doubt())).into_list()
 }
