@@ -55,6 +55,7 @@ type Simulation {
 }
   claim @cluster.sent.has_all(@network.sent)
   claim @ledger.commits == @cluster.commits
+  claim @onlooker.district == @cluster.district and @onlooker.seen.is_prefix_of(@cluster.commits)
   claim every id: TransactionId {
     if @cluster.runs(id) { @ledger.runs(id) }
   }
@@ -120,6 +121,9 @@ fn Simulation.move_clock(edit self, by_ms: Int) {
 }
 
 fn Simulation.look_through(edit self, last_ms: Int) {
+  // Rule 10: a show only looks.
+  claim identical(self, Simulation { ..old self, onlooker: @onlooker })
+
   @onlooker.look_through(last_ms, @cluster, @network.groups)
 }
 
@@ -183,6 +187,9 @@ fn Simulation.note(edit self, take happening: Happening) {
 
 fn Simulation.carry_out(edit self, timed: Timed) {
   claim if timed.order is :begin(job) { @ledger.transactions.has(job.number) }
+  claim if timed.order is :show {
+    identical(self, Simulation { ..old self, onlooker: @onlooker })
+  }
 
   // A transaction is given just the steps on its own line of the scenario.
   claim before Transaction.new(id, given, _, _) {

@@ -21,7 +21,7 @@ pub data GroupState { view: View, rosters: List<RosterState> }
 pub type Summary { pub readonly groups: List<GroupState>, pub readonly history: SerialHistory }
 
 // The view has just this group's servers in it, and each of them is in that view.
-spec fn has_agreed_on(view: View, group: [ServerId], servers: [Server]) -> Bool {
+pub spec fn has_agreed_on(view: View, group: [ServerId], servers: [Server]) -> Bool {
   view.members == group and every member in group {
     servers.get(Int(member)) is some(server) and server.membership.view == view
   }
@@ -64,7 +64,7 @@ spec fn describes_rosters(
   }
 }
 
-spec fn copy_at(servers: [Server], server: ServerId, roster: RosterId) -> Replica? {
+pub spec fn copy_at(servers: [Server], server: ServerId, roster: RosterId) -> Replica? {
   servers.get(Int(server))?.store.replicas.get(roster)
 }
 
@@ -163,5 +163,9 @@ fn roster_state(copies: [Replica], latest: Names) -> RosterState {
 }
 
 pub fn doubts_of(copies: [Replica]) -> List<TransactionId> {
+  claim every id: TransactionId {
+    result.has(id) == copies.any(replica => replica.doubt() == id)
+  }
+
   Set.of(copies.filter_map(replica => replica.doubt())).into_list()
 }
