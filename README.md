@@ -12,8 +12,8 @@ copy, and writes every copy in the view.
     tmp/main scenarios/split.txt --results       # prints only each transaction's result
     tmp/main --generate --seed 7 | tmp/main      # makes up a scenario, and runs it
 
-It prints a timeline, then each group's rosters as they are at the end, and then a serial history.
-The first scenario ends like this:
+It prints a timeline, then each group's rosters as they are at each `show` line and at the end, and
+then a serial history. The first scenario ends like this:
 
     Group north, in view 11
       math (1 of 3 votes): no majority
@@ -43,6 +43,7 @@ moment take three seconds and over a gigabyte.
 
     at 20 on east: read math; add math Cy; remove math Bo
     at 30 split north | east                    # the servers that aren't named form one more group
+    at 150 show                                 # prints each group's rosters at that moment
     at 200 heal
     at 400 on west: write math Di Eli           # a server needs no copy to run a transaction
 
@@ -71,6 +72,22 @@ try's reason, and an abort with no deadline is a failure too.
     T2 declined: free lacks Ana
     T3 failed: its view has no majority of art
 
+### Shows
+
+`at 900 show` prints a section for each group that the district is in at that moment:
+
+    At 900 ms, group east south
+      math (2 of 3 votes): usable [Ana Bo]
+      art (1 of 2 votes): no majority
+
+A roster may also be `waiting for the outcome of T1`, or `not ready` while its group is still
+forming a view or refreshing its copies. The sections are in order of time, and a show takes its
+turn among the `at` lines of its own time. One that's after the end shows things as they ended.
+
+A show only looks, so the rest of the output is the same without it. With `--results` it prints
+nothing. The report is held in memory: 50,000 shows of 50 rosters print 190 MB, and take five
+seconds and 800 MB.
+
 ### The network
 
 A message takes 1 to 4 ms, or up to 200 ms more if it's delayed. A server notices a split after
@@ -92,7 +109,8 @@ The rules that a server follows use only messages and ticks. They're in these fi
 
 cluster.stet puts the servers together, and has the claims about all of them at once. network.stet
 and simulation.stet play a scenario, and ledger.stet decides when a transaction is tried again, and
-keeps its result. history.stet and summary.stet check the run, and report.stet prints it.
+keeps its result. onlooker.stet answers the shows. history.stet and summary.stet check the run, and
+report.stet prints it.
 
 facts.stet and the folders facts/ and proofs/ are only for the proofs, and none of their code runs.
 To follow the argument, read facts.stet, the claims on `Cluster`, and then proofs/writes.stet.
@@ -148,6 +166,15 @@ These are about a transaction with all of its tries, in any run of a scenario.
 - A transaction is tried again only if it has a deadline that hasn't come, and has at most 100
   tries. Each is given the same steps.
 
+These are about a show, for the servers and groups that it looks at.
+
+- **It never calls a roster usable in two separate groups,** even before they've noticed the split.
+- **A usable roster is listed as its last committed write left it,** or as it began if it has none.
+- It says "no majority" just when the group has none. Otherwise it says "waiting" just when one of
+  the group's copies is in doubt, and names those tries. Otherwise it says "usable" just when the
+  group is in a view of its own, and its copies are refreshed for it or it's view 1.
+- Looking changes nothing in the servers, the network, the clock, the tries or the timeline.
+
 ### Where the proofs stop
 
 - They say that nothing wrong happens, and not that anything does. Servers that never changed views
@@ -179,6 +206,8 @@ each of those ways, and see that it's refused.
 - That transactions do commit, that each one ends, and that two never wait for each other.
 - When a transaction is tried again or gives up, and that a failure has its last try's reason.
 - That `add` and `remove` keep a roster's names in order, and never list one twice.
+- That a scenario prints just the same without its shows, apart from their sections. Also that each
+  show looks at the right moment, and has a section for each group.
 - That a doubt lasts only while the transaction's home is out of reach.
 - Reading scenarios, the simulated network's timing and faults, when a wait is skipped, and the
   wording of the report.

@@ -50,7 +50,7 @@ type Simulation {
   onlooker: Onlooker,
   ledger: Ledger = Ledger(),
   now: Int = 0,
-  idle_since: Int = 0,  // the last time that had a try, a deadline or an `at` line but a show
+  idle_since: Int = 0,  // the last time with a try, a deadline or an `at` line that isn't a show
   timeline: List<Entry> = [],
 }
   claim @cluster.sent.has_all(@network.sent)
