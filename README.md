@@ -120,13 +120,16 @@ To follow the argument, read facts.stet, the claims on `Cluster`, and then proof
 To the servers, each try is a transaction of its own, and one that's declined commits just its
 reads. So the first two lists cover every try, and what they say of a commit holds for a decline.
 
+A copy is *in doubt* when it voted for a write in an earlier view, and hasn't heard whether that
+write committed.
+
 These are about one server's rules, and hold whatever messages it gets, in whatever order.
 
 - **A copy is usable only in a view that holds a majority of its roster's votes.** Any two such
   views share a copy, so two separate groups never both have a majority.
 - **A copy answers a read or a write only once it's been refreshed for the request's view.** By then
-  it has a report, marked with that view, from every copy in the view, and is at least as new as
-  each. A copy makes no report while it's waiting for the outcome of a write that it voted for.
+  every copy in the view has told it what it holds, and it's at least as new as each. A copy doesn't
+  tell while it's waiting for the outcome of a write that it voted for.
 - **A transaction never commits with operations from two different views.** A copy marks each
   operation with the view that it's in, and an answer with another view's mark doesn't count.
 - A read sees the copy's committed roster or its own transaction's write, and never another's.
@@ -142,8 +145,8 @@ These are about one server's rules, and hold whatever messages it gets, in whate
 
 These are about the servers together, in a district of any size. They hold after every step, however
 the servers tick, and whichever messages are lost, repeated or reordered. They rely on no message
-being made up or changed, which is proved of the simulated network. So is that no message crosses a
-split.
+being made up or changed. The simulated network is proved to do neither, and to carry no message
+across a split that it's been given.
 
 - **The committed transactions always have a serial history.** It has each of them once, in the
   order of their views, and within a view in the order that they committed. Run that way on a single
@@ -166,20 +169,28 @@ These are about a transaction with all of its tries, in any run of a scenario.
 - A transaction is tried again only if it has a deadline that hasn't come, and has at most 100
   tries. Each is given the same steps.
 
-These are about a show, for the servers and groups that it looks at.
+These are about what one show says, given the servers and groups that it looks at.
 
 - **It never calls a roster usable in two separate groups,** even before they've noticed the split.
 - **A usable roster is listed as its last committed write left it,** or as it began if it has none.
-- It says "no majority" just when the group has none. Otherwise it says "waiting" just when one of
-  the group's copies is in doubt, and names those tries. Otherwise it says "usable" just when the
-  group is in a view of its own, and its copies are refreshed for it or it's view 1.
+  The names come from the commits, so a copy may not have them yet.
+- Each roster gets the first of these that fits:
+  - "no majority", if the group has none.
+  - "waiting", if any of the group's copies is in doubt. It names the tries that they wait for.
+  - "usable", if the group is in a view of its own and its copies are refreshed for it. In view 1, a
+    show doesn't wait for the refresh.
+  - "not ready".
 - Looking changes nothing in the servers, the network, the clock, the tries or the timeline.
 
 ### Where the proofs stop
 
 - They say that nothing wrong happens, and not that anything does. Servers that never changed views
   or never committed would meet them, and so would a run that panics.
-- They begin with a scenario that has been read, and end before the report is worded.
+- They go by the view that a server is in, which lags behind a split. Until it enters a new one, a
+  server that's cut off can still commit a read, even of a roster that the majority has since
+  changed. The serial history puts that read before the change, whatever the clock says.
+- They begin with a scenario that has been read, and end before the report is worded. They don't say
+  that its lines are carried out at their times, or that the timeline tells what happened.
 - Servers keep all that they know, and don't crash.
 
 ## What's checked on every run
@@ -197,20 +208,24 @@ Before it prints anything, the simulator stops with a panic unless all of these 
 It's proved that a run which passes has agreed views and usable copies that match its history. For
 each group and roster, it says "no majority" just when the group has none, "usable" only if all of
 the group's copies are, and "waiting" only if one of them is in doubt. The replay is proved to
-accept just those histories in which every read sees the latest write. Tests spoil a run by hand in
-each of those ways, and see that it's refused.
+accept just those histories in which every read sees the latest write.
+
+Tests spoil a run's views, copies, refreshes and history by hand, and give a server the same try
+twice, and see that each is refused. No test makes the other checks fail.
 
 ## What's only tested
 
 - That the servers always pass the other checks: they settle after a split, and recover from a heal.
 - That transactions do commit, that each one ends, and that two never wait for each other.
+- Which of two transactions waits or gives way for a copy. A steady stream of later readers can keep
+  an earlier writer waiting until it fails, which is a bug in REVIEWS.md.
 - When a transaction is tried again or gives up, and that a failure has its last try's reason.
 - That `add` and `remove` keep a roster's names in order, and never list one twice.
 - That a scenario prints just the same without its shows, apart from their sections. Also that each
   show looks at the right moment, and has a section for each group.
-- That a doubt lasts only while the transaction's home is out of reach.
-- Reading scenarios, the simulated network's timing and faults, when a wait is skipped, and the
-  wording of the report.
+- That a doubt lasts only while the server that ran the transaction is out of reach.
+- Reading scenarios, carrying out each line at its time, the simulated network's timing and faults,
+  when a wait is skipped, the timeline, and the wording of the report.
 
 The tests compare generated scenarios with a plain model. They also run servers under an adversary
 that cuts links in one direction, and holds, loses and repeats any message.
