@@ -1,5 +1,72 @@
 # Reviews
 
+## 2027-01-09, of 49abd2f
+
+A second look at the same code, in places that the review below didn't go. One bug that matters,
+and one in formatting. I saw no lost write, wrong roster or panic.
+
+### Bug: a short burst of bookings stops all commits until most have failed
+
+    {
+      echo 'servers north east south'
+      echo 'roster math on north east south'
+      for t in $(seq 100 7 303); do echo "at $t on north until 3600000: add math N$t"; done
+    } | tmp/main --results
+
+**The right answer** is that all 30 commit. There's no split or network fault, and each has an hour.
+NOTES.md says that the higher number waits or aborts, so the lowest that's left should always get
+through. When the same 30 all begin at 100, they've all committed by 1700 ms.
+
+**The program prints** 8 commits and 22 failures, such as `T9 failed: it gave way to T3.6`. Nothing
+commits between 124 ms and 5989 ms, though no booking arrives after 303 ms. T3 has the lowest number
+left, and times out five times while the others give way to it and come back. It commits only after
+22 of them have used up their 100 tries. Each of seeds 1 to 20 fails from 22 to 26.
+
+- Fifteen are enough. With the times 105 106 110 118 126 127 129 137 140 142 142 144 151 168 173,
+  12 fail. Eight can make one time out: 102 102 109 112 127 129 137 141.
+- It needs no reads. Of 50 lines with `write` in place of `add`, 10 ms apart and on each server in
+  turn, from 13 to 24 fail with seeds 1 to 10.
+- It depends on the timing. With 50 `add`s at random times within 50 ms, on random servers, 44 runs
+  of 200 had a timeout, and 2 lost bookings. With 50 that were 30 ms apart, none did.
+
+This breaks the same rule as the starved writer below, and may explain that review's first case for
+the owner. But it needs no steady stream of readers, no outage and no backlog of hundreds, so try a
+fix for that bug on these inputs too.
+
+### Small bug: a count of votes is written in two ways on one line
+
+    printf 'servers a b\nroster m on a=1200 b=800\n' | tmp/main
+
+The two numbers are the same, so they should be written alike, as in `2000 of 2000 votes`. The
+program prints `m (2000 of 2,000 votes): usable []`. It does so in shows too.
+
+### For the owner to decide
+
+1. **A long roster takes gigabytes, even with `--results`.** With 500 substitutes in `free`, 20,000
+   transactions a second apart that move one to `art` and back take 8 seconds and 3.9 GB, to print
+   330 KB. So do 5,000 that each add a new name to one roster, 100 ms apart, in 4 seconds. README.md
+   warns of memory only for shows, and for transactions that run at once.
+2. **Bookings on a roster that's in doubt are slow to simulate.** Take servers s0 to s29,
+   `roster m on s1 s2`, `at 50 on s0: write m Bo` and `at 62 split s0`. Then 100 bookings on s1, two
+   minutes apart and with far deadlines, take 73 seconds, as each plays out its 100 tries.
+3. **A missing `;` after a `write` silently turns the next step into names.** `write m Bo add m Cy`
+   commits, and leaves `[Bo add m Cy]`. After any other step, it's refused.
+
+### What I tried
+
+- Bursts of 3 to 50 conflicting transactions on a reliable network, at even and at random times.
+- 30,000 random scenarios with splits timed to land in commits and view changes, against a checker
+  of the timeline's own lines: views and their majorities, refreshes, doubts and what's learned of
+  them, who gives way to whom, and timeouts. No doubt was left with its transaction's server in
+  reach. All passed, except that with network faults a try can give way to one that had already
+  ended, which a late message makes fair.
+- 2,000 generated scenarios, against the program as it was before shows (e990103). Both the
+  scenarios and their reports were the same.
+- Files: a link, a loop of links, a pipe, a folder, a name that isn't UTF-8, closed input and
+  output, and scenarios/split.txt cut short at every byte. Each was run or refused, with no panic.
+- Size: one transaction over 4,000 rosters, 1,000 splits of 20 servers with 500 rosters, and 2,000
+  transactions on 50 servers each took 20 seconds or less.
+
 ## 2027-01-09, of dcc69c7
 
 One bug, and one wrong sentence in README.md. I saw no lost write, wrong roster or panic.
