@@ -275,6 +275,48 @@ test "a transaction that can never commit ends, however distant its deadline" wi
   ])
 }
 
+const math_district = "servers north east south\nroster math on north east south"
+
+// Returns the results of T1 to T`last`, if they all commit.
+fn all_committed(last: Int) -> Text {
+  List.filled_by(last, index => "T{index + 1} committed\n").join("")
+}
+
+test "a short burst of bookings all commit" with scenarios {
+  times = each(List.filled_by(30, index => 100 + 7 * index), [
+    105, 106, 110, 118, 126, 127, 129, 137, 140, 142, 142, 144, 151, 168, 173,
+  ])
+
+  lines = times.map(time => "at {time} on north until 3600000: add math N{time}\n")
+  check = "at 3700000 on east: if math has N{times[2]}; if math has N{times[times.size - 1]}"
+  with_tool(() => {
+    expect run_command("--results", input: "{math_district}\n{lines.join("")}{check}")
+      == CommandResult { stdout: all_committed(times.size + 1) }
+  })
+}
+
+test "a burst of plain writes from several servers all commit" with scenarios {
+  homes = ["north", "east", "south"]
+  lines = List.filled_by(50, index => {
+    "at {100 + 10 * index} on {homes[index % 3]} until 3600000: write math N{index}\n"
+  })
+
+  with_tool(() => {
+    expect run_command("--results --seed 2", input: "{math_district}\n{lines.join("")}")
+      == CommandResult { stdout: all_committed(50) }
+  })
+}
+
+test "later readers don't keep out an earlier writer" with scenarios {
+  reads = List.filled_by(101, index => "at {99 + 10 * index} on north until 60000: read math\n")
+  input = "{math_district}: Ana\nat 100 on north: write math Bo\n{reads.join("")}"
+    + "at 70000 on south: if math has Bo; if math has Ana\n"
+  stdout = all_committed(102) + "T103 declined: math lacks Ana\n"
+  with_tool(() => {
+    expect run_command("--results", input: input) == CommandResult { stdout }
+  })
+}
+
 test "a deadline at its transaction's own time is a mistake" with scenarios {
   input = booking_district + "at 5 on north until 6: read art\nat 50 on north until 50: read art\n"
   stderr = "rosters: line 6: the deadline has to be later than 50\n"
