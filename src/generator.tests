@@ -229,6 +229,66 @@ test "bookings at the same time, through outages, put each substitute in just on
     and rosters.values().flat_map(listed => listed).sorted() == names
 }
 
+// Makes up a stream of transactions that all want the same two rosters, with no split or fault.
+// They come at even or at random times, and their numbers needn't be in the order of their times.
+fn busy_rosters(edit rng: Rng, count: Int, until: Str) -> Text {
+  servers = schools[..rng.between(2, 4)]
+  rosters = subjects[..rng.between(1, 2)]
+  homes = rng.sample(servers, rng.between(1, servers.size))
+  (gap_ms, is_even, reads_percent) = (rng.below(13), rng.below(2) == 0, rng.below(101))
+  var now = rng.below(100)
+  var lines = List.filled_by(count, _ => {
+    now += if is_even { gap_ms } else { rng.below(2 * gap_ms + 1) }
+    wanted = if rng.below(100) < reads_percent {
+      rosters.map(roster => "read {roster}").join("; ")
+    } else {
+      steps(edit rng, rosters)
+    }
+
+    "at {now} on {pick(edit rng, homes)}{until}: {wanted}\n"
+  })
+
+  if rng.below(3) == 0 { rng.shuffle(edit lines) }
+  declared = rosters.map(roster => roster_line(edit rng, roster, servers))
+  "servers {servers.join(" ")}\n{declared.join("\n")}\n{lines.join("")}"
+}
+
+// Whether the two want the same roster, and one of them writes it.
+fn are_rivals(one: [Step], other: [Step]) -> Bool {
+  one.any(mine => other.any(theirs => {
+    mine.roster == theirs.roster
+      and [mine, theirs].any(step => step.change is :write(_) | :add(_) | :remove(_))
+  }))
+}
+
+// Expects that each abort is for a rival with a lower number. A try that waited too long has to
+// have had one running almost to the end, as it takes only a few ticks to get a copy from the
+// others.
+fn expect_only_fair_aborts(parsed: Scenario, timeline: [Entry]) {
+  var running_until = Map<Int, Int>()  // by number
+  for entry in timeline {
+    if entry.happening is :began(id, _) { running_until[id.number] = Int.max_value() }
+    :seen(_, :ended(id, ending)) = entry.happening else continue
+    running_until[id.number] = entry.at_ms
+    :aborted(reason) = ending else continue
+    suspects: List<Int> = match reason {
+      :gave_way(other) => [other.number]
+      :timed_out => running_until.keys().filter(number => running_until[number] > entry.at_ms - 50)
+      :view_changed | :no_majority(_) => []
+    }
+
+    expect suspects.any(number => {
+      number < id.number and are_rivals(steps_of(parsed, number), steps_of(parsed, id.number))
+    })
+  }
+}
+
+test "with no split or fault, a try aborts only if a lower number was in its way" (seed: u64) {
+  var rng = random.new(seed)
+  parsed = scenario.parse(busy_rosters(edit rng, each(5, 40, 120), each("", " until 3000")))
+  expect_only_fair_aborts(parsed, simulation.play(parsed, seed).timeline)
+}
+
 type Few = Int where 0 <= it <= 11
 
 test "a long transaction on a long roster does all of its steps" (picks: List<(Few, Few)>) {
