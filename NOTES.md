@@ -25,6 +25,8 @@
 9. Every transaction ends, with exactly one result.
 10. With its `show` lines taken out, a scenario prints just the same for the same seed, apart from
     their sections.
+11. With no split or network fault, a transaction aborts only if one with a lower number was in its
+    way.
 
 ## Other rules that a user would notice
 - The district starts in view 1, with everyone in it. Later numbers rise but skip, since each server
@@ -37,6 +39,9 @@
 - When two transactions want the same copy and one is writing, the one with the higher number waits,
   or aborts if it's holding the lock and hasn't committed yet. Every try ranks by its transaction's
   number, so a try waits for a lock that an earlier try of its own has left behind.
+- One that's waiting for a copy has a place in line there, and a higher number waits behind it
+  unless both only read, even if the copy is free. A place is lost after 60 ms in which the copy
+  doesn't hear its request again.
 - A transaction is declined at its first false condition, so it doesn't reach the rosters of its
   later steps, and needs no majority of them.
 - After an abort for no majority, the next try is 50 ms after the first view that its server enters,

@@ -104,6 +104,7 @@ The rules that a server follows use only messages and ticks. They're in these fi
 | district.stet | Which groups have a majority of a roster's votes |
 | membership.stet | How servers agree on a view |
 | replica.stet, store.stet | When a copy is refreshed, read, locked and written |
+| line.stet | Whose turn it is, when several are waiting for a copy |
 | transaction.stet | Which copies a transaction uses, and when it commits |
 | server.stet | How those fit together |
 
@@ -135,6 +136,8 @@ These are about one server's rules, and hold whatever messages it gets, in whate
 - A read sees the copy's committed roster or its own transaction's write, and never another's.
 - A read or a write takes its lock, which only a new view or its transaction's outcome frees. While
   a read holds its lock, the copy's committed roster doesn't change.
+- **A copy lets nobody in ahead of a lower number that's in line for it,** unless both only read. A
+  request that others keep out gets a place in that line, and no other request takes it away.
 - The copies chosen for a write are all of those in the view, and for a read, one of them.
 - A write is over only when every copy in the view has answered it. A transaction commits only with
   the vote of each of those copies, for every roster that it wrote.
@@ -217,8 +220,8 @@ twice, and see that each is refused. No test makes the other checks fail.
 
 - That the servers always pass the other checks: they settle after a split, and recover from a heal.
 - That transactions do commit, that each one ends, and that two never wait for each other.
-- Which of two transactions waits or gives way for a copy. A steady stream of later readers can keep
-  an earlier writer waiting until it fails, which is a bug in REVIEWS.md.
+- That with no split or network fault, a transaction aborts only if a lower number was in its way.
+  Also how long a place in line lasts, and which of two transactions gives way.
 - When a transaction is tried again or gives up, and that a failure has its last try's reason.
 - That `add` and `remove` keep a roster's names in order, and never list one twice.
 - That a scenario prints just the same without its shows, apart from their sections. Also that each

@@ -6,10 +6,13 @@
 // Transactions lock a copy until they end. A write is staged, then prepared, which is a vote to
 // commit, and only then applied. A new view frees every lock but a prepared write's, since that may
 // have committed elsewhere. Such a copy is in doubt, and holds up the refresh until it finds out.
+//
+// A request that can't have its lock waits in line, and no higher number gets in ahead of it.
 part facts/replica
 
 import ./district { Names, Roster, RosterId, ServerId, outvotes_the_rest }
 import ./facts { Fact, is_applied_by }
+import ./line { Line, Place }
 import ./membership { View }
 import ./operations { Operation, Outcome, Request, TransactionId }
 import ./transaction { CopyId }
@@ -30,7 +33,7 @@ pub data StagedWrite {
   is_prepared: Bool = false,
 }
 
-pub type Answer = done(Operation) | not_ready | locked_by(List<TransactionId>)
+pub type Answer = done(Operation) | not_ready | locked_by(List<TransactionId>) | held_back
 
 pub type Replica {
   pub readonly server: ServerId,
@@ -43,6 +46,7 @@ pub type Replica {
   was_behind: Bool = false,  // whether it has taken a newer report since it was last usable
   pub readonly readers: List<TransactionId> = [],
   pub readonly staged: StagedWrite? = none,
+  pub readonly line: Line = Line(),
   pub readonly diary: ProofOnly<Diary> = proof_only(Diary {}),
 }
   // Rule 1: a copy is usable only in a view that holds a majority of the roster's votes.
@@ -172,6 +176,7 @@ pub fn Replica.enter(edit self, view: View) -> ignorable TransactionId? {
   @awaited_reports = awaited_reports
   @reports.clear()
   @readers.clear()
+  @line = Line()
   if is_prepared { return none }
   dropped = try @staged.take()
   @diary = proof_only(@diary.with_outcome(dropped.transaction, :aborted))
@@ -263,7 +268,8 @@ pub fn Replica.perform(edit self, request: Request) -> Answer {
     }
   }
 
-  // A read or a write takes its lock, and waits only if another transaction's is in the way.
+  // A read or a write takes its lock, and waits only if another transaction's is in the way, or a
+  // lower number is in line.
   claim if result is :done(operation) {
     operation.answers(request)
       and if request.action is :read {
@@ -281,6 +287,28 @@ pub fn Replica.perform(edit self, request: Request) -> Answer {
       or (request.action is :write(_) and @readers.any(reader => reader != request.transaction))
   }
 
+  // Nobody gets in ahead of a lower number, unless both only read.
+  claim if result is not :not_ready {
+    (result is :held_back) == any place in old @line.places {
+      place.transaction.number < request.transaction.number
+        and (place.is_write or request.action is :write(_))
+    }
+  }
+
+  // A request that's kept out by others has a place in line, and nobody else loses theirs.
+  claim if result is :held_back
+      or (result is :locked_by(holders) and not holders.has(request.transaction)) {
+    @line.places.has(Place {
+      transaction: request.transaction,
+      position: request.position,
+      is_write: request.action is :write(_),
+    })
+  }
+
+  claim every place in old @line.places {
+    place.transaction == request.transaction or @line.places.has(place)
+  }
+
   claim every roster: RosterId {
     @follows(
       old self,
@@ -291,10 +319,19 @@ pub fn Replica.perform(edit self, request: Request) -> Answer {
 
   if @status != :usable or request.view_number != @view.number { return :not_ready }
 
+  if @line.holds_back(request) {
+    @line.wait(request)
+    return :held_back
+  }
+
   rivals = @lock_holders().filter(holder => holder != request.transaction)
   can_share = request.action is :read and @staged is none
-  if not rivals.is_empty() and not can_share { return :locked_by(rivals) }
+  if not rivals.is_empty() and not can_share {
+    @line.wait(request)
+    return :locked_by(rivals)
+  }
 
+  @line.serve(request)
   view_number = @view.number
   match request.action {
     :read => {
@@ -318,6 +355,13 @@ pub fn Replica.perform(edit self, request: Request) -> Answer {
       :done(Operation { view_number, roster: request.roster, kind: :write, names })
     }
   }
+}
+
+pub fn Replica.tick(edit self) {
+  claim identical(self, Replica { ..old self, line: @line })
+  claim every roster: RosterId { @follows(old self, roster, _ => false) }
+
+  @line.tick()
 }
 
 // Returns whether this copy votes to commit the transaction.
@@ -357,6 +401,7 @@ pub fn Replica.finish(edit self, transaction: TransactionId, outcome: Outcome) {
   }
 
   @diary = proof_only(@diary.with_outcome(transaction, outcome))
+  @line.forget(transaction)
   @readers.retain(reader => reader != transaction)
   write = @staged else return
   if write.transaction != transaction { return }

@@ -91,6 +91,67 @@ test "readers share a copy, and keep a writer out until they end" {
   expect replica.perform(request(first, :write(["Bo"]))) is :done(_)
 }
 
+const third = TransactionId { number: 3, home: ServerId(1) }
+
+test "while a writer waits, an earlier reader gets in and a later one doesn't" {
+  var replica = usable_copy()
+  _ = replica.perform(request(third, :read))
+  expect replica.perform(request(second, :write(["Bo"]))) == :locked_by([third])
+  replica.finish(third, :aborted)
+  expect replica.perform(request(TransactionId { ..third, attempt: 2 }, :read)) == :held_back
+  expect replica.names_read_by(first) == ["Ana"]
+}
+
+test "while a reader waits, a later reader gets in and a later writer doesn't" {
+  var replica = usable_copy()
+  _ = replica.perform(request(first, :write(["Bo"])))
+  expect replica.perform(request(second, :read)) == :locked_by([first])
+  replica.finish(first, :aborted)
+  expect replica.perform(request(third, :write(["Cy"]))) == :held_back
+  expect replica.names_read_by(TransactionId { ..third, number: 4 }) is none
+  replica.finish(third, :aborted)
+  expect replica.names_read_by(TransactionId { ..third, number: 4 }) == ["Ana"]
+}
+
+// The copy is free, and the second transaction is in line to write it.
+fn awaited_copy() -> Replica {
+  var replica = usable_copy()
+  _ = replica.perform(request(first, :read))
+  _ = replica.perform(request(second, :write(["Bo"])))
+  replica.finish(first, :committed)
+  replica
+}
+
+test "a place in line ends with its turn, its outcome or its view" {
+  var replica = awaited_copy()
+  expect replica.line.places.size == 1
+  match each(0..3) {
+    0 => expect replica.perform(request(second, :write(["Bo"]))) is :done(_)
+    1 => replica.finish(second, :aborted)
+    else => replica.enter(view_of(7, [0, 1]))
+  }
+
+  expect replica.line.places == []
+}
+
+test "a try isn't held back by a place that its earlier try left behind" {
+  var replica = awaited_copy()
+  expect replica.names_read_by(TransactionId { ..second, attempt: 2 }) == ["Ana"]
+}
+
+test "a place lasts while its request keeps coming, and for five ticks more" {
+  var replica = usable_copy()
+  _ = replica.perform(request(first, :read))
+  for _ in 0..3 {
+    _ = replica.perform(request(second, :write(["Bo"])))
+    for _ in 0..5 { replica.tick() }
+    expect replica.perform(request(third, :read)) == :held_back
+  }
+
+  replica.tick()
+  expect replica.names_read_by(third) == ["Ana"]
+}
+
 test "only its own transaction sees a write before it commits" {
   var replica = usable_copy()
   _ = replica.perform(request(first, :write(["Bo"])))

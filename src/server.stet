@@ -85,7 +85,7 @@ pub fn Server.tick(edit self, edit out: Outbox) {
   claim @follows(out, old self, old out, _ => false)
 
   for outgoing in @membership.tick() { out.send(outgoing.to, :membership(outgoing.message)) }
-  @store.ask_for_what_is_missing(edit out)
+  @store.tick(edit out)
   prove adds_only(
     @membership.me,
     out.envelopes,

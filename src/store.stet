@@ -79,8 +79,17 @@ pub fn Store.enter(edit self, view: View, edit out: Outbox) {
   @ask_for_what_is_missing(edit out)
 }
 
+pub fn Store.tick(edit self, edit out: Outbox) {
+  claim @view == old @view and identical(out.events, old out.events)
+  claim @follows(old self, _ => false)
+  claim adds_only(@me, out.envelopes, old out.envelopes, _ => false)
+
+  for _, edit replica in @replicas { replica.tick() }
+  @ask_for_what_is_missing(edit out)
+}
+
 // Has each copy ask for the reports and the outcomes that it's waiting for.
-pub fn Store.ask_for_what_is_missing(self, edit out: Outbox) {
+fn Store.ask_for_what_is_missing(self, edit out: Outbox) {
   claim adds_only(@me, out.envelopes, old out.envelopes, _ => false)
 
   for roster, replica in @replicas {
@@ -187,7 +196,7 @@ fn perform(edit replica: Replica, request: Request, edit out: Outbox) {
   asker = request.transaction
   match replica.perform(request) {
     :done(operation) => out.send(asker.home, :for_home(asker, :done(request.position, operation)))
-    :not_ready => {}
+    :not_ready | :held_back => {}
     :locked_by(holders) => for holder in holders {
       if holder.number > asker.number { out.send(holder.home, :for_home(holder, :give_way(asker))) }
     }
