@@ -317,6 +317,36 @@ test "later readers don't keep out an earlier writer" with scenarios {
   })
 }
 
+test "a backlog of bookings all commit after the heal" with scenarios {
+  lines = List.filled_by(150, index => {
+    "at {1000 * (index + 1)} on north until 9000000: add math N{index + 1}\n"
+  })
+
+  input = "{math_district}\nat 100 split north\n{lines.join("")}at 3600000 heal\n"
+    + "at 9100000 on east: if math has N1; if math has N100; if math has N150\n"
+  with_tool(() => {
+    expect run_command("--results", input: input) == CommandResult { stdout: all_committed(151) }
+    expect run_command("", input: input).stdout.contains(" ms  T150.120 begins on north: ")
+  })
+}
+
+test "bookings that give way to each other and can never commit still end" with scenarios {
+  input = """
+    servers office east west
+    roster math on east west: Ana
+    roster art on east west
+    at 50 on office: write math Bo
+    at 64 split office
+    at 210 on east until 9999999999999: add art Cy; add math Cy
+    at 200 on west until 9999999999999: add art Di; add math Di
+    """
+  expect_results(input, [
+    "T1 committed",
+    "T2 failed: it waited too long for a copy",
+    "T3 failed: it waited too long for a copy",
+  ])
+}
+
 test "a deadline at its transaction's own time is a mistake" with scenarios {
   input = booking_district + "at 5 on north until 6: read art\nat 50 on north until 50: read art\n"
   stderr = "rosters: line 6: the deadline has to be later than 50\n"
