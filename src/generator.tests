@@ -62,8 +62,9 @@ fn follow_tries(job: Job, first_ms: Int, timeline: [Entry]) -> Result {
     else => false
   })
 
-  var begins_ms = first_ms
-  for attempt in 1..=100 {
+  var begins_ms = first_ms, attempt = 0, counted = 0
+  loop {
+    attempt += 1
     id = TransactionId { number: job.number, home: job.home, attempt }
     [begin_at, end_at, ..] =
       told[2 * (attempt - 1)..] else panic("a try is missing, or never ended")
@@ -88,14 +89,13 @@ fn follow_tries(job: Job, first_ms: Int, timeline: [Entry]) -> Result {
 
     begins_ms = 50
       + if reason is :no_majority(_) { next_view?.at_ms else deadline } else { aborted_ms }
-    if attempt == 100 or begins_ms >= deadline {
-      at_ms = if attempt == 100 { aborted_ms } else { max(aborted_ms, deadline) }
+    if reason is not :gave_way(_) { counted += 1 }
+    if counted == 100 or begins_ms >= deadline {
+      at_ms = if counted == 100 { aborted_ms } else { max(aborted_ms, deadline) }
       expect rest == [Entry { at_ms, happening: :gave_up(job.number) }]
       return :failed(reason)
     }
   }
-
-  panic("the 100th try is the last")
 }
 
 fn check_run(text: Str, seed: u64) -> summary.Summary {
@@ -287,6 +287,21 @@ test "with no split or fault, a try aborts only if a lower number was in its way
   var rng = random.new(seed)
   parsed = scenario.parse(busy_rosters(edit rng, each(5, 40, 120), each("", " until 3000")))
   expect_only_fair_aborts(parsed, simulation.play(parsed, seed).timeline)
+}
+
+test "a backlog all commits after the heal, however often its tries give way" (seed: u64) {
+  set_time_limit(120s)
+  var rng = random.new(seed)
+  (count, homes) = (rng.between(101, 130), schools[..rng.between(1, 3)])
+  (usual, other) = (steps(edit rng, subjects[..2]), steps(edit rng, subjects[..2]))
+  var text = "servers north east south\nat 0 split north | east\nat 60000 heal\n"
+  for roster in subjects[..2] { text.add("roster {roster} on north east south\n") }
+  for _ in 0..count {
+    text.add("at {rng.below(60_000)} on {pick(edit rng, homes)} until 9000000: ")
+    text.add("{if rng.below(20) > 0 { usual } else { other }}\n")
+  }
+
+  expect check_run(text, seed).history.commits.size == count
 }
 
 type Few = Int where 0 <= it <= 11

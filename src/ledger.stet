@@ -1,7 +1,7 @@
 // Follows each transaction from its first try to its result, and decides when it's tried again.
 import sorted { SortedSet }
 import ./district { ServerId }
-import ./messages { Event, commits_in, ended_in, ends_each_once }
+import ./messages { Abort, Event, aborts_in, commits_in, ended_in, ends_each_once }
 import ./operations { Commit, Finding, TransactionId }
 import ./transaction { AbortReason, Ending, Steps }
 
@@ -28,7 +28,10 @@ pub type Ledger {
 
   // For each transaction that's between tries, when it's tried again or given up, and its number.
   alarms: SortedSet<(Int, Int)> = SortedSet(),
-  pub readonly commits: ProofOnly<List<Commit>> = proof_only([]),  // all that it has been told of
+
+  // All that it has been told of.
+  pub readonly commits: ProofOnly<List<Commit>> = proof_only([]),
+  pub readonly aborts: ProofOnly<List<Abort>> = proof_only([]),
 }
   claim every number, progress in @transactions {
     progress.job.number == number and 1 <= progress.attempt <= max_tries
@@ -61,6 +64,11 @@ spec fn Result.is_that_of(self, commit: Commit) -> Bool {
     :declined(finding) => commit.declined_for == finding
     :failed(_) => false
   }
+}
+
+// How many of a transaction's tries have aborted for any reason but giving way.
+spec fn setbacks_in(aborts: [Abort], number: Int) -> Int {
+  aborts.count(abort => abort.transaction.number == number and abort.reason is not :gave_way(_))
 }
 
 // No two tries of a transaction have both committed.
@@ -102,12 +110,14 @@ pub fn Ledger.open(edit self, job: Job) {
 pub fn Ledger.observe(edit self, server: ServerId, events: [Event], now: Int) {
   proved require ends_each_once(events), every id in ended_in(events) { @runs(id) }
   claim @commits == old @commits + commits_in(events)
+  claim @aborts == old @aborts + aborts_in(events)
   claim every id: TransactionId {
     @runs(id) == ((old self).runs(id) and not ended_in(events).has(id))
   }
 
   for at, event in events {
     invariant @commits == old @commits + commits_in(events[..at])
+    invariant @aborts == old @aborts + aborts_in(events[..at])
 
     // No try ends twice, so each is still running when its own ending is reached.
     invariant every id: TransactionId {
@@ -132,11 +142,14 @@ fn Ledger.record_ending(edit self, id: TransactionId, ending: Ending, now: Int) 
       progress.stage = :ended(result_of(commit))
       @commits = proof_only(@commits + [commit])
     }
-    :aborted(reason) => if progress.job.deadline is some(deadline) {
-      progress.stage = :between_tries(reason)
-      _ = @alarms.add((due_after_abort(reason, progress.attempt, deadline, now), id.number))
-    } else {
-      progress.stage = :ended(:failed(reason))
+    :aborted(reason) => {
+      @aborts = proof_only(@aborts + [Abort { transaction: id, reason }])
+      if progress.job.deadline is some(deadline) {
+        progress.stage = :between_tries(reason)
+        _ = @alarms.add((due_after_abort(reason, progress.attempt, deadline, now), id.number))
+      } else {
+        progress.stage = :ended(:failed(reason))
+      }
     }
   }
 }
@@ -181,6 +194,13 @@ pub fn Ledger.decide_next(edit self, now: Int) -> Decision? {
       and progress.stage == :running
       and progress.job.deadline is some(deadline)
       and now < deadline
+      and setbacks_in(@aborts, number) < 100
+  }
+
+  // Rule 12: giving way, however often, never makes a transaction give up before its deadline.
+  claim if result is some(:give_up(number)) {
+    @transactions.get(number)?.job.deadline is some(deadline)
+      and (now >= deadline or setbacks_in(@aborts, number) >= 100)
   }
 
   if try @next_due() > now { return none }

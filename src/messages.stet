@@ -7,7 +7,7 @@ import ./facts { Fact, any_states, states }
 import ./membership { View }
 import ./operations { Commit, Operation, Outcome, Request, TransactionId }
 import ./replica { Report }
-import ./transaction { Ending }
+import ./transaction { AbortReason, Ending }
 
 pub type Message =
   | membership(membership.Message)
@@ -42,6 +42,18 @@ pub data Outbox { envelopes: List<Envelope> = [], events: List<Event> = [] }
 
 pub spec fn commits_in(events: [Event]) -> [Commit] {
   events.filter_map(event => if event is :ended(_, :committed(commit)) { commit } else { none })
+}
+
+pub data Abort { transaction: TransactionId, reason: AbortReason }
+
+pub spec fn aborts_in(events: [Event]) -> [Abort] {
+  events.filter_map(event => {
+    if event is :ended(transaction, :aborted(reason)) {
+      Abort { transaction, reason }
+    } else {
+      none
+    }
+  })
 }
 
 pub spec fn ended_in(events: [Event]) -> [TransactionId] {
