@@ -27,6 +27,7 @@
     their sections.
 11. With no split or network fault, a transaction aborts only if one with a lower number was in its
     way.
+12. Giving way, however often, never makes a transaction give up before its deadline.
 
 ## Other rules that a user would notice
 - The district starts in view 1, with everyone in it. Later numbers rise but skip, since each server

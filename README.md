@@ -62,8 +62,9 @@ have their place in the serial history.
 again whenever it aborts, from its first step and on the same server. Its tries are called T2, T2.2,
 T2.3 and so on. The next begins 50 ms after the abort, or if there was no majority, 50 ms after its
 server next enters a view. Tries begin only before the deadline, and one that's running then runs to
-its end. The transaction gives up when its 100th try aborts, or its deadline has come and no try is
-running.
+its end. The transaction gives up when its deadline has come and no try is running, or when 100 of
+its tries have aborted. A try that gave way to a lower number doesn't count toward those, so there
+can be a T150.120.
 
 `--results` prints only a line for each transaction, in order of number. A failure gives its last
 try's reason, and an abort with no deadline is a failure too.
@@ -169,8 +170,10 @@ These are about a transaction with all of its tries, in any run of a scenario.
 - **At its place in the serial history, all of a committed transaction's conditions are true, and a
   declined one's stated reason is true.**
 - A result never changes, and a run that finishes has one for every transaction.
-- A transaction is tried again only if it has a deadline that hasn't come, and has at most 100
-  tries. Each is given the same steps.
+- A transaction is tried again only if it has a deadline that hasn't come, and fewer than 100 of its
+  tries have aborted for reasons other than giving way. Each try is given the same steps.
+- **Giving way, however often, never makes a transaction give up before its deadline.** Only 100
+  aborts for other reasons do.
 
 These are about what one show says, given the servers and groups that it looks at.
 
@@ -222,7 +225,8 @@ twice, and see that each is refused. No test makes the other checks fail.
 - That transactions do commit, that each one ends, and that two never wait for each other.
 - That with no split or network fault, a transaction aborts only if a lower number was in its way.
   Also how long a place in line lasts, and which of two transactions gives way.
-- When a transaction is tried again or gives up, and that a failure has its last try's reason.
+- The exact times at which a transaction is tried again or gives up, and that a failure has its last
+  try's reason.
 - That `add` and `remove` keep a roster's names in order, and never list one twice.
 - That a scenario prints just the same without its shows, apart from their sections. Also that each
   show looks at the right moment, and has a section for each group.

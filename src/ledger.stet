@@ -5,7 +5,7 @@ import ./messages { Abort, Event, aborts_in, commits_in, ended_in, ends_each_onc
 import ./operations { Commit, Finding, TransactionId }
 import ./transaction { AbortReason, Ending, Steps }
 
-const max_tries = 100
+const max_setbacks = 100
 const pause_ms = 50
 
 // A transaction as its line of the scenario gives it. All of its tries share the steps.
@@ -14,8 +14,8 @@ pub data Job { number: Int, home: ServerId, steps: Frozen<Steps>, deadline: Size
 pub type Result = committed | declined(Finding) | failed(AbortReason)
 pub type Stage = running | between_tries(AbortReason) | ended(Result)
 
-// The attempt is that of its latest try.
-pub data Progress { job: Job, attempt: Int, stage: Stage }
+// The attempt is that of its latest try. A setback is an abort for any reason but giving way.
+pub data Progress { job: Job, attempt: Int, setbacks: Int = 0, stage: Stage }
 
 pub fn Progress.id(self) -> TransactionId {
   TransactionId { number: @job.number, home: @job.home, attempt: @attempt }
@@ -34,8 +34,11 @@ pub type Ledger {
   pub readonly aborts: ProofOnly<List<Abort>> = proof_only([]),
 }
   claim every number, progress in @transactions {
-    progress.job.number == number and 1 <= progress.attempt <= max_tries
+    progress.job.number == number
+      and progress.attempt >= 1
+      and progress.setbacks == setbacks_in(@aborts, number)
   }
+  claim every abort in @aborts { @transactions.has(abort.transaction.number) }
 
   // Rule 7: a commit ends its transaction, and nothing else gives it a result but a failure.
   claim commits_each_once(@commits)
@@ -144,9 +147,10 @@ fn Ledger.record_ending(edit self, id: TransactionId, ending: Ending, now: Int) 
     }
     :aborted(reason) => {
       @aborts = proof_only(@aborts + [Abort { transaction: id, reason }])
+      if reason is not :gave_way(_) { progress.setbacks += 1 }
       if progress.job.deadline is some(deadline) {
         progress.stage = :between_tries(reason)
-        _ = @alarms.add((due_after_abort(reason, progress.attempt, deadline, now), id.number))
+        _ = @alarms.add((due_after_abort(reason, progress.setbacks, deadline, now), id.number))
       } else {
         progress.stage = :ended(:failed(reason))
       }
@@ -158,13 +162,14 @@ fn result_of(commit: Commit) -> Result {
   if commit.declined_for is some(finding) { :declined(finding) } else { :committed }
 }
 
-fn may_try_again(attempt: Int, deadline: Size, now: Int) -> Bool {
-  attempt < max_tries and now < deadline
+// Giving way needs no limit. It's always to a lower number, and sooner or later those all end.
+fn may_try_again(setbacks: Int, deadline: Size, now: Int) -> Bool {
+  setbacks < max_setbacks and now < deadline
 }
 
 // With no majority, a transaction is due only at its deadline, unless a view wakes it sooner.
-fn due_after_abort(reason: AbortReason, attempt: Int, deadline: Size, now: Int) -> Int {
-  if not may_try_again(attempt, deadline, now) { return now }
+fn due_after_abort(reason: AbortReason, setbacks: Int, deadline: Size, now: Int) -> Int {
+  if not may_try_again(setbacks, deadline, now) { return now }
   if reason is :no_majority(_) { deadline } else { min(now + pause_ms, deadline) }
 }
 
@@ -209,7 +214,7 @@ pub fn Ledger.decide_next(edit self, now: Int) -> Decision? {
   :between_tries(reason) =
     progress.stage else panic("only a transaction that's between tries is due")
   deadline = progress.job.deadline else panic("only a transaction with a deadline is due")
-  if not may_try_again(progress.attempt, deadline, now) {
+  if not may_try_again(progress.setbacks, deadline, now) {
     progress.stage = :ended(:failed(reason))
     return :give_up(number)
   }
