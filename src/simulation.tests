@@ -196,3 +196,19 @@ test "a try goes before an `at` line of the same time" {
   timeline = play_in_doubt(9_000, "at 1250 heal").timeline.filter(entry => entry.at_ms == 1250)
   expect timeline.map(entry => entry.happening) is [:began(_, _), :split(_)]
 }
+
+// Each of the writers holds math while it does this many reads of art, which take 2 ms each.
+fn play_slow_writers(count: Int, reads: Int, until: Str) -> Run {
+  line = "at 50 on a{until}: write math Bo{"; read art".repeat(reads)}\n"
+  play(scenario.parse("servers a\nroster math on a\nroster art on a\n" + line.repeat(count)), 1)
+}
+
+test "a backlog loses nothing, even if it takes longer to clear than 100 waits do" {
+  run = play_slow_writers(160, 400, " until 9000000")
+  expect run.commits.size == 160
+}
+
+test "those that wait a second for the same holder have waited too long" {
+  run = play_slow_writers(4, 600, "")
+  expect run.committed() == [1] and run.abort_reasons() == [:timed_out, :timed_out, :timed_out]
+}
