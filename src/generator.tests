@@ -304,6 +304,13 @@ test "a backlog all commits after the heal, however often its tries give way" (s
   expect check_run(text, seed).history.commits.size == count
 }
 
+test "letting others go first is never counted as waiting too long" (seed: u64) {
+  var rng = random.new(seed)
+  parsed = scenario.parse(busy_rosters(edit rng, 150, each("", " until 9000000")))
+  timeline = simulation.play(parsed, seed).timeline
+  expect not timeline.any(entry => entry.happening is :seen(_, :ended(_, :aborted(:timed_out))))
+}
+
 type Few = Int where 0 <= it <= 11
 
 test "a long transaction on a long roster does all of its steps" (picks: List<(Few, Few)>) {
