@@ -43,6 +43,8 @@
 - One that's waiting for a copy has a place in line there, and a higher number waits behind it
   unless both only read, even if the copy is free. A place is lost after 60 ms in which the copy
   doesn't hear its request again.
+- A try that has stood in line for 900 ms gives way, if a lower number has taken the copy in that
+  time. With no deadline, that's a failure. If none has, it times out after its second.
 - A transaction is declined at its first false condition, so it doesn't reach the rosters of its
   later steps, and needs no majority of them.
 - After an abort for no majority, the next try is 50 ms after the first view that its server enters,

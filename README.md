@@ -224,7 +224,7 @@ twice, and see that each is refused. No test makes the other checks fail.
 - That the servers always pass the other checks: they settle after a split, and recover from a heal.
 - That transactions do commit, that each one ends, and that two never wait for each other.
 - That with no split or network fault, a transaction aborts only if a lower number was in its way.
-  Also how long a place in line lasts, and which of two transactions gives way.
+  Also how long a place in line lasts, when a try gives way, and that a backlog all commits.
 - The exact times at which a transaction is tried again or gives up, and that a failure has its last
   try's reason.
 - That `add` and `remove` keep a roster's names in order, and never list one twice.

@@ -3,12 +3,24 @@
 // A request that has to wait is sent again on each tick. Its place keeps later transactions from
 // taking the copy in between.
 import ./operations { Request, TransactionId }
+import ./transaction { idle_limit }
 
 // A place is given up after this many ticks without its request, as its try may have ended and the
 // outcome been lost.
 const silence_limit = 6
 
-pub data Place { transaction: TransactionId, position: Int, is_write: Bool, silent_ticks: Int = 0 }
+// A try that has let another go first gives way after this many ticks in line, which is just before
+// it would time out. So a long line uses up none of its transaction's tries.
+const give_way_ticks = idle_limit - 10
+
+pub data Place {
+  transaction: TransactionId,
+  position: Int,
+  is_write: Bool,
+  silent_ticks: Int = 0,
+  waited_ticks: Int = 0,
+  passed_by: TransactionId? = none,  // the last rival that took the copy while this one waited
+}
 
 fn place_for(request: Request) -> Place {
   Request { transaction, position, .. } = request
@@ -23,32 +35,44 @@ fn Place.is_for(self, request: Request) -> Bool {
     and @is_write == (request.action is :write(_))
 }
 
+// Two that only read can share the copy, so neither waits for the other.
+fn Place.goes_before(self, other: Place) -> Bool {
+  @transaction.number < other.transaction.number and (@is_write or other.is_write)
+}
+
 pub type Line { pub readonly places: List<Place> = [] }
+  claim every place in @places {
+    if place.passed_by is some(earlier) { earlier.number < place.transaction.number }
+  }
 
 pub fn Line.new() -> Line { Line {} }
 
-// Whether a transaction with a lower number is waiting, and one of the two would write.
 pub fn Line.holds_back(self, request: Request) -> Bool {
-  is_write = request.action is :write(_)
-  @places.any(place => {
-    place.transaction.number < request.transaction.number and (is_write or place.is_write)
-  })
+  asker = place_for(request)
+  @places.any(place => place.goes_before(asker))
 }
 
-// Gives the request a place, or keeps the one that it has.
-pub fn Line.wait(edit self, request: Request) {
+// Gives the request a place, or keeps the one that it has. Returns the try that it should give way
+// to, if it's time for that.
+pub fn Line.wait(edit self, request: Request) -> TransactionId? {
   place = place_for(request)
   at = @places.partition_point(other => other.rank() < place.rank())
-  if at < @places.size and @places[at].is_for(request) {
-    @places[at].silent_ticks = 0
-  } else {
-    @places.insert(at, place)
-  }
+  if at == @places.size or not @places[at].is_for(request) { @places.insert(at, place) }
+
+  edit kept = @places[at]
+  kept.silent_ticks = 0
+  if kept.waited_ticks >= give_way_ticks { kept.passed_by } else { none }
 }
 
 // The copy has carried out this request.
-pub fn Line.serve(edit self, request: Request) {
+pub fn Line.serve(edit self, request: Request, takes_new_lock: Bool) {
   @places.retain(place => not place.is_for(request))
+  if not takes_new_lock { return }
+
+  served = place_for(request)
+  for edit place in @places {
+    if served.goes_before(place) { place.passed_by = request.transaction }
+  }
 }
 
 pub fn Line.forget(edit self, transaction: TransactionId) {
@@ -56,6 +80,10 @@ pub fn Line.forget(edit self, transaction: TransactionId) {
 }
 
 pub fn Line.tick(edit self) {
-  for edit place in @places { place.silent_ticks += 1 }
+  for edit place in @places {
+    place.silent_ticks += 1
+    place.waited_ticks += 1
+  }
+
   @places.retain(place => place.silent_ticks < silence_limit)
 }

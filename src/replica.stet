@@ -33,7 +33,12 @@ pub data StagedWrite {
   is_prepared: Bool = false,
 }
 
-pub type Answer = done(Operation) | not_ready | locked_by(List<TransactionId>) | held_back
+pub type Answer =
+  | done(Operation)
+  | not_ready
+  | locked_by(List<TransactionId>)
+  | held_back  // by a lower number that's in line
+  | give_way(to: TransactionId)
 
 pub type Replica {
   pub readonly server: ServerId,
@@ -249,6 +254,14 @@ pub fn Replica.lock_holders(self) -> List<TransactionId> {
   if @staged is some(write) { [write.transaction] } else { @readers }
 }
 
+// Returns why a request has to wait for others, if it does.
+fn Replica.obstacle_to(self, request: Request) -> Answer? {
+  if @line.holds_back(request) { return :held_back }
+  if request.action is :read and @staged is none { return none }
+  rivals = @lock_holders().filter(holder => holder != request.transaction)
+  if rivals.is_empty() { none } else { :locked_by(rivals) }
+}
+
 // Reads the copy or stages a write. A request may be repeated, or overtaken by a later one.
 pub fn Replica.perform(edit self, request: Request) -> Answer {
   proved require not @diary.outcomes.has(request.transaction)
@@ -288,25 +301,31 @@ pub fn Replica.perform(edit self, request: Request) -> Answer {
   }
 
   // Nobody gets in ahead of a lower number, unless both only read.
-  claim if result is not :not_ready {
-    (result is :held_back) == any place in old @line.places {
-      place.transaction.number < request.transaction.number
-        and (place.is_write or request.action is :write(_))
-    }
+  spec is_behind = any place in old @line.places {
+    place.transaction.number < request.transaction.number
+      and (place.is_write or request.action is :write(_))
+  }
+
+  claim if result is :done(_) | :locked_by(_) { not is_behind }
+  claim if result is :held_back { is_behind }
+  claim if result is :give_way(earlier) {
+    earlier.number < request.transaction.number
+      and (is_behind or @lock_holders().any(holder => holder != request.transaction))
   }
 
   // A request that's kept out by others has a place in line, and nobody else loses theirs.
-  claim if result is :held_back
+  claim if result is :held_back | :give_way(_)
       or (result is :locked_by(holders) and not holders.has(request.transaction)) {
-    @line.places.has(Place {
-      transaction: request.transaction,
-      position: request.position,
-      is_write: request.action is :write(_),
-    })
+    any place in @line.places {
+      place.transaction == request.transaction
+        and place.is_write == (request.action is :write(_))
+        and place.silent_ticks == 0
+    }
   }
 
   claim every place in old @line.places {
-    place.transaction == request.transaction or @line.places.has(place)
+    place.transaction == request.transaction
+      or any kept in @line.places { kept == Place { ..place, passed_by: kept.passed_by } }
   }
 
   claim every roster: RosterId {
@@ -319,19 +338,12 @@ pub fn Replica.perform(edit self, request: Request) -> Answer {
 
   if @status != :usable or request.view_number != @view.number { return :not_ready }
 
-  if @line.holds_back(request) {
-    @line.wait(request)
-    return :held_back
+  if @obstacle_to(request) is some(obstacle) {
+    return if @line.wait(request) is some(earlier) { :give_way(earlier) } else { obstacle }
   }
 
-  rivals = @lock_holders().filter(holder => holder != request.transaction)
-  can_share = request.action is :read and @staged is none
-  if not rivals.is_empty() and not can_share {
-    @line.wait(request)
-    return :locked_by(rivals)
-  }
-
-  @line.serve(request)
+  has_read = request.action is :read and @readers.has(request.transaction)
+  @line.serve(request, takes_new_lock: @staged is none and not has_read)
   view_number = @view.number
   match request.action {
     :read => {

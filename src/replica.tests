@@ -152,6 +152,37 @@ test "a place lasts while its request keeps coming, and for five ticks more" {
   expect replica.names_read_by(third) == ["Ana"]
 }
 
+// Asks on each tick, and returns the first answer that isn't the same as at first.
+fn Replica.ask_until_changed(edit self, asked: Request) -> (Int, Answer)? {
+  at_first = @perform(asked)
+  for ticks in 1..=100 {
+    @tick()
+    answer = @perform(asked)
+    if answer != at_first { return (ticks, answer) }
+  }
+
+  none
+}
+
+test "after 90 ticks in line, a try gives way to one that took the copy meanwhile" {
+  var replica = usable_copy()
+  waiting = request(third, each(Action.read, :write(["Cy"])))
+  _ = replica.perform(request(first, :write(["Bo"])))
+  _ = replica.perform(waiting)
+  replica.finish(first, :aborted)
+  _ = replica.perform(request(second, :write(["Di"])))
+  expect replica.ask_until_changed(waiting) == (90, :give_way(second))
+}
+
+test "a try doesn't give way to a holder that was there before it, however much that one does" {
+  var replica = usable_copy()
+  (waiting, action) = (request(third, :write(["Cy"])), each(Action.read, :write(["Bo"])))
+  _ = replica.perform(request(first, action))
+  _ = replica.perform(waiting)
+  _ = replica.perform(request(first, action, position: 1))
+  expect replica.ask_until_changed(waiting) is none
+}
+
 test "only its own transaction sees a write before it commits" {
   var replica = usable_copy()
   _ = replica.perform(request(first, :write(["Bo"])))

@@ -197,6 +197,7 @@ fn perform(edit replica: Replica, request: Request, edit out: Outbox) {
   match replica.perform(request) {
     :done(operation) => out.send(asker.home, :for_home(asker, :done(request.position, operation)))
     :not_ready | :held_back => {}
+    :give_way(earlier) => out.send(asker.home, :for_home(asker, :give_way(earlier)))
     :locked_by(holders) => for holder in holders {
       if holder.number > asker.number { out.send(holder.home, :for_home(holder, :give_way(asker))) }
     }

@@ -14,7 +14,7 @@ import ./operations {
 }
 
 // A transaction gives up after this many ticks without moving on, so that its locks are freed.
-const idle_limit = 100
+pub const idle_limit = 100
 
 // `add` and `remove` read the roster, and then write it. `has` and `lacks` are conditions, and read
 // it.
