@@ -73,6 +73,24 @@ try's reason, and an abort with no deadline is a failure too.
     T2 declined: free lacks Ana
     T3 failed: its view has no majority of art
 
+### Busy rosters
+
+When two transactions want the same copy and one is writing, the lower number goes first. The other
+waits in line, or gives way if it has the copy already. So a backlog with distant deadlines all
+commits, at about 20 to 50 bookings a simulated second. But a try that's kept out for a whole second
+by one holder has `waited too long`, and that does count toward its 100.
+
+A large backlog is slow to simulate. Bookings that `add` all read the roster at once, and all but
+one give way, so the tries grow with the square of their number, and each copies the roster. Plain
+writes stand in line, and cost less. These all woke after a heal, on one roster with three copies:
+
+| Backlog | Time | Memory, with `--results` |
+|-|-|-|
+| 150 `add`s | 0.1 seconds | 10 MB |
+| 1,000 `add`s | 25 seconds | 400 MB |
+| 2,000 `add`s | 4 minutes | 1.5 GB |
+| 6,000 `write`s | 50 seconds | 200 MB |
+
 ### Shows
 
 `at 900 show` prints a section for each group that the district is in at that moment:
