@@ -126,6 +126,26 @@ test "a condition after another step is a mistake" with scenarios {
   })
 }
 
+test "a `#` inside a word is a mistake" with scenarios {
+  input = "servers a b\nroster m on a b: Ana\nat 5 on a: add m Room#2; remove m Ana\n"
+  stderr = "rosters: line 3: a `#` starts a comment only at the start of a line, or after a space or a tab\n"
+  with_tool(() => {
+    expect run_command("", input: input) == CommandResult { exit_code: 1, stderr }
+  })
+}
+
+test "a comment starts a line, or follows a space or a tab" with scenarios {
+  input = """
+    #Two schools, and room#2
+    servers a b\t# after a tab
+      # indented
+    roster m on a b: Ana #Bo#Cy
+    at 5 on a: if m lacks Bo; add m Di # remove m Ana
+    at 500 on b: if m has Ana; if m has Di #
+    """
+  expect_results(input, ["T1 committed", "T2 committed"])
+}
+
 test "the message for an unknown step lists every kind" with scenarios {
   input = booking_district + "at 5 on north: book art Ana\n"
   stderr = "rosters: line 5: expected `read ROSTER`, `write ROSTER NAME...`, `add ROSTER NAME`, "
