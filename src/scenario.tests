@@ -101,6 +101,29 @@ test "a name can't have any kind of space in it" {
   expect complaint(line) == "`{name}` can't be a name"
 }
 
+test "a `#` anywhere either starts a comment, or is a mistake on its line" {
+  lines = sample.lines().map(line => "{line.cut('#').0}")
+  index = each(0..lines.size)
+  chars = lines[index].char_list()
+  at = each(0..chars.size + 1)
+  (start, rest) = (chars[..at].map(char => "{char}"), chars[at..].map(char => "{char}"))
+  lead = start.join("") + each("", " ", "\t", "\r", "\u{a0}", "\u{c}", "é")
+  marked = reading_with(lines, index, "{lead}#{rest.join("")}{each("", " # more", "#")}")
+  if lead.is_empty() or lead.ends_with(" ") or lead.ends_with("\t") {
+    expect marked == reading_with(lines, index, lead)
+  } else {
+    expect marked == :refused(index + 1)
+  }
+}
+
+type Reading = accepted(Scenario) | refused(line_number: Int?)
+
+// Reads the lines, with another in place of one of them.
+fn reading_with(take lines: List<Text>, index: Int, line: Str) -> Reading {
+  lines[index] = line
+  :accepted(parse(lines.join("\n")) catch mistake { return :refused(mistake.line_number) })
+}
+
 test "the servers come first, and there's at least one" {
   expect parse("# nothing") fails Mistake { line_number: none, .. }
   expect parse("servers") fails Mistake { line_number: some(1), .. }
