@@ -50,6 +50,9 @@ moment take three seconds and over a gigabyte.
 Times are in milliseconds. Transactions are called T1, T2 and so on, in the order of their lines.
 `add` and `remove` read the roster and then write it, and `write` replaces it.
 
+A `#` starts a comment only at the start of a line, or after a space or a tab. Any other `#` outside
+a comment is a mistake, so `add math Room#2` is refused.
+
 ### Conditions and deadlines
 
     at 20 on east until 2000: if free has Ana; if art lacks Ana; remove free Ana; add art Ana

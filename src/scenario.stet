@@ -32,7 +32,7 @@ type Parser {
 pub fn parse(text: Str) -> Scenario {
   var parser = Parser {}
   for index, line in text.trim_prefix(byte_order_mark).lines() {
-    parser.read_line(line.cut('#').0) catch problem {
+    parser.read_line(without_comment(line)) catch problem {
       fail Mistake { line_number: index + 1, message: problem.message }
     }
   }
@@ -46,6 +46,15 @@ pub fn parse(text: Str) -> Scenario {
 }
 
 fn problem(take message: Text) -> Problem { Problem { message } }
+
+fn without_comment(line: Str) -> Str {
+  (before, comment) = line.cut('#')
+  if comment is not none and before.bytes.last() is some(last) and last is not ' ' | '\t' {
+    fail problem("a `#` starts a comment only at the start of a line, or after a space or a tab")
+  }
+
+  before
+}
 
 // Splits text at each separator, and each part into its words.
 fn word_lists(text: Str, separator: u8) -> List<List<Str>> {
