@@ -569,6 +569,29 @@ test "a show ends no wait, and doesn't keep the run or its faults going" with sc
   })
 }
 
+test "large counts of votes have no commas" with scenarios {
+  input = "servers a b\nroster m on a=1200 b=800: Ana\nroster big on a=4294967295 b\nat 50 show\n"
+  stdout = """
+    Timeline
+      (nothing)
+
+    At 50 ms, group a b
+      m (2000 of 2000 votes): usable [Ana]
+      big (4294967296 of 4294967296 votes): usable []
+
+    Group a b, in view 1
+      m (2000 of 2000 votes): usable [Ana]
+      big (4294967296 of 4294967296 votes): usable []
+
+    Equivalent serial history
+      (nothing)
+
+    """
+  with_tool(() => {
+    expect run_command("", input: input) == CommandResult { stdout }
+  })
+}
+
 test "with --results, a show prints nothing" with scenarios {
   expect_results(outage, ["T1 committed", "T2 committed"])
 }
