@@ -1,6 +1,6 @@
 // Plays generated scenarios, and checks each run against the spec in a slow and plain way, with
 // none of the program's own checks.
-import ./district { Names, Roster, RosterId, ServerId, server_ids }
+import ./district { Names, Roster, RosterId, ServerId, Votes, server_ids }
 import ./ledger { Job, Result }
 import ./membership { View }
 import ./network { Faults }
@@ -328,6 +328,19 @@ test "a long transaction on a long roster does all of its steps" (picks: List<(F
     at 20 on a: {(steps + ["read math"]).join("; ")}
     """
   expect check_run(text, 1).history.commits.size == 1
+}
+
+test "a report writes every number in plain digits" (inside: Votes, outside: Votes, at_ms: u32) {
+  text = """
+    servers a b
+    roster m on a={inside} b={outside}
+    at {at_ms} split a
+    at {at_ms} show
+    """
+  parsed = scenario.parse(text)
+  output = printed(parsed, simulation.play(parsed, 1))
+  expect not output.split_text(", ").any(part => part.contains(","))
+  expect output.contains("group a\n  m ({inside} of {Int(inside) + outside} votes): ")
 }
 
 test "generated scenarios commit in many views, and some end in doubt" {
