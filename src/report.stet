@@ -154,7 +154,8 @@ fn group_section(district: District, group: GroupState) -> Text {
 fn roster_lines(district: District, group: [ServerId], states: [RosterState]) -> List<Text> {
   var lines = List<Text>()
   for index, roster in district.rosters {
-    votes = "{roster.votes_in(group)} of {roster.total_votes().with_noun("vote", "votes")}"
+    total = roster.total_votes()
+    votes = "{roster.votes_in(group)} of {total} {if total == 1 { "vote" } else { "votes" }}"
     lines.push("{roster.name} ({votes}): {describe_state(states[index])}")
   }
 
