@@ -12,6 +12,7 @@ pub type Store {
   pub readonly view: View,
   pub readonly replicas: Map<RosterId, Replica>,
   outcomes: Map<TransactionId, Outcome> = Map(),  // of every transaction that's known to have ended
+  has_lines: Bool = false,                        // if not, a tick needn't visit each copy's line
   pub readonly me: ProofOnly<ServerId>,
   pub readonly district: ProofOnly<District>,
 }
@@ -32,6 +33,9 @@ pub type Store {
 
   // No copy stays behind in an earlier view.
   claim every _, replica in @replicas { replica.view == @view }
+
+  // No line is overlooked.
+  claim @has_lines or every _, replica in @replicas { replica.line.places.is_empty() }
 
   // The store knows of every transaction that a copy is done with, and so never runs one again.
   claim every _, replica in @replicas {
@@ -84,7 +88,11 @@ pub fn Store.tick(edit self, edit out: Outbox) {
   claim @follows(old self, _ => false)
   claim adds_only(@me, out.envelopes, old out.envelopes, _ => false)
 
-  for _, edit replica in @replicas { replica.tick() }
+  if @has_lines {
+    for _, edit replica in @replicas { replica.tick() }
+    @has_lines = @replicas.any((_, replica) => not replica.line.places.is_empty())
+  }
+
   @ask_for_what_is_missing(edit out)
 }
 
@@ -93,8 +101,11 @@ fn Store.ask_for_what_is_missing(self, edit out: Outbox) {
   claim adds_only(@me, out.envelopes, old out.envelopes, _ => false)
 
   for roster, replica in @replicas {
-    for server in replica.awaited_reports {
-      out.send(server, :for_copy(roster, :ask_report(@view.number)))
+    // No other copy awaits reports, and a tick is quicker if it doesn't look.
+    if replica.status == :refreshing {
+      for server in replica.awaited_reports {
+        out.send(server, :for_copy(roster, :ask_report(@view.number)))
+      }
     }
 
     // The home of a doubtful transaction may be out of reach, but anyone else may know its outcome.
@@ -156,6 +167,7 @@ pub fn Store.receive(
     // A request that comes after its transaction's outcome could apply a write for a second time.
     :perform(request) => if not @outcomes.has(request.transaction) {
       perform(edit replica, request, edit out)
+      if not replica.line.places.is_empty() { @has_lines = true }
     }
     :prepare(transaction) => if replica.prepare(transaction) {
       out.send(transaction.home, :for_home(transaction, :vote(roster)))

@@ -70,6 +70,20 @@ test "a try waits for its earlier try's lock, and that one's late messages leave
   expect store.replicas[math].lock_holders() == [again] and not store.replicas[math].is_prepared()
 }
 
+test "a copy is free again soon after a waiting try falls silent, with no message about it" {
+  var store = refreshed_store(), out = Outbox {}
+  third = TransactionId { number: 3, home }
+  store.handle(write_by(first))
+  store.handle(write_by(second))
+  store.handle(:outcome(first, :aborted))
+  expect store.handle(write_by(third)) == Outbox {}
+
+  for _ in 0..6 { store.tick(edit out) }
+  expect out == Outbox {}
+  expect store.handle(write_by(third)).envelopes
+    is [Envelope { message: :for_home(_, :done(_, _)), .. }]
+}
+
 test "a write is applied once, even if all of its messages come again" {
   var store = refreshed_store()
   for _ in 0..2 {
