@@ -1,11 +1,10 @@
 # Notes
 
 ## Open questions about the spec
-- **Is a roster usable before its first refresh?** The ticket's `at 0 show` says `usable`, though
-  the servers refresh their copies in view 1 too, in about the first 20 ms. So a show doesn't wait
-  for that one refresh, which can't change a copy. Transactions still do, as rule 2 requires.
-- **Is a roster usable just after a split or a heal?** I took it that it's `not ready` until the
-  group is in a view of its own, even if some transactions could still commit in the old view.
+- **Does standing in line count as giving way?** The ticket counts a timeout toward the 100, but
+  then a backlog that takes over 105 seconds to clear would lose its last bookings. So I took it
+  that a try which lower numbers have passed in line gives way, and only one that has waited for the
+  same holder throughout has waited too long.
 
 ## Rules that must always hold
 1. A roster is usable only in a view that holds a majority of its copies' votes, so two separate
@@ -59,7 +58,8 @@
 - The timeline tells of a refresh once it's complete, and only if the copy was out of date.
 - Adding a name that's listed, or removing one that isn't, writes the roster back unchanged.
 - A name is one word with none of `: ; , | = #`, no control character and no space of any kind.
-  Names are compared byte for byte, so case matters, and no list has a name twice.
+  Names are compared byte for byte, even if they look alike, and no list has a name twice.
+- Every word after a `write`'s roster is a name, even one like `add`.
 - A roster is declared before the lines that use it. A lone carriage return ends no line.
 - `at` lines may be in any order. Those with the same time run in the order of their lines.
 - Within one millisecond, messages and ticks go first, then the tries and deadlines that are due, in
@@ -67,6 +67,9 @@
 - A show's groups and votes are those of the last split or heal, whether or not the servers have
   noticed it. A group with a majority is waiting for an outcome if any of its copies is, even before
   it has a view of its own.
+- A show doesn't wait for view 1's refresh, which can't change a copy, though transactions do.
+- After a split or a heal, a group with a majority is `not ready` until it has a view of its own,
+  even if some transactions could still commit in the old view.
 - A show lists a write from the moment that it commits, even if a copy hasn't heard so yet, and
   never before. A write that's under way in the group's own view leaves the roster `usable`.
 - A show in a stretch that's skipped sees the servers as they were when the skip began.

@@ -33,7 +33,8 @@ It exits with 1 for a mistake in the scenario, 2 for a bad option or a file that
 3 if output was lost. Every server sends heartbeats to every other, so a run's cost grows with the
 square of their number: two simulated seconds of 500 servers take about ten real ones. It also grows
 with the square of the transactions that run at once: 8,000 that add to one roster at the same
-moment take three seconds and over a gigabyte.
+moment take about a second, if they have no deadline. [Busy rosters](#busy-rosters) has the cost of
+a backlog that's tried until it commits.
 
 ## Scenarios
 
@@ -79,9 +80,10 @@ try's reason, and an abort with no deadline is a failure too.
 ### Busy rosters
 
 When two transactions want the same copy and one is writing, the lower number goes first. The other
-waits in line, or gives way if it has the copy already. So a backlog with distant deadlines all
-commits, at about 20 to 50 bookings a simulated second. But a try that's kept out for a whole second
-by one holder has `waited too long`, and that does count toward its 100.
+waits in line. It gives way if it has the copy already, or has let others go first for most of a
+second. So a backlog with distant deadlines all commits, at about 20 to 50 bookings a simulated
+second. But a try that's kept out for a whole second by one holder has `waited too long`, and that
+does count toward its 100.
 
 A large backlog is slow to simulate. Bookings that `add` all read the roster at once, and all but
 one give way, so the tries grow with the square of their number, and each copies the roster. Plain
@@ -114,8 +116,8 @@ seconds and 800 MB.
 
 A message takes 1 to 4 ms, or up to 200 ms more if it's delayed. A server notices a split after
 about 60 ms, though losses can hold up its new view for much longer. Once every transaction has
-its result, the network stops losing, repeating and delaying messages, and the servers settle within
-the groups of the last split.
+its result, and the last split or heal has come, the network stops losing, repeating and delaying
+messages, and the servers settle within the groups of the last split.
 
 ## The code
 
