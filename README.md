@@ -161,7 +161,7 @@ These are about one server's rules, and hold whatever messages it gets, in whate
 - A read or a write takes its lock, which only a new view or its transaction's outcome frees. While
   a read holds its lock, the copy's committed roster doesn't change.
 - **A copy lets nobody in ahead of a lower number that's in line for it,** unless both only read. A
-  request that others keep out gets a place in that line, and no other request takes it away.
+  request that others keep out gets a place in that line, and no other try takes it away.
 - The copies chosen for a write are all of those in the view, and for a read, one of them.
 - A write is over only when every copy in the view has answered it. A transaction commits only with
   the vote of each of those copies, for every roster that it wrote.

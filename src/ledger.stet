@@ -61,6 +61,15 @@ pub type Ledger {
     }
   }
 
+  // Rule 12: a transaction that has a deadline fails only by a decision to give up.
+  claim every method except [decide_next] {
+    every number, progress in @transactions {
+      if progress.job.deadline is not none and progress.stage is :ended(:failed(_)) {
+        (old @transactions).get(number) == progress
+      }
+    }
+  }
+
 spec fn Result.is_that_of(self, commit: Commit) -> Bool {
   match self {
     :committed => commit.declined_for is none
@@ -206,6 +215,12 @@ pub fn Ledger.decide_next(edit self, now: Int) -> Decision? {
   claim if result is some(:give_up(number)) {
     @transactions.get(number)?.job.deadline is some(deadline)
       and (now >= deadline or setbacks_in(@aborts, number) >= 100)
+  }
+
+  claim every number, progress in @transactions {
+    if progress.stage is :ended(_) {
+      (old @transactions).get(number) == progress or result == :give_up(number)
+    }
   }
 
   if try @next_due() > now { return none }
