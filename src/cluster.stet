@@ -24,8 +24,8 @@ pub type Cluster {
   pub readonly district: ProofOnly<District>,
   entered: ProofOnly<List<View>>,  // every view that a server has ever been in
 }
-  // Rule 4: the commits have a serial history. No committed write is lost, and no copy ever holds
-  // any other.
+  // Rule 4 of NOTES.md: the commits have a serial history. No committed write is lost, and no copy
+  // ever holds any other.
   claim is_serializable(@district, @commits)
   claim have_their_writes(@servers, @district, @commits)
   claim every method { (old @commits).is_prefix_of(@commits) }
@@ -35,7 +35,8 @@ pub type Cluster {
   claim lists_commits(@commits, @servers)
   claim has_right_outcomes(@servers, @commits)
 
-  // Rule 5: servers that are, or ever were, in the same numbered view agree on who is in it.
+  // Rule 5 of NOTES.md: servers that are, or ever were, in the same numbered view agree on who is
+  // in it.
   claim every server in @servers { @entered.has(server.membership.view) }
   claim every one in @entered {
     every other in @entered { one.number != other.number or one.members == other.members }

@@ -476,7 +476,7 @@ fn check_shows(text: Str, seed: u64) -> List<RosterState> {
   (plain, parsed) = (scenario.parse(text), scenario.parse(with_shows(text, seed)))
   (plain_run, run) = (simulation.play(plain, seed), simulation.play(parsed, seed))
 
-  // Rule 10: nothing else changes.
+  // Rule 10 of NOTES.md: nothing else changes.
   sections = printed(parsed, run).split_text("\n\n").filter(part => not part.starts_with("At "))
   expect sections.join("\n\n") == printed(plain, plain_run)
   expect run.timeline == plain_run.timeline and run.results == plain_run.results

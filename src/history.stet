@@ -105,7 +105,8 @@ fn replay(initial: Map<RosterId, Names>, operations: [Operation]) -> Map<RosterI
 // Within a view, locks make the order of the commits a serial one. A view sees all that earlier
 // views ever commit, and nothing of later ones, so the views go in order of their numbers.
 pub fn serial_history(initial: Map<RosterId, Names>, commits: [Commit]) -> SerialHistory? {
-  // Rule 4: the history has just these transactions, and running them in turn changes no read.
+  // Rule 4 of NOTES.md: the history has just these transactions, and running them in turn changes
+  // no read.
   claim if result is some(history) {
     operations = history.commits.flat_map(commit => commit.operations)
     is_permutation(history.commits, commits)

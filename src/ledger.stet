@@ -40,7 +40,8 @@ pub type Ledger {
   }
   claim every abort in @aborts { @transactions.has(abort.transaction.number) }
 
-  // Rule 7: a commit ends its transaction, and nothing else gives it a result but a failure.
+  // Rule 7 of NOTES.md: a commit ends its transaction, and nothing else gives it a result but a
+  // failure.
   claim commits_each_once(@commits)
   claim every commit in @commits {
     @transactions.get(commit.transaction.number)?.stage is some(:ended(ending))
@@ -52,7 +53,7 @@ pub type Ledger {
     }
   }
 
-  // Rule 9: a result is final. Every try is of the same job.
+  // Rule 9 of NOTES.md: a result is final. Every try is of the same job.
   claim every method {
     every number, earlier in old @transactions {
       @transactions.get(number) is some(progress)
@@ -61,7 +62,7 @@ pub type Ledger {
     }
   }
 
-  // Rule 12: a transaction that has a deadline fails only by a decision to give up.
+  // Rule 11 of NOTES.md: a transaction that has a deadline fails only by a decision to give up.
   claim every method except [decide_next] {
     every number, progress in @transactions {
       if progress.job.deadline is not none and progress.stage is :ended(:failed(_)) {
@@ -211,7 +212,8 @@ pub fn Ledger.decide_next(edit self, now: Int) -> Decision? {
       and setbacks_in(@aborts, number) < 100
   }
 
-  // Rule 12: giving way, however often, never makes a transaction give up before its deadline.
+  // Rule 11 of NOTES.md: giving way, however often, never makes a transaction give up before its
+  // deadline.
   claim if result is some(:give_up(number)) {
     @transactions.get(number)?.job.deadline is some(deadline)
       and (now >= deadline or setbacks_in(@aborts, number) >= 100)

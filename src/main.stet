@@ -22,7 +22,8 @@ data Options {
 Options is cli.Cli { file as "FILE" }
 
 fn simulate_text(text: Str, seed: u64, only_results: Bool) -> Text {
-  // Rule 4: whatever the scenario and the seed, the committed transactions have a serial history.
+  // Rule 4 of NOTES.md: whatever the scenario and the seed, the committed transactions have a
+  // serial history.
   claim history.serial_history never returned none
 
   var parsed = scenario.parse(text)

@@ -83,8 +83,8 @@ spec fn describes(snapshot: Snapshot, cluster: Cluster) -> Bool {
     }
 }
 
-// Rule 1: a show never tells two separate groups that they can both use a roster, even before the
-// servers have noticed the split.
+// Rule 1 of NOTES.md: a show never tells two separate groups that they can both use a roster, even
+// before the servers have noticed the split.
 pub proof fn usable_in_one_group(one: Snapshot, other: Snapshot, cluster: Cluster, index: Int) {
   require describes(one, cluster), describes(other, cluster)
   require one.rosters.get(index) is some(:usable(_)), other.rosters.get(index) is some(:usable(_))

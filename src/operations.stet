@@ -50,10 +50,11 @@ pub type Commit {
   pub readonly operations: List<Operation>,
   pub readonly declined_for: Finding?,
 }
-  // Rule 3: a transaction never commits with operations from two different views.
+  // Rule 3 of NOTES.md: a transaction never commits with operations from two different views.
   claim every operation in @operations { operation.view_number == @view_number }
 
-  // Rules 7 and 8: a declined transaction has no effect, and its reason is what it read.
+  // Rules 7 and 8 of NOTES.md: a declined transaction has no effect, and its reason is what it
+  // read.
   claim if @declined_for is some(finding) { only_finds(@operations, finding) }
 
 // What the operations leave in a roster, if they write it.

@@ -54,10 +54,12 @@ pub type Replica {
   pub readonly line: Line = Line(),
   pub readonly diary: ProofOnly<Diary> = proof_only(Diary {}),
 }
-  // Rule 1: a copy is usable only in a view that holds a majority of the roster's votes.
+  // Rule 1 of NOTES.md: a copy is usable only in a view that holds a majority of the roster's
+  // votes.
   claim (@status != :no_majority) == outvotes_the_rest(@view.members, @roster.holders)
 
-  // Rule 2: a usable copy has heard, in this view, from every copy that's in it, and none is newer.
+  // Rule 2 of NOTES.md: a usable copy has heard, in this view, from every copy that's in it, and
+  // none is newer.
   claim if @status == :usable {
     every holder in @roster.holders {
       if @view.members.has(holder.server) { @reports.any(report => report.server == holder.server) }
@@ -268,7 +270,8 @@ pub fn Replica.perform(edit self, request: Request) -> Answer {
   claim @view == old @view and @content == old @content and @status == old @status
   claim if (old self).is_prepared() { @staged == old @staged }
 
-  // Rule 2: a copy is read or written only once it's been refreshed for the request's view.
+  // Rule 2 of NOTES.md: a copy is read or written only once it's been refreshed for the request's
+  // view.
   claim (result is :not_ready) == (@status != :usable or request.view_number != @view.number)
   claim if result is :done(operation) { operation.view_number == @view.number }
 

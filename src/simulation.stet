@@ -70,8 +70,8 @@ pub fn play(scenario: Scenario, seed: u64) -> Run {
   claim lists_commits(result.commits, result.servers)
   claim have_their_writes(result.servers, scenario.district, result.commits)
 
-  // Rules 7 and 9: each transaction has a result, and takes effect once or not at all, as that
-  // says.
+  // Rules 7 and 9 of NOTES.md: each transaction has a result, and takes effect once or not at all,
+  // as that says.
   claim commits_each_once(result.commits), matches_commits(result.results, result.commits)
   claim every timed in scenario.schedule {
     if timed.order is :begin(job) { result.results.has(job.number) }
@@ -121,7 +121,7 @@ fn Simulation.move_clock(edit self, by_ms: Int) {
 }
 
 fn Simulation.look_through(edit self, last_ms: Int) {
-  // Rule 10: a show only looks.
+  // Rule 10 of NOTES.md: a show only looks.
   claim identical(self, Simulation { ..old self, onlooker: @onlooker })
 
   @onlooker.look_through(last_ms, @cluster, @network.groups)

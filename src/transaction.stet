@@ -97,7 +97,8 @@ pub type Transaction {
   answers: ProofOnly<SpecSet<(CopyId, Int, Kind)>> = proof_only(SpecSet()),
   votes: ProofOnly<SpecSet<CopyId>> = proof_only(SpecSet()),
 }
-  // Rules 1 and 3: every operation is from the transaction's view, on a roster that it may use.
+  // Rules 1 and 3 of NOTES.md: every operation is from the transaction's view, on a roster that it
+  // may use.
   claim every operation in @operations {
     operation.view_number == @view.number
       and outvotes_the_rest(@view.members, @district.holders_of(operation.roster))

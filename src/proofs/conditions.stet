@@ -31,7 +31,8 @@ proof fn conditions_were_read(operations: [Operation], steps: [Step], count: Int
   }
 }
 
-// Rule 8, for a history whose reads see the latest writes, as `serial_history` claims of its own.
+// Rule 8 of NOTES.md, for a history whose reads see the latest writes, as `serial_history` claims
+// of its own.
 pub proof fn conditions_hold_in_history(
   transaction: Transaction,
   initial: Map<RosterId, Names>,

@@ -1,5 +1,5 @@
 // Why no step leaves a server relying on something untrue, and how the lemmas in the other files
-// add up to rule 4.
+// add up to rule 4 of NOTES.md.
 part of cluster
 
 pub spec fn is_district(servers: [Server], district: District) -> Bool {
