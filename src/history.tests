@@ -1,7 +1,6 @@
 import ./district { ServerId }
+import ./fixtures { math }
 import ./operations { Kind, TransactionId }
-
-const math = RosterId(0)
 
 fn initial() -> Map<RosterId, Names> { Map.of_pairs([(math, ["Ana"])]) }
 

@@ -1,5 +1,6 @@
 // These tests run the real main on a simulated machine.
 import server/scenarios { CommandResult, run_command, start_command }
+import ./fixtures { math_in_doubt }
 
 const split_scenario: [u8] = embed "../scenarios/split.txt"
 const split_report: [u8] = embed "../test/expected/split.txt"
@@ -280,11 +281,7 @@ test "a booking that's cut off is declined after the heal, if another was made m
 }
 
 test "a transaction that can never commit ends, however distant its deadline" with scenarios {
-  input = """
-    servers office east west
-    roster math on east west: Ana
-    at 50 on office: write math Bo
-    at 64 split office
+  input = math_in_doubt + """
     at 200 on east until 9999999999999: if math has Ana; remove math Ana
     at 200 on office until 9999999999999: read math
     """
@@ -351,12 +348,8 @@ test "a backlog of bookings all commit after the heal" with scenarios {
 }
 
 test "bookings that give way to each other and can never commit still end" with scenarios {
-  input = """
-    servers office east west
-    roster math on east west: Ana
+  input = math_in_doubt + """
     roster art on east west
-    at 50 on office: write math Bo
-    at 64 split office
     at 210 on east until 9999999999999: add art Cy; add math Cy
     at 200 on west until 9999999999999: add art Di; add math Di
     """
@@ -490,11 +483,7 @@ test "shows are in order of time, and take their turns among the lines of the sa
 }
 
 test "a show tells of a doubt that's over by the end" with scenarios {
-  input = """
-    servers office east west
-    roster math on east west: Ana
-    at 50 on office: write math Bo
-    at 64 split office
+  input = math_in_doubt + """
     at 5000 show
     at 9000 heal
     """

@@ -1,4 +1,4 @@
-import ./fixtures { servers }
+import ./fixtures { view_of }
 
 data InFlight { from: ServerId, outgoing: Outgoing }
 
@@ -31,17 +31,17 @@ test "a connected district stays in its first view" {
 test "each side of a split forms its own view, and they merge when it heals" {
   var district = new_district(3)
   run(edit district, [0, 1, 1], 10)
-  expect district[0].view == View { number: 4, members: servers([0]) }
-  expect district[1..].all(server => server.view == View { number: 2, members: servers([1, 2]) })
+  expect district[0].view == view_of(4, [0])
+  expect district[1..].all(server => server.view == view_of(2, [1, 2]))
 
   run(edit district, [0, 0, 0], 10)
-  expect district.all(server => server.view == View { number: 7, members: servers([0, 1, 2]) })
+  expect district.all(server => server.view == view_of(7, [0, 1, 2]))
 }
 
 test "a leader enters its view only when every member has accepted that view" {
   var leader = Membership(ServerId(0), 2)
   _ = leader.receive(ServerId(1), :heartbeat(2, 2))
-  view = View { number: 3, members: servers([0, 1]) }
+  view = view_of(3, [0, 1])
   expect leader.tick().count(outgoing => outgoing.message == :invite(view)) == 2
 
   _ = leader.receive(ServerId(0), :invite(view))
@@ -56,9 +56,9 @@ test "a leader enters its view only when every member has accepted that view" {
 test "a server turns down an older view, and one with a member that it can't hear" {
   var server = Membership(ServerId(1), 3)
   for _ in 0..silence_limit { _ = server.tick() }
-  invite = Message.invite(View { number: 10, members: servers([0, 1]) })
+  invite = Message.invite(view_of(10, [0, 1]))
   expect server.receive(ServerId(0), invite) == [Outgoing { to: ServerId(0), message: :accept(10) }]
-  expect server.receive(ServerId(0), :invite(View { number: 7, members: servers([0, 1]) })) == []
+  expect server.receive(ServerId(0), :invite(view_of(7, [0, 1]))) == []
   expect server.receive(ServerId(0), :invite(View { ..first_view(3), number: 13 })) == []
 }
 

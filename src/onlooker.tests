@@ -1,11 +1,6 @@
-import ./fixtures { servers }
+import ./fixtures { math_in_doubt, play_text, servers, three_copies }
 import ./operations { TransactionId }
-import ./scenario
 import ./simulation { Entry, Run }
-
-const three_copies = "servers a b c\nroster math on a b c: Ana\n"
-
-fn play_text(text: Str, seed: u64 = 1) -> Run { simulation.play(scenario.parse(text), seed) }
 
 // Returns the first roster's state in each section.
 fn Run.shown(self) -> List<RosterState> { @snapshots.map(snapshot => snapshot.rosters[0]) }
@@ -48,16 +43,8 @@ test "after a heal, a roster isn't ready until its last copy is refreshed" (seed
 }
 
 test "a doubt lasts past the heal, until the copies learn the outcome" {
-  lines = """
-    servers a b c
-    roster math on b c: Ana
-    at 50 on a: write math Bo
-    at 64 split a
-    at 900 heal
-
-    """
   doubt = TransactionId { number: 1, home: servers([0])[0] }
-  var states = play_text(lines + shows(900, 999)).shown()
+  var states = play_text(math_in_doubt + "at 900 heal\n" + shows(900, 999)).shown()
   states.dedup()
   expect states == [:in_doubt([doubt]), :not_ready, :usable(["Bo"])]
 }

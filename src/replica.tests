@@ -1,8 +1,6 @@
-import ./district { RosterId, Votes }
-import ./fixtures { roster_with, servers }
+import ./district { Votes }
+import ./fixtures { math, roster_with, servers, view_of }
 import ./operations { Action }
-
-fn view_of(number: Int, members: [Size]) -> View { View { number, members: servers(members) } }
 
 // Server 0's copy of a roster that's on three servers.
 fn copy_in(view: View) -> Replica { Replica(ServerId(0), roster_with([1, 1, 1]), view) }
@@ -68,7 +66,7 @@ fn usable_copy() -> Replica {
 }
 
 fn request(transaction: TransactionId, action: Action, position: Int = 0) -> Request {
-  Request { transaction, view_number: 4, position, roster: RosterId(0), action }
+  Request { transaction, view_number: 4, position, roster: math, action }
 }
 
 fn Replica.names_read_by(edit self, transaction: TransactionId) -> Names? {

@@ -1,10 +1,6 @@
 import random
-import ./fixtures { servers }
+import ./fixtures { math_in_doubt, play_text, servers, three_copies }
 import ./transaction { AbortReason }
-
-const three_copies = "servers a b c\nroster math on a b c: Ana\n"
-
-fn play_lines(lines: Str, seed: u64 = 1) -> Run { play(scenario.parse(three_copies + lines), seed) }
 
 fn Run.committed(self) -> List<Int> { @commits.map(commit => commit.transaction.number) }
 
@@ -16,24 +12,27 @@ fn Run.abort_reasons(self) -> List<AbortReason> {
 }
 
 test "with no orders, nothing happens" {
-  run = play_lines("")
+  run = play_text(three_copies)
   expect run.timeline == [] and run.groups == [servers([0, 1, 2])]
 }
 
 test "a split aborts the transaction that it interrupts, and the majority goes on" (seed: u64) {
-  run = play_lines("at 50 on a: add math Bo\nat 51 split c\nat 300 on a: add math Cy", seed)
+  run = play_text(
+    three_copies + "at 50 on a: add math Bo\nat 51 split c\nat 300 on a: add math Cy",
+    seed,
+  )
   expect run.abort_reasons() == [:view_changed] and run.committed() == [2]
   expect run.commits[0].operations[1].names == ["Ana", "Cy"]
 }
 
 test "after a heal, the server that was cut off reads what it missed" (seed: u64) {
   lines = "at 0 split c\nat 200 on a: write math Bo\nat 300 heal\nat 400 on c: read math"
-  run = play_lines(lines, seed)
+  run = play_text(three_copies + lines, seed)
   expect run.committed() == [1, 2] and run.commits[1].operations[0].names == ["Bo"]
 }
 
 test "a time far in the future takes no time to reach" {
-  run = play_lines("at 0 split c\nat 70000000000000000 on a: read math")
+  run = play_text(three_copies + "at 0 split c\nat 70000000000000000 on a: read math")
   expect run.committed() == [1] and run.commits[0].operations[0].names == ["Ana"]
 }
 
@@ -41,7 +40,7 @@ const seven_servers = "servers a b c d e f g\nroster math on a b c: Ana\n"
 
 test "a time far in the future is reached even if losses keep changing the views" {
   text = seven_servers + "network lose 97%\nat 70000000000000000 on a: read math"
-  expect play(scenario.parse(text), 1).abort_reasons() is [:no_majority(_)]
+  expect play_text(text).abort_reasons() is [:no_majority(_)]
 }
 
 test "however bad the network, a long wait ends, and its timeline covers less than a minute" (
@@ -59,13 +58,13 @@ const ten_servers = "servers a b c d e f g h i j\nroster math on a f g: Ana\n"
 
 test "an hour after a split on a lossy network, the minority can't still read" {
   text = ten_servers + "network lose 70%\nat 400 split a b c d e\nat 3600000 on a: read math"
-  run = play(scenario.parse(text), 1)
+  run = play_text(text)
   expect run.committed() == [] and run.abort_reasons() is [:no_majority(_)]
 }
 
 test "a wait is cut short if losses and delays keep the views from forming" {
   lines = "network lose 70% repeat 28% delay 84%\nat 400 split a b c d e\nat 3600000 heal"
-  run = play(scenario.parse(ten_servers + lines), 7)
+  run = play_text(ten_servers + lines, 7)
   expect run.timeline.has(Entry { at_ms: 30_400, happening: :wait_cut_short })
 }
 
@@ -95,14 +94,15 @@ test "after a long wait no view reaches across a split, or else the timeline war
 }
 
 test "a network that loses everything leaves each server alone, until the faults stop" {
-  run = play_lines("network lose 100%\nat 200 on a: read math")
+  run = play_text(three_copies + "network lose 100%\nat 200 on a: read math")
   expect run.abort_reasons() is [:no_majority(_)]
   expect run.servers.all(server => server.membership.view.members == servers([0, 1, 2]))
 }
 
 test "the same seed gives the same run" (seed: u64) {
   lines = "network lose 30% repeat 10% delay 10%\nat 9 on a: add math Bo\nat 9 on b: add math Cy"
-  expect play_lines(lines, seed).timeline == play_lines(lines, seed).timeline
+  text = three_copies + lines
+  expect play_text(text, seed).timeline == play_text(text, seed).timeline
 }
 
 // Returns when each of a transaction's tries began.
@@ -118,15 +118,7 @@ fn Run.gave_up_at(self, number: Int) -> Int? {
 
 // T1 leaves math in doubt, so each of T2's tries waits for a second and aborts.
 fn play_in_doubt(deadline: Int, lines: Str = "") -> Run {
-  text = """
-    servers a b c
-    roster math on b c: Ana
-    at 50 on a: write math Bo
-    at 64 split a
-    at 200 on b until {deadline}: add math Cy
-    {lines}
-    """
-  play(scenario.parse(text), 1)
+  play_text(math_in_doubt + "at 200 on east until {deadline}: add math Cy\n{lines}")
 }
 
 // Returns when T2's tries began, and when it gave up.
@@ -155,30 +147,32 @@ test "the 100th try is the last, even if it had no majority" {
     index => "at {index * 1000} split a{if index % 2 == 0 { "" } else { " d" }}\n",
   )
   text = "servers a b c d\nroster math on a b c\nat 500 on a until 999999: read math\n"
-  run = play(scenario.parse(text + splits.join("")), 1)
+  run = play_text(text + splits.join(""))
   expect run.tries_of(1).size == 100 and run.gave_up_at(1) == run.tries_of(1).last()
 }
 
 test "a try that's running at its deadline can still commit" {
-  run = play_lines("at 50 on a until 51: add math Bo")
+  run = play_text(three_copies + "at 50 on a until 51: add math Bo")
   expect run.results[1] == :committed and run.gave_up_at(1) is none
 }
 
 test "a failure has its last try's reason" {
-  run = play_in_doubt(9_000, "at 1500 split b")
+  run = play_in_doubt(9_000, "at 1500 split east")
   expect run.abort_reasons() is [:timed_out, :view_changed, :no_majority(_)]
   expect run.results[2] is :failed(:no_majority(_)) and run.gave_up_at(2) == 9_000
 }
 
 test "the faults go on while a transaction is between tries" {
-  run = play_lines("network lose 1%\nat 0 split a\nat 300 on a until 3600007: read math")
+  run = play_text(
+    three_copies + "network lose 1%\nat 0 split a\nat 300 on a until 3600007: read math"
+  )
   expect run.timeline.has(Entry { at_ms: 3_600_007, happening: :faults_stopped })
 }
 
 // Returns when waits were cut short, among a hundred deadlines that are this far apart.
 fn waits_cut_short(network_line: Str, gap_ms: Int) -> List<Int> {
   lines = List.filled_by(100, index => "at 200 on a until {(index + 1) * gap_ms}: read math\n")
-  run = play_lines("{network_line}\nat 0 split a\n{lines.join("")}")
+  run = play_text(three_copies + "{network_line}\nat 0 split a\n{lines.join("")}")
   expect run.gave_up_at(100) == 100 * gap_ms
   run.timeline.filter(entry => entry.happening == :wait_cut_short).map(entry => entry.at_ms)
 }
@@ -200,7 +194,7 @@ test "a try goes before an `at` line of the same time" {
 // Each of the writers holds math while it does this many reads of art, which take 2 ms each.
 fn play_slow_writers(count: Int, reads: Int, until: Str) -> Run {
   line = "at 50 on a{until}: write math Bo{"; read art".repeat(reads)}\n"
-  play(scenario.parse("servers a\nroster math on a\nroster art on a\n" + line.repeat(count)), 1)
+  play_text("servers a\nroster math on a\nroster art on a\n" + line.repeat(count))
 }
 
 test "a backlog loses nothing, even if it takes longer to clear than 100 waits do" {

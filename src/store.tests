@@ -1,12 +1,9 @@
-import ./fixtures { roster_with, servers }
+import ./fixtures { math, roster_with, view_of }
 import ./messages { Envelope }
 
-const math = RosterId(0)
 const home = ServerId(2)
 const first = TransactionId { number: 1, home }
 const second = TransactionId { number: 2, home }
-
-fn view_of(number: Int, members: [Size]) -> View { View { number, members: servers(members) } }
 
 fn Store.handle(edit self, message: CopyMessage) -> ignorable Outbox {
   var out = Outbox {}

@@ -1,7 +1,7 @@
 import runtime
 import sim
 import tasks
-import ./fixtures { servers }
+import ./fixtures { cut_off_office, play_text, servers }
 import ./scenario
 
 fn summary_of(text: Str, seed: u64) -> Summary {
@@ -26,16 +26,12 @@ test "each group gets the rosters that it has most of the votes for" (seed: u64)
   ]
 }
 
-// The home has no copy. It's cut off at each moment of its write, from before it to well after.
-fn cut_off_home(at_ms: Int) -> Text {
-  "servers a b c\nroster math on b c: Ana\nat 50 on a: write math Bo\nat {at_ms} split a\n"
-}
-
+// The office is cut off at each moment of its write, from before it to well after.
 test "a split during a commit leaves the old roster, the new one, or a doubt" {
   var seen = Set<Text>()
   for at_ms in 50..80 {
     for seed in 0..5 {
-      summary = summary_of(cut_off_home(at_ms), u64(seed))
+      summary = summary_of(cut_off_office(at_ms), u64(seed))
       has_committed = not summary.history.commits.is_empty()
       state = summary.groups[1].rosters[0]
       if state is :usable(names) {
@@ -52,7 +48,7 @@ test "a split during a commit leaves the old roster, the new one, or a doubt" {
 
 test "healing ends every doubt" (seed: u64) {
   for at_ms in 50..70 {
-    summary = summary_of(cut_off_home(at_ms) + "at 500 heal", seed)
+    summary = summary_of(cut_off_office(at_ms) + "at 500 heal", seed)
     name = if summary.history.commits.is_empty() { "Ana" } else { "Bo" }
     expect summary.groups[0].rosters[0] is :usable(names) and names == [name]
   }
@@ -60,8 +56,6 @@ test "healing ends every doubt" (seed: u64) {
 
 // No scenario makes a check fail, so these tests spoil a run's result by hand.
 const pair = "servers a b\nroster math on a b: Ana\n"
-
-fn run_of_pair(lines: Str) -> Run { simulation.play(scenario.parse(pair + lines), 1) }
 
 // Returns the message of the panic that the run causes, if it causes one.
 fn objection_to(run: Run) -> Text? {
@@ -75,7 +69,7 @@ fn objection_to(run: Run) -> Text? {
 }
 
 test "a group is refused if its view has others in it" {
-  var run = run_of_pair("")
+  var run = play_text(pair)
   expect objection_to(run) is none
 
   run.groups = [servers([0]), servers([1])]
@@ -83,31 +77,31 @@ test "a group is refused if its view has others in it" {
 }
 
 test "a group is refused if one of its servers is in an earlier view of the same members" {
-  var run = run_of_pair("at 0 split a\nat 200 heal")
+  var run = play_text(pair + "at 0 split a\nat 200 heal")
   expect objection_to(run) is none
 
   behind = each(0, 1)
-  run.servers[behind] = run_of_pair("").servers[behind]
+  run.servers[behind] = play_text(pair).servers[behind]
   expect objection_to(run) == "a group didn't agree on a view of its own"
 }
 
 test "a refresh that stalls with no copy in doubt is refused" {
-  var run = run_of_pair("")
+  var run = play_text(pair)
   run.servers[1] = Server(ServerId(1), Frozen.of(scenario.parse(pair).district))
   expect objection_to(run) == "a refresh stalled, though no copy is in doubt"
 }
 
 test "a usable copy that missed a write is refused" {
-  var run = run_of_pair("at 50 on a: write math Bo")
+  var run = play_text(pair + "at 50 on a: write math Bo")
   expect objection_to(run) is none
 
   stale = each(0, 1)
-  run.servers[stale] = run_of_pair("").servers[stale]
+  run.servers[stale] = play_text(pair).servers[stale]
   expect objection_to(run) == "a usable copy differs from the serial history"
 }
 
 test "commits with no serial history are refused" {
-  var run = run_of_pair("at 50 on a: write math Bo\nat 150 on b: read math")
+  var run = play_text(pair + "at 50 on a: write math Bo\nat 150 on b: read math")
   expect objection_to(run) is none
 
   run.commits.reverse()

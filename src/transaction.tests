@@ -1,7 +1,5 @@
-import ./fixtures { roster_with, servers }
+import ./fixtures { math, roster_with, servers, view_of }
 import ./operations { Kind }
-
-const math = RosterId(0)
 
 fn district() -> District {
   District { servers: ["a", "b", "c", "d"], rosters: [roster_with([1, 1, 1])] }
@@ -11,7 +9,7 @@ fn district() -> District {
 fn begin(home: Int, members: [Size], changes: [Change]) -> Transaction {
   id = TransactionId { number: 1, home: ServerId(home) }
   steps = changes.map(change => Step { roster: math, change })
-  Transaction(id, steps, View { number: 4, members: servers(members) }, district())
+  Transaction(id, steps, view_of(4, members), district())
 }
 
 fn operation(kind: Kind, names: Names, view_number: Int = 4) -> Operation {
