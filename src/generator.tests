@@ -1,163 +1,16 @@
-// Plays generated scenarios, and checks each run against the spec in a slow and plain way, with
-// none of the program's own checks.
-import ./district { Names, Roster, RosterId, ServerId, Votes, server_ids }
-import ./ledger { Job, Result }
+import ./district { RosterId, ServerId, Votes, server_ids }
 import ./membership { View }
+import ./models/runs { has_most_votes, run_alone, steps_of }
 import ./network { Faults }
-import ./operations { Commit, Finding, TransactionId }
+import ./operations { Commit, TransactionId }
 import ./report
 import ./scenario { Scenario }
 import ./simulation { Entry, Run }
 import ./summary { RosterState }
 import ./transaction { Step }
 
-fn has_most_votes(roster: Roster, group: [ServerId]) -> Bool {
-  var lead = 0
-  for holder in roster.holders {
-    if group.has(holder.server) { lead += holder.votes } else { lead -= holder.votes }
-  }
-
-  lead > 0
-}
-
-fn steps_of(parsed: Scenario, number: Int) -> List<Step> {
-  for timed in parsed.schedule {
-    if timed.order is :begin(job) and job.number == number { return job.steps }
-  }
-
-  panic("a transaction committed that nobody began")
-}
-
-// Runs the scenario's own steps on single copies, and expects just what the commit recorded.
-fn run_alone(edit rosters: List<Names>, steps: [Step], commit: Commit) {
-  var expected = List<Text>(), declined_for: Finding? = none
-  for step in steps {
-    edit names = rosters[Int(step.roster)]
-    if step.change is not :write(_) { expected.push("read {Int(step.roster)} {names}") }
-    match step.change {
-      :read => continue
-      :has(name) | :lacks(name) => {
-        if names.has(name) == (step.change is :has(_)) { continue }
-        declined_for = Finding { roster: step.roster, name, is_listed: names.has(name) }
-        break
-      }
-      :write(written) => names = written
-      :add(name) => names.push_unique(name)
-      :remove(name) => names.retain(listed => listed != name)
-    }
-
-    expected.push("write {Int(step.roster)} {names}")
-  }
-
-  expect commit.operations.map(done => "{done.kind} {Int(done.roster)} {done.names}") == expected
-  expect commit.declined_for == declined_for
-}
-
-// Expects that the timeline tells of just the tries that the ticket calls for, each at its time and
-// with one ending, and of giving up only when that's due. Returns what the result should be.
-fn follow_tries(job: Job, first_ms: Int, timeline: [Entry]) -> Result {
-  told = List.filled_by(timeline.size, at => at).filter(at => match timeline[at].happening {
-    :began(id, _) | :seen(_, :ended(id, _)) => id.number == job.number
-    :gave_up(number) => number == job.number
-    else => false
-  })
-
-  var begins_ms = first_ms, attempt = 0, counted = 0
-  loop {
-    attempt += 1
-    id = TransactionId { number: job.number, home: job.home, attempt }
-    [begin_at, end_at, ..] =
-      told[2 * (attempt - 1)..] else panic("a try is missing, or never ended")
-    rest = told[2 * attempt..].map(at => timeline[at])
-    expect timeline[begin_at] == Entry { at_ms: begins_ms, happening: :began(id, job.steps) }
-    :seen(server, :ended(ended, ending)) =
-      timeline[end_at].happening else panic("a try never ended")
-    expect server == job.home and ended == id
-
-    if ending is not :aborted(_) or job.deadline is none { expect rest == [] }
-    reason = match ending {
-      :committed(commit) =>
-        return commit.declined_for.map(found => Result.declined(found)) else :committed
-      :aborted(why) => why
-    }
-
-    deadline = job.deadline else return :failed(reason)
-    aborted_ms = timeline[end_at].at_ms
-    next_view = timeline[end_at..].first_where(entry => {
-      entry.happening is :seen(at, :entered(_)) and at == job.home
-    })
-
-    begins_ms = 50
-      + if reason is :no_majority(_) { next_view?.at_ms else deadline } else { aborted_ms }
-    if reason is not :gave_way(_) { counted += 1 }
-    if counted == 100 or begins_ms >= deadline {
-      at_ms = if counted == 100 { aborted_ms } else { max(aborted_ms, deadline) }
-      expect rest == [Entry { at_ms, happening: :gave_up(job.number) }]
-      return :failed(reason)
-    }
-  }
-}
-
-fn check_run(text: Str, seed: u64) -> summary.Summary {
-  parsed = scenario.parse(text)
-  run = simulation.play(parsed, seed)
-  result = summary.summarize(parsed.district, run)
-
-  // Every transaction ends, and just once.
-  jobs = parsed.schedule.count(timed => timed.order is :begin(_))
-  expect run.results.keys().sorted() == List.filled_by(jobs, index => index + 1)
-  for timed in parsed.schedule {
-    :begin(job) = timed.order else continue
-    expect run.results[job.number] == follow_tries(job, timed.at_ms, run.timeline)
-
-    // It's in the serial history once, unless it failed.
-    expect result.history.commits.count(commit => commit.transaction.number == job.number)
-      == if run.results[job.number] is :failed(_) { 0 } else { 1 }
-  }
-
-  var views = Map.of_pairs([(1, server_ids(parsed.district.servers.size))])
-  for entry in run.timeline {
-    if entry.happening is :seen(_, :entered(view)) {
-      expect views.get_or_insert(view.number, view.members) == view.members
-    }
-  }
-
-  var rosters = parsed.district.rosters.map(roster => roster.initial)
-  for commit in result.history.commits {
-    steps = steps_of(parsed, commit.transaction.number)
-    run_alone(edit rosters, steps, commit)
-    members = views[commit.view_number]
-    expect commit.operations.all(
-      done => has_most_votes(parsed.district.roster(done.roster), members)
-    )
-  }
-
-  for at, group in result.groups {
-    expect group.view.members == run.groups[at]
-    for index, state in group.rosters {
-      expect (state != :no_majority)
-        == has_most_votes(parsed.district.rosters[index], run.groups[at])
-      if state is :usable(names) { expect names == rosters[index] }
-
-      // A doubt lasts only while the transaction's home is out of reach.
-      if state is :in_doubt(doubts) { expect doubts.all(id => not run.groups[at].has(id.home)) }
-    }
-  }
-
-  result
-}
-
-test "a generated scenario keeps every rule" (scenario_seed: u64, network_seed: u64) {
-  _ = check_run(generate(scenario_seed), network_seed)
-}
-
-test "after a last heal, every roster is usable" (scenario_seed: u64, network_seed: u64) {
-  result = check_run(generate(scenario_seed) + "at 2000 heal", network_seed)
-  expect result.groups[0].rosters.all(state => state is :usable(_))
-}
-
 // Gives most of a generated scenario's transactions a deadline, and some of them conditions.
-fn with_bookings(seed: u64) -> Text {
+pub fn with_bookings(seed: u64) -> Text {
   var rng = random.new(seed)
   lines = generate(seed).lines().map(line => {
     ["at", time, "on", ..] = line.words().list() else return "{line}\n"
@@ -175,42 +28,9 @@ fn with_bookings(seed: u64) -> Text {
   lines.join("")
 }
 
-test "a generated scenario with conditions and deadlines keeps every rule" (
-  scenario_seed: u64,
-  network_seed: u64,
-) {
-  _ = check_run(with_bookings(scenario_seed) + each("", "at 2000 heal"), network_seed)
-}
-
-test "those scenarios have later tries that commit, and others that are declined" {
-  var later = List<Commit>()
-  for seed in 0..20 {
-    commits = check_run(with_bookings(u64(seed)), 1).history.commits
-    later.append(commits.filter(commit => commit.transaction.attempt > 1))
-  }
-
-  declined = later.count(commit => commit.declined_for is not none)
-  expect declined >= 10 and later.size - declined >= 10
-}
-
-test "however bad the network, tries keep to their times" (seed: u64) {
-  var rng = random.new(seed)
-  text = """
-    servers a b c
-    roster math on a b c
-    network lose {rng.below(101)}% repeat {rng.below(101)}% delay {rng.below(101)}%
-    at 10 on a until 45003: add math Ana
-    at 10 on b until 70000000000000000: add math Bo
-    at 20 split a
-    at 200 on a until 70000000000000000: if math lacks Bo; add math Cy
-    at 3600000 heal
-    """
-  _ = check_run(text, seed)
-}
-
-test "bookings at the same time, through outages, put each substitute in just one class" (
-  seed: u64,
-) {
+// Every class wants each of Ana, Bo and Cy from the first roster at about the same time, while the
+// district splits again and again. It heals long before the deadlines.
+pub fn competing_bookings(seed: u64) -> Text {
   var rng = random.new(seed)
   (servers, names) = (schools[..4], substitutes[..3])
   var text = "servers {servers.join(" ")}\nnetwork lose 10% repeat 10% delay 5%\nat 1000 heal\n"
@@ -224,9 +44,21 @@ test "bookings at the same time, through outages, put each substitute in just on
     }
   }
 
-  rosters = check_run(text, seed).history.rosters
-  expect rosters[RosterId(0)] == []
-    and rosters.values().flat_map(listed => listed).sorted() == names
+  text
+}
+
+// Transactions that mostly have the same steps pile up during an outage, and all wake at its end.
+pub fn backlog(edit rng: Rng, count: Int) -> Text {
+  homes = schools[..rng.between(1, 3)]
+  (usual, other) = (steps(edit rng, subjects[..2]), steps(edit rng, subjects[..2]))
+  var text = "servers north east south\nat 0 split north | east\nat 60000 heal\n"
+  for roster in subjects[..2] { text.add("roster {roster} on north east south\n") }
+  for _ in 0..count {
+    text.add("at {rng.below(60_000)} on {pick(edit rng, homes)} until 9000000: ")
+    text.add("{if rng.below(20) > 0 { usual } else { other }}\n")
+  }
+
+  text
 }
 
 // Makes up a stream of transactions that all want the same two rosters, with no split or fault.
@@ -289,45 +121,11 @@ test "with no split or fault, a try aborts only if a lower number was in its way
   expect_only_fair_aborts(parsed, simulation.play(parsed, seed).timeline)
 }
 
-test "a backlog all commits after the heal, however often its tries give way" (seed: u64) {
-  set_time_limit(120s)
-  var rng = random.new(seed)
-  (count, homes) = (rng.between(101, 130), schools[..rng.between(1, 3)])
-  (usual, other) = (steps(edit rng, subjects[..2]), steps(edit rng, subjects[..2]))
-  var text = "servers north east south\nat 0 split north | east\nat 60000 heal\n"
-  for roster in subjects[..2] { text.add("roster {roster} on north east south\n") }
-  for _ in 0..count {
-    text.add("at {rng.below(60_000)} on {pick(edit rng, homes)} until 9000000: ")
-    text.add("{if rng.below(20) > 0 { usual } else { other }}\n")
-  }
-
-  expect check_run(text, seed).history.commits.size == count
-}
-
 test "letting others go first is never counted as waiting too long" (seed: u64) {
   var rng = random.new(seed)
   parsed = scenario.parse(busy_rosters(edit rng, 150, each("", " until 9000000")))
   timeline = simulation.play(parsed, seed).timeline
   expect not timeline.any(entry => entry.happening is :seen(_, :ended(_, :aborted(:timed_out))))
-}
-
-type Few = Int where 0 <= it <= 11
-
-test "a long transaction on a long roster does all of its steps" (picks: List<(Few, Few)>) {
-  kinds: List<Text> = ["read", "add", "remove", "add", "remove", "write"]
-  steps = picks.map(((kind, name)) => {
-    roster = if kind < kinds.size { "math" } else { "art" }
-    verb = kinds[kind % kinds.size]
-    if verb == "read" { "read {roster}" } else { "{verb} {roster} {name}" }
-  })
-
-  text = """
-    servers a b c
-    roster math on a b: 0 1 2 3 4 5 6 7 8 9 10
-    roster art on b c
-    at 20 on a: {(steps + ["read math"]).join("; ")}
-    """
-  expect check_run(text, 1).history.commits.size == 1
 }
 
 test "a report writes every number in plain digits" (inside: Votes, outside: Votes, at_ms: u32) {
@@ -341,17 +139,6 @@ test "a report writes every number in plain digits" (inside: Votes, outside: Vot
   output = printed(parsed, simulation.play(parsed, 1))
   expect not output.split_text(", ").any(part => part.contains(","))
   expect output.contains("group a\n  m ({inside} of {Int(inside) + outside} votes): ")
-}
-
-test "generated scenarios commit in many views, and some end in doubt" {
-  var later_commits = 0, doubts = 0
-  for seed in 0..100 {
-    result = check_run(generate(u64(seed)), 1)
-    later_commits += result.history.commits.count(commit => commit.view_number > 1)
-    doubts += result.groups.count(group => group.rosters.any(state => state is :in_doubt(_)))
-  }
-
-  expect later_commits >= 200 and doubts >= 1
 }
 
 // Adds shows anywhere among a scenario's lines. Most are within a few milliseconds of something
