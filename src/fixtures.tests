@@ -1,8 +1,10 @@
 // Short ways to write the values and scenarios that several modules' tests need.
 import ./district { Holder, Roster, RosterId, ServerId, Votes }
 import ./membership { View }
-import ./scenario
+import ./report
+import ./scenario { Scenario }
 import ./simulation { Run }
+import ./summary
 
 pub const math = RosterId(0)
 
@@ -17,6 +19,11 @@ pub fn roster_with(votes: [Votes]) -> Roster {
 }
 
 pub fn play_text(text: Str, seed: u64 = 1) -> Run { simulation.play(scenario.parse(text), seed) }
+
+pub fn printed(parsed: Scenario, run: Run) -> Text {
+  checked = summary.summarize(parsed.district, run)
+  report.render(parsed.district, run.timeline, run.snapshots, checked)
+}
 
 // Each of the scenarios below ends with a newline, so that a test can add its own lines.
 pub const three_copies = "servers a b c\nroster math on a b c: Ana\n"
