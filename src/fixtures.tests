@@ -28,6 +28,15 @@ pub fn printed(parsed: Scenario, run: Run) -> Text {
 // Each of the scenarios below ends with a newline, so that a test can add its own lines.
 pub const three_copies = "servers a b c\nroster math on a b c: Ana\n"
 
+// Ana is free, and either class may book her.
+pub const booking_district = """
+  servers north east south
+  roster free on north east south: Ana
+  roster art on north east south
+  roster gym on north east south
+
+  """
+
 // The office has no copy of math. It begins a write at 50 ms, and is cut off at the given time.
 pub fn cut_off_office(at_ms: Int) -> Text {
   """

@@ -1,15 +1,33 @@
-// These tests run the real main on a simulated machine.
+// Runs the real main on a simulated machine. The tests here are of its options, files and exit
+// codes. Those in command/ use these helpers too, and have a file for each topic.
 import server/scenarios { CommandResult, run_command, start_command }
-import ./fixtures { math_in_doubt }
+import ./fixtures { booking_district, math_in_doubt }
 
 const split_scenario: [u8] = embed "../scenarios/split.txt"
 const split_report: [u8] = embed "../test/expected/split.txt"
 const doubt_scenario: [u8] = embed "../scenarios/doubt.txt"
 const doubt_report: [u8] = embed "../test/expected/doubt.txt"
 
-fn with_tool(scene: fn()) {
+pub fn with_tool(scene: fn()) {
   files: [(Str, [u8])] = [("split", split_scenario), ("doubt", doubt_scenario)]
   scenarios.run(main, autostart: false, files: files, scene)
+}
+
+pub fn expect_report(input: Str, stdout: Str, arguments: Str = "") {
+  with_tool(() => {
+    expect run_command(arguments, input: input) == CommandResult { stdout }
+  })
+}
+
+pub fn expect_results(input: Str, lines: [Str]) {
+  expect_report(input, lines.join("\n") + "\n", "--results")
+}
+
+pub fn expect_mistake(input: Str, message: Str, arguments: Str = "") {
+  stderr = "rosters: {message}\n"
+  with_tool(() => {
+    expect run_command(arguments, input: input) == CommandResult { exit_code: 1, stderr }
+  })
 }
 
 test "the sample scenarios" with scenarios {
@@ -80,14 +98,6 @@ test "the timeline tells when a wait is cut short, and only then" with scenarios
   })
 }
 
-const booking_district = """
-  servers north east south
-  roster free on north east south: Ana
-  roster art on north east south
-  roster gym on north east south
-
-  """
-
 test "a second booking is declined, and has its place in the serial history" with scenarios {
   lines = """
     at 5 on north: if free has Ana; if art lacks Ana; remove free Ana; add art Ana
@@ -116,43 +126,6 @@ test "a second booking is declined, and has its place in the serial history" wit
     """
   with_tool(() => {
     expect run_command("", input: booking_district + lines) == CommandResult { stdout: expected }
-  })
-}
-
-test "a condition after another step is a mistake" with scenarios {
-  input = booking_district + "at 5 on north: remove free Ana; if art lacks Ana; add art Ana\n"
-  stderr = "rosters: line 5: a condition can't come after another kind of step\n"
-  with_tool(() => {
-    expect run_command("", input: input) == CommandResult { exit_code: 1, stderr }
-  })
-}
-
-test "a `#` inside a word is a mistake" with scenarios {
-  input = "servers a b\nroster m on a b: Ana\nat 5 on a: add m Room#2; remove m Ana\n"
-  stderr = "rosters: line 3: a `#` starts a comment only at the start of a line, or after a space or a tab\n"
-  with_tool(() => {
-    expect run_command("", input: input) == CommandResult { exit_code: 1, stderr }
-  })
-}
-
-test "a comment starts a line, or follows a space or a tab" with scenarios {
-  input = """
-    #Two schools, and room#2
-    servers a b\t# after a tab
-      # indented
-    roster m on a b: Ana #Bo#Cy
-    at 5 on a: if m lacks Bo; add m Di # remove m Ana
-    at 500 on b: if m has Ana; if m has Di #
-    """
-  expect_results(input, ["T1 committed", "T2 committed"])
-}
-
-test "the message for an unknown step lists every kind" with scenarios {
-  input = booking_district + "at 5 on north: book art Ana\n"
-  stderr = "rosters: line 5: expected `read ROSTER`, `write ROSTER NAME...`, `add ROSTER NAME`, "
-    + "`remove ROSTER NAME`, `if ROSTER has NAME` or `if ROSTER lacks NAME`\n"
-  with_tool(() => {
-    expect run_command("", input: input) == CommandResult { exit_code: 1, stderr }
   })
 }
 
@@ -229,13 +202,6 @@ test "a later try has its own name in doubts and in the serial history" with sce
     expect output.contains(" ms  east's copy of math needs the outcome of T1.2\n")
     expect output.contains("math (2 of 2 votes): waiting for the outcome of T1.2\n")
     expect output.contains("history\n  T1.2 in view ")
-  })
-}
-
-fn expect_results(input: Str, lines: [Str]) {
-  stdout = lines.join("\n") + "\n"
-  with_tool(() => {
-    expect run_command("--results", input: input) == CommandResult { stdout }
   })
 }
 
@@ -358,14 +324,6 @@ test "bookings that give way to each other and can never commit still end" with 
     "T2 failed: it waited too long for a copy",
     "T3 failed: it waited too long for a copy",
   ])
-}
-
-test "a deadline at its transaction's own time is a mistake" with scenarios {
-  input = booking_district + "at 5 on north until 6: read art\nat 50 on north until 50: read art\n"
-  stderr = "rosters: line 6: the deadline has to be later than 50\n"
-  with_tool(() => {
-    expect run_command("", input: input) == CommandResult { exit_code: 1, stderr }
-  })
 }
 
 const outage = """
@@ -585,18 +543,6 @@ test "with --results, a show prints nothing" with scenarios {
   expect_results(outage, ["T1 committed", "T2 committed"])
 }
 
-test "a word after `show` is a mistake, and an unknown `at` line's message lists it"
-    with scenarios {
-  district = "servers north east\nroster math on north east\n"
-  kinds = "`heal`, `show`, `split SERVER... | SERVER...` or `on SERVER: STEP; ...`"
-  with_tool(() => {
-    expect run_command(each("", "--results"), input: district + "at 5 show\nat 9 show math\n")
-      == CommandResult { exit_code: 1, stderr: "rosters: line 4: expected nothing after `show`\n" }
-    expect run_command("", input: district + "at 5 look\n")
-      == CommandResult { exit_code: 1, stderr: "rosters: line 3: expected {kinds}\n" }
-  })
-}
-
 test "just after a split, the group with a majority isn't ready" with scenarios {
   input = "servers a b c\nroster math on a b c: Ana\nat 100 split a\nat 100 show"
   sections = """
@@ -621,11 +567,9 @@ test "a generated scenario can be run" with scenarios {
 }
 
 test "each exit code" with scenarios {
+  expect_mistake("servers a\nroster r on b", "line 2: there's no server `b`")
+  expect_mistake("", "the scenario has no `servers` line")
   with_tool(() => {
-    expect run_command("", input: "servers a\nroster r on b")
-      == CommandResult { exit_code: 1, stderr: "rosters: line 2: there's no server `b`\n" }
-    expect run_command("", input: "")
-      == CommandResult { exit_code: 1, stderr: "rosters: the scenario has no `servers` line\n" }
     expect run_command("x")
       == CommandResult { exit_code: 2, stderr: "rosters: \"x\": no such file or folder\n" }
     expect run_command("split --seed -1").exit_code == 2
