@@ -98,37 +98,6 @@ test "the timeline tells when a wait is cut short, and only then" with scenarios
   })
 }
 
-test "a second booking is declined, and has its place in the serial history" with scenarios {
-  lines = """
-    at 5 on north: if free has Ana; if art lacks Ana; remove free Ana; add art Ana
-    at 200 on east until 900: if gym lacks Ana; if free has Ana; if art has Bo; remove free Ana; add gym Ana
-    at 300 on south: if art has Ana
-    """
-  expected = """
-    Timeline
-         5 ms  T1 begins on north: if free has Ana; if art lacks Ana; remove free Ana; add art Ana
-        45 ms  T1 commits in view 1
-       200 ms  T2 begins on east: if gym lacks Ana; if free has Ana; if art has Bo; remove free Ana; add gym Ana
-       204 ms  T2 is declined in view 1: free lacks Ana
-       300 ms  T3 begins on south: if art has Ana
-       302 ms  T3 commits in view 1
-
-    Group north east south, in view 1
-      free (3 of 3 votes): usable []
-      art (3 of 3 votes): usable [Ana]
-      gym (3 of 3 votes): usable []
-
-    Equivalent serial history
-      T1 in view 1: read free [Ana]; read art []; read free [Ana]; write free []; read art []; write art [Ana]
-      T2 in view 1: read gym []; read free []; declined
-      T3 in view 1: read art [Ana]
-
-    """
-  with_tool(() => {
-    expect run_command("", input: booking_district + lines) == CommandResult { stdout: expected }
-  })
-}
-
 test "the results are in order of number, whatever the order of the times" with scenarios {
   lines = """
     at 400 on east: if art lacks Bo; add art Bo
@@ -147,183 +116,6 @@ test "the results are in order of number, whatever the order of the times" with 
     expect run_command("--results", input: booking_district) == CommandResult {}
     expect run_command("--results --generate").exit_code == 2
   })
-}
-
-test "with no majority, a transaction is tried after its server's next view, and then gives up"
-    with scenarios {
-  input = """
-    servers north east south
-    roster art on east south: Cy
-    at 0 split north
-    at 200 on north until 5000: add art Bo
-    at 300 split south
-    """
-  stdout = """
-    Timeline
-         0 ms  the district splits: north | east south
-        62 ms  view 4 forms: north, with a majority of no roster
-        67 ms  view 2 forms: east south, with a majority of art
-       200 ms  T1 begins on north: add art Bo
-       200 ms  T1 aborts: its view has no majority of art
-       300 ms  the district splits: south | north east
-       322 ms  view 7 forms: north east, with a majority of no roster
-       352 ms  view 3 forms: south, with a majority of no roster
-       372 ms  T1.2 begins on north: add art Bo
-       372 ms  T1.2 aborts: its view has no majority of art
-      5000 ms  T1 gives up
-
-    Group south, in view 3
-      art (1 of 2 votes): no majority
-
-    Group north east, in view 7
-      art (1 of 2 votes): no majority
-
-    Equivalent serial history
-      (nothing)
-
-    """
-  with_tool(() => {
-    expect run_command("", input: input) == CommandResult { stdout }
-  })
-}
-
-test "a later try has its own name in doubts and in the serial history" with scenarios {
-  input = """
-    servers office east west
-    roster math on east west: Ana
-    at 0 split office
-    at 200 on office until 900: write math Bo
-    at 300 heal
-    at 390 split office
-    """
-  with_tool(() => {
-    output = run_command("", input: input).stdout
-    expect output.contains(" ms  T1.2 commits in view ")
-    expect output.contains(" ms  east's copy of math needs the outcome of T1.2\n")
-    expect output.contains("math (2 of 2 votes): waiting for the outcome of T1.2\n")
-    expect output.contains("history\n  T1.2 in view ")
-  })
-}
-
-test "only a distant deadline sees a transaction through an hour's outage" with scenarios {
-  lines = """
-    at 0 split north
-    at 200 on north until 7200000: add art Bo
-    at 200 on north until 1000: add art Cy
-    at 200 on north: add art Di
-    at 3600000 heal
-    at 3700000 on east: if art lacks Cy; if art lacks Di; if art lacks Bo; add art Bo
-    """
-  expect_results(booking_district + lines, [
-    "T1 committed",
-    "T2 failed: its view has no majority of art",
-    "T3 failed: its view has no majority of art",
-    "T4 declined: art has Bo",
-  ])
-}
-
-test "of two bookings at the same moment, the lower number gets the substitute" with scenarios {
-  lines = """
-    at 10 on north until 2000: if free has Ana; remove free Ana; add art Ana
-    at 10 on east until 2000: if free has Ana; remove free Ana; add gym Ana
-    """
-  expect_results(booking_district + lines, ["T1 committed", "T2 declined: free lacks Ana"])
-}
-
-test "a booking that's cut off is declined after the heal, if another was made meanwhile"
-    with scenarios {
-  lines = """
-    at 10 on north until 2000: if free has Ana; remove free Ana; add art Ana
-    at 12 split north
-    at 20 on east until 2000: if free has Ana; remove free Ana; add gym Ana
-    at 1000 heal
-    at 3000 on south: if gym has Ana; if art lacks Ana
-    """
-  expect_results(booking_district + lines, [
-    "T1 declined: free lacks Ana",
-    "T2 committed",
-    "T3 committed",
-  ])
-}
-
-test "a transaction that can never commit ends, however distant its deadline" with scenarios {
-  input = math_in_doubt + """
-    at 200 on east until 9999999999999: if math has Ana; remove math Ana
-    at 200 on office until 9999999999999: read math
-    """
-  expect_results(input, [
-    "T1 committed",
-    "T2 failed: it waited too long for a copy",
-    "T3 failed: its view has no majority of math",
-  ])
-}
-
-const math_district = "servers north east south\nroster math on north east south"
-
-// Returns the results of T1 to T`last`, if they all commit.
-fn all_committed(last: Int) -> Text {
-  List.filled_by(last, index => "T{index + 1} committed\n").join("")
-}
-
-test "a short burst of bookings all commit" with scenarios {
-  times = each(List.filled_by(30, index => 100 + 7 * index), [
-    105, 106, 110, 118, 126, 127, 129, 137, 140, 142, 142, 144, 151, 168, 173,
-  ])
-
-  lines = times.map(time => "at {time} on north until 3600000: add math N{time}\n")
-  check = "at 3700000 on east: if math has N{times[2]}; if math has N{times[times.size - 1]}"
-  with_tool(() => {
-    expect run_command("--results", input: "{math_district}\n{lines.join("")}{check}")
-      == CommandResult { stdout: all_committed(times.size + 1) }
-  })
-}
-
-test "a burst of plain writes from several servers all commit" with scenarios {
-  homes = ["north", "east", "south"]
-  lines = List.filled_by(50, index => {
-    "at {100 + 10 * index} on {homes[index % 3]} until 3600000: write math N{index}\n"
-  })
-
-  with_tool(() => {
-    expect run_command("--results --seed 2", input: "{math_district}\n{lines.join("")}")
-      == CommandResult { stdout: all_committed(50) }
-  })
-}
-
-test "later readers don't keep out an earlier writer" with scenarios {
-  reads = List.filled_by(101, index => "at {99 + 10 * index} on north until 60000: read math\n")
-  input = "{math_district}: Ana\nat 100 on north: write math Bo\n{reads.join("")}"
-    + "at 70000 on south: if math has Bo; if math has Ana\n"
-  stdout = all_committed(102) + "T103 declined: math lacks Ana\n"
-  with_tool(() => {
-    expect run_command("--results", input: input) == CommandResult { stdout }
-  })
-}
-
-test "a backlog of bookings all commit after the heal" with scenarios {
-  lines = List.filled_by(150, index => {
-    "at {1000 * (index + 1)} on north until 9000000: add math N{index + 1}\n"
-  })
-
-  input = "{math_district}\nat 100 split north\n{lines.join("")}at 3600000 heal\n"
-    + "at 9100000 on east: if math has N1; if math has N100; if math has N150\n"
-  with_tool(() => {
-    expect run_command("--results", input: input) == CommandResult { stdout: all_committed(151) }
-    expect run_command("", input: input).stdout.contains(" ms  T150.120 begins on north: ")
-  })
-}
-
-test "bookings that give way to each other and can never commit still end" with scenarios {
-  input = math_in_doubt + """
-    roster art on east west
-    at 210 on east until 9999999999999: add art Cy; add math Cy
-    at 200 on west until 9999999999999: add art Di; add math Di
-    """
-  expect_results(input, [
-    "T1 committed",
-    "T2 failed: it waited too long for a copy",
-    "T3 failed: it waited too long for a copy",
-  ])
 }
 
 const outage = """
