@@ -28,6 +28,10 @@ pub fn printed(parsed: Scenario, run: Run) -> Text {
 // Each of the scenarios below ends with a newline, so that a test can add its own lines.
 pub const three_copies = "servers a b c\nroster math on a b c: Ana\n"
 
+// Every message here takes 1 ms, so a try that has written math holds it for 2 ms more with each
+// `read art`.
+pub const lone_server = "servers a\nroster math on a\nroster art on a\n"
+
 // Ana is free, and either class may book her.
 pub const booking_district = """
   servers north east south

@@ -1,6 +1,6 @@
 // Runs the real main on a simulated machine. The tests here are of its options, files and exit
 // codes. Those in command/ use these helpers too, and have a file for each topic.
-import server/scenarios { CommandResult, run_command, start_command }
+import server/scenarios { CommandResult, run_command, start_command, write_file }
 import ./fixtures { booking_district }
 
 const split_scenario: [u8] = embed "../scenarios/split.txt"
@@ -55,6 +55,30 @@ test "a district of one, from standard input" with scenarios {
   })
 }
 
+test "a file from Windows, whose steps change nothing and then empty a roster" with scenarios {
+  day = "\u{feff}servers solo\r\nroster math on solo: Ana Bo\r\n"
+    + "at 100 on solo: add math Ana; remove math Cy\r\nat 200 on solo: write math\r\n"
+  stdout = """
+    Timeline
+       100 ms  T1 begins on solo: add math Ana; remove math Cy
+       110 ms  T1 commits in view 1
+       200 ms  T2 begins on solo: write math []
+       204 ms  T2 commits in view 1
+
+    Group solo, in view 1
+      math (1 of 1 vote): usable []
+
+    Equivalent serial history
+      T1 in view 1: read math [Ana Bo]; write math [Ana Bo]; read math [Ana Bo]; write math [Ana Bo]
+      T2 in view 1: write math []
+
+    """
+  with_tool(() => {
+    write_file("day.txt", day)
+    expect run_command("day.txt") == CommandResult { stdout }
+  })
+}
+
 test "the results are in order of number, whatever the order of the times" with scenarios {
   lines = """
     at 400 on east: if art lacks Bo; add art Bo
@@ -71,15 +95,40 @@ test "the results are in order of number, whatever the order of the times" with 
   with_tool(() => {
     expect run_command("--results", input: booking_district + lines) == CommandResult { stdout }
     expect run_command("--results", input: booking_district) == CommandResult {}
-    expect run_command("--results --generate").exit_code == 2
   })
 }
 
-test "a generated scenario can be run" with scenarios {
+test "a generated scenario depends only on its seed, and can be run" with scenarios {
+  generated = """
+    servers north east south west annex hill
+    roster math on hill north=3 east west annex: Eli Gus
+    roster art on south=3 east north: Hal Cy
+    network lose 14% repeat 4% delay 7%
+    at 13 on annex: add art Di; write art Jo Ida; add math Bo
+    at 53 on north: remove art Gus; write art Cy Jo; remove art Bo
+    at 84 on annex: add math Jo; add art Jo; read art
+    at 100 on annex: read art
+    at 102 on west: add art Di; read math
+    at 104 split west annex
+    at 155 on north: remove math Bo
+    at 165 on west: read art; remove art Flo
+    at 208 on hill: add math Ida; write art Di Jo; read math
+    at 223 on hill: add math Eli; read art
+    at 226 on west: read math; read art
+    at 237 split north annex
+
+    """
   with_tool(() => {
-    generated = run_command("--generate --seed 7").stdout
+    expect run_command("--generate --seed 7") == CommandResult { stdout: generated }
     expect run_command("", input: generated).stdout.contains("Equivalent serial history\n  T")
+  })
+}
+
+test "--generate takes no file, and has no results" with scenarios {
+  with_tool(() => {
     expect run_command("--generate split").exit_code == 2
+    refusal = run_command(each("--generate --results", "--results --generate"))
+    expect refusal.exit_code == 2 and refusal.stdout == "" and refusal.stderr.contains("--results")
   })
 }
 

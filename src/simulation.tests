@@ -1,5 +1,5 @@
 import random
-import ./fixtures { math_in_doubt, play_text, servers, three_copies }
+import ./fixtures { lone_server, math_in_doubt, play_text, servers, three_copies }
 import ./transaction { AbortReason }
 
 fn Run.committed(self) -> List<Int> { @commits.map(commit => commit.transaction.number) }
@@ -191,10 +191,10 @@ test "a try goes before an `at` line of the same time" {
   expect timeline.map(entry => entry.happening) is [:began(_, _), :split(_)]
 }
 
-// Each of the writers holds math while it does this many reads of art, which take 2 ms each.
+// Each of the writers holds math while it does this many reads of art.
 fn play_slow_writers(count: Int, reads: Int, until: Str) -> Run {
   line = "at 50 on a{until}: write math Bo{"; read art".repeat(reads)}\n"
-  play_text("servers a\nroster math on a\nroster art on a\n" + line.repeat(count))
+  play_text(lone_server + line.repeat(count))
 }
 
 test "a backlog loses nothing, even if it takes longer to clear than 100 waits do" {

@@ -32,6 +32,26 @@ test "a second booking is declined, and has its place in the serial history" wit
   expect_report(booking_district + lines, expected)
 }
 
+test "a decline needs no majority of later rosters, and an abort undoes the earlier steps"
+    with scenarios {
+  input = """
+    servers north east south
+    roster own on north: Ana
+    roster math on north=2 east south
+    at 0 split north
+    at 300 on north: if own has Bo; add math Bo
+    at 400 on north: if own has Ana; remove own Ana; add math Ana
+    at 500 on east: read math
+    at 600 on north: if own has Ana
+    """
+  expect_results(input, [
+    "T1 declined: own lacks Bo",
+    "T2 failed: its view has no majority of math",
+    "T3 failed: its view has no majority of math",
+    "T4 committed",
+  ])
+}
+
 test "of two bookings at the same moment, the lower number gets the substitute" with scenarios {
   lines = """
     at 10 on north until 2000: if free has Ana; remove free Ana; add art Ana

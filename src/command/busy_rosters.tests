@@ -1,6 +1,6 @@
 // What becomes of transactions that all want the same roster.
 import server/scenarios { run_command }
-import ../fixtures { math_in_doubt }
+import ../fixtures { lone_server, math_in_doubt }
 import ../main { expect_report, expect_results, with_tool }
 
 const math_district = "servers north east south\nroster math on north east south"
@@ -52,6 +52,38 @@ test "a backlog of bookings all commit after the heal" with scenarios {
   with_tool(() => {
     expect run_command("", input: input).stdout.contains(" ms  T150.120 begins on north: ")
   })
+}
+
+test "a try that lower numbers have passed in line gives way, and needs a deadline to commit"
+    with scenarios {
+  reads = "; read art".repeat(300)
+  input = lone_server + """
+    at 50 on a: write math Ana{reads}
+    at 50 on a: write math Bo{reads}
+    at 50 on a: write math Cy
+    at 50 on a until 5000: write math Di
+    at 9000 on a: if math has Di
+    """
+  expect_results(input, [
+    "T1 committed",
+    "T2 committed",
+    "T3 failed: it gave way to T2",
+    "T4 committed",
+    "T5 committed",
+  ])
+}
+
+test "a try that one holder keeps out for a second has waited too long" with scenarios {
+  input = lone_server + """
+    at 50 on a: write math Ana{"; read art".repeat(600)}
+    at 50 on a: write math Bo
+    at 9000 on a: if math has Bo
+    """
+  expect_results(input, [
+    "T1 committed",
+    "T2 failed: it waited too long for a copy",
+    "T3 declined: math lacks Bo",
+  ])
 }
 
 test "bookings that give way to each other and can never commit still end" with scenarios {

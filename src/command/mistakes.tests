@@ -1,4 +1,5 @@
-// Which scenarios the command refuses, and in what words. scenario.tests has many more mistakes.
+// Which scenarios the command refuses, in what words, and which slips it accepts. scenario.tests
+// has many more mistakes.
 import server/scenarios
 import ../fixtures { booking_district }
 import ../main { expect_mistake, expect_results }
@@ -48,4 +49,23 @@ test "a comment starts a line, or follows a space or a tab" with scenarios {
     at 500 on b: if m has Ana; if m has Di #
     """
   expect_results(input, ["T1 committed", "T2 committed"])
+}
+
+test "two encodings of a name are two names, and every word after a `write`'s roster is one"
+    with scenarios {
+  (composed, decomposed) = ("Zo\u{eb}", "Zoe\u{308}")
+  input = """
+    servers a b
+    roster m on a b: {composed}
+    at 100 on a: if m has {decomposed}
+    at 200 on a: if m has {composed}
+    at 300 on b: write m Bo add m Cy
+    at 400 on a: if m has add; if m has m; if m has Cy
+    """
+  expect_results(input, [
+    "T1 declined: m lacks {decomposed}",
+    "T2 committed",
+    "T3 committed",
+    "T4 committed",
+  ])
 }

@@ -203,3 +203,33 @@ test "a show ends no wait, and doesn't keep the run or its faults going" with sc
     """
   expect_report(input, stdout, "--seed 3")
 }
+
+test "a show in a wait that's cut short finds its roster not ready" with scenarios {
+  input = """
+    servers a b
+    roster m on a b: Ana
+    network lose 100%
+    at 50000 show
+    at 90000 heal
+    """
+  stdout = """
+    Timeline
+        62 ms  view 3 forms: a, with a majority of no roster
+        62 ms  view 2 forms: b, with a majority of no roster
+      30000 ms  the servers haven't settled, but the rest of the wait is skipped
+      90000 ms  the district heals
+      90000 ms  the network stops losing, repeating and delaying messages
+      90026 ms  view 5 forms: a b, with a majority of m
+
+    At 50000 ms, group a b
+      m (2 of 2 votes): not ready
+
+    Group a b, in view 5
+      m (2 of 2 votes): usable [Ana]
+
+    Equivalent serial history
+      (nothing)
+
+    """
+  expect_report(input, stdout)
+}
