@@ -129,7 +129,7 @@ The rules that a server follows use only messages and ticks. They're in these fi
 | membership.stet | How servers agree on a view |
 | replica.stet, store.stet | When a copy is refreshed, read, locked and written |
 | line.stet | Whose turn it is, when several are waiting for a copy |
-| transaction.stet | Which copies a transaction uses, and when it commits |
+| tries.stet | Which copies a try uses, and when it commits |
 | server.stet | How those fit together |
 
 cluster.stet puts the servers together, and has the claims about all of them at once. network.stet

@@ -10,10 +10,10 @@ import ./history { as_of, fits_among, is_serializable }
 import ./membership { View }
 import ./messages { Message, Outbox, Packet, commits_in, ended_in, ends_each_once }
 import ./network { Group }
-import ./operations { Commit, Operation, Request, TransactionId, last_written }
+import ./operations { Commit, Operation, Request, TryId, last_written }
 import ./replica { Content, Read, Replica, Write }
 import ./server { Server }
-import ./transaction { CopyId, Steps, Transaction }
+import ./tries { CopyId, Steps, Try }
 
 pub type Input = begin(number: Int, attempt: Int, Steps) | tick | receive(from: ServerId, Message)
 
@@ -111,7 +111,7 @@ pub spec fn lists_commits(commits: [Commit], servers: [Server]) -> Bool {
 
 spec fn has_right_outcomes(servers: [Server], commits: [Commit]) -> Bool {
   every at: CopyId {
-    every id: TransactionId {
+    every id: TryId {
       if replica_at(servers, at)?.diary.outcomes.get(id) is some(outcome) {
         (outcome == :committed) == commits.any(commit => commit.transaction == id)
       }
@@ -121,7 +121,7 @@ spec fn has_right_outcomes(servers: [Server], commits: [Commit]) -> Bool {
 
 pub fn Cluster.new(district: Frozen<District>) -> Cluster {
   claim result.district == district and result.commits.is_empty()
-  claim every id: TransactionId { not result.runs(id) }
+  claim every id: TryId { not result.runs(id) }
 
   servers = server_ids(district.servers.size).map(me => Server(me, district))
   proof outcomes_agree(servers, district, [])
@@ -139,12 +139,12 @@ pub fn has_own_view(group: Group, servers: [Server]) -> Bool {
   view.members == group and group.all(member => servers[Int(member)].membership.view == view)
 }
 
-pub spec fn Cluster.runs(self, id: TransactionId) -> Bool {
+pub spec fn Cluster.runs(self, id: TryId) -> Bool {
   @servers.get(Int(id.home)) is some(home) and home.runs(id)
 }
 
-pub spec fn Input.begins(self, home: ServerId, id: TransactionId) -> Bool {
-  self is :begin(number, attempt, _) and id == TransactionId { number, home, attempt }
+pub spec fn Input.begins(self, home: ServerId, id: TryId) -> Bool {
+  self is :begin(number, attempt, _) and id == TryId { number, home, attempt }
 }
 
 // Has a server take one step, and returns what it sends and tells.
@@ -155,7 +155,7 @@ pub fn Cluster.step(edit self, id: ServerId, input: Input) -> Outbox {
 
   // A try runs from when it's begun until its ending is told of, and only that ending commits it.
   claim @commits == old @commits + commits_in(result.events), ends_each_once(result.events)
-  claim every one: TransactionId {
+  claim every one: TryId {
     has_ended = ended_in(result.events).has(one)
     (@runs(one) or has_ended) == ((old self).runs(one) or input.begins(id, one))
       and not (@runs(one) and has_ended)

@@ -7,23 +7,23 @@
 import ./district { Names, RosterId, ServerId }
 import ./membership { View }
 import ./messages { Envelope, Message }
-import ./operations { Commit, Operation, Outcome, Request, TransactionId }
+import ./operations { Commit, Operation, Outcome, Request, TryId }
 import ./replica { Content, Report }
-import ./transaction { CopyId }
+import ./tries { CopyId }
 
 pub spec type Fact =
-  | proposed(View)  // by the one leader that may use its number
-  | requested(ServerId, Request)  // of that server, by the transaction's home
-  | answered(TransactionId, position: Int, Operation)  // a read, by some copy
-  | locked(TransactionId, position: Int, Operation)  // the same, from that copy's committed content
-  | staged(CopyId, TransactionId, position: Int)  // that write, or a later one of the transaction's
-  | based_on(CopyId, TransactionId, version: Int)  // which that transaction's write would replace
-  | voted(CopyId, TransactionId)
-  | performed(TransactionId, position: Int, Operation)  // as its home has it
-  | wrote_before(TransactionId, position: Int, RosterId, Names?)
-  | moved_past(TransactionId, position: Int)  // or has aborted
+  | proposed(View)                             // by the one leader that may use its number
+  | requested(ServerId, Request)               // of that server, by the transaction's home
+  | answered(TryId, position: Int, Operation)  // a read, by some copy
+  | locked(TryId, position: Int, Operation)    // the same, from that copy's committed content
+  | staged(CopyId, TryId, position: Int)       // that write, or a later one of the transaction's
+  | based_on(CopyId, TryId, version: Int)      // which that transaction's write would replace
+  | voted(CopyId, TryId)
+  | performed(TryId, position: Int, Operation)  // as its home has it
+  | wrote_before(TryId, position: Int, RosterId, Names?)
+  | moved_past(TryId, position: Int)  // or has aborted
   | committed(Commit)
-  | ended(TransactionId, Outcome)  // or, for an abort, can no longer commit
+  | ended(TryId, Outcome)  // or, for an abort, can no longer commit
   | applied(RosterId, Content, view_number: Int)  // by some copy, from that view or an earlier one
   | reported(RosterId, Report)  // and it lacks no write that its copy voted for in an earlier view
 
@@ -42,7 +42,7 @@ pub spec fn states(from: ServerId, to: ServerId, message: Message, fact: Fact) -
   }
 }
 
-pub spec fn answer(from: ServerId, id: TransactionId, position: Int, operation: Operation) -> Fact {
+pub spec fn answer(from: ServerId, id: TryId, position: Int, operation: Operation) -> Fact {
   match operation.kind {
     :read => :answered(id, position, operation)
     :write => :staged(CopyId { server: from, roster: operation.roster }, id, position)

@@ -1,12 +1,12 @@
 import ./district { ServerId }
 import ./fixtures { math }
-import ./operations { Kind, TransactionId }
+import ./operations { Kind, TryId }
 
 fn initial() -> Map<RosterId, Names> { Map.of_pairs([(math, ["Ana"])]) }
 
 fn commit(number: Int, view_number: Int, steps: [(Kind, Str)]) -> Commit {
   done = steps.map(((kind, name)) => Operation { view_number, roster: math, kind, names: [name] })
-  Commit(TransactionId { number, home: ServerId(0) }, view_number, done)
+  Commit(TryId { number, home: ServerId(0) }, view_number, done)
 }
 
 fn serial_order(commits: [Commit]) -> List<Int>? {

@@ -2,8 +2,8 @@
 import sorted { SortedSet }
 import ./district { ServerId }
 import ./messages { Abort, Event, aborts_in, commits_in, ended_in, ends_each_once }
-import ./operations { Commit, Finding, TransactionId }
-import ./transaction { AbortReason, Ending, Steps }
+import ./operations { Commit, Finding, TryId }
+import ./tries { AbortReason, Ending, Steps }
 
 const max_setbacks = 100
 const pause_ms = 50
@@ -17,8 +17,8 @@ pub type Stage = running | between_tries(AbortReason) | ended(Result)
 // The attempt is that of its latest try. A setback is an abort for any reason but giving way.
 pub data Progress { job: Job, attempt: Int, setbacks: Int = 0, stage: Stage }
 
-pub fn Progress.id(self) -> TransactionId {
-  TransactionId { number: @job.number, home: @job.home, attempt: @attempt }
+pub fn Progress.id(self) -> TryId {
+  TryId { number: @job.number, home: @job.home, attempt: @attempt }
 }
 
 pub type Decision = try_again(number: Int) | give_up(number: Int)
@@ -103,7 +103,7 @@ pub spec fn matches_commits(results: Map<Int, Result>, commits: [Commit]) -> Boo
     }
 }
 
-pub spec fn Ledger.runs(self, id: TransactionId) -> Bool {
+pub spec fn Ledger.runs(self, id: TryId) -> Bool {
   @transactions.get(id.number) is some(progress)
     and progress.stage == :running
     and progress.id() == id
@@ -124,7 +124,7 @@ pub fn Ledger.observe(edit self, server: ServerId, events: [Event], now: Int) {
   proved require ends_each_once(events), every id in ended_in(events) { @runs(id) }
   claim @commits == old @commits + commits_in(events)
   claim @aborts == old @aborts + aborts_in(events)
-  claim every id: TransactionId {
+  claim every id: TryId {
     @runs(id) == ((old self).runs(id) and not ended_in(events).has(id))
   }
 
@@ -133,7 +133,7 @@ pub fn Ledger.observe(edit self, server: ServerId, events: [Event], now: Int) {
     invariant @aborts == old @aborts + aborts_in(events[..at])
 
     // No try ends twice, so each is still running when its own ending is reached.
-    invariant every id: TransactionId {
+    invariant every id: TryId {
       @runs(id) == ((old self).runs(id) and not ended_in(events[..at]).has(id))
     }
 
@@ -146,7 +146,7 @@ pub fn Ledger.observe(edit self, server: ServerId, events: [Event], now: Int) {
   }
 }
 
-fn Ledger.record_ending(edit self, id: TransactionId, ending: Ending, now: Int) {
+fn Ledger.record_ending(edit self, id: TryId, ending: Ending, now: Int) {
   proved require @runs(id), if ending is :committed(commit) { commit.transaction == id }
 
   edit progress = @transactions[id.number]
@@ -198,7 +198,7 @@ pub fn Ledger.next_due(self) -> Int? { @alarms.first()?.0 }
 
 // Decides on the first transaction that's due, if any. The caller begins its next try.
 pub fn Ledger.decide_next(edit self, now: Int) -> Decision? {
-  claim every id: TransactionId {
+  claim every id: TryId {
     if (old self).runs(id) { @runs(id) }
   }
 

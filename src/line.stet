@@ -2,8 +2,8 @@
 //
 // A request that has to wait is sent again on each tick. Its place keeps later transactions from
 // taking the copy in between.
-import ./operations { Request, TransactionId }
-import ./transaction { idle_limit }
+import ./operations { Request, TryId }
+import ./tries { idle_limit }
 
 // A place is given up after this many ticks without its request, as its try may have ended and the
 // outcome been lost.
@@ -14,12 +14,12 @@ const silence_limit = 6
 const give_way_ticks = idle_limit - 10
 
 pub data Place {
-  transaction: TransactionId,
+  transaction: TryId,
   position: Int,
   is_write: Bool,
   silent_ticks: Int = 0,
   waited_ticks: Int = 0,
-  passed_by: TransactionId? = none,  // the last rival that took the copy while this one waited
+  passed_by: TryId? = none,  // the last rival that took the copy while this one waited
 }
 
 fn place_for(request: Request) -> Place {
@@ -54,7 +54,7 @@ pub fn Line.holds_back(self, request: Request) -> Bool {
 
 // Gives the request a place, or keeps the one that it has. Returns the try that it should give way
 // to, if it's time for that.
-pub fn Line.wait(edit self, request: Request) -> TransactionId? {
+pub fn Line.wait(edit self, request: Request) -> TryId? {
   place = place_for(request)
   at = @places.partition_point(other => other.rank() < place.rank())
   if at == @places.size or not @places[at].is_for(request) { @places.insert(at, place) }
@@ -75,7 +75,7 @@ pub fn Line.serve(edit self, request: Request, takes_new_lock: Bool) {
   }
 }
 
-pub fn Line.forget(edit self, transaction: TransactionId) {
+pub fn Line.forget(edit self, transaction: TryId) {
   @places.retain(place => place.transaction != transaction)
 }
 

@@ -5,24 +5,24 @@
 import ./district { Names, RosterId, ServerId }
 import ./facts { Fact, any_states, states }
 import ./membership { View }
-import ./operations { Commit, Operation, Outcome, Request, TransactionId }
+import ./operations { Commit, Operation, Outcome, Request, TryId }
 import ./replica { Report }
-import ./transaction { AbortReason, Ending }
+import ./tries { AbortReason, Ending }
 
 pub type Message =
   | membership(membership.Message)
   | for_copy(RosterId, CopyMessage)
-  | for_home(TransactionId, HomeMessage)
-  | ask_outcome(TransactionId, RosterId)  // from a copy that the transaction has locked
+  | for_home(TryId, HomeMessage)
+  | ask_outcome(TryId, RosterId)  // from a copy that the transaction has locked
 
 pub type CopyMessage =
   | ask_report(view_number: Int)
   | report(Report)
   | perform(Request)
-  | prepare(TransactionId)
-  | outcome(TransactionId, Outcome)
+  | prepare(TryId)
+  | outcome(TryId, Outcome)
 
-pub type HomeMessage = done(position: Int, Operation) | vote(RosterId) | give_way(to: TransactionId)
+pub type HomeMessage = done(position: Int, Operation) | vote(RosterId) | give_way(to: TryId)
 
 pub data Envelope { to: ServerId, message: Message }
 pub data Packet { from: ServerId, to: ServerId, message: Message }
@@ -34,9 +34,9 @@ pub spec fn Envelope.sent_by(self, from: ServerId) -> Packet {
 pub type Event =
   | entered(View)
   | caught_up(RosterId, Names)
-  | in_doubt(RosterId, TransactionId)
-  | out_of_doubt(RosterId, TransactionId, Outcome)
-  | ended(TransactionId, Ending)
+  | in_doubt(RosterId, TryId)
+  | out_of_doubt(RosterId, TryId, Outcome)
+  | ended(TryId, Ending)
 
 pub data Outbox { envelopes: List<Envelope> = [], events: List<Event> = [] }
 
@@ -44,7 +44,7 @@ pub spec fn commits_in(events: [Event]) -> [Commit] {
   events.filter_map(event => if event is :ended(_, :committed(commit)) { commit } else { none })
 }
 
-pub data Abort { transaction: TransactionId, reason: AbortReason }
+pub data Abort { transaction: TryId, reason: AbortReason }
 
 pub spec fn aborts_in(events: [Event]) -> [Abort] {
   events.filter_map(event => {
@@ -56,7 +56,7 @@ pub spec fn aborts_in(events: [Event]) -> [Abort] {
   })
 }
 
-pub spec fn ended_in(events: [Event]) -> [TransactionId] {
+pub spec fn ended_in(events: [Event]) -> [TryId] {
   events.filter_map(event => if event is :ended(id, _) { id } else { none })
 }
 

@@ -6,7 +6,7 @@ import ./district {
   District, Names, RosterId, ServerId, majorities_share_a_copy, outvotes_the_rest,
 }
 import ./network { Group }
-import ./operations { Commit, TransactionId, last_written }
+import ./operations { Commit, TryId, last_written }
 import ./replica { Replica }
 import ./server { Server }
 import ./summary { RosterState, copies_in, copy_at, doubts_of, has_agreed_on }
@@ -33,12 +33,7 @@ spec fn has_last_writes(written: Map<RosterId, Names>, commits: [Commit]) -> Boo
   every roster: RosterId { written.get(roster) == last_committed(commits, roster) }
 }
 
-spec fn waits_for(
-  id: TransactionId,
-  group: [ServerId],
-  servers: [Server],
-  roster: RosterId,
-) -> Bool {
+spec fn waits_for(id: TryId, group: [ServerId], servers: [Server], roster: RosterId) -> Bool {
   any member in group { copy_at(servers, member, roster)?.doubt() == id }
 }
 
@@ -60,10 +55,10 @@ spec fn is_ready(group: [ServerId], servers: [Server], roster: RosterId) -> Bool
 // Just one state fits a roster, and if it's usable, it has the names that were last committed.
 spec fn fits(state: RosterState, group: [ServerId], cluster: Cluster, roster: RosterId) -> Bool {
   has_majority = outvotes_the_rest(group, cluster.district.holders_of(roster))
-  is_waiting = any id: TransactionId { waits_for(id, group, cluster.servers, roster) }
+  is_waiting = any id: TryId { waits_for(id, group, cluster.servers, roster) }
   match state {
     :no_majority => not has_majority
-    :in_doubt(doubts) => has_majority and not doubts.is_empty() and every id: TransactionId {
+    :in_doubt(doubts) => has_majority and not doubts.is_empty() and every id: TryId {
       doubts.has(id) == waits_for(id, group, cluster.servers, roster)
     }
     :not_ready => has_majority and not is_waiting and not is_ready(group, cluster.servers, roster)

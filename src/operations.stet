@@ -4,13 +4,13 @@ import ./district { Names, RosterId, ServerId }
 // One try of a transaction. The servers treat each try as a transaction of its own, so nothing
 // that's left over from one counts for the next. The home is the server that runs it, and the only
 // one that can commit it.
-pub data TransactionId { number: Int, home: ServerId, attempt: Int = 1 }
+pub data TryId { number: Int, home: ServerId, attempt: Int = 1 }
 
 pub type Outcome = committed | aborted
 pub type Action = read | write(Names)
 
 pub data Request {
-  transaction: TransactionId,
+  transaction: TryId,
   view_number: Int,
   position: Int,  // how many of the transaction's operations come before this one
   roster: RosterId,
@@ -45,7 +45,7 @@ pub spec fn only_finds(operations: [Operation], finding: Finding) -> Bool {
 // A transaction that's declined commits the reads that it has done, so every rule for a commit
 // covers it too.
 pub type Commit {
-  pub readonly transaction: TransactionId,
+  pub readonly transaction: TryId,
   pub readonly view_number: Int,
   pub readonly operations: List<Operation>,
   pub readonly declined_for: Finding?,
@@ -65,7 +65,7 @@ pub spec fn last_written(operations: [Operation], roster: RosterId) -> Names? {
 pub spec fn Commit.written(self, roster: RosterId) -> Names? { last_written(@operations, roster) }
 
 pub fn Commit.new(
-  transaction: TransactionId,
+  transaction: TryId,
   view_number: Int,
   operations: [Operation],
   declined_for: Finding? = none,

@@ -14,8 +14,8 @@ import ./district { Names, Roster, RosterId, ServerId, outvotes_the_rest }
 import ./facts { Fact, is_applied_by }
 import ./line { Line, Place }
 import ./membership { View }
-import ./operations { Operation, Outcome, Request, TransactionId }
-import ./transaction { CopyId }
+import ./operations { Operation, Outcome, Request, TryId }
+import ./tries { CopyId }
 
 // The version is the number of committed transactions that have written the roster.
 pub data Content { version: Int, names: Names }
@@ -26,7 +26,7 @@ pub data Report { server: ServerId, view_number: Int, content: Content }
 pub type Status = no_majority | refreshing | usable
 
 pub data StagedWrite {
-  transaction: TransactionId,
+  transaction: TryId,
   view_number: Int,
   position: Int,
   names: Names,
@@ -36,9 +36,9 @@ pub data StagedWrite {
 pub type Answer =
   | done(Operation)
   | not_ready
-  | locked_by(List<TransactionId>)
+  | locked_by(List<TryId>)
   | held_back  // by a lower number that's in line
-  | give_way(to: TransactionId)
+  | give_way(to: TryId)
 
 pub type Replica {
   pub readonly server: ServerId,
@@ -49,7 +49,7 @@ pub type Replica {
   pub readonly reports: List<Report> = [],
   pub readonly awaited_reports: List<ServerId>,  // the servers whose reports it still needs
   was_behind: Bool = false,  // whether it has taken a newer report since it was last usable
-  pub readonly readers: List<TransactionId> = [],
+  pub readonly readers: List<TryId> = [],
   pub readonly staged: StagedWrite? = none,
   pub readonly line: Line = Line(),
   pub readonly diary: ProofOnly<Diary> = proof_only(Diary {}),
@@ -164,7 +164,7 @@ pub fn Replica.new(server: ServerId, roster: Roster, view: View) -> Replica {
 
 // Returns the transaction whose write this drops, if any. That one can no longer get this copy's
 // vote, so it's as good as aborted.
-pub fn Replica.enter(edit self, view: View) -> ignorable TransactionId? {
+pub fn Replica.enter(edit self, view: View) -> ignorable TryId? {
   proved require view.number > @view.number
   claim @view == view and @status != :usable and @content == old @content
   claim if (old self).is_prepared() { @staged == old @staged and result is none }
@@ -193,7 +193,7 @@ pub fn Replica.enter(edit self, view: View) -> ignorable TransactionId? {
 pub fn Replica.is_prepared(self) -> Bool { @staged is some(write) and write.is_prepared }
 
 // Returns the transaction from an earlier view whose outcome this copy is waiting for.
-pub fn Replica.doubt(self) -> TransactionId? {
+pub fn Replica.doubt(self) -> TryId? {
   claim if @staged is some(write) and write.is_prepared and write.view_number < @view.number {
     result == write.transaction
   } else {
@@ -252,7 +252,7 @@ pub fn Replica.refresh_from(edit self, report: Report) -> ignorable Bool {
   replace(edit @was_behind, false)
 }
 
-pub fn Replica.lock_holders(self) -> List<TransactionId> {
+pub fn Replica.lock_holders(self) -> List<TryId> {
   if @staged is some(write) { [write.transaction] } else { @readers }
 }
 
@@ -380,7 +380,7 @@ pub fn Replica.tick(edit self) {
 }
 
 // Returns whether this copy votes to commit the transaction.
-pub fn Replica.prepare(edit self, transaction: TransactionId) -> Bool {
+pub fn Replica.prepare(edit self, transaction: TryId) -> Bool {
   claim @view == old @view and @content == old @content
   claim result
     == (@staged is some(write) and write.transaction == transaction and write.is_prepared)
@@ -395,11 +395,11 @@ pub fn Replica.prepare(edit self, transaction: TransactionId) -> Bool {
 }
 
 // Frees the transaction's locks, and applies its write if it committed.
-pub fn Replica.finish(edit self, transaction: TransactionId, outcome: Outcome) {
+pub fn Replica.finish(edit self, transaction: TryId, outcome: Outcome) {
   claim @view == old @view
   claim if old @staged?.transaction != transaction { @staged == old @staged }
   claim @staged?.transaction != transaction
-  claim every reader: TransactionId {
+  claim every reader: TryId {
     @readers.has(reader) == ((old @readers).has(reader) and reader != transaction)
   }
 

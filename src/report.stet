@@ -5,10 +5,10 @@ import ./ledger { Result }
 import ./membership { View }
 import ./messages { Event }
 import ./onlooker { Snapshot }
-import ./operations { Commit, Finding, TransactionId }
+import ./operations { Commit, Finding, TryId }
 import ./simulation { Entry, Happening }
 import ./summary { GroupState, RosterState, Summary }
-import ./transaction { AbortReason, Step }
+import ./tries { AbortReason, Step }
 
 pub fn render(
   district: District,
@@ -48,8 +48,8 @@ fn section(title: Str, lines: [Text]) -> Text {
   "{title}\n{lines.map(line => "  {line}\n").join("")}"
 }
 
-fn label(transaction: TransactionId) -> Text {
-  TransactionId { number, attempt, .. } = transaction
+fn label(transaction: TryId) -> Text {
+  TryId { number, attempt, .. } = transaction
   if attempt == 1 { "T{number}" } else { "T{number}.{attempt}" }
 }
 

@@ -3,7 +3,7 @@
 import ./district { District, Holder, Names, Roster, RosterId, ServerId, Votes, server_ids }
 import ./ledger { Job }
 import ./network { Faults, Group, Percent }
-import ./transaction { Change, Step, Steps }
+import ./tries { Change, Step, Steps }
 
 const byte_order_mark = "\u{feff}"
 

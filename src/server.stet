@@ -6,16 +6,16 @@ import ./district { District, ServerId }
 import ./facts { Fact, adds_only, any_states, states }
 import ./membership { Membership }
 import ./messages { HomeMessage, Message, Outbox, commits_in, ended_in, ends_each_once }
-import ./operations { Commit, Outcome, TransactionId }
+import ./operations { Commit, Outcome, TryId }
 import ./store { Store }
-import ./transaction { CopyId, Steps, Transaction }
+import ./tries { CopyId, Steps, Try }
 
 pub type Server {
   pub readonly district: Frozen<District>,
   pub readonly membership: Membership,
   pub readonly store: Store,
-  pub readonly running: List<Transaction> = [],
-  pub readonly finished: ProofOnly<List<Transaction>> = proof_only([]),  // all that ran here
+  pub readonly running: List<Try> = [],
+  pub readonly finished: ProofOnly<List<Try>> = proof_only([]),  // all that ran here
 }
   // The copies are always in the view that the server has agreed to.
   claim @store.view == @membership.view
@@ -61,19 +61,15 @@ pub fn Server.new(me: ServerId, district: Frozen<District>) -> Server {
 // Starts a try here. No other transaction in the district may have the same number.
 pub fn Server.begin(edit self, number: Int, attempt: Int, steps: Steps, edit out: Outbox) {
   claim @announces(out, old self, old out)
-  claim @accounts_for_tries(out, old self, old out, TransactionId {
-    number,
-    home: @membership.me,
-    attempt,
-  })
+  claim @accounts_for_tries(out, old self, old out, TryId { number, home: @membership.me, attempt })
 
   claim @follows(out, old self, old out, _ => false)
 
-  id = TransactionId { number, home: @membership.me, attempt }
+  id = TryId { number, home: @membership.me, attempt }
   is_repeat = @store.outcome_of(id) is not none or @running.any(other => other.id == id)
   if is_repeat { panic("two transactions have the same number") }
 
-  started = Transaction(id, steps, @membership.view, @district)
+  started = Try(id, steps, @membership.view, @district)
   send_requests(started, edit out)
   @running.push(started)
   @announce_endings(edit out)
@@ -144,13 +140,7 @@ fn Server.follow_view(edit self, from: ServerId, news: membership.Message, edit 
   @announce_endings(edit out)
 }
 
-fn Server.advance(
-  edit self,
-  id: TransactionId,
-  from: ServerId,
-  answer: HomeMessage,
-  edit out: Outbox,
-) {
+fn Server.advance(edit self, id: TryId, from: ServerId, answer: HomeMessage, edit out: Outbox) {
   claim @announces(out, old self, old out)
   claim @accounts_for_tries(out, old self, old out, none)
   claim @follows(
@@ -189,7 +179,7 @@ fn Server.advance(
 }
 
 // Asks each copy that the transaction is still waiting for.
-fn send_requests(running: Transaction, edit out: Outbox) {
+fn send_requests(running: Try, edit out: Outbox) {
   claim identical(out.events, old out.events)
   claim every from: ServerId {
     adds_only(from, out.envelopes, old out.envelopes, fact => running.vouches_for(fact))
@@ -217,7 +207,7 @@ fn Server.announce_endings(edit self, edit out: Outbox) {
 
   for at, running in @running {
     invariant if ended_in(old out.events).is_empty() {
-      ends_each_once(out.events) and every id: TransactionId {
+      ends_each_once(out.events) and every id: TryId {
         ended_in(out.events).has(id)
           == any other in @running[..at] { other.id == id and other.phase is :ended(_) }
       }

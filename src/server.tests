@@ -9,7 +9,7 @@ import ./district { Holder, Names, Roster, RosterId, server_ids }
 import ./history
 import ./membership { View }
 import ./messages { Envelope }
-import ./transaction { Change, Step }
+import ./tries { Change, Step }
 
 const server_count = 4
 

@@ -6,10 +6,10 @@ import ./ledger { Ledger, Result, commits_each_once, matches_commits }
 import ./messages { Event, Packet }
 import ./network { Faults, Group, Network }
 import ./onlooker { Onlooker, Snapshot }
-import ./operations { Commit, TransactionId }
+import ./operations { Commit, TryId }
 import ./scenario { Scenario, Timed }
 import ./server { Server }
-import ./transaction { Steps, Transaction }
+import ./tries { Steps, Try }
 
 // A tick is longer than a round trip, so a question is repeated only if it's lost or has to wait.
 const tick_ms = 10
@@ -26,7 +26,7 @@ const longest_wait_ms = 30_000
 const settling_limit_ms = 100 * quiet_ms
 
 pub type Happening =
-  | began(TransactionId, Frozen<Steps>)
+  | began(TryId, Frozen<Steps>)
   | gave_up(number: Int)
   | split(List<Group>)
   | seen(ServerId, Event)
@@ -56,7 +56,7 @@ type Simulation {
   claim @cluster.sent.has_all(@network.sent)
   claim @ledger.commits == @cluster.commits
   claim @onlooker.district == @cluster.district and @onlooker.seen.is_prefix_of(@cluster.commits)
-  claim every id: TransactionId {
+  claim every id: TryId {
     if @cluster.runs(id) { @ledger.runs(id) }
   }
   claim every method {
@@ -192,7 +192,7 @@ fn Simulation.carry_out(edit self, timed: Timed) {
   }
 
   // A transaction is given just the steps on its own line of the scenario.
-  claim before Transaction.new(id, given, _, _) {
+  claim before Try.new(id, given, _, _) {
     timed.order is :begin(job) and id.number == job.number and given == job.steps
   }
 
@@ -214,7 +214,7 @@ fn Simulation.begin_try(edit self, number: Int) {
   proved require @ledger.transactions.get(number)?.stage == :running
 
   // Every try starts from the first step.
-  claim before Transaction.new(id, given, _, _) {
+  claim before Try.new(id, given, _, _) {
     id.number == number and (old @ledger.transactions).get(number)?.job.steps == given
   }
 
@@ -240,7 +240,7 @@ fn Simulation.act(edit self, id: ServerId, input: Input) {
   }
 
   proved require if input is :begin(number, attempt, _) {
-    @ledger.runs(TransactionId { number, home: id, attempt })
+    @ledger.runs(TryId { number, home: id, attempt })
   }
 
   claim @cluster.sent.has_all(old @cluster.sent)

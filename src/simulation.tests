@@ -1,6 +1,6 @@
 import random
 import ./fixtures { lone_server, math_in_doubt, play_text, servers, three_copies }
-import ./transaction { AbortReason }
+import ./tries { AbortReason }
 
 fn Run.committed(self) -> List<Int> { @commits.map(commit => commit.transaction.number) }
 

@@ -5,14 +5,14 @@ import ./district { District, RosterId, ServerId }
 import ./facts { Fact, adds_only, states }
 import ./membership { View }
 import ./messages { CopyMessage, Outbox, commits_in, ended_in }
-import ./operations { Outcome, Request, TransactionId }
+import ./operations { Outcome, Request, TryId }
 import ./replica { Replica }
 
 pub type Store {
   pub readonly view: View,
   pub readonly replicas: Map<RosterId, Replica>,
-  outcomes: Map<TransactionId, Outcome> = Map(),  // of every transaction that's known to have ended
-  has_lines: Bool = false,                        // if not, a tick needn't visit each copy's line
+  outcomes: Map<TryId, Outcome> = Map(),  // of every transaction that's known to have ended
+  has_lines: Bool = false,                // if not, a tick needn't visit each copy's line
   pub readonly me: ProofOnly<ServerId>,
   pub readonly district: ProofOnly<District>,
 }
@@ -117,9 +117,9 @@ fn Store.ask_for_what_is_missing(self, edit out: Outbox) {
   }
 }
 
-pub fn Store.outcome_of(self, transaction: TransactionId) -> Outcome? { @outcomes.get(transaction) }
+pub fn Store.outcome_of(self, transaction: TryId) -> Outcome? { @outcomes.get(transaction) }
 
-pub fn Store.record(edit self, transaction: TransactionId, outcome: Outcome) {
+pub fn Store.record(edit self, transaction: TryId, outcome: Outcome) {
   claim @view == old @view
     and identical(@replicas, old @replicas)
     and @outcome_of(transaction) == outcome

@@ -2,8 +2,8 @@ import ./fixtures { math, roster_with, view_of }
 import ./messages { Envelope }
 
 const home = ServerId(2)
-const first = TransactionId { number: 1, home }
-const second = TransactionId { number: 2, home }
+const first = TryId { number: 1, home }
+const second = TryId { number: 2, home }
 
 fn Store.handle(edit self, message: CopyMessage) -> ignorable Outbox {
   var out = Outbox {}
@@ -19,7 +19,7 @@ fn refreshed_store() -> Store {
   store
 }
 
-fn write_by(transaction: TransactionId) -> CopyMessage {
+fn write_by(transaction: TryId) -> CopyMessage {
   :perform(Request {
     transaction,
     view_number: 4,
@@ -44,8 +44,7 @@ test "a later transaction is told to give way to an earlier one" {
 
 test "every try ranks by its transaction's number" {
   var store = refreshed_store()
-  (first_again, second_again) =
-    (TransactionId { ..first, attempt: 9 }, TransactionId { ..second, attempt: 2 })
+  (first_again, second_again) = (TryId { ..first, attempt: 9 }, TryId { ..second, attempt: 2 })
   store.handle(write_by(second_again))
   expect store.handle(write_by(second)) == Outbox {}
   expect store.handle(write_by(first_again)).envelopes
@@ -54,7 +53,7 @@ test "every try ranks by its transaction's number" {
 
 test "a try waits for its earlier try's lock, and that one's late messages leave it alone" {
   var store = refreshed_store()
-  again = TransactionId { ..first, attempt: 2 }
+  again = TryId { ..first, attempt: 2 }
   store.handle(write_by(first))
   expect store.handle(write_by(again)) == Outbox {}
 
@@ -69,7 +68,7 @@ test "a try waits for its earlier try's lock, and that one's late messages leave
 
 test "a copy is free again soon after a waiting try falls silent, with no message about it" {
   var store = refreshed_store(), out = Outbox {}
-  third = TransactionId { number: 3, home }
+  third = TryId { number: 3, home }
   store.handle(write_by(first))
   store.handle(write_by(second))
   store.handle(:outcome(first, :aborted))

@@ -6,13 +6,13 @@ import ./district { District, Names, RosterId, ServerId, outvotes_the_rest }
 import ./history { SerialHistory, is_serializable, starts_as }
 import ./membership { View }
 import ./network { Group }
-import ./operations { TransactionId }
+import ./operations { TryId }
 import ./replica { Replica }
 import ./server { Server }
 import ./simulation { Run }
 
 // Only a show can find a roster that's not ready, since the servers have settled by the end.
-pub type RosterState = usable(Names) | no_majority | in_doubt(List<TransactionId>) | not_ready
+pub type RosterState = usable(Names) | no_majority | in_doubt(List<TryId>) | not_ready
 
 // It has a state for each of the district's rosters, in order.
 pub data GroupState { view: View, rosters: List<RosterState> }
@@ -162,8 +162,8 @@ fn roster_state(copies: [Replica], latest: Names) -> RosterState {
   :in_doubt(doubts)
 }
 
-pub fn doubts_of(copies: [Replica]) -> List<TransactionId> {
-  claim every id: TransactionId {
+pub fn doubts_of(copies: [Replica]) -> List<TryId> {
+  claim every id: TryId {
     result.has(id) == copies.any(replica => replica.doubt() == id)
   }
 

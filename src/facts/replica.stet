@@ -4,9 +4,9 @@ part of replica
 // What a copy remembers for the proofs. None of it is kept when the program runs.
 pub spec data Diary {
   refreshes: SpecMap<Int, Refresh> = SpecMap(),  // by the view's number
-  writes: SpecMap<TransactionId, Write> = SpecMap(),
+  writes: SpecMap<TryId, Write> = SpecMap(),
   reads: List<Read> = [],
-  outcomes: SpecMap<TransactionId, Outcome> = SpecMap(),  // the first that it had for each
+  outcomes: SpecMap<TryId, Outcome> = SpecMap(),  // the first that it had for each
 }
 
 // How a copy became usable in a view, and the version that it had then.
@@ -18,7 +18,7 @@ pub data Write { staged: StagedWrite, base_version: Int }
 // A read that the copy answered, and what it held at the time.
 pub data Read { request: Request, staged: StagedWrite?, content: Content }
 
-pub spec fn Read.gave(self, id: TransactionId, position: Int, operation: Operation) -> Bool {
+pub spec fn Read.gave(self, id: TryId, position: Int, operation: Operation) -> Bool {
   @request.transaction == id
     and @request.position == position
     and operation.kind == :read
@@ -30,7 +30,7 @@ spec fn Diary.with_write(self, staged: StagedWrite, base_version: Int) -> Diary 
   Diary { ..self, writes: @writes.with_entry(staged.transaction, Write { staged, base_version }) }
 }
 
-spec fn Diary.with_outcome(self, id: TransactionId, outcome: Outcome) -> Diary {
+spec fn Diary.with_outcome(self, id: TryId, outcome: Outcome) -> Diary {
   if @outcomes.has(id) {
     self
   } else {

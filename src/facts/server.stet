@@ -71,7 +71,7 @@ pub spec fn Server.announces(self, out: Outbox, before: Server, out_before: Outb
   }
 }
 
-pub spec fn Server.runs(self, id: TransactionId) -> Bool {
+pub spec fn Server.runs(self, id: TryId) -> Bool {
   any transaction in @running { transaction.id == id }
 }
 
@@ -81,11 +81,11 @@ pub spec fn Server.accounts_for_tries(
   out: Outbox,
   before: Server,
   out_before: Outbox,
-  begun: TransactionId?,
+  begun: TryId?,
 ) -> Bool {
   ended = ended_in(out.events)
   if ended_in(out_before.events).is_empty() {
-    ends_each_once(out.events) and every id: TransactionId {
+    ends_each_once(out.events) and every id: TryId {
       (@runs(id) or ended.has(id)) == (before.runs(id) or begun == id)
         and not (@runs(id) and ended.has(id))
     }

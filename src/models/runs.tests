@@ -9,7 +9,7 @@ import ../operations { Commit, Finding }
 import ../scenario { Scenario }
 import ../simulation
 import ../summary
-import ../transaction { Step }
+import ../tries as transaction { Step }
 import ./tries { follow_tries }
 
 pub fn has_most_votes(roster: Roster, group: [ServerId]) -> Bool {

@@ -6,7 +6,7 @@ import ../fixtures { play_text, printed }
 import ../generator { generate, with_bookings }
 import ../membership { View }
 import ../network { Faults }
-import ../operations { Commit, TransactionId }
+import ../operations { Commit, TryId }
 import ../scenario { Scenario }
 import ../simulation { Entry }
 import ../summary { RosterState }
@@ -32,7 +32,7 @@ fn with_shows(text: Str, seed: u64) -> Text {
 fn entries_before(timeline: [Entry], at_ms: Int, earlier_lines: Int) -> Int {
   var lines = 0
   for at, entry in timeline {
-    if entry.happening is :split(_) | :began(TransactionId { attempt: 1, .. }, _) { lines += 1 }
+    if entry.happening is :split(_) | :began(TryId { attempt: 1, .. }, _) { lines += 1 }
     if entry.at_ms > at_ms or lines > earlier_lines { return at }
   }
 
@@ -43,7 +43,7 @@ fn entries_before(timeline: [Entry], at_ms: Int, earlier_lines: Int) -> Int {
 data Standing {
   groups: List<List<ServerId>>,
   views: List<View>,  // by server
-  doubts: Map<(ServerId, RosterId), TransactionId> = Map(),
+  doubts: Map<(ServerId, RosterId), TryId> = Map(),
   commits: List<Commit> = [],
   last_news_ms: Int = 0,  // when a server last entered a view or came out of doubt
 }
@@ -83,7 +83,7 @@ fn right_states(
 ) -> List<RosterState> {
   if not has_most_votes(parsed.district.roster(roster), group) { return [:no_majority] }
 
-  var doubts = List<TransactionId>()
+  var doubts = List<TryId>()
   for member in group {
     if standing.doubts.get((member, roster)) is some(id) { doubts.push_unique(id) }
   }

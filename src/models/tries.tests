@@ -1,7 +1,7 @@
 // A slow, plain model of when a transaction is tried again and when it gives up, written from
 // "Conditions and deadlines" in README.md. runs.tests holds every transaction that it plays to it.
 import ../ledger { Job, Result }
-import ../operations { TransactionId }
+import ../operations { TryId }
 import ../simulation { Entry }
 
 // Expects that the timeline tells of just the tries that the rules call for, each at its time and
@@ -16,7 +16,7 @@ pub fn follow_tries(job: Job, first_ms: Int, timeline: [Entry]) -> Result {
   var begins_ms = first_ms, attempt = 0, counted = 0
   loop {
     attempt += 1
-    id = TransactionId { number: job.number, home: job.home, attempt }
+    id = TryId { number: job.number, home: job.home, attempt }
     [begin_at, end_at, ..] =
       told[2 * (attempt - 1)..] else panic("a try is missing, or never ended")
     rest = told[2 * attempt..].map(at => timeline[at])

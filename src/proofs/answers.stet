@@ -4,12 +4,7 @@ part of cluster
 
 // The read saw its transaction's last write to the roster, or if there's none, it took a lock and
 // saw a copy's committed content.
-spec fn is_fair_read(
-  servers: [Server],
-  id: TransactionId,
-  position: Int,
-  operation: Operation,
-) -> Bool {
+spec fn is_fair_read(servers: [Server], id: TryId, position: Int, operation: Operation) -> Bool {
   is_true(:wrote_before(id, position, operation.roster, operation.names), servers)
     or (is_true(:wrote_before(id, position, operation.roster, none), servers)
       and is_true(:locked(id, position, operation), servers))
@@ -48,7 +43,7 @@ proof fn staged_is_latest(servers: [Server], district: District, at: CopyId, req
   look_at_home(servers, district, id, :requested(at.server, request))
   home_relies_on_truth(servers, district, id)
   copy_relies_on_truth(servers, district, at)
-  if transaction_at_home(servers, id) is some(found) {
+  if try_at_home(servers, id) is some(found) {
     prove not found.vouches_for(:moved_past(id, request.position))
     prove found.operations.size == request.position
     if write_at(servers, at, id) is some(write) {

@@ -1,5 +1,5 @@
 // Why what a transaction found is true at its place in the serial history.
-part of transaction
+part of tries
 
 spec fn Step.is_met_by(self, names: Names) -> Bool {
   match @change {
@@ -34,7 +34,7 @@ proof fn conditions_were_read(operations: [Operation], steps: [Step], count: Int
 // Rule 8 of NOTES.md, for a history whose reads see the latest writes, as `serial_history` claims
 // of its own.
 pub proof fn conditions_hold_in_history(
-  transaction: Transaction,
+  transaction: Try,
   initial: Map<RosterId, Names>,
   serial: [Commit],
   place: Int,

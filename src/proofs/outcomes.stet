@@ -5,14 +5,14 @@ spec fn is_sound(servers: [Server], district: District) -> Bool {
   is_district(servers, district) and relies_on_truth(servers)
 }
 
-spec fn transaction_at_home(servers: [Server], id: TransactionId) -> Transaction? {
+spec fn try_at_home(servers: [Server], id: TryId) -> Try? {
   home = try servers.get(Int(id.home))
   home.finished.first_where(done => done.id == id)
     else home.running.first_where(other => other.id == id)
 }
 
 // What's true of a transaction can be read off its record at its home.
-proof fn look_at_home(servers: [Server], district: District, id: TransactionId, fact: Fact) {
+proof fn look_at_home(servers: [Server], district: District, id: TryId, fact: Fact) {
   require is_sound(servers, district), is_true(fact, servers)
   require match fact {
     :requested(_, request) => request.transaction == id
@@ -22,12 +22,12 @@ proof fn look_at_home(servers: [Server], district: District, id: TransactionId, 
     else => fact is :ended(ended, :committed) and ended == id
   }
 
-  claim transaction_at_home(servers, id) is some(found) and found.vouches_for(fact)
+  claim try_at_home(servers, id) is some(found) and found.vouches_for(fact)
 }
 
-proof fn home_relies_on_truth(servers: [Server], district: District, id: TransactionId) {
+proof fn home_relies_on_truth(servers: [Server], district: District, id: TryId) {
   require is_sound(servers, district)
-  claim if transaction_at_home(servers, id) is some(found) {
+  claim if try_at_home(servers, id) is some(found) {
     found.id == id and found.district == district and every fact: Fact {
       if found.relies_on(fact) or found.vouches_for(fact) { is_true(fact, servers) }
     }
@@ -94,7 +94,7 @@ proof fn outcomes_agree(servers: [Server], district: District, commits: [Commit]
   claim has_right_outcomes(servers, commits)
 
   prove every at: CopyId {
-    every id: TransactionId {
+    every id: TryId {
       if replica_at(servers, at)?.diary.outcomes.get(id) is some(outcome) {
         (outcome == :committed) == commits.any(commit => commit.transaction == id)
       }
@@ -109,7 +109,7 @@ proof fn outcome_agrees(
   district: District,
   commits: [Commit],
   at: CopyId,
-  id: TransactionId,
+  id: TryId,
 ) {
   require is_sound(servers, district), lists_commits(commits, servers)
   claim if replica_at(servers, at)?.diary.outcomes.get(id) is some(outcome) {
@@ -123,7 +123,7 @@ proof fn outcome_agrees(
 
   if replica_at(servers, at)?.diary.outcomes.get(id) is some(:committed) {
     look_at_home(servers, district, id, :ended(id, :committed))
-    if transaction_at_home(servers, id)?.commit() is some(commit) {
+    if try_at_home(servers, id)?.commit() is some(commit) {
       prove is_true(:committed(commit), servers)
     }
   }

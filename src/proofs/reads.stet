@@ -4,7 +4,7 @@ part of cluster
 // Returns the copy that locked its content for a read, and its record of that.
 spec fn locker_of(
   servers: [Server],
-  id: TransactionId,
+  id: TryId,
   position: Int,
   operation: Operation,
 ) -> (CopyId, Read)? {

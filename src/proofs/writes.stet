@@ -1,13 +1,13 @@
 // Why a roster's committed writes form one sequence, and a refresh gets all that came before it.
 part of cluster
 
-spec fn write_at(servers: [Server], at: CopyId, id: TransactionId) -> Write? {
+spec fn write_at(servers: [Server], at: CopyId, id: TryId) -> Write? {
   replica_at(servers, at)?.diary.writes.get(id)
 }
 
 // Who was in the view that the transaction ran in.
 spec fn members_for(servers: [Server], commit: Commit) -> List<ServerId> {
-  transaction_at_home(servers, commit.transaction)?.view.members else []
+  try_at_home(servers, commit.transaction)?.view.members else []
 }
 
 proof fn view_was_proposed(servers: [Server], district: District, commit: Commit) {

@@ -1,7 +1,7 @@
 // What a transaction vouches for and relies on. facts.stet explains those words.
-part of transaction
+part of tries
 
-pub spec fn Transaction.commit(self) -> Commit? {
+pub spec fn Try.commit(self) -> Commit? {
   if @phase is :ended(:committed(commit)) { commit } else { none }
 }
 
@@ -25,7 +25,7 @@ spec fn has_got_to(steps_left: [Step], steps: [Step], operations: [Operation]) -
 }
 
 // The request is the current one, or was carried out, or else the transaction has aborted.
-pub spec fn Transaction.has_made(self, request: Request) -> Bool {
+pub spec fn Try.has_made(self, request: Request) -> Bool {
   is_current = @phase is :performing(current, awaiting) and current == request and awaiting != []
   is_done = @operations.get(request.position) is some(operation) and operation.answers(request)
   request.transaction == @id
@@ -33,7 +33,7 @@ pub spec fn Transaction.has_made(self, request: Request) -> Bool {
     and (is_current or is_done or @phase is :ended(:aborted(_)))
 }
 
-pub spec fn Transaction.vouches_for(self, fact: Fact) -> Bool {
+pub spec fn Try.vouches_for(self, fact: Fact) -> Bool {
   match fact {
     :requested(server, request) => @view.members.has(server) and @has_made(request)
     :performed(id, position, operation) => id == @id and @operations.get(position) == operation
@@ -50,7 +50,7 @@ pub spec fn Transaction.vouches_for(self, fact: Fact) -> Bool {
   }
 }
 
-pub spec fn Transaction.relies_on(self, fact: Fact) -> Bool {
+pub spec fn Try.relies_on(self, fact: Fact) -> Bool {
   match fact {
     :proposed(view) => view == @view
     :staged(at, id, position) => id == @id and @answers.has((at, position, :write))
@@ -61,7 +61,7 @@ pub spec fn Transaction.relies_on(self, fact: Fact) -> Bool {
 
 // The transaction takes back nothing, and comes to rely only on what it's told. It takes a read's
 // answer only while it's waiting for that one.
-pub spec fn Transaction.follows(self, before: Transaction, is_told: fn(Fact) -> Bool) -> Bool {
+pub spec fn Try.follows(self, before: Try, is_told: fn(Fact) -> Bool) -> Bool {
   every fact: Fact {
     (if before.vouches_for(fact) { @vouches_for(fact) })
       and (if @relies_on(fact) { before.relies_on(fact) or is_told(fact) })

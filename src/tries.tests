@@ -6,21 +6,21 @@ fn district() -> District {
 }
 
 // Begins a transaction on math, in view 4.
-fn begin(home: Int, members: [Size], changes: [Change]) -> Transaction {
-  id = TransactionId { number: 1, home: ServerId(home) }
+fn begin(home: Int, members: [Size], changes: [Change]) -> Try {
+  id = TryId { number: 1, home: ServerId(home) }
   steps = changes.map(change => Step { roster: math, change })
-  Transaction(id, steps, view_of(4, members), district())
+  Try(id, steps, view_of(4, members), district())
 }
 
 fn operation(kind: Kind, names: Names, view_number: Int = 4) -> Operation {
   Operation { view_number, roster: math, kind, names }
 }
 
-fn Transaction.answer(edit self, from: Int, position: Int, done: Operation) -> ignorable Bool {
+fn Try.answer(edit self, from: Int, position: Int, done: Operation) -> ignorable Bool {
   @acknowledge(ServerId(from), position, done, district())
 }
 
-fn Transaction.awaits(self, numbers: [Size]) -> Bool {
+fn Try.awaits(self, numbers: [Size]) -> Bool {
   @phase is :performing(_, awaiting) and awaiting == servers(numbers)
 }
 

@@ -3,15 +3,13 @@
 // It takes one step at a time, reading one copy or writing every copy in the view. Then it asks the
 // copies that it wrote for their votes, and commits once it has them all. At a false condition it's
 // declined, and commits just what it has read.
-part facts/transaction, proofs/conditions
+part facts/tries, proofs/conditions
 
 import ./district { District, Names, Roster, RosterId, ServerId, outvotes_the_rest }
 import ./facts { Fact }
 import ./history { first_reads_see_earlier_commits, latest, operations_of, reads_see_latest }
 import ./membership { View }
-import ./operations {
-  Action, Commit, Finding, Kind, Operation, Request, TransactionId, last_written,
-}
+import ./operations { Action, Commit, Finding, Kind, Operation, Request, TryId, last_written }
 
 // A transaction gives up after this many ticks without moving on, so that its locks are freed.
 pub const idle_limit = 100
@@ -71,7 +69,7 @@ spec fn stops_at(finding: Finding, operations: [Operation], steps: [Step]) -> Bo
     and carries_out(operations[..at], steps[..at])
 }
 
-pub type AbortReason = view_changed | no_majority(RosterId) | gave_way(TransactionId) | timed_out
+pub type AbortReason = view_changed | no_majority(RosterId) | gave_way(TryId) | timed_out
 pub type Ending = committed(Commit) | aborted(AbortReason)
 
 pub data CopyId { server: ServerId, roster: RosterId }
@@ -81,8 +79,8 @@ pub type Phase =
   | voting(awaiting: List<CopyId>)
   | ended(Ending)
 
-pub type Transaction {
-  pub readonly id: TransactionId,
+pub type Try {
+  pub readonly id: TryId,
   pub readonly view: View,
   pub readonly phase: Phase,
   pub readonly locked: List<CopyId> = [],  // every copy that it has sent a request to
@@ -171,17 +169,12 @@ pub type Transaction {
     @id == old @id and @view == old @view and @district == old @district and @steps == old @steps
   }
 
-pub fn Transaction.new(
-  id: TransactionId,
-  steps: Steps,
-  view: View,
-  district: District,
-) -> Transaction {
+pub fn Try.new(id: TryId, steps: Steps, view: View, district: District) -> Try {
   claim result.operations.is_empty()
   claim result.id == id and result.district == district and result.steps == steps
   claim every fact: Fact { result.relies_on(fact) == (fact == :proposed(view)) }
 
-  var transaction = Transaction {
+  var transaction = Try {
     id,
     view,
     phase: :voting([]),
@@ -213,7 +206,7 @@ fn servers_for(action: Action, roster: Roster, view: View, home: ServerId) -> Li
   if action is not :read { holders } else if holders.has(home) { [home] } else { [holders[0]] }
 }
 
-fn Transaction.start_next_step(edit self, district: District) {
+fn Try.start_next_step(edit self, district: District) {
   proved require district == @district, @phase is not :ended(_)
 
   @idle_ticks = 0
@@ -237,7 +230,7 @@ fn Transaction.start_next_step(edit self, district: District) {
 }
 
 // Takes a copy's answer to a request. Returns whether that was the last one for this operation.
-pub fn Transaction.acknowledge(
+pub fn Try.acknowledge(
   edit self,
   from: ServerId,
   position: Int,
@@ -294,7 +287,7 @@ fn names_to_write(change: Change, names: Names) -> Names? {
   }
 }
 
-pub fn Transaction.count_vote(edit self, voter: CopyId) {
+pub fn Try.count_vote(edit self, voter: CopyId) {
   // A vote commits the transaction only if it was the last one missing.
   claim if @phase is :ended(_) and @phase != old @phase {
     old @phase is :voting(awaiting) and awaiting.all(other => other == voter)
@@ -309,7 +302,7 @@ pub fn Transaction.count_vote(edit self, voter: CopyId) {
   }
 }
 
-fn Transaction.await_votes(edit self, take awaiting: List<CopyId>) {
+fn Try.await_votes(edit self, take awaiting: List<CopyId>) {
   proved require every voter in @written { awaiting.has(voter) or @votes.has(voter) }
   proved require @steps_left.is_empty(), @phase is not :ended(_)
 
@@ -320,14 +313,14 @@ fn Transaction.await_votes(edit self, take awaiting: List<CopyId>) {
   }
 }
 
-pub fn Transaction.abort(edit self, reason: AbortReason) {
+pub fn Try.abort(edit self, reason: AbortReason) {
   claim @follows(old self, _ => false)
   claim if old @phase is :ended(_) { @phase == old @phase } else { @phase is :ended(:aborted(_)) }
 
   if @phase is not :ended(_) { @phase = :ended(:aborted(reason)) }
 }
 
-pub fn Transaction.tick(edit self) {
+pub fn Try.tick(edit self) {
   claim @follows(old self, _ => false) and @commit() == (old self).commit()
 
   @idle_ticks += 1
