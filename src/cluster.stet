@@ -105,7 +105,7 @@ spec fn replica_at(servers: [Server], at: CopyId) -> Replica? {
 pub spec fn lists_commits(commits: [Commit], servers: [Server]) -> Bool {
   (every commit: Commit { commits.has(commit) == is_true(:committed(commit), servers) })
     and every at in 0..commits.size {
-      every earlier in 0..at { commits[earlier].transaction != commits[at].transaction }
+      every earlier in 0..at { commits[earlier].try_id != commits[at].try_id }
     }
 }
 
@@ -113,7 +113,7 @@ spec fn has_right_outcomes(servers: [Server], commits: [Commit]) -> Bool {
   every at: CopyId {
     every id: TryId {
       if replica_at(servers, at)?.diary.outcomes.get(id) is some(outcome) {
-        (outcome == :committed) == commits.any(commit => commit.transaction == id)
+        (outcome == :committed) == commits.any(commit => commit.try_id == id)
       }
     }
   }

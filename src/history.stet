@@ -61,7 +61,7 @@ pub spec fn fits_among(district: District, earlier: [Commit], commit: Commit) ->
 pub spec fn is_serializable(district: District, commits: [Commit]) -> Bool {
   (every at, commit in commits { fits_among(district, commits[..at], commit) })
     and every at in 0..commits.size {
-      every earlier in 0..at { commits[earlier].transaction != commits[at].transaction }
+      every earlier in 0..at { commits[earlier].try_id != commits[at].try_id }
     }
 }
 

@@ -11,7 +11,7 @@ fn commit(number: Int, view_number: Int, steps: [(Kind, Str)]) -> Commit {
 
 fn serial_order(commits: [Commit]) -> List<Int>? {
   history = try serial_history(initial(), commits)
-  history.commits.map(each_commit => each_commit.transaction.number)
+  history.commits.map(each_commit => each_commit.try_id.number)
 }
 
 test "with no commits, the rosters are as they began" {

@@ -38,18 +38,18 @@ pub type Ledger {
       and progress.attempt >= 1
       and progress.setbacks == setbacks_in(@aborts, number)
   }
-  claim every abort in @aborts { @transactions.has(abort.transaction.number) }
+  claim every abort in @aborts { @transactions.has(abort.try_id.number) }
 
   // Rule 7 of NOTES.md: a commit ends its transaction, and nothing else gives it a result but a
   // failure.
   claim commits_each_once(@commits)
   claim every commit in @commits {
-    @transactions.get(commit.transaction.number)?.stage is some(:ended(ending))
+    @transactions.get(commit.try_id.number)?.stage is some(:ended(ending))
       and ending.is_that_of(commit)
   }
   claim every number, progress in @transactions {
     if progress.stage is :ended(ending) and ending is not :failed(_) {
-      any commit in @commits { commit.transaction.number == number }
+      any commit in @commits { commit.try_id.number == number }
     }
   }
 
@@ -81,25 +81,23 @@ spec fn Result.is_that_of(self, commit: Commit) -> Bool {
 
 // How many of a transaction's tries have aborted for any reason but giving way.
 spec fn setbacks_in(aborts: [Abort], number: Int) -> Int {
-  aborts.count(abort => abort.transaction.number == number and abort.reason is not :gave_way(_))
+  aborts.count(abort => abort.try_id.number == number and abort.reason is not :gave_way(_))
 }
 
 // No two tries of a transaction have both committed.
 pub spec fn commits_each_once(commits: [Commit]) -> Bool {
   every at in 0..commits.size {
-    every earlier in 0..at {
-      commits[earlier].transaction.number != commits[at].transaction.number
-    }
+    every earlier in 0..at { commits[earlier].try_id.number != commits[at].try_id.number }
   }
 }
 
 // A transaction has failed just if it has no commit, and otherwise its result is that commit's.
 pub spec fn matches_commits(results: Map<Int, Result>, commits: [Commit]) -> Bool {
   (every commit in commits {
-    results.get(commit.transaction.number)?.is_that_of(commit) == true
+    results.get(commit.try_id.number)?.is_that_of(commit) == true
   })
     and every number, ending in results {
-      ending is :failed(_) or any commit in commits { commit.transaction.number == number }
+      ending is :failed(_) or any commit in commits { commit.try_id.number == number }
     }
 }
 
@@ -147,7 +145,7 @@ pub fn Ledger.observe(edit self, server: ServerId, events: [Event], now: Int) {
 }
 
 fn Ledger.record_ending(edit self, id: TryId, ending: Ending, now: Int) {
-  proved require @runs(id), if ending is :committed(commit) { commit.transaction == id }
+  proved require @runs(id), if ending is :committed(commit) { commit.try_id == id }
 
   edit progress = @transactions[id.number]
   match ending {
@@ -156,7 +154,7 @@ fn Ledger.record_ending(edit self, id: TryId, ending: Ending, now: Int) {
       @commits = proof_only(@commits + [commit])
     }
     :aborted(reason) => {
-      @aborts = proof_only(@aborts + [Abort { transaction: id, reason }])
+      @aborts = proof_only(@aborts + [Abort { try_id: id, reason }])
       if reason is not :gave_way(_) { progress.setbacks += 1 }
       if progress.job.deadline is some(deadline) {
         progress.stage = :between_tries(reason)

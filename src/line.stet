@@ -14,7 +14,7 @@ const silence_limit = 6
 const give_way_ticks = idle_limit - 10
 
 pub data Place {
-  transaction: TryId,
+  try_id: TryId,
   position: Int,
   is_write: Bool,
   silent_ticks: Int = 0,
@@ -23,26 +23,26 @@ pub data Place {
 }
 
 fn place_for(request: Request) -> Place {
-  Request { transaction, position, .. } = request
-  Place { transaction, position, is_write: request.action is :write(_) }
+  Request { try_id, position, .. } = request
+  Place { try_id, position, is_write: request.action is :write(_) }
 }
 
-fn Place.rank(self) -> (Int, Int, Int) { (@transaction.number, @transaction.attempt, @position) }
+fn Place.rank(self) -> (Int, Int, Int) { (@try_id.number, @try_id.attempt, @position) }
 
 fn Place.is_for(self, request: Request) -> Bool {
-  @transaction == request.transaction
+  @try_id == request.try_id
     and @position == request.position
     and @is_write == (request.action is :write(_))
 }
 
 // Two that only read can share the copy, so neither waits for the other.
 fn Place.goes_before(self, other: Place) -> Bool {
-  @transaction.number < other.transaction.number and (@is_write or other.is_write)
+  @try_id.number < other.try_id.number and (@is_write or other.is_write)
 }
 
 pub type Line { pub readonly places: List<Place> = [] }
   claim every place in @places {
-    if place.passed_by is some(earlier) { earlier.number < place.transaction.number }
+    if place.passed_by is some(earlier) { earlier.number < place.try_id.number }
   }
 
 pub fn Line.new() -> Line { Line {} }
@@ -71,13 +71,11 @@ pub fn Line.serve(edit self, request: Request, takes_new_lock: Bool) {
 
   served = place_for(request)
   for edit place in @places {
-    if served.goes_before(place) { place.passed_by = request.transaction }
+    if served.goes_before(place) { place.passed_by = request.try_id }
   }
 }
 
-pub fn Line.forget(edit self, transaction: TryId) {
-  @places.retain(place => place.transaction != transaction)
-}
+pub fn Line.forget(edit self, try_id: TryId) { @places.retain(place => place.try_id != try_id) }
 
 pub fn Line.tick(edit self) {
   for edit place in @places {

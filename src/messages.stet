@@ -44,15 +44,11 @@ pub spec fn commits_in(events: [Event]) -> [Commit] {
   events.filter_map(event => if event is :ended(_, :committed(commit)) { commit } else { none })
 }
 
-pub data Abort { transaction: TryId, reason: AbortReason }
+pub data Abort { try_id: TryId, reason: AbortReason }
 
 pub spec fn aborts_in(events: [Event]) -> [Abort] {
   events.filter_map(event => {
-    if event is :ended(transaction, :aborted(reason)) {
-      Abort { transaction, reason }
-    } else {
-      none
-    }
+    if event is :ended(try_id, :aborted(reason)) { Abort { try_id, reason } } else { none }
   })
 }
 
@@ -67,7 +63,7 @@ pub spec fn ends_each_once(events: [Event]) -> Bool {
     every earlier in 0..at { ended[earlier] != ended[at] }
   })
     and every event in events {
-      if event is :ended(id, :committed(commit)) { commit.transaction == id }
+      if event is :ended(id, :committed(commit)) { commit.try_id == id }
     }
 }
 

@@ -10,7 +10,7 @@ pub type Outcome = committed | aborted
 pub type Action = read | write(Names)
 
 pub data Request {
-  transaction: TryId,
+  try_id: TryId,
   view_number: Int,
   position: Int,  // how many of the transaction's operations come before this one
   roster: RosterId,
@@ -45,7 +45,7 @@ pub spec fn only_finds(operations: [Operation], finding: Finding) -> Bool {
 // A transaction that's declined commits the reads that it has done, so every rule for a commit
 // covers it too.
 pub type Commit {
-  pub readonly transaction: TryId,
+  pub readonly try_id: TryId,
   pub readonly view_number: Int,
   pub readonly operations: List<Operation>,
   pub readonly declined_for: Finding?,
@@ -65,7 +65,7 @@ pub spec fn last_written(operations: [Operation], roster: RosterId) -> Names? {
 pub spec fn Commit.written(self, roster: RosterId) -> Names? { last_written(@operations, roster) }
 
 pub fn Commit.new(
-  transaction: TryId,
+  try_id: TryId,
   view_number: Int,
   operations: [Operation],
   declined_for: Finding? = none,
@@ -73,5 +73,5 @@ pub fn Commit.new(
   proved require every operation in operations { operation.view_number == view_number }
   proved require if declined_for is some(finding) { only_finds(operations, finding) }
 
-  Commit { transaction, view_number, operations, declined_for }
+  Commit { try_id, view_number, operations, declined_for }
 }

@@ -26,7 +26,7 @@ pub data Report { server: ServerId, view_number: Int, content: Content }
 pub type Status = no_majority | refreshing | usable
 
 pub data StagedWrite {
-  transaction: TryId,
+  try_id: TryId,
   view_number: Int,
   position: Int,
   names: Names,
@@ -79,7 +79,7 @@ pub type Replica {
   }
 
   // A copy that's being written is locked by nobody else.
-  claim if @staged is some(write) { @readers.all(reader => reader == write.transaction) }
+  claim if @staged is some(write) { @readers.all(reader => reader == write.try_id) }
 
   // A copy that's in doubt about a write from an earlier view isn't usable.
   claim if @staged is some(write) and @status == :usable { write.view_number == @view.number }
@@ -93,7 +93,7 @@ pub type Replica {
   // Only a new view or the transaction's own outcome frees a lock.
   claim every method except [enter, finish] {
     (every reader in old @readers { @readers.has(reader) })
-      and if old @staged is some(write) { @staged?.transaction == write.transaction }
+      and if old @staged is some(write) { @staged?.try_id == write.try_id }
   }
 
   // Each refresh heard from all of the copies in a majority, and took the newest.
@@ -117,12 +117,12 @@ pub type Replica {
   // A write builds on its view's refresh. It stays staged until it has an outcome, and if that's a
   // commit, the copy is newer from then on.
   claim if @staged is some(staged) {
-    @diary.writes.get(staged.transaction) == Write { staged, base_version: @content.version }
-      and not @diary.outcomes.has(staged.transaction)
+    @diary.writes.get(staged.try_id) == Write { staged, base_version: @content.version }
+      and not @diary.outcomes.has(staged.try_id)
       and (staged.is_prepared or @status == :usable)
   }
   claim every id, write in @diary.writes {
-    write.staged.transaction == id
+    write.staged.try_id == id
       and @diary.refreshes.get(write.staged.view_number) is some(refresh)
       and refresh.version <= write.base_version
       and match @diary.outcomes.get(id) {
@@ -136,7 +136,7 @@ pub type Replica {
   // A read comes after its view's refresh. Until its transaction has an outcome, the copy takes no
   // other transaction's write in that view, so it has seen all of those that committed.
   claim every seen in @diary.reads {
-    reader = seen.request.transaction
+    reader = seen.request.try_id
     view_number = seen.request.view_number
     @diary.refreshes.get(view_number) is some(refresh)
       and refresh.version <= seen.content.version
@@ -186,8 +186,8 @@ pub fn Replica.enter(edit self, view: View) -> ignorable TryId? {
   @line = Line()
   if is_prepared { return none }
   dropped = try @staged.take()
-  @diary = proof_only(@diary.with_outcome(dropped.transaction, :aborted))
-  dropped.transaction
+  @diary = proof_only(@diary.with_outcome(dropped.try_id, :aborted))
+  dropped.try_id
 }
 
 pub fn Replica.is_prepared(self) -> Bool { @staged is some(write) and write.is_prepared }
@@ -195,12 +195,12 @@ pub fn Replica.is_prepared(self) -> Bool { @staged is some(write) and write.is_p
 // Returns the transaction from an earlier view whose outcome this copy is waiting for.
 pub fn Replica.doubt(self) -> TryId? {
   claim if @staged is some(write) and write.is_prepared and write.view_number < @view.number {
-    result == write.transaction
+    result == write.try_id
   } else {
     result is none
   }
 
-  if @status == :usable { none } else { @staged?.transaction }
+  if @status == :usable { none } else { @staged?.try_id }
 }
 
 // Returns this copy's report for a view, or none if it isn't in that view or may be missing a
@@ -253,20 +253,20 @@ pub fn Replica.refresh_from(edit self, report: Report) -> ignorable Bool {
 }
 
 pub fn Replica.lock_holders(self) -> List<TryId> {
-  if @staged is some(write) { [write.transaction] } else { @readers }
+  if @staged is some(write) { [write.try_id] } else { @readers }
 }
 
 // Returns why a request has to wait for others, if it does.
 fn Replica.obstacle_to(self, request: Request) -> Answer? {
   if @line.holds_back(request) { return :held_back }
   if request.action is :read and @staged is none { return none }
-  rivals = @lock_holders().filter(holder => holder != request.transaction)
+  rivals = @lock_holders().filter(holder => holder != request.try_id)
   if rivals.is_empty() { none } else { :locked_by(rivals) }
 }
 
 // Reads the copy or stages a write. A request may be repeated, or overtaken by a later one.
 pub fn Replica.perform(edit self, request: Request) -> Answer {
-  proved require not @diary.outcomes.has(request.transaction)
+  proved require not @diary.outcomes.has(request.try_id)
   claim @view == old @view and @content == old @content and @status == old @status
   claim if (old self).is_prepared() { @staged == old @staged }
 
@@ -278,7 +278,7 @@ pub fn Replica.perform(edit self, request: Request) -> Answer {
   // A read sees the committed roster, or else its own transaction's write, and never another's.
   claim if result is :done(operation) and request.action is :read {
     if @staged is some(write) {
-      write.transaction == request.transaction and operation.names == write.names
+      write.try_id == request.try_id and operation.names == write.names
     } else {
       operation.names == @content.names
     }
@@ -289,45 +289,44 @@ pub fn Replica.perform(edit self, request: Request) -> Answer {
   claim if result is :done(operation) {
     operation.answers(request)
       and if request.action is :read {
-        @readers.has(request.transaction)
+        @readers.has(request.try_id)
       } else {
         @staged is some(write)
-          and write.transaction == request.transaction
+          and write.try_id == request.try_id
           and write.position >= request.position
       }
   }
 
   claim if result is :locked_by(_) {
-    (@staged is some(write) and write.transaction != request.transaction)
+    (@staged is some(write) and write.try_id != request.try_id)
       or (request.action is :write(_) and @is_prepared())
-      or (request.action is :write(_) and @readers.any(reader => reader != request.transaction))
+      or (request.action is :write(_) and @readers.any(reader => reader != request.try_id))
   }
 
   // Nobody gets in ahead of a lower number, unless both only read.
   spec is_behind = any place in old @line.places {
-    place.transaction.number < request.transaction.number
-      and (place.is_write or request.action is :write(_))
+    place.try_id.number < request.try_id.number and (place.is_write or request.action is :write(_))
   }
 
   claim if result is :done(_) | :locked_by(_) { not is_behind }
   claim if result is :held_back { is_behind }
   claim if result is :give_way(earlier) {
-    earlier.number < request.transaction.number
-      and (is_behind or @lock_holders().any(holder => holder != request.transaction))
+    earlier.number < request.try_id.number
+      and (is_behind or @lock_holders().any(holder => holder != request.try_id))
   }
 
   // A request that's kept out by others has a place in line, and nobody else loses theirs.
   claim if result is :held_back | :give_way(_)
-      or (result is :locked_by(holders) and not holders.has(request.transaction)) {
+      or (result is :locked_by(holders) and not holders.has(request.try_id)) {
     any place in @line.places {
-      place.transaction == request.transaction
+      place.try_id == request.try_id
         and place.is_write == (request.action is :write(_))
         and place.silent_ticks == 0
     }
   }
 
   claim every place in old @line.places {
-    place.transaction == request.transaction
+    place.try_id == request.try_id
       or any kept in @line.places { kept == Place { ..place, passed_by: kept.passed_by } }
   }
 
@@ -345,24 +344,24 @@ pub fn Replica.perform(edit self, request: Request) -> Answer {
     return if @line.wait(request) is some(earlier) { :give_way(earlier) } else { obstacle }
   }
 
-  has_read = request.action is :read and @readers.has(request.transaction)
+  has_read = request.action is :read and @readers.has(request.try_id)
   @line.serve(request, takes_new_lock: @staged is none and not has_read)
   view_number = @view.number
   match request.action {
     :read => {
-      @readers.push_unique(request.transaction)
+      @readers.push_unique(request.try_id)
       spec seen = Read { request, staged: @staged, content: @content }
       @diary = proof_only(Diary { ..@diary, reads: @diary.reads + [seen] })
       names = if @staged is some(write) { write.names } else { @content.names }
       :done(Operation { view_number, roster: request.roster, kind: :read, names })
     }
     :write(names) => {
-      Request { transaction, position, .. } = request
+      Request { try_id, position, .. } = request
       is_repeat = @staged is some(write) and write.position >= position
       if not is_repeat {
         // A vote is for the write as it stood, so that can't change now.
-        if @is_prepared() { return :locked_by([transaction]) }
-        staged = StagedWrite { transaction, view_number, position, names }
+        if @is_prepared() { return :locked_by([try_id]) }
+        staged = StagedWrite { try_id, view_number, position, names }
         @diary = proof_only(@diary.with_write(staged, @content.version))
         @staged = staged
       }
@@ -380,46 +379,43 @@ pub fn Replica.tick(edit self) {
 }
 
 // Returns whether this copy votes to commit the transaction.
-pub fn Replica.prepare(edit self, transaction: TryId) -> Bool {
+pub fn Replica.prepare(edit self, try_id: TryId) -> Bool {
   claim @view == old @view and @content == old @content
-  claim result
-    == (@staged is some(write) and write.transaction == transaction and write.is_prepared)
+  claim result == (@staged is some(write) and write.try_id == try_id and write.is_prepared)
 
   claim every roster: RosterId { @follows(old self, roster, _ => false) }
 
   edit write = @staged else return false
-  if write.transaction != transaction { return false }
+  if write.try_id != try_id { return false }
   write.is_prepared = true
   @diary = proof_only(@diary.with_write(write, @content.version))
   true
 }
 
 // Frees the transaction's locks, and applies its write if it committed.
-pub fn Replica.finish(edit self, transaction: TryId, outcome: Outcome) {
+pub fn Replica.finish(edit self, try_id: TryId, outcome: Outcome) {
   claim @view == old @view
-  claim if old @staged?.transaction != transaction { @staged == old @staged }
-  claim @staged?.transaction != transaction
+  claim if old @staged?.try_id != try_id { @staged == old @staged }
+  claim @staged?.try_id != try_id
   claim every reader: TryId {
-    @readers.has(reader) == ((old @readers).has(reader) and reader != transaction)
+    @readers.has(reader) == ((old @readers).has(reader) and reader != try_id)
   }
 
-  claim if old @staged is some(write)
-      and write.transaction == transaction
-      and outcome == :committed {
+  claim if old @staged is some(write) and write.try_id == try_id and outcome == :committed {
     @content.names == write.names and @content.version == old @content.version + 1
   } else {
     @content == old @content
   }
 
   claim every roster: RosterId {
-    @follows(old self, roster, fact => fact == :ended(transaction, outcome))
+    @follows(old self, roster, fact => fact == :ended(try_id, outcome))
   }
 
-  @diary = proof_only(@diary.with_outcome(transaction, outcome))
-  @line.forget(transaction)
-  @readers.retain(reader => reader != transaction)
+  @diary = proof_only(@diary.with_outcome(try_id, outcome))
+  @line.forget(try_id)
+  @readers.retain(reader => reader != try_id)
   write = @staged else return
-  if write.transaction != transaction { return }
+  if write.try_id != try_id { return }
   if outcome == :committed {
     @content = Content { version: @content.version + 1, names: write.names }
   }

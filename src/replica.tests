@@ -65,12 +65,12 @@ fn usable_copy() -> Replica {
   replica
 }
 
-fn request(transaction: TryId, action: Action, position: Int = 0) -> Request {
-  Request { transaction, view_number: 4, position, roster: math, action }
+fn request(try_id: TryId, action: Action, position: Int = 0) -> Request {
+  Request { try_id, view_number: 4, position, roster: math, action }
 }
 
-fn Replica.names_read_by(edit self, transaction: TryId) -> Names? {
-  :done(operation) = @perform(request(transaction, :read)) else return none
+fn Replica.names_read_by(edit self, try_id: TryId) -> Names? {
+  :done(operation) = @perform(request(try_id, :read)) else return none
   operation.names
 }
 

@@ -48,8 +48,8 @@ fn section(title: Str, lines: [Text]) -> Text {
   "{title}\n{lines.map(line => "  {line}\n").join("")}"
 }
 
-fn label(transaction: TryId) -> Text {
-  TryId { number, attempt, .. } = transaction
+fn label(try_id: TryId) -> Text {
+  TryId { number, attempt, .. } = try_id
   if attempt == 1 { "T{number}" } else { "T{number}.{attempt}" }
 }
 
@@ -97,11 +97,11 @@ fn describe_event(district: District, server: ServerId, event: Event) -> Text? {
     :caught_up(roster, names) => {
       "{copy_name(district, server, roster)} is refreshed to {listed(names)}"
     }
-    :in_doubt(roster, transaction) => {
-      "{copy_name(district, server, roster)} needs the outcome of {label(transaction)}"
+    :in_doubt(roster, try_id) => {
+      "{copy_name(district, server, roster)} needs the outcome of {label(try_id)}"
     }
-    :out_of_doubt(roster, transaction, outcome) => {
-      "{copy_name(district, server, roster)} learns that {label(transaction)} {outcome.name}"
+    :out_of_doubt(roster, try_id, outcome) => {
+      "{copy_name(district, server, roster)} learns that {label(try_id)} {outcome.name}"
     }
     :ended(id, :committed(commit)) => if commit.declined_for is some(finding) {
       "{label(id)} is declined in view {commit.view_number}: {describe_finding(district, finding)}"
@@ -177,5 +177,5 @@ fn describe_commit(district: District, commit: Commit) -> Text {
   })
 
   if commit.declined_for is not none { parts.push("declined") }
-  "{label(commit.transaction)} in view {commit.view_number}: {parts.join("; ")}"
+  "{label(commit.try_id)} in view {commit.view_number}: {parts.join("; ")}"
 }

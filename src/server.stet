@@ -22,14 +22,14 @@ pub type Server {
   claim @store.me == @membership.me and @store.district == @district
 
   // Each transaction is run just once, here, and stays as it was when it ended.
-  claim every transaction in @running {
-    transaction.district == @district and transaction.id.home == @membership.me
+  claim every running in @running {
+    running.district == @district and running.id.home == @membership.me
   }
-  claim every transaction in @finished {
-    transaction.district == @district
-      and transaction.id.home == @membership.me
-      and transaction.phase is :ended(_)
-      and @store.outcome_of(transaction.id) is not none
+  claim every done in @finished {
+    done.district == @district
+      and done.id.home == @membership.me
+      and done.phase is :ended(_)
+      and @store.outcome_of(done.id) is not none
   }
   claim every at in 0..@running.size {
     every earlier in 0..at { @running[earlier].id != @running[at].id }

@@ -124,7 +124,7 @@ test "transactions that add to one roster at the same time lose nobody's name" {
   }
 
   world.expect_recovery()
-  added = world.cluster.commits.map(commit => "{Int(commit.transaction.home)}")
+  added = world.cluster.commits.map(commit => "{Int(commit.try_id.home)}")
   expect added.has("0")
     and world.cluster.servers[0].store.replicas[RosterId(0)].content.names == added
 }
@@ -137,7 +137,7 @@ test "two transactions that lock in opposite orders don't wait for each other" {
   }
 
   world.expect_recovery()
-  expect world.cluster.commits.map(commit => commit.transaction.number) == [1]
+  expect world.cluster.commits.map(commit => commit.try_id.number) == [1]
 }
 
 test "a server refuses a number that it has used, while that transaction runs or afterward" {

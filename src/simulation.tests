@@ -2,7 +2,7 @@ import random
 import ./fixtures { lone_server, math_in_doubt, play_text, servers, three_copies }
 import ./tries { AbortReason }
 
-fn Run.committed(self) -> List<Int> { @commits.map(commit => commit.transaction.number) }
+fn Run.committed(self) -> List<Int> { @commits.map(commit => commit.try_id.number) }
 
 fn Run.abort_reasons(self) -> List<AbortReason> {
   @timeline.filter_map(entry => {

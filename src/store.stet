@@ -77,7 +77,7 @@ pub fn Store.enter(edit self, view: View, edit out: Outbox) {
   @view = view
   for roster, edit replica in @replicas {
     if replica.enter(view) is some(dropped) { @outcomes[dropped] = :aborted }
-    if replica.doubt() is some(transaction) { out.events.push(:in_doubt(roster, transaction)) }
+    if replica.doubt() is some(try_id) { out.events.push(:in_doubt(roster, try_id)) }
   }
 
   @ask_for_what_is_missing(edit out)
@@ -109,23 +109,23 @@ fn Store.ask_for_what_is_missing(self, edit out: Outbox) {
     }
 
     // The home of a doubtful transaction may be out of reach, but anyone else may know its outcome.
-    if replica.doubt() is some(transaction) {
-      for member in @view.members { out.send(member, :ask_outcome(transaction, roster)) }
+    if replica.doubt() is some(try_id) {
+      for member in @view.members { out.send(member, :ask_outcome(try_id, roster)) }
     } else {
       for holder in replica.lock_holders() { out.send(holder.home, :ask_outcome(holder, roster)) }
     }
   }
 }
 
-pub fn Store.outcome_of(self, transaction: TryId) -> Outcome? { @outcomes.get(transaction) }
+pub fn Store.outcome_of(self, try_id: TryId) -> Outcome? { @outcomes.get(try_id) }
 
-pub fn Store.record(edit self, transaction: TryId, outcome: Outcome) {
+pub fn Store.record(edit self, try_id: TryId, outcome: Outcome) {
   claim @view == old @view
     and identical(@replicas, old @replicas)
-    and @outcome_of(transaction) == outcome
-  claim @follows(old self, fact => fact == :ended(transaction, outcome))
+    and @outcome_of(try_id) == outcome
+  claim @follows(old self, fact => fact == :ended(try_id, outcome))
 
-  @outcomes[transaction] = outcome
+  @outcomes[try_id] = outcome
 }
 
 pub fn Store.receive(
@@ -165,20 +165,18 @@ pub fn Store.receive(
     }
 
     // A request that comes after its transaction's outcome could apply a write for a second time.
-    :perform(request) => if not @outcomes.has(request.transaction) {
+    :perform(request) => if not @outcomes.has(request.try_id) {
       perform(edit replica, request, edit out)
       if not replica.line.places.is_empty() { @has_lines = true }
     }
-    :prepare(transaction) => if replica.prepare(transaction) {
-      out.send(transaction.home, :for_home(transaction, :vote(roster)))
+    :prepare(try_id) => if replica.prepare(try_id) {
+      out.send(try_id.home, :for_home(try_id, :vote(roster)))
     }
-    :outcome(transaction, outcome) => {
-      if replica.doubt() == transaction {
-        out.events.push(:out_of_doubt(roster, transaction, outcome))
-      }
+    :outcome(try_id, outcome) => {
+      if replica.doubt() == try_id { out.events.push(:out_of_doubt(roster, try_id, outcome)) }
 
-      @outcomes[transaction] = outcome
-      replica.finish(transaction, outcome)
+      @outcomes[try_id] = outcome
+      replica.finish(try_id, outcome)
     }
   }
 }
@@ -187,7 +185,7 @@ pub fn Store.receive(
 // never wait for each other, the one with the higher number is told to give way ("wound-wait").
 // Every try has its transaction's number, so it doesn't lose its rank by being tried again.
 fn perform(edit replica: Replica, request: Request, edit out: Outbox) {
-  proved require not replica.diary.outcomes.has(request.transaction)
+  proved require not replica.diary.outcomes.has(request.try_id)
   claim replica.view == old replica.view and replica.diary.outcomes == old replica.diary.outcomes
   claim replica.server == old replica.server and replica.roster == old replica.roster
   claim every roster: RosterId {
@@ -205,7 +203,7 @@ fn perform(edit replica: Replica, request: Request, edit out: Outbox) {
     fact => replica.vouches_for(request.roster, fact),
   )
 
-  asker = request.transaction
+  asker = request.try_id
   match replica.perform(request) {
     :done(operation) => out.send(asker.home, :for_home(asker, :done(request.position, operation)))
     :not_ready | :held_back => {}

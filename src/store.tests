@@ -19,14 +19,8 @@ fn refreshed_store() -> Store {
   store
 }
 
-fn write_by(transaction: TryId) -> CopyMessage {
-  :perform(Request {
-    transaction,
-    view_number: 4,
-    position: 0,
-    roster: math,
-    action: :write(["Bo"]),
-  })
+fn write_by(try_id: TryId) -> CopyMessage {
+  :perform(Request { try_id, view_number: 4, position: 0, roster: math, action: :write(["Bo"]) })
 }
 
 test "a later transaction waits for an earlier one" {

@@ -114,7 +114,7 @@ pub type Try {
     }
   }
   claim if @phase is :performing(request, awaiting) and not awaiting.is_empty() {
-    request.transaction == @id
+    request.try_id == @id
       and request.view_number == @view.number
       and request.position == @operations.size
       and (every server in awaiting { @view.members.has(server) })
@@ -135,7 +135,7 @@ pub type Try {
     every voter in @written { awaiting.has(voter) or @votes.has(voter) }
   }
   claim if @phase is :ended(:committed(commit)) {
-    commit.transaction == @id
+    commit.try_id == @id
       and commit.view_number == @view.number
       and commit.operations == @operations
       and every voter in @written { @votes.has(voter) }
@@ -174,7 +174,7 @@ pub fn Try.new(id: TryId, steps: Steps, view: View, district: District) -> Try {
   claim result.id == id and result.district == district and result.steps == steps
   claim every fact: Fact { result.relies_on(fact) == (fact == :proposed(view)) }
 
-  var transaction = Try {
+  var started = Try {
     id,
     view,
     phase: :voting([]),
@@ -183,8 +183,8 @@ pub fn Try.new(id: TryId, steps: Steps, view: View, district: District) -> Try {
     steps: proof_only(steps),
   }
 
-  transaction.start_next_step(district)
-  transaction
+  started.start_next_step(district)
+  started
 }
 
 // Returns the servers that an action goes to, or none if the view may not use the roster.
@@ -225,7 +225,7 @@ fn Try.start_next_step(edit self, district: District) {
   }
 
   position = @operations.size
-  request = Request { transaction: @id, view_number: @view.number, position, roster, action }
+  request = Request { try_id: @id, view_number: @view.number, position, roster, action }
   @phase = :performing(request, servers)
 }
 

@@ -30,75 +30,73 @@ test "a read goes to the home's own copy, or else to one in the view" {
 }
 
 test "a transaction that only reads commits without a vote" {
-  var transaction = begin(2, [1, 2], [:read])
-  expect transaction.answer(2, 0, operation(:read, ["Ana"]))
-  expect transaction.phase is :ended(:committed(commit))
+  var running = begin(2, [1, 2], [:read])
+  expect running.answer(2, 0, operation(:read, ["Ana"]))
+  expect running.phase is :ended(:committed(commit))
     and commit.operations == [operation(:read, ["Ana"])]
 }
 
 test "an add reads, writes every copy in the view, and commits when they have all voted" {
-  var transaction = begin(2, [1, 2, 3], [:add("Bo")])
-  transaction.answer(2, 0, operation(:read, ["Ana"]))
-  expect transaction.phase is :performing(request, _) and request.action == :write(["Ana", "Bo"])
-  expect transaction.awaits([1, 2])
+  var running = begin(2, [1, 2, 3], [:add("Bo")])
+  running.answer(2, 0, operation(:read, ["Ana"]))
+  expect running.phase is :performing(request, _) and request.action == :write(["Ana", "Bo"])
+  expect running.awaits([1, 2])
 
-  for server in [1, 1, 2] {
-    transaction.answer(server, 1, operation(:write, ["Ana", "Bo"]))
-  }
+  for server in [1, 1, 2] { running.answer(server, 1, operation(:write, ["Ana", "Bo"])) }
 
   for _ in 0..2 {
-    transaction.count_vote(CopyId { server: ServerId(1), roster: math })
+    running.count_vote(CopyId { server: ServerId(1), roster: math })
   }
 
-  expect transaction.phase is :voting(_)
+  expect running.phase is :voting(_)
 
-  transaction.count_vote(CopyId { server: ServerId(2), roster: math })
-  transaction.abort(:view_changed)
-  expect transaction.phase is :ended(:committed(commit)) and commit.operations.size == 2
+  running.count_vote(CopyId { server: ServerId(2), roster: math })
+  running.abort(:view_changed)
+  expect running.phase is :ended(:committed(commit)) and commit.operations.size == 2
 }
 
 test "a transaction goes on past true conditions" {
-  var transaction = begin(2, [1, 2], [:has("Ana"), :lacks("Bo"), :write(["Bo"])])
-  for position in 0..2 { transaction.answer(2, position, operation(:read, ["Ana"])) }
-  expect transaction.phase is :performing(request, _) and request.action == :write(["Bo"])
+  var running = begin(2, [1, 2], [:has("Ana"), :lacks("Bo"), :write(["Bo"])])
+  for position in 0..2 { running.answer(2, position, operation(:read, ["Ana"])) }
+  expect running.phase is :performing(request, _) and request.action == :write(["Bo"])
 }
 
 test "a transaction is declined at its first false condition, with no vote" {
-  var transaction = begin(2, [1, 2], [:has("Ana"), :lacks("Ana"), :has("Bo"), :write(["Bo"])])
+  var running = begin(2, [1, 2], [:has("Ana"), :lacks("Ana"), :has("Bo"), :write(["Bo"])])
   seen = operation(:read, ["Ana"])
-  for position in 0..3 { transaction.answer(2, position, seen) }
-  transaction.abort(:view_changed)
-  expect transaction.phase is :ended(:committed(commit))
+  for position in 0..3 { running.answer(2, position, seen) }
+  running.abort(:view_changed)
+  expect running.phase is :ended(:committed(commit))
     and commit.operations == [seen, seen]
     and commit.declined_for == Finding { roster: math, name: "Ana", is_listed: true }
 }
 
 test "an answer from another view doesn't decline a transaction" {
-  var transaction = begin(2, [1, 2], [:has("Bo")])
-  expect not transaction.answer(2, 0, operation(:read, ["Ana"], view_number: 7))
-  expect transaction.awaits([2])
+  var running = begin(2, [1, 2], [:has("Bo")])
+  expect not running.answer(2, 0, operation(:read, ["Ana"], view_number: 7))
+  expect running.awaits([2])
 }
 
 test "an answer doesn't count if it's from another view, or to an earlier request" {
-  var transaction = begin(2, [1, 2], [:read, :read])
-  expect not transaction.answer(2, 0, operation(:read, ["Bo"], view_number: 7))
-  expect transaction.answer(2, 0, operation(:read, ["Ana"]))
-  expect not transaction.answer(2, 0, operation(:read, ["Ana"]))
+  var running = begin(2, [1, 2], [:read, :read])
+  expect not running.answer(2, 0, operation(:read, ["Bo"], view_number: 7))
+  expect running.answer(2, 0, operation(:read, ["Ana"]))
+  expect not running.answer(2, 0, operation(:read, ["Ana"]))
 }
 
 test "an answer doesn't count if it's to another request, or from a copy that wasn't asked" {
-  var transaction = begin(2, [1, 2], [:write(["Bo"])])
+  var running = begin(2, [1, 2], [:write(["Bo"])])
   written = operation(:write, ["Bo"])
-  transaction.answer(1, 0, each(operation(:read, ["Bo"]), operation(:write, ["Cy"]), Operation {
+  running.answer(1, 0, each(operation(:read, ["Bo"]), operation(:write, ["Cy"]), Operation {
     ..written,
     roster: RosterId(1),
   }))
 
-  transaction.answer(0, 0, written)
-  expect transaction.awaits([1, 2])
+  running.answer(0, 0, written)
+  expect running.awaits([1, 2])
 
-  expect not transaction.answer(1, 0, written) and transaction.awaits([2])
-  expect transaction.answer(2, 0, written)
+  expect not running.answer(1, 0, written) and running.awaits([2])
+  expect running.answer(2, 0, written)
 }
 
 test "a transaction aborts if its view has no majority of a roster" {
@@ -106,14 +104,14 @@ test "a transaction aborts if its view has no majority of a roster" {
 }
 
 test "a transaction gives up when it has stopped moving on" {
-  var transaction = begin(2, [1, 2], [:read, :read])
-  for _ in 1..idle_limit { transaction.tick() }
-  transaction.answer(2, 0, operation(:read, ["Ana"]))
-  for _ in 1..idle_limit { transaction.tick() }
-  expect transaction.awaits([2])
+  var running = begin(2, [1, 2], [:read, :read])
+  for _ in 1..idle_limit { running.tick() }
+  running.answer(2, 0, operation(:read, ["Ana"]))
+  for _ in 1..idle_limit { running.tick() }
+  expect running.awaits([2])
 
-  transaction.tick()
-  expect transaction.phase == :ended(:aborted(:timed_out))
+  running.tick()
+  expect running.phase == :ended(:aborted(:timed_out))
 }
 
 test names_to_write {

@@ -19,7 +19,7 @@ pub data Write { staged: StagedWrite, base_version: Int }
 pub data Read { request: Request, staged: StagedWrite?, content: Content }
 
 pub spec fn Read.gave(self, id: TryId, position: Int, operation: Operation) -> Bool {
-  @request.transaction == id
+  @request.try_id == id
     and @request.position == position
     and operation.kind == :read
     and operation.answers(@request)
@@ -27,7 +27,7 @@ pub spec fn Read.gave(self, id: TryId, position: Int, operation: Operation) -> B
 }
 
 spec fn Diary.with_write(self, staged: StagedWrite, base_version: Int) -> Diary {
-  Diary { ..self, writes: @writes.with_entry(staged.transaction, Write { staged, base_version }) }
+  Diary { ..self, writes: @writes.with_entry(staged.try_id, Write { staged, base_version }) }
 }
 
 spec fn Diary.with_outcome(self, id: TryId, outcome: Outcome) -> Diary {
@@ -109,14 +109,13 @@ pub spec fn Replica.is_current(self, roster: RosterId, fact: Fact) -> Bool {
 }
 
 pub spec fn Replica.has_carried_out(self, roster: RosterId, request: Request) -> Bool {
-  (@diary.writes.get(request.transaction) is some(write)
-      and request == write.staged.request(roster))
+  (@diary.writes.get(request.try_id) is some(write) and request == write.staged.request(roster))
     or any seen in @diary.reads { seen.request == request }
 }
 
 pub spec fn StagedWrite.request(self, roster: RosterId) -> Request {
   Request {
-    transaction: @transaction,
+    try_id: @try_id,
     view_number: @view_number,
     position: @position,
     roster,

@@ -5,8 +5,8 @@ pub spec fn Server.vouches_for(self, fact: Fact) -> Bool {
   opaque
   (fact is :proposed(view) and @membership.has_proposed(view))
     or @store.vouches_for(fact)
-    or (any transaction in @running { transaction.vouches_for(fact) })
-    or any transaction in @finished { transaction.vouches_for(fact) }
+    or (any running in @running { running.vouches_for(fact) })
+    or any done in @finished { done.vouches_for(fact) }
 }
 
 pub spec fn Server.relies_on(self, fact: Fact) -> Bool {
@@ -14,8 +14,8 @@ pub spec fn Server.relies_on(self, fact: Fact) -> Bool {
   fact == :proposed(@membership.view)
     or fact == :proposed(@membership.accepted)
     or @store.relies_on(fact)
-    or (any transaction in @running { transaction.relies_on(fact) })
-    or any transaction in @finished { transaction.relies_on(fact) }
+    or (any running in @running { running.relies_on(fact) })
+    or any done in @finished { done.relies_on(fact) }
 }
 
 // The server takes back nothing that it vouched for. It relies on and sends only what it vouches
@@ -52,7 +52,7 @@ pub spec fn Server.follows(
 }
 
 pub spec fn Server.has_announced_all(self) -> Bool {
-  every transaction in @running { transaction.phase is not :ended(_) }
+  every running in @running { running.phase is not :ended(_) }
 }
 
 // A step commits at most one transaction, tells of just that one, and then changes no copy.
@@ -72,7 +72,7 @@ pub spec fn Server.announces(self, out: Outbox, before: Server, out_before: Outb
 }
 
 pub spec fn Server.runs(self, id: TryId) -> Bool {
-  any transaction in @running { transaction.id == id }
+  any running in @running { running.id == id }
 }
 
 // Each try that was running or has just begun is either still running or is told of as ended.

@@ -28,7 +28,7 @@ spec fn has_got_to(steps_left: [Step], steps: [Step], operations: [Operation]) -
 pub spec fn Try.has_made(self, request: Request) -> Bool {
   is_current = @phase is :performing(current, awaiting) and current == request and awaiting != []
   is_done = @operations.get(request.position) is some(operation) and operation.answers(request)
-  request.transaction == @id
+  request.try_id == @id
     and request.view_number == @view.number
     and (is_current or is_done or @phase is :ended(:aborted(_)))
 }

@@ -108,7 +108,7 @@ fn right_states(
   var rosters = parsed.district.rosters.map(declared => declared.initial)
   var is_written_in_view = false
   for commit in standing.commits.sorted_by(commit => commit.view_number) {
-    run_alone(edit rosters, steps_of(parsed, commit.transaction.number), commit)
+    run_alone(edit rosters, steps_of(parsed, commit.try_id.number), commit)
     if commit.view_number == view.number
         and commit.operations.any(done => done.kind == :write and done.roster == roster) {
       is_written_in_view = true

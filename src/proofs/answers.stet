@@ -29,7 +29,7 @@ spec fn has_fair_reads(servers: [Server]) -> Bool {
 
 // While its home waits for a read, a copy in the view has just the transaction's last write staged.
 proof fn staged_is_latest(servers: [Server], district: District, at: CopyId, request: Request) {
-  spec id = request.transaction
+  spec id = request.try_id
 
   require is_sound(servers, district), replica_at(servers, at) is not none
   require request.action is :read, is_true(:requested(at.server, request), servers)

@@ -34,7 +34,7 @@ proof fn conditions_were_read(operations: [Operation], steps: [Step], count: Int
 // Rule 8 of NOTES.md, for a history whose reads see the latest writes, as `serial_history` claims
 // of its own.
 pub proof fn conditions_hold_in_history(
-  transaction: Try,
+  done: Try,
   initial: Map<RosterId, Names>,
   serial: [Commit],
   place: Int,
@@ -42,20 +42,20 @@ pub proof fn conditions_hold_in_history(
   spec commit = serial[place]
   spec before = operations_of(serial[..place])
 
-  require 0 <= place < serial.size, transaction.commit() == commit
+  require 0 <= place < serial.size, done.commit() == commit
   require reads_see_latest(initial, operations_of(serial))
 
   claim if commit.declined_for is some(finding) {
     latest(initial, before, finding.roster)?.has(finding.name) == finding.is_listed
   }
 
-  claim every at, step in transaction.steps {
+  claim every at, step in done.steps {
     if commit.declined_for is none and step.is_condition() {
       latest(initial, before, step.roster) is some(names) and step.is_met_by(names)
     }
   } by {
     if commit.declined_for is none and step.is_condition() {
-      conditions_were_read(commit.operations, transaction.steps, at + 1)
+      conditions_were_read(commit.operations, done.steps, at + 1)
       first_reads_see_earlier_commits(initial, serial, place, at)
     }
   }

@@ -15,8 +15,8 @@ spec fn try_at_home(servers: [Server], id: TryId) -> Try? {
 proof fn look_at_home(servers: [Server], district: District, id: TryId, fact: Fact) {
   require is_sound(servers, district), is_true(fact, servers)
   require match fact {
-    :requested(_, request) => request.transaction == id
-    :committed(commit) => commit.transaction == id
+    :requested(_, request) => request.try_id == id
+    :committed(commit) => commit.try_id == id
     :performed(subject, _, _) | :wrote_before(subject, _, _, _) | :moved_past(subject, _) =>
       subject == id
     else => fact is :ended(ended, :committed) and ended == id
@@ -62,11 +62,11 @@ proof fn copy_relies_on_truth(servers: [Server], district: District, at: CopyId)
 // A copy that staged any write of a committed transaction went on to vote for it.
 proof fn staged_means_voted(servers: [Server], district: District, commit: Commit, at: CopyId) {
   require is_sound(servers, district), is_true(:committed(commit), servers)
-  claim if replica_at(servers, at)?.diary.writes.get(commit.transaction) is some(write) {
+  claim if replica_at(servers, at)?.diary.writes.get(commit.try_id) is some(write) {
     write.staged.is_prepared
   }
 
-  id = commit.transaction
+  id = commit.try_id
   if replica_at(servers, at)?.diary.writes.get(id) is some(write) {
     copy_relies_on_truth(servers, district, at)
     home_relies_on_truth(servers, district, id)
@@ -78,11 +78,11 @@ proof fn staged_means_voted(servers: [Server], district: District, commit: Commi
 
 proof fn commit_is_final(servers: [Server], district: District, commit: Commit) {
   require is_sound(servers, district), is_true(:committed(commit), servers)
-  claim not is_true(:ended(commit.transaction, :aborted), servers)
+  claim not is_true(:ended(commit.try_id, :aborted), servers)
 
   prove every server in servers {
     every roster, replica in server.store.replicas {
-      not replica.vouches_for(roster, :ended(commit.transaction, :aborted))
+      not replica.vouches_for(roster, :ended(commit.try_id, :aborted))
     }
   } by {
     staged_means_voted(servers, district, commit, CopyId { server: server.membership.me, roster })
@@ -96,7 +96,7 @@ proof fn outcomes_agree(servers: [Server], district: District, commits: [Commit]
   prove every at: CopyId {
     every id: TryId {
       if replica_at(servers, at)?.diary.outcomes.get(id) is some(outcome) {
-        (outcome == :committed) == commits.any(commit => commit.transaction == id)
+        (outcome == :committed) == commits.any(commit => commit.try_id == id)
       }
     }
   } by {
@@ -113,11 +113,11 @@ proof fn outcome_agrees(
 ) {
   require is_sound(servers, district), lists_commits(commits, servers)
   claim if replica_at(servers, at)?.diary.outcomes.get(id) is some(outcome) {
-    (outcome == :committed) == commits.any(commit => commit.transaction == id)
+    (outcome == :committed) == commits.any(commit => commit.try_id == id)
   }
 
   home_relies_on_truth(servers, district, id)
-  if commits.first_where(commit => commit.transaction == id) is some(commit) {
+  if commits.first_where(commit => commit.try_id == id) is some(commit) {
     commit_is_final(servers, district, commit)
   }
 
@@ -149,10 +149,10 @@ proof fn step_lists_commits(
 
   if commits_in(out.events) is [fresh] {
     prove is_true(:committed(fresh), after)
-    look_at_home(after, district, fresh.transaction, :committed(fresh))
+    look_at_home(after, district, fresh.try_id, :committed(fresh))
     prove not is_true(:committed(fresh), before)
-    prove every commit in commits { commit.transaction != fresh.transaction } by {
-      look_at_home(after, district, commit.transaction, :committed(commit))
+    prove every commit in commits { commit.try_id != fresh.try_id } by {
+      look_at_home(after, district, commit.try_id, :committed(commit))
     }
   }
 }

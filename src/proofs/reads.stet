@@ -24,7 +24,7 @@ proof fn read_has_source(
   position: Int,
   operation: Operation,
 ) {
-  spec id = commit.transaction
+  spec id = commit.try_id
 
   require is_sound(servers, district), has_fair_reads(servers), is_true(:committed(commit), servers)
   require commit.operations.get(position) == operation, operation.kind == :read
@@ -79,7 +79,7 @@ proof fn locked_read_misses_nothing(
   require is_new(servers, district, commits, fresh), members_for(servers, fresh).has(at.server)
   require replica_at(servers, at) is some(replica) and replica.diary.reads.has(seen)
   require seen.staged is none,
-    seen.request.transaction == fresh.transaction,
+    seen.request.try_id == fresh.try_id,
     seen.request.view_number == fresh.view_number
   require 0 <= index < writers(commits, at.roster).size
 
@@ -91,13 +91,13 @@ proof fn locked_read_misses_nothing(
   }
 
   if writer.view_number == fresh.view_number {
-    prove replica_at(servers, at)?.diary.outcomes.get(fresh.transaction) is none by {
+    prove replica_at(servers, at)?.diary.outcomes.get(fresh.try_id) is none by {
       commit_is_final(servers, district, fresh)
     }
 
     same_view_same_members(servers, district, writer, fresh)
     write_is_final(servers, district, writer, at)
-    prove replica_at(servers, at)?.diary.outcomes.get(writer.transaction) == :committed
+    prove replica_at(servers, at)?.diary.outcomes.get(writer.try_id) == :committed
   }
 }
 
@@ -127,8 +127,7 @@ proof fn read_is_right(
   claim (own else as_of(district, commits, fresh.view_number, operation.roster)) == operation.names
 
   read_has_source(servers, district, fresh, position, operation)
-  if own is none
-      and locker_of(servers, fresh.transaction, position, operation) is some((at, seen)) {
+  if own is none and locker_of(servers, fresh.try_id, position, operation) is some((at, seen)) {
     copy_relies_on_truth(servers, district, at)
     content_was_committed(servers, district, commits, at.roster, seen.content, fresh.view_number)
     prove every index, writer in writers(commits, at.roster) {
@@ -160,7 +159,7 @@ proof fn no_later_view_used(
       no_later_view_wrote(servers, district, commits, fresh, other, operation.roster)
     } else {
       read_has_source(servers, district, other, position, operation)
-      if locker_of(servers, other.transaction, position, operation) is some((at, _)) {
+      if locker_of(servers, other.try_id, position, operation) is some((at, _)) {
         refresh_gets_write(servers, district, commits, fresh, at, other.view_number)
       }
     }

@@ -7,7 +7,7 @@ spec fn write_at(servers: [Server], at: CopyId, id: TryId) -> Write? {
 
 // Who was in the view that the transaction ran in.
 spec fn members_for(servers: [Server], commit: Commit) -> List<ServerId> {
-  try_at_home(servers, commit.transaction)?.view.members else []
+  try_at_home(servers, commit.try_id)?.view.members else []
 }
 
 proof fn view_was_proposed(servers: [Server], district: District, commit: Commit) {
@@ -20,7 +20,7 @@ proof fn view_was_proposed(servers: [Server], district: District, commit: Commit
     outvotes_the_rest(members_for(servers, commit), district.holders_of(operation.roster))
   }
 
-  look_at_home(servers, district, commit.transaction, :committed(commit))
+  look_at_home(servers, district, commit.try_id, :committed(commit))
 }
 
 // Every copy in a committed transaction's view has staged its write, or a later one.
@@ -37,28 +37,27 @@ proof fn write_reached(
     and operation.roster == at.roster
   require members_for(servers, commit).has(at.server)
   require any holder in district.holders_of(at.roster) { holder.server == at.server }
-  claim write_at(servers, at, commit.transaction) is some(write)
-    and write.staged.position >= position
+  claim write_at(servers, at, commit.try_id) is some(write) and write.staged.position >= position
 
-  look_at_home(servers, district, commit.transaction, :committed(commit))
-  look_at_copy(servers, district, at, :staged(at, commit.transaction, position))
+  look_at_home(servers, district, commit.try_id, :committed(commit))
+  look_at_copy(servers, district, at, :staged(at, commit.try_id, position))
 }
 
 // A copy has a committed transaction's last write to its roster, and has voted for it, just if it
 // was in that transaction's view.
 proof fn write_is_final(servers: [Server], district: District, commit: Commit, at: CopyId) {
   require is_sound(servers, district), is_true(:committed(commit), servers)
-  claim (write_at(servers, at, commit.transaction) is not none)
+  claim (write_at(servers, at, commit.try_id) is not none)
     == (commit.written(at.roster) is not none
       and members_for(servers, commit).has(at.server)
       and any holder in district.holders_of(at.roster) { holder.server == at.server })
-  claim if write_at(servers, at, commit.transaction) is some(write) {
+  claim if write_at(servers, at, commit.try_id) is some(write) {
     write.staged.is_prepared
       and write.staged.view_number == commit.view_number
       and commit.written(at.roster) == write.staged.names
   }
 
-  id = commit.transaction
+  id = commit.try_id
   staged_means_voted(servers, district, commit, at)
   copy_relies_on_truth(servers, district, at)
   look_at_home(servers, district, id, :committed(commit))
@@ -80,7 +79,7 @@ proof fn write_is_final(servers: [Server], district: District, commit: Commit, a
 spec fn numbers_writes(servers: [Server], commits: [Commit]) -> Bool {
   every at: CopyId {
     every index, commit in writers(commits, at.roster) {
-      if write_at(servers, at, commit.transaction) is some(write) { write.base_version == index }
+      if write_at(servers, at, commit.try_id) is some(write) { write.base_version == index }
     }
   }
 }
@@ -97,7 +96,7 @@ spec fn is_up_to(servers: [Server], district: District, commits: [Commit]) -> Bo
 spec fn is_new(servers: [Server], district: District, commits: [Commit], fresh: Commit) -> Bool {
   is_up_to(servers, district, commits)
     and is_true(:committed(fresh), servers)
-    and every commit in commits { commit.transaction != fresh.transaction }
+    and every commit in commits { commit.try_id != fresh.try_id }
 }
 
 spec fn shared_copy(
@@ -127,7 +126,7 @@ proof fn refresh_gets_write(
   require commit.written(at.roster) is not none, commit.view_number < view_number
 
   claim if refreshed is some(refresh) {
-    commits.any(listed => listed.transaction == commit.transaction)
+    commits.any(listed => listed.try_id == commit.try_id)
       and every index, writer in writers(commits, at.roster) {
         writer != commit or index < refresh.version
       }
@@ -148,7 +147,7 @@ proof fn refresh_gets_write(
         look_at_copy(servers, district, shared, :reported(at.roster, report))
         commit_is_final(servers, district, commit)
         copy_relies_on_truth(servers, district, shared)
-        prove replica_at(servers, shared)?.diary.outcomes.get(commit.transaction) == :committed
+        prove replica_at(servers, shared)?.diary.outcomes.get(commit.try_id) == :committed
       }
     }
   }
@@ -175,7 +174,7 @@ proof fn content_was_committed(
     prove replica_at(servers, at) is some(replica) and replica.has_applied(content, view_number)
     copy_relies_on_truth(servers, district, at)
     prove every commit in commits {
-      if write_at(servers, at, commit.transaction) is some(write) {
+      if write_at(servers, at, commit.try_id) is some(write) {
         write.staged.view_number == commit.view_number
           and writers(commits, roster).has(commit)
           and commit.written(roster) == write.staged.names
@@ -198,12 +197,10 @@ proof fn commit_is_next(
 
   require is_new(servers, district, commits, fresh)
 
-  claim if write_at(servers, at, fresh.transaction) is some(write) {
-    write.base_version == earlier.size
-  }
+  claim if write_at(servers, at, fresh.try_id) is some(write) { write.base_version == earlier.size }
 
   if replica_at(servers, at) is some(replica)
-      and write_at(servers, at, fresh.transaction) is some(write) {
+      and write_at(servers, at, fresh.try_id) is some(write) {
     write_is_final(servers, district, fresh, at)
     commit_is_final(servers, district, fresh)
     copy_relies_on_truth(servers, district, at)
@@ -219,7 +216,7 @@ proof fn commit_is_next(
         same_view_same_members(servers, district, last, fresh)
         write_is_final(servers, district, last, at)
         commit_is_final(servers, district, last)
-        prove replica.diary.outcomes.get(last.transaction) == :committed
+        prove replica.diary.outcomes.get(last.try_id) == :committed
       }
     }
   }
@@ -273,8 +270,8 @@ proof fn write_keeps_number(
 ) {
   require is_sound(before, district), is_sound(after, district), keeps_truths(before, after)
   require is_true(:committed(commit), before)
-  claim write_at(after, at, commit.transaction)?.base_version
-    == write_at(before, at, commit.transaction)?.base_version
+  claim write_at(after, at, commit.try_id)?.base_version
+    == write_at(before, at, commit.try_id)?.base_version
 
   view_was_proposed(before, district, commit)
   view_was_proposed(after, district, commit)
@@ -286,9 +283,9 @@ proof fn write_keeps_number(
   )
   write_is_final(before, district, commit, at)
   write_is_final(after, district, commit, at)
-  if write_at(before, at, commit.transaction) is some(write) {
+  if write_at(before, at, commit.try_id) is some(write) {
     copy_relies_on_truth(before, district, at)
-    look_at_copy(after, district, at, :based_on(at, commit.transaction, write.base_version))
+    look_at_copy(after, district, at, :based_on(at, commit.try_id, write.base_version))
   }
 }
 
@@ -305,7 +302,7 @@ proof fn step_keeps_numbers(
 
   prove every at: CopyId {
     every index, commit in writers(commits, at.roster) {
-      if write_at(after, at, commit.transaction) is some(write) { write.base_version == index }
+      if write_at(after, at, commit.try_id) is some(write) { write.base_version == index }
     }
   } by {
     write_keeps_number(before, after, district, commit, at)
@@ -323,7 +320,7 @@ proof fn commit_takes_next_numbers(
 
   prove every at: CopyId {
     every index, commit in writers(commits + [fresh], at.roster) {
-      if write_at(servers, at, commit.transaction) is some(write) { write.base_version == index }
+      if write_at(servers, at, commit.try_id) is some(write) { write.base_version == index }
     }
   } by {
     commit_is_next(servers, district, commits, fresh, at)
