@@ -15,7 +15,10 @@ import ./replica { Content, Read, Replica, Write }
 import ./server { Server }
 import ./tries { CopyId, Steps, Try }
 
-pub type Input = begin(number: Int, attempt: Int, Steps) | tick | receive(from: ServerId, Message)
+pub type Input =
+  | begin(transaction_number: Int, try_number: Int, Steps)
+  | tick
+  | receive(from: ServerId, Message)
 
 pub type Cluster {
   pub readonly servers: List<Server>,
@@ -144,7 +147,8 @@ pub spec fn Cluster.runs(self, id: TryId) -> Bool {
 }
 
 pub spec fn Input.begins(self, home: ServerId, id: TryId) -> Bool {
-  self is :begin(number, attempt, _) and id == TryId { number, home, attempt }
+  self is :begin(transaction_number, try_number, _)
+    and id == TryId { transaction_number, home, try_number }
 }
 
 // Has a server take one step, and returns what it sends and tells.
@@ -165,7 +169,8 @@ pub fn Cluster.step(edit self, id: ServerId, input: Input) -> Outbox {
   var out = Outbox {}
   edit server = @servers[Int(id)]
   match input {
-    :begin(number, attempt, steps) => server.begin(number, attempt, steps, edit out)
+    :begin(transaction_number, try_number, steps) =>
+      server.begin(transaction_number, try_number, steps, edit out)
     :tick => server.tick(edit out)
     :receive(from, message) => server.receive(from, message, edit out)
   }

@@ -6,12 +6,12 @@ fn initial() -> Map<RosterId, Names> { Map.of_pairs([(math, ["Ana"])]) }
 
 fn commit(number: Int, view_number: Int, steps: [(Kind, Str)]) -> Commit {
   done = steps.map(((kind, name)) => Operation { view_number, roster: math, kind, names: [name] })
-  Commit(TryId { number, home: ServerId(0) }, view_number, done)
+  Commit(TryId { transaction_number: number, home: ServerId(0) }, view_number, done)
 }
 
 fn serial_order(commits: [Commit]) -> List<Int>? {
   history = try serial_history(initial(), commits)
-  history.commits.map(each_commit => each_commit.try_id.number)
+  history.commits.map(each_commit => each_commit.try_id.transaction_number)
 }
 
 test "with no commits, the rosters are as they began" {

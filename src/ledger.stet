@@ -14,11 +14,11 @@ pub data Job { number: Int, home: ServerId, steps: Frozen<Steps>, deadline: Size
 pub type Result = committed | declined(Finding) | failed(AbortReason)
 pub type Stage = running | between_tries(AbortReason) | ended(Result)
 
-// The attempt is that of its latest try. A setback is an abort for any reason but giving way.
-pub data Progress { job: Job, attempt: Int, setbacks: Int = 0, stage: Stage }
+// `try_number` is that of its latest try. A setback is an abort for any reason but giving way.
+pub data Progress { job: Job, try_number: Int, setbacks: Int = 0, stage: Stage }
 
 pub fn Progress.id(self) -> TryId {
-  TryId { number: @job.number, home: @job.home, attempt: @attempt }
+  TryId { transaction_number: @job.number, home: @job.home, try_number: @try_number }
 }
 
 pub type Decision = try_again(number: Int) | give_up(number: Int)
@@ -35,21 +35,21 @@ pub type Ledger {
 }
   claim every number, progress in @transactions {
     progress.job.number == number
-      and progress.attempt >= 1
+      and progress.try_number >= 1
       and progress.setbacks == setbacks_in(@aborts, number)
   }
-  claim every abort in @aborts { @transactions.has(abort.try_id.number) }
+  claim every abort in @aborts { @transactions.has(abort.try_id.transaction_number) }
 
   // Rule 7 of NOTES.md: a commit ends its transaction, and nothing else gives it a result but a
   // failure.
   claim commits_each_once(@commits)
   claim every commit in @commits {
-    @transactions.get(commit.try_id.number)?.stage is some(:ended(ending))
+    @transactions.get(commit.try_id.transaction_number)?.stage is some(:ended(ending))
       and ending.is_that_of(commit)
   }
   claim every number, progress in @transactions {
     if progress.stage is :ended(ending) and ending is not :failed(_) {
-      any commit in @commits { commit.try_id.number == number }
+      any commit in @commits { commit.try_id.transaction_number == number }
     }
   }
 
@@ -81,28 +81,32 @@ spec fn Result.is_that_of(self, commit: Commit) -> Bool {
 
 // How many of a transaction's tries have aborted for any reason but giving way.
 spec fn setbacks_in(aborts: [Abort], number: Int) -> Int {
-  aborts.count(abort => abort.try_id.number == number and abort.reason is not :gave_way(_))
+  aborts.count(
+    abort => abort.try_id.transaction_number == number and abort.reason is not :gave_way(_)
+  )
 }
 
 // No two tries of a transaction have both committed.
 pub spec fn commits_each_once(commits: [Commit]) -> Bool {
   every at in 0..commits.size {
-    every earlier in 0..at { commits[earlier].try_id.number != commits[at].try_id.number }
+    every earlier in 0..at {
+      commits[earlier].try_id.transaction_number != commits[at].try_id.transaction_number
+    }
   }
 }
 
 // A transaction has failed just if it has no commit, and otherwise its result is that commit's.
 pub spec fn matches_commits(results: Map<Int, Result>, commits: [Commit]) -> Bool {
   (every commit in commits {
-    results.get(commit.try_id.number)?.is_that_of(commit) == true
+    results.get(commit.try_id.transaction_number)?.is_that_of(commit) == true
   })
     and every number, ending in results {
-      ending is :failed(_) or any commit in commits { commit.try_id.number == number }
+      ending is :failed(_) or any commit in commits { commit.try_id.transaction_number == number }
     }
 }
 
 pub spec fn Ledger.runs(self, id: TryId) -> Bool {
-  @transactions.get(id.number) is some(progress)
+  @transactions.get(id.transaction_number) is some(progress)
     and progress.stage == :running
     and progress.id() == id
 }
@@ -111,10 +115,10 @@ pub fn Ledger.new() -> Ledger { Ledger {} }
 
 // The caller begins the first try.
 pub fn Ledger.open(edit self, job: Job) {
-  claim @transactions.get(job.number) == Progress { job, attempt: 1, stage: :running }
+  claim @transactions.get(job.number) == Progress { job, try_number: 1, stage: :running }
 
   if @transactions.has(job.number) { panic("two transactions have the same number") }
-  @transactions[job.number] = Progress { job, attempt: 1, stage: :running }
+  @transactions[job.number] = Progress { job, try_number: 1, stage: :running }
 }
 
 // Takes what a server has just told of.
@@ -147,7 +151,7 @@ pub fn Ledger.observe(edit self, server: ServerId, events: [Event], now: Int) {
 fn Ledger.record_ending(edit self, id: TryId, ending: Ending, now: Int) {
   proved require @runs(id), if ending is :committed(commit) { commit.try_id == id }
 
-  edit progress = @transactions[id.number]
+  edit progress = @transactions[id.transaction_number]
   match ending {
     :committed(commit) => {
       progress.stage = :ended(result_of(commit))
@@ -158,7 +162,9 @@ fn Ledger.record_ending(edit self, id: TryId, ending: Ending, now: Int) {
       if reason is not :gave_way(_) { progress.setbacks += 1 }
       if progress.job.deadline is some(deadline) {
         progress.stage = :between_tries(reason)
-        _ = @alarms.add((due_after_abort(reason, progress.setbacks, deadline, now), id.number))
+        _ = @alarms.add(
+          (due_after_abort(reason, progress.setbacks, deadline, now), id.transaction_number)
+        )
       } else {
         progress.stage = :ended(:failed(reason))
       }
@@ -234,7 +240,7 @@ pub fn Ledger.decide_next(edit self, now: Int) -> Decision? {
     return :give_up(number)
   }
 
-  progress.attempt += 1
+  progress.try_number += 1
   progress.stage = :running
   :try_again(number)
 }

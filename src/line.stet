@@ -27,7 +27,9 @@ fn place_for(request: Request) -> Place {
   Place { try_id, position, is_write: request.action is :write(_) }
 }
 
-fn Place.rank(self) -> (Int, Int, Int) { (@try_id.number, @try_id.attempt, @position) }
+fn Place.rank(self) -> (Int, Int, Int) {
+  (@try_id.transaction_number, @try_id.try_number, @position)
+}
 
 fn Place.is_for(self, request: Request) -> Bool {
   @try_id == request.try_id
@@ -37,12 +39,14 @@ fn Place.is_for(self, request: Request) -> Bool {
 
 // Two that only read can share the copy, so neither waits for the other.
 fn Place.goes_before(self, other: Place) -> Bool {
-  @try_id.number < other.try_id.number and (@is_write or other.is_write)
+  @try_id.transaction_number < other.try_id.transaction_number and (@is_write or other.is_write)
 }
 
 pub type Line { pub readonly places: List<Place> = [] }
   claim every place in @places {
-    if place.passed_by is some(earlier) { earlier.number < place.try_id.number }
+    if place.passed_by is some(earlier) {
+      earlier.transaction_number < place.try_id.transaction_number
+    }
   }
 
 pub fn Line.new() -> Line { Line {} }

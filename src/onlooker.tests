@@ -43,7 +43,7 @@ test "after a heal, a roster isn't ready until its last copy is refreshed" (seed
 }
 
 test "a doubt lasts past the heal, until the copies learn the outcome" {
-  doubt = TryId { number: 1, home: servers([0])[0] }
+  doubt = TryId { transaction_number: 1, home: servers([0])[0] }
   var states = play_text(math_in_doubt + "at 900 heal\n" + shows(900, 999)).shown()
   states.dedup()
   expect states == [:in_doubt([doubt]), :not_ready, :usable(["Bo"])]

@@ -4,7 +4,7 @@ import ./district { Names, RosterId, ServerId }
 // One try of a transaction. The servers treat each try as a transaction of its own, so nothing
 // that's left over from one counts for the next. The home is the server that runs it, and the only
 // one that can commit it.
-pub data TryId { number: Int, home: ServerId, attempt: Int = 1 }
+pub data TryId { transaction_number: Int, home: ServerId, try_number: Int = 1 }
 
 pub type Outcome = committed | aborted
 pub type Action = read | write(Names)

@@ -305,13 +305,14 @@ pub fn Replica.perform(edit self, request: Request) -> Answer {
 
   // Nobody gets in ahead of a lower number, unless both only read.
   spec is_behind = any place in old @line.places {
-    place.try_id.number < request.try_id.number and (place.is_write or request.action is :write(_))
+    place.try_id.transaction_number < request.try_id.transaction_number
+      and (place.is_write or request.action is :write(_))
   }
 
   claim if result is :done(_) | :locked_by(_) { not is_behind }
   claim if result is :held_back { is_behind }
   claim if result is :give_way(earlier) {
-    earlier.number < request.try_id.number
+    earlier.transaction_number < request.try_id.transaction_number
       and (is_behind or @lock_holders().any(holder => holder != request.try_id))
   }
 

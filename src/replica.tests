@@ -56,8 +56,8 @@ test "a copy reports only for the view that it's in" {
   expect replica.report(1) is none and replica.report(7) is none
 }
 
-const first = TryId { number: 1, home: ServerId(1) }
-const second = TryId { number: 2, home: ServerId(1) }
+const first = TryId { transaction_number: 1, home: ServerId(1) }
+const second = TryId { transaction_number: 2, home: ServerId(1) }
 
 fn usable_copy() -> Replica {
   var replica = copy_in(view_of(4, [0, 1]))
@@ -89,14 +89,14 @@ test "readers share a copy, and keep a writer out until they end" {
   expect replica.perform(request(first, :write(["Bo"]))) is :done(_)
 }
 
-const third = TryId { number: 3, home: ServerId(1) }
+const third = TryId { transaction_number: 3, home: ServerId(1) }
 
 test "while a writer waits, an earlier reader gets in and a later one doesn't" {
   var replica = usable_copy()
   _ = replica.perform(request(third, :read))
   expect replica.perform(request(second, :write(["Bo"]))) == :locked_by([third])
   replica.finish(third, :aborted)
-  expect replica.perform(request(TryId { ..third, attempt: 2 }, :read)) == :held_back
+  expect replica.perform(request(TryId { ..third, try_number: 2 }, :read)) == :held_back
   expect replica.names_read_by(first) == ["Ana"]
 }
 
@@ -106,9 +106,9 @@ test "while a reader waits, a later reader gets in and a later writer doesn't" {
   expect replica.perform(request(second, :read)) == :locked_by([first])
   replica.finish(first, :aborted)
   expect replica.perform(request(third, :write(["Cy"]))) == :held_back
-  expect replica.names_read_by(TryId { ..third, number: 4 }) is none
+  expect replica.names_read_by(TryId { ..third, transaction_number: 4 }) is none
   replica.finish(third, :aborted)
-  expect replica.names_read_by(TryId { ..third, number: 4 }) == ["Ana"]
+  expect replica.names_read_by(TryId { ..third, transaction_number: 4 }) == ["Ana"]
 }
 
 // The copy is free, and the second transaction is in line to write it.
@@ -134,7 +134,7 @@ test "a place in line ends with its turn, its outcome or its view" {
 
 test "a try isn't held back by a place that its earlier try left behind" {
   var replica = awaited_copy()
-  expect replica.names_read_by(TryId { ..second, attempt: 2 }) == ["Ana"]
+  expect replica.names_read_by(TryId { ..second, try_number: 2 }) == ["Ana"]
 }
 
 test "a place lasts while its request keeps coming, and for five ticks more" {

@@ -49,8 +49,8 @@ fn section(title: Str, lines: [Text]) -> Text {
 }
 
 fn label(try_id: TryId) -> Text {
-  TryId { number, attempt, .. } = try_id
-  if attempt == 1 { "T{number}" } else { "T{number}.{attempt}" }
+  TryId { transaction_number, try_number, .. } = try_id
+  if try_number == 1 { "T{transaction_number}" } else { "T{transaction_number}.{try_number}" }
 }
 
 fn listed(names: Names) -> Text { "[{names.join(" ")}]" }

@@ -59,13 +59,23 @@ pub fn Server.new(me: ServerId, district: Frozen<District>) -> Server {
 }
 
 // Starts a try here. No other transaction in the district may have the same number.
-pub fn Server.begin(edit self, number: Int, attempt: Int, steps: Steps, edit out: Outbox) {
+pub fn Server.begin(
+  edit self,
+  transaction_number: Int,
+  try_number: Int,
+  steps: Steps,
+  edit out: Outbox,
+) {
   claim @announces(out, old self, old out)
-  claim @accounts_for_tries(out, old self, old out, TryId { number, home: @membership.me, attempt })
+  claim @accounts_for_tries(out, old self, old out, TryId {
+    transaction_number,
+    home: @membership.me,
+    try_number,
+  })
 
   claim @follows(out, old self, old out, _ => false)
 
-  id = TryId { number, home: @membership.me, attempt }
+  id = TryId { transaction_number, home: @membership.me, try_number }
   is_repeat = @store.outcome_of(id) is not none or @running.any(other => other.id == id)
   if is_repeat { panic("two transactions have the same number") }
 

@@ -137,7 +137,7 @@ test "two transactions that lock in opposite orders don't wait for each other" {
   }
 
   world.expect_recovery()
-  expect world.cluster.commits.map(commit => commit.try_id.number) == [1]
+  expect world.cluster.commits.map(commit => commit.try_id.transaction_number) == [1]
 }
 
 test "a server refuses a number that it has used, while that transaction runs or afterward" {

@@ -193,7 +193,7 @@ fn Simulation.carry_out(edit self, timed: Timed) {
 
   // A transaction is given just the steps on its own line of the scenario.
   claim before Try.new(id, given, _, _) {
-    timed.order is :begin(job) and id.number == job.number and given == job.steps
+    timed.order is :begin(job) and id.transaction_number == job.number and given == job.steps
   }
 
   match timed.order {
@@ -215,12 +215,12 @@ fn Simulation.begin_try(edit self, number: Int) {
 
   // Every try starts from the first step.
   claim before Try.new(id, given, _, _) {
-    id.number == number and (old @ledger.transactions).get(number)?.job.steps == given
+    id.transaction_number == number and (old @ledger.transactions).get(number)?.job.steps == given
   }
 
   progress = @ledger.transactions[number]
   @note(:began(progress.id(), progress.job.steps))
-  @act(progress.job.home, :begin(number, progress.attempt, progress.job.steps))
+  @act(progress.job.home, :begin(number, progress.try_number, progress.job.steps))
 }
 
 // Lets a millisecond pass.
@@ -239,8 +239,8 @@ fn Simulation.act(edit self, id: ServerId, input: Input) {
     @cluster.sent.has(Packet { from, to: id, message })
   }
 
-  proved require if input is :begin(number, attempt, _) {
-    @ledger.runs(TryId { number, home: id, attempt })
+  proved require if input is :begin(transaction_number, try_number, _) {
+    @ledger.runs(TryId { transaction_number, home: id, try_number })
   }
 
   claim @cluster.sent.has_all(old @cluster.sent)

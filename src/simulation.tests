@@ -2,7 +2,7 @@ import random
 import ./fixtures { lone_server, math_in_doubt, play_text, servers, three_copies }
 import ./tries { AbortReason }
 
-fn Run.committed(self) -> List<Int> { @commits.map(commit => commit.try_id.number) }
+fn Run.committed(self) -> List<Int> { @commits.map(commit => commit.try_id.transaction_number) }
 
 fn Run.abort_reasons(self) -> List<AbortReason> {
   @timeline.filter_map(entry => {
@@ -108,7 +108,11 @@ test "the same seed gives the same run" (seed: u64) {
 // Returns when each of a transaction's tries began.
 fn Run.tries_of(self, number: Int) -> List<Int> {
   @timeline.filter_map(entry => {
-    if entry.happening is :began(id, _) and id.number == number { entry.at_ms } else { none }
+    if entry.happening is :began(id, _) and id.transaction_number == number {
+      entry.at_ms
+    } else {
+      none
+    }
   })
 }
 

@@ -209,7 +209,9 @@ fn perform(edit replica: Replica, request: Request, edit out: Outbox) {
     :not_ready | :held_back => {}
     :give_way(earlier) => out.send(asker.home, :for_home(asker, :give_way(earlier)))
     :locked_by(holders) => for holder in holders {
-      if holder.number > asker.number { out.send(holder.home, :for_home(holder, :give_way(asker))) }
+      if holder.transaction_number > asker.transaction_number {
+        out.send(holder.home, :for_home(holder, :give_way(asker)))
+      }
     }
   }
 }

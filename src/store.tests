@@ -2,8 +2,8 @@ import ./fixtures { math, roster_with, view_of }
 import ./messages { Envelope }
 
 const home = ServerId(2)
-const first = TryId { number: 1, home }
-const second = TryId { number: 2, home }
+const first = TryId { transaction_number: 1, home }
+const second = TryId { transaction_number: 2, home }
 
 fn Store.handle(edit self, message: CopyMessage) -> ignorable Outbox {
   var out = Outbox {}
@@ -38,7 +38,8 @@ test "a later transaction is told to give way to an earlier one" {
 
 test "every try ranks by its transaction's number" {
   var store = refreshed_store()
-  (first_again, second_again) = (TryId { ..first, attempt: 9 }, TryId { ..second, attempt: 2 })
+  (first_again, second_again) =
+    (TryId { ..first, try_number: 9 }, TryId { ..second, try_number: 2 })
   store.handle(write_by(second_again))
   expect store.handle(write_by(second)) == Outbox {}
   expect store.handle(write_by(first_again)).envelopes
@@ -47,7 +48,7 @@ test "every try ranks by its transaction's number" {
 
 test "a try waits for its earlier try's lock, and that one's late messages leave it alone" {
   var store = refreshed_store()
-  again = TryId { ..first, attempt: 2 }
+  again = TryId { ..first, try_number: 2 }
   store.handle(write_by(first))
   expect store.handle(write_by(again)) == Outbox {}
 
@@ -62,7 +63,7 @@ test "a try waits for its earlier try's lock, and that one's late messages leave
 
 test "a copy is free again soon after a waiting try falls silent, with no message about it" {
   var store = refreshed_store(), out = Outbox {}
-  third = TryId { number: 3, home }
+  third = TryId { transaction_number: 3, home }
   store.handle(write_by(first))
   store.handle(write_by(second))
   store.handle(:outcome(first, :aborted))

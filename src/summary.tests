@@ -38,7 +38,10 @@ test "a split during a commit leaves the old roster, the new one, or a doubt" {
         expect names == [if has_committed { "Bo" } else { "Ana" }]
       }
 
-      if state is not :usable(_) { expect state is :in_doubt([TryId { number: 1, .. }]) }
+      if state is not :usable(_) {
+        expect state is :in_doubt([TryId { transaction_number: 1, .. }])
+      }
+
       seen.add("{state is :usable(_)} {has_committed}")
     }
   }

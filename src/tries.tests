@@ -7,7 +7,7 @@ fn district() -> District {
 
 // Begins a transaction on math, in view 4.
 fn begin(home: Int, members: [Size], changes: [Change]) -> Try {
-  id = TryId { number: 1, home: ServerId(home) }
+  id = TryId { transaction_number: 1, home: ServerId(home) }
   steps = changes.map(change => Step { roster: math, change })
   Try(id, steps, view_of(4, members), district())
 }

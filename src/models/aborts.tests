@@ -21,18 +21,19 @@ fn are_rivals(one: [Step], other: [Step]) -> Bool {
 fn expect_only_fair_aborts(parsed: Scenario, timeline: [Entry]) {
   var running_until = Map<Int, Int>()  // by number
   for entry in timeline {
-    if entry.happening is :began(id, _) { running_until[id.number] = Int.max_value() }
+    if entry.happening is :began(id, _) { running_until[id.transaction_number] = Int.max_value() }
     :seen(_, :ended(id, ending)) = entry.happening else continue
-    running_until[id.number] = entry.at_ms
+    running_until[id.transaction_number] = entry.at_ms
     :aborted(reason) = ending else continue
     suspects: List<Int> = match reason {
-      :gave_way(other) => [other.number]
+      :gave_way(other) => [other.transaction_number]
       :timed_out => running_until.keys().filter(number => running_until[number] > entry.at_ms - 50)
       :view_changed | :no_majority(_) => []
     }
 
     expect suspects.any(number => {
-      number < id.number and are_rivals(steps_of(parsed, number), steps_of(parsed, id.number))
+      number < id.transaction_number
+        and are_rivals(steps_of(parsed, number), steps_of(parsed, id.transaction_number))
     })
   }
 }

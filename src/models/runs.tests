@@ -67,7 +67,7 @@ fn check_run(text: Str, seed: u64) -> summary.Summary {
     expect run.results[job.number] == follow_tries(job, timed.at_ms, run.timeline)
 
     // It's in the serial history once, unless it failed.
-    expect checked.history.commits.count(commit => commit.try_id.number == job.number)
+    expect checked.history.commits.count(commit => commit.try_id.transaction_number == job.number)
       == if run.results[job.number] is :failed(_) { 0 } else { 1 }
   }
 
@@ -80,7 +80,7 @@ fn check_run(text: Str, seed: u64) -> summary.Summary {
 
   var rosters = parsed.district.rosters.map(roster => roster.initial)
   for commit in checked.history.commits {
-    steps = steps_of(parsed, commit.try_id.number)
+    steps = steps_of(parsed, commit.try_id.transaction_number)
     run_alone(edit rosters, steps, commit)
     members = views[commit.view_number]
     expect commit.operations.all(
@@ -134,7 +134,7 @@ test "those scenarios have later tries that commit, and others that are declined
   var later = List<Commit>()
   for seed in 0..20 {
     commits = check_run(with_bookings(u64(seed)), 1).history.commits
-    later.append(commits.filter(commit => commit.try_id.attempt > 1))
+    later.append(commits.filter(commit => commit.try_id.try_number > 1))
   }
 
   declined = later.count(commit => commit.declined_for is not none)

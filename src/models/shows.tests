@@ -32,7 +32,7 @@ fn with_shows(text: Str, seed: u64) -> Text {
 fn entries_before(timeline: [Entry], at_ms: Int, earlier_lines: Int) -> Int {
   var lines = 0
   for at, entry in timeline {
-    if entry.happening is :split(_) | :began(TryId { attempt: 1, .. }, _) { lines += 1 }
+    if entry.happening is :split(_) | :began(TryId { try_number: 1, .. }, _) { lines += 1 }
     if entry.at_ms > at_ms or lines > earlier_lines { return at }
   }
 
@@ -108,7 +108,7 @@ fn right_states(
   var rosters = parsed.district.rosters.map(declared => declared.initial)
   var is_written_in_view = false
   for commit in standing.commits.sorted_by(commit => commit.view_number) {
-    run_alone(edit rosters, steps_of(parsed, commit.try_id.number), commit)
+    run_alone(edit rosters, steps_of(parsed, commit.try_id.transaction_number), commit)
     if commit.view_number == view.number
         and commit.operations.any(done => done.kind == :write and done.roster == roster) {
       is_written_in_view = true

@@ -8,18 +8,18 @@ import ../simulation { Entry }
 // with one ending, and of giving up only when that's due. Returns what the result should be.
 pub fn follow_tries(job: Job, first_ms: Int, timeline: [Entry]) -> Result {
   told = List.filled_by(timeline.size, at => at).filter(at => match timeline[at].happening {
-    :began(id, _) | :seen(_, :ended(id, _)) => id.number == job.number
+    :began(id, _) | :seen(_, :ended(id, _)) => id.transaction_number == job.number
     :gave_up(number) => number == job.number
     else => false
   })
 
-  var begins_ms = first_ms, attempt = 0, counted = 0
+  var begins_ms = first_ms, try_number = 0, counted = 0
   loop {
-    attempt += 1
-    id = TryId { number: job.number, home: job.home, attempt }
+    try_number += 1
+    id = TryId { transaction_number: job.number, home: job.home, try_number }
     [begin_at, end_at, ..] =
-      told[2 * (attempt - 1)..] else panic("a try is missing, or never ended")
-    rest = told[2 * attempt..].map(at => timeline[at])
+      told[2 * (try_number - 1)..] else panic("a try is missing, or never ended")
+    rest = told[2 * try_number..].map(at => timeline[at])
     expect timeline[begin_at] == Entry { at_ms: begins_ms, happening: :began(id, job.steps) }
     :seen(server, :ended(ended, ending)) =
       timeline[end_at].happening else panic("a try never ended")
