@@ -13,7 +13,8 @@ import ./network { Group }
 import ./operations { Commit, Operation, Request, TryId, last_written }
 import ./replica { Content, Read, Replica, Write }
 import ./server { Server }
-import ./tries { CopyId, Steps, Try }
+import ./transaction { Steps }
+import ./tries { CopyId, Try }
 
 pub type Input =
   | begin(transaction_number: Int, try_number: Int, Steps)

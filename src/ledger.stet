@@ -3,22 +3,24 @@ import sorted { SortedSet }
 import ./district { ServerId }
 import ./messages { Abort, Event, aborts_in, commits_in, ended_in, ends_each_once }
 import ./operations { Commit, Finding, TryId }
-import ./tries { AbortReason, Ending, Steps }
+import ./transaction { Transaction }
+import ./tries { AbortReason, Ending }
 
 const max_setbacks = 100
 const pause_ms = 50
-
-// A transaction as its line of the scenario gives it. All of its tries share the steps.
-pub data Job { number: Int, home: ServerId, steps: Frozen<Steps>, deadline: Size? }
 
 pub type Result = committed | declined(Finding) | failed(AbortReason)
 pub type Stage = running | between_tries(AbortReason) | ended(Result)
 
 // `try_number` is that of its latest try. A setback is an abort for any reason but giving way.
-pub data Progress { job: Job, try_number: Int, setbacks: Int = 0, stage: Stage }
+pub data Progress { transaction: Transaction, try_number: Int, setbacks: Int = 0, stage: Stage }
 
 pub fn Progress.id(self) -> TryId {
-  TryId { transaction_number: @job.number, home: @job.home, try_number: @try_number }
+  TryId {
+    transaction_number: @transaction.number,
+    home: @transaction.home,
+    try_number: @try_number,
+  }
 }
 
 pub type Decision = try_again(number: Int) | give_up(number: Int)
@@ -34,7 +36,7 @@ pub type Ledger {
   pub readonly aborts: ProofOnly<List<Abort>> = proof_only([]),
 }
   claim every number, progress in @transactions {
-    progress.job.number == number
+    progress.transaction.number == number
       and progress.try_number >= 1
       and progress.setbacks == setbacks_in(@aborts, number)
   }
@@ -44,20 +46,20 @@ pub type Ledger {
   // failure.
   claim commits_each_once(@commits)
   claim every commit in @commits {
-    @transactions.get(commit.try_id.transaction_number)?.stage is some(:ended(ending))
-      and ending.is_that_of(commit)
+    @transactions.get(commit.try_id.transaction_number)?.stage is some(:ended(result))
+      and result.is_that_of(commit)
   }
   claim every number, progress in @transactions {
-    if progress.stage is :ended(ending) and ending is not :failed(_) {
+    if progress.stage is :ended(result) and result is not :failed(_) {
       any commit in @commits { commit.try_id.transaction_number == number }
     }
   }
 
-  // Rule 9 of NOTES.md: a result is final. Every try is of the same job.
+  // Rule 9 of NOTES.md: a result is final. Every try is of the same transaction.
   claim every method {
     every number, earlier in old @transactions {
       @transactions.get(number) is some(progress)
-        and progress.job == earlier.job
+        and progress.transaction == earlier.transaction
         and (earlier.stage is not :ended(_) or progress == earlier)
     }
   }
@@ -65,7 +67,7 @@ pub type Ledger {
   // Rule 11 of NOTES.md: a transaction that has a deadline fails only by a decision to give up.
   claim every method except [decide_next] {
     every number, progress in @transactions {
-      if progress.job.deadline is not none and progress.stage is :ended(:failed(_)) {
+      if progress.transaction.deadline is not none and progress.stage is :ended(:failed(_)) {
         (old @transactions).get(number) == progress
       }
     }
@@ -100,8 +102,8 @@ pub spec fn matches_commits(results: Map<Int, Result>, commits: [Commit]) -> Boo
   (every commit in commits {
     results.get(commit.try_id.transaction_number)?.is_that_of(commit) == true
   })
-    and every number, ending in results {
-      ending is :failed(_) or any commit in commits { commit.try_id.transaction_number == number }
+    and every number, result in results {
+      result is :failed(_) or any commit in commits { commit.try_id.transaction_number == number }
     }
 }
 
@@ -114,11 +116,12 @@ pub spec fn Ledger.runs(self, id: TryId) -> Bool {
 pub fn Ledger.new() -> Ledger { Ledger {} }
 
 // The caller begins the first try.
-pub fn Ledger.open(edit self, job: Job) {
-  claim @transactions.get(job.number) == Progress { job, try_number: 1, stage: :running }
+pub fn Ledger.open(edit self, transaction: Transaction) {
+  claim @transactions.get(transaction.number)
+    == Progress { transaction, try_number: 1, stage: :running }
 
-  if @transactions.has(job.number) { panic("two transactions have the same number") }
-  @transactions[job.number] = Progress { job, try_number: 1, stage: :running }
+  if @transactions.has(transaction.number) { panic("two transactions have the same number") }
+  @transactions[transaction.number] = Progress { transaction, try_number: 1, stage: :running }
 }
 
 // Takes what a server has just told of.
@@ -160,7 +163,7 @@ fn Ledger.record_ending(edit self, id: TryId, ending: Ending, now: Int) {
     :aborted(reason) => {
       @aborts = proof_only(@aborts + [Abort { try_id: id, reason }])
       if reason is not :gave_way(_) { progress.setbacks += 1 }
-      if progress.job.deadline is some(deadline) {
+      if progress.transaction.deadline is some(deadline) {
         progress.stage = :between_tries(reason)
         _ = @alarms.add(
           (due_after_abort(reason, progress.setbacks, deadline, now), id.transaction_number)
@@ -190,7 +193,7 @@ fn due_after_abort(reason: AbortReason, setbacks: Int, deadline: Size, now: Int)
 // Only a wait for a majority can have more than a pause left, so no other is moved.
 fn Ledger.wake_for_view(edit self, server: ServerId, now: Int) {
   for (due_ms, number) in @alarms.keys() {
-    if due_ms > now + pause_ms and @transactions[number].job.home == server {
+    if due_ms > now + pause_ms and @transactions[number].transaction.home == server {
       _ = @alarms.remove((due_ms, number))
       _ = @alarms.add((now + pause_ms, number))
     }
@@ -211,7 +214,7 @@ pub fn Ledger.decide_next(edit self, now: Int) -> Decision? {
     (old @transactions).get(number)?.stage is some(:between_tries(_))
       and @transactions.get(number) is some(progress)
       and progress.stage == :running
-      and progress.job.deadline is some(deadline)
+      and progress.transaction.deadline is some(deadline)
       and now < deadline
       and setbacks_in(@aborts, number) < 100
   }
@@ -219,7 +222,7 @@ pub fn Ledger.decide_next(edit self, now: Int) -> Decision? {
   // Rule 11 of NOTES.md: giving way, however often, never makes a transaction give up before its
   // deadline.
   claim if result is some(:give_up(number)) {
-    @transactions.get(number)?.job.deadline is some(deadline)
+    @transactions.get(number)?.transaction.deadline is some(deadline)
       and (now >= deadline or setbacks_in(@aborts, number) >= 100)
   }
 
@@ -234,7 +237,7 @@ pub fn Ledger.decide_next(edit self, now: Int) -> Decision? {
   edit progress = @transactions[number]
   :between_tries(reason) =
     progress.stage else panic("only a transaction that's between tries is due")
-  deadline = progress.job.deadline else panic("only a transaction with a deadline is due")
+  deadline = progress.transaction.deadline else panic("only a transaction with a deadline is due")
   if not may_try_again(progress.setbacks, deadline, now) {
     progress.stage = :ended(:failed(reason))
     return :give_up(number)
@@ -252,8 +255,8 @@ pub fn Ledger.results(self) -> Map<Int, Result> {
 
   var results = Map<Int, Result>()
   for number, progress in @transactions {
-    :ended(ending) = progress.stage else panic("a transaction never ended")
-    results[number] = ending
+    :ended(result) = progress.stage else panic("a transaction never ended")
+    results[number] = result
   }
 
   results

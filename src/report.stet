@@ -8,7 +8,8 @@ import ./onlooker { Snapshot }
 import ./operations { Commit, Finding, TryId }
 import ./simulation { Entry, Happening }
 import ./summary { GroupState, RosterState, Summary }
-import ./tries { AbortReason, Step }
+import ./transaction { Step }
+import ./tries { AbortReason }
 
 pub fn render(
   district: District,
@@ -35,8 +36,8 @@ pub fn render_results(district: District, results: Map<Int, Result>) -> Text {
     .join("")
 }
 
-fn describe_result(district: District, ending: Result) -> Text {
-  match ending {
+fn describe_result(district: District, result: Result) -> Text {
+  match result {
     :committed => "committed"
     :declined(finding) => "declined: {describe_finding(district, finding)}"
     :failed(reason) => "failed: {describe_abort(district, reason)}"

@@ -1,14 +1,13 @@
 // Reads a scenario: the district, its network's faults, and what happens when. README.md has the
 // format.
 import ./district { District, Holder, Names, Roster, RosterId, ServerId, Votes, server_ids }
-import ./ledger { Job }
 import ./network { Faults, Group, Percent }
-import ./tries { Change, Step, Steps }
+import ./transaction { Change, Step, Steps, Transaction }
 
 const byte_order_mark = "\u{feff}"
 
 pub type Order =
-  | begin(Job)
+  | begin(Transaction)
   | split(List<Group>)  // with just one group, this heals the district
   | show
 
@@ -219,7 +218,7 @@ fn Parser.read_transaction(edit self, text: Str, at_ms: Size) -> Order {
   steps = Steps.of(word_lists(rest, ';').map(words => @read_step(words)))
     else fail problem("a condition can't come after another kind of step")
   @transaction_count += 1
-  :begin(Job { number: @transaction_count, home, steps: Frozen.of(steps), deadline })
+  :begin(Transaction { number: @transaction_count, home, steps: Frozen.of(steps), deadline })
 }
 
 fn read_deadline(digits: Str, at_ms: Size) -> Size {

@@ -22,11 +22,11 @@ test "a scenario with every kind of line" {
   expect scenario.faults == Faults { lose: 10, delay: 5 }
 
   expect scenario.schedule.map(timed => timed.at_ms) == [20, 20, 30, 90]
-  expect scenario.schedule[0].order is :begin(Job { number: 2, home, steps, .. })
+  expect scenario.schedule[0].order is :begin(Transaction { number: 2, home, steps, .. })
     and home == ServerId(1)
     and steps.map(step => step.change) == [:add("Di"), :remove("Ana")]
   expect scenario.schedule[1].order == :split([servers([0, 2]), servers([1])])
-  expect scenario.schedule[2].order is :begin(Job { number: 1, steps, .. })
+  expect scenario.schedule[2].order is :begin(Transaction { number: 1, steps, .. })
     and steps.map(step => step.change) == [:read, :write(["Bo", "Cy"]), :write([])]
     and steps.map(step => Int(step.roster)) == [0, 1, 1]
   expect scenario.schedule[3].order == :split([servers([0, 1, 2])])
@@ -77,7 +77,7 @@ test complaint {
 
 test "a deadline is a time that's later than its `at`" {
   expect parse("servers until\nroster r on until\nat 5 on until until 6 : read r").schedule[0].order
-    is :begin(Job { deadline: some(6), .. })
+    is :begin(Transaction { deadline: some(6), .. })
   expect complaint("at 5 on a until {each(0, 4, 5)}: read r")
     == "the deadline has to be later than 5"
   expect complaint(

@@ -8,7 +8,8 @@ import ./membership { Membership }
 import ./messages { HomeMessage, Message, Outbox, commits_in, ended_in, ends_each_once }
 import ./operations { Commit, Outcome, TryId }
 import ./store { Store }
-import ./tries { CopyId, Steps, Try }
+import ./transaction { Steps }
+import ./tries { CopyId, Try }
 
 pub type Server {
   pub readonly district: Frozen<District>,

@@ -9,7 +9,7 @@ import ./district { Holder, Names, Roster, RosterId, server_ids }
 import ./history
 import ./membership { View }
 import ./messages { Envelope }
-import ./tries { Change, Step }
+import ./transaction { Change, Step }
 
 const server_count = 4
 

@@ -9,7 +9,8 @@ import ./onlooker { Onlooker, Snapshot }
 import ./operations { Commit, TryId }
 import ./scenario { Scenario, Timed }
 import ./server { Server }
-import ./tries { Steps, Try }
+import ./transaction { Steps }
+import ./tries { Try }
 
 // A tick is longer than a round trip, so a question is repeated only if it's lost or has to wait.
 const tick_ms = 10
@@ -74,7 +75,7 @@ pub fn play(scenario: Scenario, seed: u64) -> Run {
   // as that says.
   claim commits_each_once(result.commits), matches_commits(result.results, result.commits)
   claim every timed in scenario.schedule {
-    if timed.order is :begin(job) { result.results.has(job.number) }
+    if timed.order is :begin(transaction) { result.results.has(transaction.number) }
   }
 
   district = Frozen.of(scenario.district)
@@ -86,7 +87,9 @@ pub fn play(scenario: Scenario, seed: u64) -> Run {
 
   for at, timed in scenario.schedule {
     invariant every done in scenario.schedule[..at] {
-      if done.order is :begin(job) { simulation.ledger.transactions.has(job.number) }
+      if done.order is :begin(transaction) {
+        simulation.ledger.transactions.has(transaction.number)
+      }
     }
 
     // Waiting for a show would change what's skipped. It's answered as its time goes by.
@@ -186,20 +189,22 @@ fn Simulation.note(edit self, take happening: Happening) {
 }
 
 fn Simulation.carry_out(edit self, timed: Timed) {
-  claim if timed.order is :begin(job) { @ledger.transactions.has(job.number) }
+  claim if timed.order is :begin(transaction) { @ledger.transactions.has(transaction.number) }
   claim if timed.order is :show {
     identical(self, Simulation { ..old self, onlooker: @onlooker })
   }
 
   // A transaction is given just the steps on its own line of the scenario.
   claim before Try.new(id, given, _, _) {
-    timed.order is :begin(job) and id.transaction_number == job.number and given == job.steps
+    timed.order is :begin(transaction)
+      and id.transaction_number == transaction.number
+      and given == transaction.steps
   }
 
   match timed.order {
-    :begin(job) => {
-      @ledger.open(job)
-      @begin_try(job.number)
+    :begin(transaction) => {
+      @ledger.open(transaction)
+      @begin_try(transaction.number)
     }
     :split(groups) => {
       @note(:split(groups))
@@ -215,12 +220,13 @@ fn Simulation.begin_try(edit self, number: Int) {
 
   // Every try starts from the first step.
   claim before Try.new(id, given, _, _) {
-    id.transaction_number == number and (old @ledger.transactions).get(number)?.job.steps == given
+    id.transaction_number == number
+      and (old @ledger.transactions).get(number)?.transaction.steps == given
   }
 
   progress = @ledger.transactions[number]
-  @note(:began(progress.id(), progress.job.steps))
-  @act(progress.job.home, :begin(number, progress.try_number, progress.job.steps))
+  @note(:began(progress.id(), progress.transaction.steps))
+  @act(progress.transaction.home, :begin(number, progress.try_number, progress.transaction.steps))
 }
 
 // Lets a millisecond pass.

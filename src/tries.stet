@@ -10,20 +10,10 @@ import ./facts { Fact }
 import ./history { first_reads_see_earlier_commits, latest, operations_of, reads_see_latest }
 import ./membership { View }
 import ./operations { Action, Commit, Finding, Kind, Operation, Request, TryId, last_written }
+import ./transaction { Change, Step, Steps }
 
 // A transaction gives up after this many ticks without moving on, so that its locks are freed.
 pub const idle_limit = 100
-
-// `add` and `remove` read the roster, and then write it. `has` and `lacks` are conditions, and read
-// it.
-pub type Change = read | write(Names) | add(Text) | remove(Text) | has(Text) | lacks(Text)
-pub data Step { roster: RosterId, change: Change }
-
-fn Step.is_condition(self) -> Bool { @change is :has(_) | :lacks(_) }
-
-// The conditions come first, so a transaction that's declined has written nothing.
-pub type Steps = List<Step>
-  where every at in 1..it.size { it[at - 1].is_condition() or not it[at].is_condition() }
 
 // An `add` or a `remove` changes whether its own name is listed, and no other.
 spec fn is_change_of(change: Change, before: Names, after: Names) -> Bool {

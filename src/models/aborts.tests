@@ -4,7 +4,7 @@ import ../fixtures { play_text }
 import ../generator { busy_rosters }
 import ../scenario { Scenario }
 import ../simulation { Entry }
-import ../tries { Step }
+import ../transaction { Step }
 import ./runs { steps_of }
 
 // Whether the two want the same roster, and one of them writes it.

@@ -9,7 +9,7 @@ import ../operations { Commit, Finding }
 import ../scenario { Scenario }
 import ../simulation
 import ../summary
-import ../tries as transaction { Step }
+import ../transaction { Step }
 import ./tries { follow_tries }
 
 pub fn has_most_votes(roster: Roster, group: [ServerId]) -> Bool {
@@ -23,7 +23,9 @@ pub fn has_most_votes(roster: Roster, group: [ServerId]) -> Bool {
 
 pub fn steps_of(parsed: Scenario, number: Int) -> List<Step> {
   for timed in parsed.schedule {
-    if timed.order is :begin(job) and job.number == number { return job.steps }
+    if timed.order is :begin(transaction) and transaction.number == number {
+      return transaction.steps
+    }
   }
 
   panic("a transaction committed that nobody began")
@@ -60,15 +62,16 @@ fn check_run(text: Str, seed: u64) -> summary.Summary {
   checked = summary.summarize(parsed.district, run)
 
   // Every transaction ends, and just once.
-  jobs = parsed.schedule.count(timed => timed.order is :begin(_))
-  expect run.results.keys().sorted() == List.filled_by(jobs, index => index + 1)
+  count = parsed.schedule.count(timed => timed.order is :begin(_))
+  expect run.results.keys().sorted() == List.filled_by(count, index => index + 1)
   for timed in parsed.schedule {
-    :begin(job) = timed.order else continue
-    expect run.results[job.number] == follow_tries(job, timed.at_ms, run.timeline)
+    :begin(transaction) = timed.order else continue
+    number = transaction.number
+    expect run.results[number] == follow_tries(transaction, timed.at_ms, run.timeline)
 
     // It's in the serial history once, unless it failed.
-    expect checked.history.commits.count(commit => commit.try_id.transaction_number == job.number)
-      == if run.results[job.number] is :failed(_) { 0 } else { 1 }
+    expect checked.history.commits.count(commit => commit.try_id.transaction_number == number)
+      == if run.results[number] is :failed(_) { 0 } else { 1 }
   }
 
   var views = Map.of_pairs([(1, server_ids(parsed.district.servers.size))])

@@ -1,8 +1,8 @@
 // Why what a transaction found is true at its place in the serial history.
 part of tries
 
-spec fn Step.is_met_by(self, names: Names) -> Bool {
-  match @change {
+spec fn is_met_by(step: Step, names: Names) -> Bool {
+  match step.change {
     :has(name) => names.has(name)
     :lacks(name) => not names.has(name)
     else => true
@@ -18,7 +18,7 @@ proof fn conditions_were_read(operations: [Operation], steps: [Step], count: Int
   claim every at in 0..count {
     operations[at].kind == :read
       and operations[at].roster == steps[at].roster
-      and steps[at].is_met_by(operations[at].names)
+      and is_met_by(steps[at], operations[at].names)
   }
 
   if steps.last() is some(last) {
@@ -51,7 +51,7 @@ pub proof fn conditions_hold_in_history(
 
   claim every at, step in done.steps {
     if commit.declined_for is none and step.is_condition() {
-      latest(initial, before, step.roster) is some(names) and step.is_met_by(names)
+      latest(initial, before, step.roster) is some(names) and is_met_by(step, names)
     }
   } by {
     if commit.declined_for is none and step.is_condition() {
