@@ -34,8 +34,8 @@ pub type Cluster {
   claim have_their_writes(@servers, @district, @commits)
   claim every method { (old @commits).is_prefix_of(@commits) }
 
-  // The commits are just those that homes have made, each once. A copy applies a transaction's
-  // write only if it's one of them, and drops the write only if it isn't.
+  // The commits are just those that homes have made, each once. A copy applies a try's write only
+  // if it's one of them, and drops the write only if it isn't.
   claim lists_commits(@commits, @servers)
   claim has_right_outcomes(@servers, @commits)
 

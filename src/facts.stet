@@ -13,11 +13,11 @@ import ./tries { CopyId }
 
 pub spec type Fact =
   | proposed(View)                             // by the one leader that may use its number
-  | requested(ServerId, Request)               // of that server, by the transaction's home
+  | requested(ServerId, Request)               // of that server, by the try's home
   | answered(TryId, position: Int, Operation)  // a read, by some copy
   | locked(TryId, position: Int, Operation)    // the same, from that copy's committed content
-  | staged(CopyId, TryId, position: Int)       // that write, or a later one of the transaction's
-  | based_on(CopyId, TryId, version: Int)      // which that transaction's write would replace
+  | staged(CopyId, TryId, position: Int)       // that write, or a later one of the try's
+  | based_on(CopyId, TryId, version: Int)      // which that try's write would replace
   | voted(CopyId, TryId)
   | performed(TryId, position: Int, Operation)  // as its home has it
   | wrote_before(TryId, position: Int, RosterId, Names?)

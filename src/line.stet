@@ -1,11 +1,11 @@
 // The requests that are waiting for one copy, in order of their transactions' numbers.
 //
-// A request that has to wait is sent again on each tick. Its place keeps later transactions from
-// taking the copy in between.
+// A request that has to wait is sent again on each tick. Its place keeps higher numbers from taking
+// the copy in between.
 import ./operations { Request, TryId }
 import ./tries { idle_limit }
 
-// A place is given up after this many ticks without its request, as its try may have ended and the
+// A place expires after this many ticks without its request, as its try may have ended and the
 // outcome been lost.
 const silence_limit = 6
 

@@ -13,7 +13,7 @@ pub type Message =
   | membership(membership.Message)
   | for_copy(RosterId, CopyMessage)
   | for_home(TryId, HomeMessage)
-  | ask_outcome(TryId, RosterId)  // from a copy that the transaction has locked
+  | ask_outcome(TryId, RosterId)  // from a copy that the try has locked
 
 pub type CopyMessage =
   | ask_report(view_number: Int)

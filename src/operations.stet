@@ -1,9 +1,9 @@
-// What a transaction asks of a copy, and what it gets back.
+// What a try asks of a copy, and what it gets back.
 import ./district { Names, RosterId, ServerId }
 
-// One try of a transaction. The servers treat each try as a transaction of its own, so nothing
-// that's left over from one counts for the next. The home is the server that runs it, and the only
-// one that can commit it.
+// One try of a transaction, so T2.3 has transaction number 2 and try number 3. Nothing that's left
+// over from one try counts for the next. The home is the server that runs it, and the only one that
+// can commit it.
 pub data TryId { transaction_number: Int, home: ServerId, try_number: Int = 1 }
 
 pub type Outcome = committed | aborted
@@ -12,7 +12,7 @@ pub type Action = read | write(Names)
 pub data Request {
   try_id: TryId,
   view_number: Int,
-  position: Int,  // how many of the transaction's operations come before this one
+  position: Int,  // how many of the try's operations come before this one
   roster: RosterId,
   action: Action,
 }
@@ -42,19 +42,18 @@ pub spec fn only_finds(operations: [Operation], finding: Finding) -> Bool {
     and last.names.has(finding.name) == finding.is_listed
 }
 
-// A transaction that's declined commits the reads that it has done, so every rule for a commit
-// covers it too.
+// A try that's declined commits the reads that it has done, so every rule for a commit covers it
+// too.
 pub type Commit {
   pub readonly try_id: TryId,
   pub readonly view_number: Int,
   pub readonly operations: List<Operation>,
   pub readonly declined_for: Finding?,
 }
-  // Rule 3 of NOTES.md: a transaction never commits with operations from two different views.
+  // Rule 3 of NOTES.md: a try never commits with operations from two different views.
   claim every operation in @operations { operation.view_number == @view_number }
 
-  // Rules 7 and 8 of NOTES.md: a declined transaction has no effect, and its reason is what it
-  // read.
+  // Rules 7 and 8 of NOTES.md: a declined try has no effect, and its reason is what it read.
   claim if @declined_for is some(finding) { only_finds(@operations, finding) }
 
 // What the operations leave in a roster, if they write it.

@@ -3,9 +3,9 @@
 // In each new view, a copy starts out unusable. If the view has a majority of the roster's votes,
 // the copy collects a report from every copy in the view, itself included, and keeps the newest.
 //
-// Transactions lock a copy until they end. A write is staged, then prepared, which is a vote to
-// commit, and only then applied. A new view frees every lock but a prepared write's, since that may
-// have committed elsewhere. Such a copy is in doubt, and holds up the refresh until it finds out.
+// Tries lock a copy until they end. A write is staged, then prepared, which is a vote to commit,
+// and only then applied. A new view frees every lock but a prepared write's, since that may have
+// committed elsewhere. Such a copy is in doubt, and holds up the refresh until it finds out.
 //
 // A request that can't have its lock waits in line, and no higher number gets in ahead of it.
 part facts/replica
@@ -17,7 +17,7 @@ import ./membership { View }
 import ./operations { Operation, Outcome, Request, TryId }
 import ./tries { CopyId }
 
-// The version is the number of committed transactions that have written the roster.
+// The version is the number of committed tries that have written the roster.
 pub data Content { version: Int, names: Names }
 
 // What a server's copy held once it had entered a view.
@@ -84,13 +84,13 @@ pub type Replica {
   // A copy that's in doubt about a write from an earlier view isn't usable.
   claim if @staged is some(write) and @status == :usable { write.view_number == @view.number }
 
-  // What a transaction has read stays as it was for as long as it holds the lock.
+  // What a try has read stays as it was for as long as it holds the lock.
   claim @status == :usable or @readers.is_empty()
   claim every method {
     if (old @readers).any(reader => @readers.has(reader)) { @content == old @content }
   }
 
-  // Only a new view or the transaction's own outcome frees a lock.
+  // Only a new view or the try's own outcome frees a lock.
   claim every method except [enter, finish] {
     (every reader in old @readers { @readers.has(reader) })
       and if old @staged is some(write) { @staged?.try_id == write.try_id }
@@ -133,8 +133,8 @@ pub type Replica {
   }
   claim every method { @server == old @server and @roster == old @roster }
 
-  // A read comes after its view's refresh. Until its transaction has an outcome, the copy takes no
-  // other transaction's write in that view, so it has seen all of those that committed.
+  // A read comes after its view's refresh. Until its try has an outcome, the copy takes no other
+  // try's write in that view, so it has seen all of those that committed.
   claim every seen in @diary.reads {
     reader = seen.request.try_id
     view_number = seen.request.view_number
@@ -162,8 +162,8 @@ pub fn Replica.new(server: ServerId, roster: Roster, view: View) -> Replica {
   Replica { server, roster, view, status, content, awaited_reports }
 }
 
-// Returns the transaction whose write this drops, if any. That one can no longer get this copy's
-// vote, so it's as good as aborted.
+// Returns the try whose write this drops, if any. That one can no longer get this copy's vote, so
+// it's as good as aborted.
 pub fn Replica.enter(edit self, view: View) -> ignorable TryId? {
   proved require view.number > @view.number
   claim @view == view and @status != :usable and @content == old @content
@@ -192,7 +192,7 @@ pub fn Replica.enter(edit self, view: View) -> ignorable TryId? {
 
 pub fn Replica.is_prepared(self) -> Bool { @staged is some(write) and write.is_prepared }
 
-// Returns the transaction from an earlier view whose outcome this copy is waiting for.
+// Returns the try from an earlier view whose outcome this copy is waiting for.
 pub fn Replica.doubt(self) -> TryId? {
   claim if @staged is some(write) and write.is_prepared and write.view_number < @view.number {
     result == write.try_id
@@ -275,7 +275,7 @@ pub fn Replica.perform(edit self, request: Request) -> Answer {
   claim (result is :not_ready) == (@status != :usable or request.view_number != @view.number)
   claim if result is :done(operation) { operation.view_number == @view.number }
 
-  // A read sees the committed roster, or else its own transaction's write, and never another's.
+  // A read sees the committed roster, or else its own try's write, and never another's.
   claim if result is :done(operation) and request.action is :read {
     if @staged is some(write) {
       write.try_id == request.try_id and operation.names == write.names
@@ -284,8 +284,8 @@ pub fn Replica.perform(edit self, request: Request) -> Answer {
     }
   }
 
-  // A read or a write takes its lock, and waits only if another transaction's is in the way, or a
-  // lower number is in line.
+  // A read or a write takes its lock, and waits only if another try's is in the way, or a lower
+  // number is in line.
   claim if result is :done(operation) {
     operation.answers(request)
       and if request.action is :read {
@@ -379,7 +379,7 @@ pub fn Replica.tick(edit self) {
   @line.tick()
 }
 
-// Returns whether this copy votes to commit the transaction.
+// Returns whether this copy votes to commit the try.
 pub fn Replica.prepare(edit self, try_id: TryId) -> Bool {
   claim @view == old @view and @content == old @content
   claim result == (@staged is some(write) and write.try_id == try_id and write.is_prepared)
@@ -393,7 +393,7 @@ pub fn Replica.prepare(edit self, try_id: TryId) -> Bool {
   true
 }
 
-// Frees the transaction's locks, and applies its write if it committed.
+// Frees the try's locks, and applies its write if it committed.
 pub fn Replica.finish(edit self, try_id: TryId, outcome: Outcome) {
   claim @view == old @view
   claim if old @staged?.try_id != try_id { @staged == old @staged }

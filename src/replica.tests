@@ -111,7 +111,7 @@ test "while a reader waits, a later reader gets in and a later writer doesn't" {
   expect replica.names_read_by(TryId { ..third, transaction_number: 4 }) == ["Ana"]
 }
 
-// The copy is free, and the second transaction is in line to write it.
+// The copy is free, and the second try is in line to write it.
 fn awaited_copy() -> Replica {
   var replica = usable_copy()
   _ = replica.perform(request(first, :read))
@@ -181,7 +181,7 @@ test "a try doesn't give way to a holder that was there before it, however much 
   expect replica.ask_until_changed(waiting) is none
 }
 
-test "only its own transaction sees a write before it commits" {
+test "only its own try sees a write before it commits" {
   var replica = usable_copy()
   _ = replica.perform(request(first, :write(["Bo"])))
   expect replica.names_read_by(first) == ["Bo"]
@@ -193,7 +193,7 @@ test "only its own transaction sees a write before it commits" {
   expect replica.names_read_by(second) == [if outcome == :committed { "Bo" } else { "Ana" }]
 }
 
-test "a late write doesn't undo the transaction's next one" {
+test "a late write doesn't undo the try's next one" {
   var replica = usable_copy()
   _ = replica.perform(request(first, :write(["Cy"]), position: 1))
   _ = replica.perform(request(first, :write(["Bo"]), position: 0))

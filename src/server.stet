@@ -22,7 +22,7 @@ pub type Server {
   claim @store.view == @membership.view
   claim @store.me == @membership.me and @store.district == @district
 
-  // Each transaction is run just once, here, and stays as it was when it ended.
+  // Each try is run just once, here, and stays as it was when it ended.
   claim every running in @running {
     running.district == @district and running.id.home == @membership.me
   }
@@ -59,7 +59,7 @@ pub fn Server.new(me: ServerId, district: Frozen<District>) -> Server {
   Server { district, membership, store: Store(me, district, membership.view) }
 }
 
-// Starts a try here. No other transaction in the district may have the same number.
+// Starts a try here. Each has to have a new id, or an earlier one's outcome would count for it.
 pub fn Server.begin(
   edit self,
   transaction_number: Int,
@@ -78,7 +78,7 @@ pub fn Server.begin(
 
   id = TryId { transaction_number, home: @membership.me, try_number }
   is_repeat = @store.outcome_of(id) is not none or @running.any(other => other.id == id)
-  if is_repeat { panic("two transactions have the same number") }
+  if is_repeat { panic("a server was given the same try twice") }
 
   started = Try(id, steps, @membership.view, @district)
   send_requests(started, edit out)
@@ -189,7 +189,7 @@ fn Server.advance(edit self, id: TryId, from: ServerId, answer: HomeMessage, edi
   @announce_endings(edit out)
 }
 
-// Asks each copy that the transaction is still waiting for.
+// Asks each copy that the try is still waiting for.
 fn send_requests(running: Try, edit out: Outbox) {
   claim identical(out.events, old out.events)
   claim every from: ServerId {

@@ -129,7 +129,7 @@ test "transactions that add to one roster at the same time lose nobody's name" {
     and world.cluster.servers[0].store.replicas[RosterId(0)].content.names == added
 }
 
-test "two transactions that lock in opposite orders don't wait for each other" {
+test "two tries that lock in opposite orders don't wait for each other" {
   var world = World()
   world.run_fairly(1)
   for home, order in [[0, 1], [1, 0]] {
@@ -140,7 +140,7 @@ test "two transactions that lock in opposite orders don't wait for each other" {
   expect world.cluster.commits.map(commit => commit.try_id.transaction_number) == [1]
 }
 
-test "a server refuses a number that it has used, while that transaction runs or afterward" {
+test "a server refuses a try that it has been given, while that runs or afterward" {
   var world = World()
   steps = [Step { roster: RosterId(0), change: :read }]
   world.begin(0, steps)
@@ -155,7 +155,7 @@ test "a server refuses a number that it has used, while that transaction runs or
     0
   }
 
-  expect runtime.last_stop()?.message == "two transactions have the same number"
+  expect runtime.last_stop()?.message == "a server was given the same try twice"
 }
 
 test "whatever the network does, the history is serial and the district recovers" (seed: u64) {

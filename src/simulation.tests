@@ -16,7 +16,7 @@ test "with no orders, nothing happens" {
   expect run.timeline == [] and run.groups == [servers([0, 1, 2])]
 }
 
-test "a split aborts the transaction that it interrupts, and the majority goes on" (seed: u64) {
+test "a split aborts the try that it interrupts, and the majority goes on" (seed: u64) {
   run = play_text(
     three_copies + "at 50 on a: add math Bo\nat 51 split c\nat 300 on a: add math Cy",
     seed,

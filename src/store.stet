@@ -11,7 +11,7 @@ import ./replica { Replica }
 pub type Store {
   pub readonly view: View,
   pub readonly replicas: Map<RosterId, Replica>,
-  outcomes: Map<TryId, Outcome> = Map(),  // of every transaction that's known to have ended
+  outcomes: Map<TryId, Outcome> = Map(),  // of every try that's known to have ended
   has_lines: Bool = false,                // if not, a tick needn't visit each copy's line
   pub readonly me: ProofOnly<ServerId>,
   pub readonly district: ProofOnly<District>,
@@ -37,7 +37,7 @@ pub type Store {
   // No line is overlooked.
   claim @has_lines or every _, replica in @replicas { replica.line.places.is_empty() }
 
-  // The store knows of every transaction that a copy is done with, and so never runs one again.
+  // The store knows of every try that a copy is done with, and so never runs one again.
   claim every _, replica in @replicas {
     every id, _ in replica.diary.outcomes { @outcomes.has(id) }
   }
@@ -108,7 +108,7 @@ fn Store.ask_for_what_is_missing(self, edit out: Outbox) {
       }
     }
 
-    // The home of a doubtful transaction may be out of reach, but anyone else may know its outcome.
+    // The home of a doubtful try may be out of reach, but anyone else may know its outcome.
     if replica.doubt() is some(try_id) {
       for member in @view.members { out.send(member, :ask_outcome(try_id, roster)) }
     } else {
@@ -164,7 +164,7 @@ pub fn Store.receive(
       out.events.push(:caught_up(roster, replica.content.names))
     }
 
-    // A request that comes after its transaction's outcome could apply a write for a second time.
+    // A request that comes after its try's outcome could apply a write for a second time.
     :perform(request) => if not @outcomes.has(request.try_id) {
       perform(edit replica, request, edit out)
       if not replica.line.places.is_empty() { @has_lines = true }
@@ -181,9 +181,9 @@ pub fn Store.receive(
   }
 }
 
-// A request that has to wait gets no answer, and its home sends it again. So that two transactions
-// never wait for each other, the one with the higher number is told to give way ("wound-wait").
-// Every try has its transaction's number, so it doesn't lose its rank by being tried again.
+// A request that has to wait gets no answer, and its home sends it again. So that two tries never
+// wait for each other, the one with the higher number is told to give way ("wound-wait"). Every try
+// has its transaction's number, so it doesn't lose its rank by being tried again.
 fn perform(edit replica: Replica, request: Request, edit out: Outbox) {
   proved require not replica.diary.outcomes.has(request.try_id)
   claim replica.view == old replica.view and replica.diary.outcomes == old replica.diary.outcomes

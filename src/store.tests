@@ -23,13 +23,13 @@ fn write_by(try_id: TryId) -> CopyMessage {
   :perform(Request { try_id, view_number: 4, position: 0, roster: math, action: :write(["Bo"]) })
 }
 
-test "a later transaction waits for an earlier one" {
+test "a higher number waits for a lower one" {
   var store = refreshed_store()
   store.handle(write_by(first))
   expect store.handle(write_by(second)) == Outbox {}
 }
 
-test "a later transaction is told to give way to an earlier one" {
+test "a higher number is told to give way to a lower one" {
   var store = refreshed_store()
   store.handle(write_by(second))
   expect store.handle(write_by(first)).envelopes

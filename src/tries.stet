@@ -1,4 +1,4 @@
-// How a home server runs a transaction, all in the view that it began in.
+// How a home server runs one try of a transaction, all in the view that it began in.
 //
 // It takes one step at a time, reading one copy or writing every copy in the view. Then it asks the
 // copies that it wrote for their votes, and commits once it has them all. At a false condition it's
@@ -12,7 +12,7 @@ import ./membership { View }
 import ./operations { Action, Commit, Finding, Kind, Operation, Request, TryId, last_written }
 import ./transaction { Change, Step, Steps }
 
-// A transaction gives up after this many ticks without moving on, so that its locks are freed.
+// A try times out after this many ticks without moving on, so that its locks are freed.
 pub const idle_limit = 100
 
 // An `add` or a `remove` changes whether its own name is listed, and no other.
@@ -85,8 +85,7 @@ pub type Try {
   answers: ProofOnly<SpecSet<(CopyId, Int, Kind)>> = proof_only(SpecSet()),
   votes: ProofOnly<SpecSet<CopyId>> = proof_only(SpecSet()),
 }
-  // Rules 1 and 3 of NOTES.md: every operation is from the transaction's view, on a roster that it
-  // may use.
+  // Rules 1 and 3 of NOTES.md: every operation is from the try's view, on a roster that it may use.
   claim every operation in @operations {
     operation.view_number == @view.number
       and outvotes_the_rest(@view.members, @district.holders_of(operation.roster))
@@ -131,8 +130,8 @@ pub type Try {
       and every voter in @written { @votes.has(voter) }
   }
 
-  // A transaction commits only when it has done all of its steps, and just those. It's declined
-  // only at its first false condition.
+  // A try commits only when it has done all of its steps, and just those. It's declined only at its
+  // first false condition.
   claim if @phase is :ended(:committed(commit)) {
     match commit.declined_for {
       none => carries_out(commit.operations, @steps)
@@ -278,7 +277,7 @@ fn names_to_write(change: Change, names: Names) -> Names? {
 }
 
 pub fn Try.count_vote(edit self, voter: CopyId) {
-  // A vote commits the transaction only if it was the last one missing.
+  // A vote commits the try only if it was the last one missing.
   claim if @phase is :ended(_) and @phase != old @phase {
     old @phase is :voting(awaiting) and awaiting.all(other => other == voter)
   }

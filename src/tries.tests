@@ -5,7 +5,7 @@ fn district() -> District {
   District { servers: ["a", "b", "c", "d"], rosters: [roster_with([1, 1, 1])] }
 }
 
-// Begins a transaction on math, in view 4.
+// Begins a try on math, in view 4.
 fn begin(home: Int, members: [Size], changes: [Change]) -> Try {
   id = TryId { transaction_number: 1, home: ServerId(home) }
   steps = changes.map(change => Step { roster: math, change })
@@ -29,7 +29,7 @@ test "a read goes to the home's own copy, or else to one in the view" {
   expect begin(3, [1, 2, 3], [:read]).awaits([1])
 }
 
-test "a transaction that only reads commits without a vote" {
+test "a try that only reads commits without a vote" {
   var running = begin(2, [1, 2], [:read])
   expect running.answer(2, 0, operation(:read, ["Ana"]))
   expect running.phase is :ended(:committed(commit))
@@ -55,13 +55,13 @@ test "an add reads, writes every copy in the view, and commits when they have al
   expect running.phase is :ended(:committed(commit)) and commit.operations.size == 2
 }
 
-test "a transaction goes on past true conditions" {
+test "a try goes on past true conditions" {
   var running = begin(2, [1, 2], [:has("Ana"), :lacks("Bo"), :write(["Bo"])])
   for position in 0..2 { running.answer(2, position, operation(:read, ["Ana"])) }
   expect running.phase is :performing(request, _) and request.action == :write(["Bo"])
 }
 
-test "a transaction is declined at its first false condition, with no vote" {
+test "a try is declined at its first false condition, with no vote" {
   var running = begin(2, [1, 2], [:has("Ana"), :lacks("Ana"), :has("Bo"), :write(["Bo"])])
   seen = operation(:read, ["Ana"])
   for position in 0..3 { running.answer(2, position, seen) }
@@ -71,7 +71,7 @@ test "a transaction is declined at its first false condition, with no vote" {
     and commit.declined_for == Finding { roster: math, name: "Ana", is_listed: true }
 }
 
-test "an answer from another view doesn't decline a transaction" {
+test "an answer from another view doesn't decline a try" {
   var running = begin(2, [1, 2], [:has("Bo")])
   expect not running.answer(2, 0, operation(:read, ["Ana"], view_number: 7))
   expect running.awaits([2])
@@ -99,11 +99,11 @@ test "an answer doesn't count if it's to another request, or from a copy that wa
   expect running.answer(2, 0, written)
 }
 
-test "a transaction aborts if its view has no majority of a roster" {
+test "a try aborts if its view has no majority of a roster" {
   expect begin(2, [2, 3], [:read]).phase == :ended(:aborted(:no_majority(math)))
 }
 
-test "a transaction gives up when it has stopped moving on" {
+test "a try times out when it has stopped moving on" {
   var running = begin(2, [1, 2], [:read, :read])
   for _ in 1..idle_limit { running.tick() }
   running.answer(2, 0, operation(:read, ["Ana"]))

@@ -12,7 +12,7 @@ pub spec data Diary {
 // How a copy became usable in a view, and the version that it had then.
 pub data Refresh { members: List<ServerId>, reports: List<Report>, version: Int }
 
-// The last write that a transaction staged here, and the version that it would replace.
+// The last write that a try staged here, and the version that it would replace.
 pub data Write { staged: StagedWrite, base_version: Int }
 
 // A read that the copy answered, and what it held at the time.
@@ -49,7 +49,7 @@ pub spec fn Replica.vouches_for(self, roster: RosterId, fact: Fact) -> Bool {
       at == me and @diary.writes.get(id) is some(write) and write.staged.position >= position
     :based_on(at, id, version) => at == me and @diary.writes.get(id)?.base_version == version
     :voted(at, id) => at == me and @diary.writes.get(id)?.staged.is_prepared == true
-    // Its write is gone, and it never voted, so the transaction can't commit.
+    // Its write is gone, and it never voted, so the try can't commit.
     :ended(id, :aborted) =>
       @diary.outcomes.has(id) and @diary.writes.get(id)?.staged.is_prepared == false
     :applied(its_roster, content, view_number) =>

@@ -55,7 +55,7 @@ pub spec fn Server.has_announced_all(self) -> Bool {
   every running in @running { running.phase is not :ended(_) }
 }
 
-// A step commits at most one transaction, tells of just that one, and then changes no copy.
+// A step commits at most one try, tells of just that one, and then changes no copy.
 pub spec fn Server.announces(self, out: Outbox, before: Server, out_before: Outbox) -> Bool {
   commits = commits_in(out.events)
   if before.has_announced_all() and commits_in(out_before.events).is_empty() {

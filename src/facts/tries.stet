@@ -1,4 +1,4 @@
-// What a transaction vouches for and relies on. facts.stet explains those words.
+// What a try vouches for and relies on. facts.stet explains those words.
 part of tries
 
 pub spec fn Try.commit(self) -> Commit? {
@@ -24,7 +24,7 @@ spec fn has_got_to(steps_left: [Step], steps: [Step], operations: [Operation]) -
     and (is_halfway or (current == steps[done] and carries_out(operations, steps[..done])))
 }
 
-// The request is the current one, or was carried out, or else the transaction has aborted.
+// The request is the current one, or was carried out, or else the try has aborted.
 pub spec fn Try.has_made(self, request: Request) -> Bool {
   is_current = @phase is :performing(current, awaiting) and current == request and awaiting != []
   is_done = @operations.get(request.position) is some(operation) and operation.answers(request)
@@ -59,8 +59,8 @@ pub spec fn Try.relies_on(self, fact: Fact) -> Bool {
   }
 }
 
-// The transaction takes back nothing, and comes to rely only on what it's told. It takes a read's
-// answer only while it's waiting for that one.
+// The try takes back nothing, and comes to rely only on what it's told. It takes a read's answer
+// only while it's waiting for that one.
 pub spec fn Try.follows(self, before: Try, is_told: fn(Fact) -> Bool) -> Bool {
   every fact: Fact {
     (if before.vouches_for(fact) { @vouches_for(fact) })

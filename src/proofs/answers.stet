@@ -1,9 +1,9 @@
 // Why the answer that a home takes for a read is the right one, though a repeated request may be
-// answered again after the transaction has written more.
+// answered again after the try has written more.
 part of cluster
 
-// The read saw its transaction's last write to the roster, or if there's none, it took a lock and
-// saw a copy's committed content.
+// The read saw its try's last write to the roster, or if there's none, it took a lock and saw a
+// copy's committed content.
 spec fn is_fair_read(servers: [Server], id: TryId, position: Int, operation: Operation) -> Bool {
   is_true(:wrote_before(id, position, operation.roster, operation.names), servers)
     or (is_true(:wrote_before(id, position, operation.roster, none), servers)
@@ -27,7 +27,7 @@ spec fn has_fair_reads(servers: [Server]) -> Bool {
   }
 }
 
-// While its home waits for a read, a copy in the view has just the transaction's last write staged.
+// While its home waits for a read, a copy in the view has just the try's last write staged.
 proof fn staged_is_latest(servers: [Server], district: District, at: CopyId, request: Request) {
   spec id = request.try_id
 

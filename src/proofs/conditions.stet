@@ -1,4 +1,4 @@
-// Why what a transaction found is true at its place in the serial history.
+// Why what a try found is true at its place in the serial history.
 part of tries
 
 spec fn is_met_by(step: Step, names: Names) -> Bool {

@@ -1,4 +1,4 @@
-// Why every copy has the same outcome for a transaction as its home.
+// Why every copy has the same outcome for a try as its home.
 part of cluster
 
 spec fn is_sound(servers: [Server], district: District) -> Bool {
@@ -11,7 +11,7 @@ spec fn try_at_home(servers: [Server], id: TryId) -> Try? {
     else home.running.first_where(other => other.id == id)
 }
 
-// What's true of a transaction can be read off its record at its home.
+// What's true of a try can be read off its record at its home.
 proof fn look_at_home(servers: [Server], district: District, id: TryId, fact: Fact) {
   require is_sound(servers, district), is_true(fact, servers)
   require match fact {
@@ -59,7 +59,7 @@ proof fn copy_relies_on_truth(servers: [Server], district: District, at: CopyId)
   }
 }
 
-// A copy that staged any write of a committed transaction went on to vote for it.
+// A copy that staged any write of a committed try went on to vote for it.
 proof fn staged_means_voted(servers: [Server], district: District, commit: Commit, at: CopyId) {
   require is_sound(servers, district), is_true(:committed(commit), servers)
   claim if replica_at(servers, at)?.diary.writes.get(commit.try_id) is some(write) {

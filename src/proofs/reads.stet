@@ -1,4 +1,4 @@
-// Why a transaction that has just committed has a place in the serial history.
+// Why a try that has just committed has a place in the serial history.
 part of cluster
 
 // Returns the copy that locked its content for a read, and its record of that.
@@ -16,7 +16,7 @@ spec fn locker_of(
   (CopyId { server: server.membership.me, roster: operation.roster }, seen)
 }
 
-// A committed read saw its transaction's own write, or else a copy in its view locked it.
+// A committed read saw its try's own write, or else a copy in its view locked it.
 proof fn read_has_source(
   servers: [Server],
   district: District,

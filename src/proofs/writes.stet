@@ -5,7 +5,7 @@ spec fn write_at(servers: [Server], at: CopyId, id: TryId) -> Write? {
   replica_at(servers, at)?.diary.writes.get(id)
 }
 
-// Who was in the view that the transaction ran in.
+// Who was in the view that the try ran in.
 spec fn members_for(servers: [Server], commit: Commit) -> List<ServerId> {
   try_at_home(servers, commit.try_id)?.view.members else []
 }
@@ -23,7 +23,7 @@ proof fn view_was_proposed(servers: [Server], district: District, commit: Commit
   look_at_home(servers, district, commit.try_id, :committed(commit))
 }
 
-// Every copy in a committed transaction's view has staged its write, or a later one.
+// Every copy in a committed try's view has staged its write, or a later one.
 proof fn write_reached(
   servers: [Server],
   district: District,
@@ -43,8 +43,8 @@ proof fn write_reached(
   look_at_copy(servers, district, at, :staged(at, commit.try_id, position))
 }
 
-// A copy has a committed transaction's last write to its roster, and has voted for it, just if it
-// was in that transaction's view.
+// A copy has a committed try's last write to its roster, and has voted for it, just if it was in
+// that try's view.
 proof fn write_is_final(servers: [Server], district: District, commit: Commit, at: CopyId) {
   require is_sound(servers, district), is_true(:committed(commit), servers)
   claim (write_at(servers, at, commit.try_id) is not none)
@@ -92,7 +92,7 @@ spec fn is_up_to(servers: [Server], district: District, commits: [Commit]) -> Bo
     and numbers_writes(servers, commits)
 }
 
-// A transaction has just committed, after these, and no copy has heard yet.
+// A try has just committed, after these, and no copy has heard yet.
 spec fn is_new(servers: [Server], district: District, commits: [Commit], fresh: Commit) -> Bool {
   is_up_to(servers, district, commits)
     and is_true(:committed(fresh), servers)
@@ -185,7 +185,7 @@ proof fn content_was_committed(
   }
 }
 
-// A transaction that has just committed was staged on top of every earlier write.
+// A try that has just committed was staged on top of every earlier write.
 proof fn commit_is_next(
   servers: [Server],
   district: District,
@@ -260,7 +260,7 @@ proof fn no_later_view_wrote(
   }
 }
 
-// No copy stages a write, or changes the version under one, once its transaction has committed.
+// No copy stages a write, or changes the version under one, once its try has committed.
 proof fn write_keeps_number(
   before: [Server],
   after: [Server],
