@@ -7,7 +7,7 @@ import ./tries { idle_limit }
 
 // A place expires after this many ticks without its request, as its try may have ended and the
 // outcome been lost.
-const silence_limit = 6
+const place_expiry_ticks = 6
 
 // A try that has let another go first gives way after this many ticks in line, which is just before
 // it would time out. So a long line uses up none of its transaction's tries.
@@ -87,5 +87,5 @@ pub fn Line.tick(edit self) {
     place.waited_ticks += 1
   }
 
-  @places.retain(place => place.silent_ticks < silence_limit)
+  @places.retain(place => place.silent_ticks < place_expiry_ticks)
 }

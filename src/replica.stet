@@ -36,9 +36,10 @@ pub data StagedWrite {
 pub type Answer =
   | done(Operation)
   | not_ready
-  | locked_by(List<TryId>)
-  | held_back  // by a lower number that's in line
-  | give_way(to: TryId)
+  | already_voted           // for an earlier write of this try's, which can't change now
+  | locked_by(List<TryId>)  // by other tries
+  | held_back               // by a lower number that's in line
+  | give_way(to: TryId)     // after long enough in line
 
 pub type Replica {
   pub readonly server: ServerId,
@@ -297,9 +298,12 @@ pub fn Replica.perform(edit self, request: Request) -> Answer {
       }
   }
 
+  claim if result is :already_voted {
+    request.action is :write(_) and @is_prepared() and @staged?.try_id == request.try_id
+  }
+
   claim if result is :locked_by(_) {
     (@staged is some(write) and write.try_id != request.try_id)
-      or (request.action is :write(_) and @is_prepared())
       or (request.action is :write(_) and @readers.any(reader => reader != request.try_id))
   }
 
@@ -309,7 +313,7 @@ pub fn Replica.perform(edit self, request: Request) -> Answer {
       and (place.is_write or request.action is :write(_))
   }
 
-  claim if result is :done(_) | :locked_by(_) { not is_behind }
+  claim if result is :done(_) | :already_voted | :locked_by(_) { not is_behind }
   claim if result is :held_back { is_behind }
   claim if result is :give_way(earlier) {
     earlier.transaction_number < request.try_id.transaction_number
@@ -317,8 +321,7 @@ pub fn Replica.perform(edit self, request: Request) -> Answer {
   }
 
   // A request that's kept out by others has a place in line, and nobody else loses theirs.
-  claim if result is :held_back | :give_way(_)
-      or (result is :locked_by(holders) and not holders.has(request.try_id)) {
+  claim if result is :held_back | :give_way(_) | :locked_by(_) {
     any place in @line.places {
       place.try_id == request.try_id
         and place.is_write == (request.action is :write(_))
@@ -360,8 +363,7 @@ pub fn Replica.perform(edit self, request: Request) -> Answer {
       Request { try_id, position, .. } = request
       is_repeat = @staged is some(write) and write.position >= position
       if not is_repeat {
-        // A vote is for the write as it stood, so that can't change now.
-        if @is_prepared() { return :locked_by([try_id]) }
+        if @is_prepared() { return :already_voted }
         staged = StagedWrite { try_id, view_number, position, names }
         @diary = proof_only(@diary.with_write(staged, @content.version))
         @staged = staged

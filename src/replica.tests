@@ -205,7 +205,7 @@ test "a copy that has voted answers its write again, but takes no further one" {
   _ = replica.perform(request(first, :write(["Bo"])))
   expect replica.prepare(first)
   expect replica.perform(request(first, :write(["Bo"]))) is :done(_)
-  expect replica.perform(request(first, :write(["Cy"]), position: 1)) == :locked_by([first])
+  expect replica.perform(request(first, :write(["Cy"]), position: 1)) == :already_voted
   expect replica.names_read_by(first) == ["Bo"]
 }
 

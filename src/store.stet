@@ -181,9 +181,10 @@ pub fn Store.receive(
   }
 }
 
-// A request that has to wait gets no answer, and its home sends it again. So that two tries never
-// wait for each other, the one with the higher number is told to give way ("wound-wait"). Every try
-// has its transaction's number, so it doesn't lose its rank by being tried again.
+// A request that has to wait gets no answer, and its home sends it again, until it's done or has
+// let others go first for so long that it's told to give way. So that two tries never wait for each
+// other, a holder with a higher number is told to give way at once ("wound-wait"). Every try has
+// its transaction's number, so a transaction doesn't lose its rank by being tried again.
 fn perform(edit replica: Replica, request: Request, edit out: Outbox) {
   proved require not replica.diary.outcomes.has(request.try_id)
   claim replica.view == old replica.view and replica.diary.outcomes == old replica.diary.outcomes
@@ -206,7 +207,7 @@ fn perform(edit replica: Replica, request: Request, edit out: Outbox) {
   asker = request.try_id
   match replica.perform(request) {
     :done(operation) => out.send(asker.home, :for_home(asker, :done(request.position, operation)))
-    :not_ready | :held_back => {}
+    :not_ready | :already_voted | :held_back => {}
     :give_way(earlier) => out.send(asker.home, :for_home(asker, :give_way(earlier)))
     :locked_by(holders) => for holder in holders {
       if holder.transaction_number > asker.transaction_number {
