@@ -128,7 +128,7 @@ The rules that a server follows use only messages and ticks. They're in these fi
 | district.stet | Which groups have a majority of a roster's votes |
 | membership.stet | How servers agree on a view |
 | replica.stet, store.stet | When a copy is refreshed, read, locked and written |
-| line.stet | Whose turn it is, when several are waiting for a copy |
+| line.stet, turns.stet | Whose turn it is, when several are waiting for a copy |
 | tries.stet | Which copies a try uses, and when it commits |
 | server.stet | How those fit together |
 

@@ -68,11 +68,13 @@ pub fn Line.wait(edit self, request: Request) -> TryId? {
   if kept.waited_ticks >= give_way_ticks { kept.passed_by } else { none }
 }
 
-// The copy has carried out this request.
-pub fn Line.serve(edit self, request: Request, takes_new_lock: Bool) {
+// The request's turn has come.
+pub fn Line.leave(edit self, request: Request) {
   @places.retain(place => not place.is_for(request))
-  if not takes_new_lock { return }
+}
 
+// The request has taken the copy, ahead of the rivals that are still waiting.
+pub fn Line.note_passing(edit self, request: Request) {
   served = place_for(request)
   for edit place in @places {
     if served.goes_before(place) { place.passed_by = request.try_id }

@@ -8,7 +8,8 @@
 // committed elsewhere. Such a copy is in doubt, and holds up the refresh until it finds out.
 //
 // A request that can't have its lock waits in line, and no higher number gets in ahead of it.
-part facts/replica
+// turns.stet has that part.
+part turns, facts/replica
 
 import ./district { Names, Roster, RosterId, ServerId, outvotes_the_rest }
 import ./facts { Fact, is_applied_by }
@@ -257,14 +258,6 @@ pub fn Replica.lock_holders(self) -> List<TryId> {
   if @staged is some(write) { [write.try_id] } else { @readers }
 }
 
-// Returns why a request has to wait for others, if it does.
-fn Replica.obstacle_to(self, request: Request) -> Answer? {
-  if @line.holds_back(request) { return :held_back }
-  if request.action is :read and @staged is none { return none }
-  rivals = @lock_holders().filter(holder => holder != request.try_id)
-  if rivals.is_empty() { none } else { :locked_by(rivals) }
-}
-
 // Reads the copy or stages a write. A request may be repeated, or overtaken by a later one.
 pub fn Replica.perform(edit self, request: Request) -> Answer {
   proved require not @diary.outcomes.has(request.try_id)
@@ -274,64 +267,11 @@ pub fn Replica.perform(edit self, request: Request) -> Answer {
   // Rule 2 of NOTES.md: a copy is read or written only once it's been refreshed for the request's
   // view.
   claim (result is :not_ready) == (@status != :usable or request.view_number != @view.number)
-  claim if result is :done(operation) { operation.view_number == @view.number }
 
-  // A read sees the committed roster, or else its own try's write, and never another's.
-  claim if result is :done(operation) and request.action is :read {
-    if @staged is some(write) {
-      write.try_id == request.try_id and operation.names == write.names
-    } else {
-      operation.names == @content.names
-    }
-  }
-
-  // A read or a write takes its lock, and waits only if another try's is in the way, or a lower
-  // number is in line.
-  claim if result is :done(operation) {
-    operation.answers(request)
-      and if request.action is :read {
-        @readers.has(request.try_id)
-      } else {
-        @staged is some(write)
-          and write.try_id == request.try_id
-          and write.position >= request.position
-      }
-  }
-
+  claim @is_fair_answer(old self, request, result), @keeps_places(old self, request, result)
+  claim if result is :done(operation) { @has_done(request, operation) }
   claim if result is :already_voted {
     request.action is :write(_) and @is_prepared() and @staged?.try_id == request.try_id
-  }
-
-  claim if result is :locked_by(_) {
-    (@staged is some(write) and write.try_id != request.try_id)
-      or (request.action is :write(_) and @readers.any(reader => reader != request.try_id))
-  }
-
-  // Nobody gets in ahead of a lower number, unless both only read.
-  spec is_behind = any place in old @line.places {
-    place.try_id.transaction_number < request.try_id.transaction_number
-      and (place.is_write or request.action is :write(_))
-  }
-
-  claim if result is :done(_) | :already_voted | :locked_by(_) { not is_behind }
-  claim if result is :held_back { is_behind }
-  claim if result is :give_way(earlier) {
-    earlier.transaction_number < request.try_id.transaction_number
-      and (is_behind or @lock_holders().any(holder => holder != request.try_id))
-  }
-
-  // A request that's kept out by others has a place in line, and nobody else loses theirs.
-  claim if result is :held_back | :give_way(_) | :locked_by(_) {
-    any place in @line.places {
-      place.try_id == request.try_id
-        and place.is_write == (request.action is :write(_))
-        and place.silent_ticks == 0
-    }
-  }
-
-  claim every place in old @line.places {
-    place.try_id == request.try_id
-      or any kept in @line.places { kept == Place { ..place, passed_by: kept.passed_by } }
   }
 
   claim every roster: RosterId {
@@ -343,35 +283,62 @@ pub fn Replica.perform(edit self, request: Request) -> Answer {
   }
 
   if @status != :usable or request.view_number != @view.number { return :not_ready }
+  if @wait_in_line(request) is some(answer) { return answer }
 
-  if @obstacle_to(request) is some(obstacle) {
-    return if @line.wait(request) is some(earlier) { :give_way(earlier) } else { obstacle }
-  }
-
-  has_read = request.action is :read and @readers.has(request.try_id)
-  @line.serve(request, takes_new_lock: @staged is none and not has_read)
-  view_number = @view.number
+  @take_turn(request)
   match request.action {
-    :read => {
-      @readers.push_unique(request.try_id)
-      spec seen = Read { request, staged: @staged, content: @content }
-      @diary = proof_only(Diary { ..@diary, reads: @diary.reads + [seen] })
-      names = if @staged is some(write) { write.names } else { @content.names }
-      :done(Operation { view_number, roster: request.roster, kind: :read, names })
-    }
-    :write(names) => {
-      Request { try_id, position, .. } = request
-      is_repeat = @staged is some(write) and write.position >= position
-      if not is_repeat {
-        if @is_prepared() { return :already_voted }
-        staged = StagedWrite { try_id, view_number, position, names }
-        @diary = proof_only(@diary.with_write(staged, @content.version))
-        @staged = staged
-      }
-
-      :done(Operation { view_number, roster: request.roster, kind: :write, names })
-    }
+    :read => @read(request)
+    :write(names) => @stage(request, names)
   }
+}
+
+// The operation is from this view, and the request has its lock. A read sees the committed roster,
+// or else its own try's write, and never another's.
+pub spec fn Replica.has_done(self, request: Request, operation: Operation) -> Bool {
+  operation.view_number == @view.number and operation.answers(request) and match request.action {
+    :read => @readers.has(request.try_id)
+      and if @staged is some(write) {
+        write.try_id == request.try_id and operation.names == write.names
+      } else {
+        operation.names == @content.names
+      }
+    :write(_) => @staged is some(write)
+      and write.try_id == request.try_id
+      and write.position >= request.position
+  }
+}
+
+// The copy is ready for the request, whose try hasn't ended, and no other try's lock is in its way.
+spec fn Replica.is_open_to(self, request: Request) -> Bool {
+  @status == :usable
+    and request.view_number == @view.number
+    and not @diary.outcomes.has(request.try_id)
+    and not @locks_out(request)
+}
+
+fn Replica.read(edit self, request: Request) -> Answer {
+  proved require @is_open_to(request), request.action is :read
+
+  @readers.push_unique(request.try_id)
+  spec seen = Read { request, staged: @staged, content: @content }
+  @diary = proof_only(Diary { ..@diary, reads: @diary.reads + [seen] })
+  names = if @staged is some(write) { write.names } else { @content.names }
+  :done(Operation { view_number: @view.number, roster: request.roster, kind: :read, names })
+}
+
+fn Replica.stage(edit self, request: Request, names: Names) -> Answer {
+  proved require @is_open_to(request), request.action == :write(names)
+
+  Request { try_id, view_number, position, roster, .. } = request
+  is_repeat = @staged is some(write) and write.position >= position
+  if not is_repeat {
+    if @is_prepared() { return :already_voted }
+    staged = StagedWrite { try_id, view_number, position, names }
+    @diary = proof_only(@diary.with_write(staged, @content.version))
+    @staged = staged
+  }
+
+  :done(Operation { view_number, roster, kind: :write, names })
 }
 
 pub fn Replica.tick(edit self) {
