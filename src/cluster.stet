@@ -9,7 +9,6 @@ import ./facts { Fact, states }
 import ./history { as_of, fits_among, is_serializable }
 import ./membership { View }
 import ./messages { Message, Outbox, Packet, commits_in, ended_in, ends_each_once }
-import ./network { Group }
 import ./operations { Commit, Operation, Request, TryId, last_written }
 import ./replica { Content, Read, Replica, Write }
 import ./server { Server }
@@ -101,7 +100,7 @@ pub spec fn have_their_writes(servers: [Server], district: District, commits: [C
   }
 }
 
-spec fn replica_at(servers: [Server], at: CopyId) -> Replica? {
+pub spec fn replica_at(servers: [Server], at: CopyId) -> Replica? {
   server = try servers.get(Int(at.server))
   server.store.replicas.get(at.roster)
 }
@@ -135,12 +134,6 @@ pub fn Cluster.new(district: Frozen<District>) -> Cluster {
     district: proof_only(district),
     entered: proof_only(servers.map(server => server.membership.view)),
   }
-}
-
-// All of the group's servers are in the same view, which has just them in it.
-pub fn has_own_view(group: Group, servers: [Server]) -> Bool {
-  view = servers[Int(group[0])].membership.view
-  view.members == group and group.all(member => servers[Int(member)].membership.view == view)
 }
 
 pub spec fn Cluster.runs(self, id: TryId) -> Bool {

@@ -1,15 +1,16 @@
 // Answers a scenario's `show` lines, with what each group has to work with at that moment.
 //
 // It never edits the servers or the network, and nothing that it works out goes back to them.
-import ./cluster { Cluster, has_own_view }
+import ./cluster { Cluster, replica_at }
 import ./district {
   District, Names, RosterId, ServerId, majorities_share_a_copy, outvotes_the_rest,
 }
+import ./groups { RosterState, copies_in, doubts_of, has_agreed_on, has_own_view }
 import ./network { Group }
 import ./operations { Commit, TryId, last_written }
 import ./replica { Replica }
 import ./server { Server }
-import ./summary { RosterState, copies_in, copy_at, doubts_of, has_agreed_on }
+import ./tries { CopyId }
 
 // It has a state for each of the district's rosters, in order.
 pub data Snapshot { at_ms: Int, group: Group, rosters: List<RosterState> }
@@ -34,7 +35,9 @@ spec fn has_last_writes(written: Map<RosterId, Names>, commits: [Commit]) -> Boo
 }
 
 spec fn waits_for(id: TryId, group: [ServerId], servers: [Server], roster: RosterId) -> Bool {
-  any member in group { copy_at(servers, member, roster)?.doubt() == id }
+  any member in group {
+    replica_at(servers, CopyId { server: member, roster })?.doubt() == id
+  }
 }
 
 spec fn is_in_own_view(group: [ServerId], servers: [Server]) -> Bool {
@@ -46,7 +49,7 @@ spec fn is_in_own_view(group: [ServerId], servers: [Server]) -> Bool {
 // The group is in a view of its own, and unless that's the first, its copies are refreshed for it.
 spec fn is_ready(group: [ServerId], servers: [Server], roster: RosterId) -> Bool {
   is_in_own_view(group, servers) and every member in group {
-    if copy_at(servers, member, roster) is some(replica) {
+    if replica_at(servers, CopyId { server: member, roster }) is some(replica) {
       replica.status == :usable or replica.view.number == 1
     }
   }

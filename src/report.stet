@@ -1,13 +1,14 @@
 // Words a run for people: its timeline, each group's rosters at each show and at the end, and the
 // serial history. Or else just each transaction's result.
 import ./district { District, Names, RosterId, ServerId }
+import ./groups { RosterState }
 import ./ledger { Result }
 import ./membership { View }
 import ./messages { Event }
 import ./onlooker { Snapshot }
 import ./operations { Commit, Finding, TryId }
 import ./simulation { Entry, Happening }
-import ./summary { GroupState, RosterState, Summary }
+import ./summary { GroupState, Summary }
 import ./transaction { Step }
 import ./tries { AbortReason }
 

@@ -1,6 +1,7 @@
 // Plays a scenario on simulated servers, and keeps going until they have nothing more to do.
-import ./cluster { Cluster, Input, has_own_view, have_their_writes, is_district, lists_commits }
+import ./cluster { Cluster, Input, have_their_writes, is_district, lists_commits }
 import ./district { ServerId, server_ids }
+import ./groups { has_own_view }
 import ./history { is_serializable }
 import ./ledger { Ledger, Result, commits_each_once, matches_commits }
 import ./messages { Event, Packet }

@@ -2,6 +2,7 @@ import runtime
 import sim
 import tasks
 import ./fixtures { cut_off_office, play_text, servers }
+import ./operations { TryId }
 import ./scenario
 
 fn summary_of(text: Str, seed: u64) -> Summary {

@@ -4,12 +4,13 @@ import random
 import ../district { RosterId, ServerId, server_ids }
 import ../fixtures { play_text, printed }
 import ../generator { generate, with_bookings }
+import ../groups { RosterState }
 import ../membership { View }
 import ../network { Faults }
 import ../operations { Commit, TryId }
 import ../scenario { Scenario }
 import ../simulation { Entry }
-import ../summary { RosterState }
+import ../summary
 import ./runs { has_most_votes, run_alone, steps_of }
 
 // Adds shows anywhere among a scenario's lines. Most are within a few milliseconds of something
