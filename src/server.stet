@@ -203,7 +203,7 @@ fn send_requests(running: Try, edit out: Outbox) {
     :voting(awaiting) => for voter in awaiting {
       out.send(voter.server, :for_copy(voter.roster, :prepare(running.id)))
     }
-    :ended(_) => {}
+    :between_steps | :ended(_) => {}
   }
 }
 

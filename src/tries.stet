@@ -65,6 +65,7 @@ pub type Ending = committed(Commit) | aborted(AbortReason)
 pub data CopyId { server: ServerId, roster: RosterId }
 
 pub type Phase =
+  | between_steps  // only for a moment, until `start_next_step` has chosen what comes next
   | performing(Request, awaiting: List<ServerId>)
   | voting(awaiting: List<CopyId>)
   | ended(Ending)
@@ -102,7 +103,7 @@ pub type Try {
       }
     }
   }
-  claim if @phase is :performing(request, awaiting) and not awaiting.is_empty() {
+  claim if @phase is :performing(request, awaiting) {
     request.try_id == @id
       and request.view_number == @view.number
       and request.position == @operations.size
@@ -144,14 +145,15 @@ pub type Try {
       and @written.is_empty()
       and every operation in @operations { operation.kind == :read }
   }
-  claim if @phase is :performing(request, awaiting) and not awaiting.is_empty() {
+  claim if @phase is :performing(request, _) {
     @steps_left.last() is some(step)
       and request.roster == step.roster
       and request.action
         == if step.change is :write(names) { Action.write(names) } else { Action.read }
   }
-  claim if @phase is :voting(awaiting) and not awaiting.is_empty() { @steps_left.is_empty() }
+  claim if @phase is :voting(_) { @steps_left.is_empty() }
 
+  claim every method { @phase != :between_steps or old @phase == :between_steps }
   claim every method except [acknowledge] { @answers == old @answers }
   claim every method except [count_vote] { @votes == old @votes }
   claim every method {
@@ -159,14 +161,14 @@ pub type Try {
   }
 
 pub fn Try.new(id: TryId, steps: Steps, view: View, district: District) -> Try {
-  claim result.operations.is_empty()
+  claim result.operations.is_empty() and result.phase != :between_steps
   claim result.id == id and result.district == district and result.steps == steps
   claim every fact: Fact { result.relies_on(fact) == (fact == :proposed(view)) }
 
   var started = Try {
     id,
     view,
-    phase: :voting([]),
+    phase: :between_steps,
     steps_left: steps.reversed(),
     district: proof_only(district),
     steps: proof_only(steps),
@@ -196,7 +198,8 @@ fn servers_for(action: Action, roster: Roster, view: View, home: ServerId) -> Li
 }
 
 fn Try.start_next_step(edit self, district: District) {
-  proved require district == @district, @phase is not :ended(_)
+  proved require district == @district, @phase == :between_steps
+  claim @phase != :between_steps
 
   @idle_ticks = 0
   Step { roster, change } = @steps_left.last() else return @await_votes(copy @written)
@@ -243,6 +246,7 @@ pub fn Try.acknowledge(
   awaiting.retain(server => server != from)
   if not awaiting.is_empty() { return false }
 
+  @phase = :between_steps
   @operations.push(operation)
   step = @steps_left.pop() else panic("a request is always for the current step")
   if finding_against(step, operation.names) is some(finding) {

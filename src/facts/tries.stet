@@ -26,7 +26,7 @@ spec fn has_got_to(steps_left: [Step], steps: [Step], operations: [Operation]) -
 
 // The request is the current one, or was carried out, or else the try has aborted.
 pub spec fn Try.has_made(self, request: Request) -> Bool {
-  is_current = @phase is :performing(current, awaiting) and current == request and awaiting != []
+  is_current = @phase is :performing(current, _) and current == request
   is_done = @operations.get(request.position) is some(operation) and operation.answers(request)
   request.try_id == @id
     and request.view_number == @view.number
