@@ -18,8 +18,11 @@ pub type Network {
   pub readonly groups: List<Group> = [],
   group_of: Map<ServerId, Int> = Map(),
   rng: random.Rng,
-  now: Int = 0,
-  arrivals: Map<Int, List<Packet>> = Map(),  // by the time that they're due
+
+  // This isn't the scenario's time. It stands still through a skipped wait, so that what was on its
+  // way still arrives afterward.
+  played_ms: Int = 0,
+  arrivals: Map<Int, List<Packet>> = Map(),  // by the `played_ms` at which they're due
   pub readonly sent: ProofOnly<SpecSet<Packet>> = proof_only(SpecSet()),
 }
   claim every _, packets in @arrivals {
@@ -84,7 +87,7 @@ pub fn Network.send(edit self, from: ServerId, take envelope: Envelope) {
 fn Network.schedule(edit self, take packet: Packet, after_ms: Int) {
   proved require @sent.has(packet), @group_of.get(packet.from) == @group_of.get(packet.to)
 
-  @arrivals.get_or_insert(@now + after_ms, []).push(packet)
+  @arrivals.get_or_insert(@played_ms + after_ms, []).push(packet)
 }
 
 // Lets a millisecond pass, and returns what arrives.
@@ -93,6 +96,6 @@ pub fn Network.advance(edit self) -> List<Packet> {
   claim every packet in result { @sent.has(packet) }
   claim every packet in result { @group_of.get(packet.from) == @group_of.get(packet.to) }
 
-  @now += 1
-  @arrivals.swap_remove(@now) else []
+  @played_ms += 1
+  @arrivals.swap_remove(@played_ms) else []
 }

@@ -51,7 +51,7 @@ type Simulation {
   network: Network,
   onlooker: Onlooker,
   ledger: Ledger = Ledger(),
-  now: Int = 0,
+  now: Int = 0,         // the scenario's time, which counts skipped waits, unlike the network's
   idle_since: Int = 0,  // the last time with a try, a deadline or an `at` line that isn't a show
   timeline: List<Entry> = [],
 }
