@@ -210,15 +210,24 @@ fn Parser.read_split(self, text: Str) -> Order {
 
 fn Parser.read_transaction(edit self, text: Str, at_ms: Size) -> Order {
   (heading, some(rest)) = text.cut(':') else fail problem("expected `on SERVER: STEP; ...`")
-  (name, after_name) = first_word(heading)
-  (keyword, time) = first_word(after_name)
-  has_deadline = keyword == "until"
-  home = @server_named(if has_deadline { name } else { heading.trim() })
-  deadline: Size? = if has_deadline { read_deadline(time.trim(), at_ms) } else { none }
+  (home, deadline) = @read_heading(heading, at_ms)
   steps = Steps.of(word_lists(rest, ';').map(words => @read_step(words)))
     else fail problem("a condition can't come after another kind of step")
   @transaction_count += 1
   :begin(Transaction { number: @transaction_count, home, steps: Frozen.of(steps), deadline })
+}
+
+// SERVER [until MS]
+fn Parser.read_heading(self, heading: Str, at_ms: Size) -> (ServerId, Size?) {
+  (name, after_name) = first_word(heading)
+  (keyword, time) = first_word(after_name)
+  if keyword == "until" {
+    return (@server_named(name), read_deadline(time.trim(), at_ms))
+  }
+
+  // No server's name has a space, so this refuses a slip such as `north till 900`, and quotes all
+  // of it. Looking up just the first word would drop that deadline in silence.
+  (@server_named(heading.trim()), none)
 }
 
 fn read_deadline(digits: Str, at_ms: Size) -> Size {
