@@ -58,9 +58,9 @@ Comments in src/ cite these by number, so a new rule goes at the end.
 
 ### Shows and skipped waits
 - A show goes by the groups of the last split or heal, whether or not the servers have noticed it.
-  So a group with a majority is `not ready` until it has a view of its own, even if some tries could
-  still commit in the old view. A write that's under way in its own view leaves the roster `usable`,
-  and is listed from the moment that it commits.
+  So no roster is `usable` until its group has a view of its own, even if some tries could still
+  commit in the old view. A write that's under way in the group's own view leaves the roster
+  `usable`, and is listed from the moment that it commits.
 - Once each group is in a view of its own, and half a second has passed in which nothing happens and
   no try runs, the simulator skips ahead to the next try, deadline or `at` line other than a show.
   If losses keep the servers from getting there, it skips after 30 seconds with none of those. The

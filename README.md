@@ -1,42 +1,86 @@
 # Reading within a view
 
-A simulator for school servers that keep copies of substitute rosters while their network splits.
-The servers agree on a numbered *view* of who can talk. A view may use a roster only if it holds a
-majority of that roster's votes, and only after refreshing its copies. A transaction then reads one
-copy, and writes every copy in the view.
+This program simulates a school district's servers, which keep copies of the rosters of substitute
+teachers while their network splits and heals. You give it a scenario, and it tells you which
+bookings went through and which rosters each group of servers could use. It shows how the servers
+can go on working through an outage without booking anyone twice.
 
-    stet build                                   # writes tmp/main
-    tmp/main scenarios/split.txt                 # splits the district during a transaction
-    tmp/main scenarios/doubt.txt                 # splits it during a commit
-    tmp/main scenarios/split.txt --seed 2        # the same scenario, with other network timing
-    tmp/main scenarios/split.txt --results       # prints only each transaction's result
-    tmp/main --generate --seed 7 | tmp/main      # makes up a scenario, and runs it
+## A first run
 
-It prints a timeline, then each group's rosters as they are at each `show` line and at the end, and
-then a serial history. The first scenario ends like this:
+This scenario is in scenarios/booking.txt. Three servers each have a copy of three rosters, and Ana
+and Bo start out free. Each `on` line is a *transaction*, whose steps take effect together or not at
+all. These two are *bookings*, which move a substitute to a class.
 
-    Group north, in view 11
-      math (1 of 3 votes): no majority
-      art (1 of 4 votes): no majority
+    servers north east south
+    roster free on north east south: Ana Bo
+    roster art on north east south
+    roster gym on north east south
 
-    Group east south west annex, in view 7
-      math (2 of 3 votes): usable [Ana Bo Di Eli]
-      art (3 of 4 votes): usable [Cy Flo]
+    # North is cut off for a second. Meanwhile, both art and gym try to book Ana.
+    at 100 split north
+    at 200 on north until 5000: if free has Ana; remove free Ana; add art Ana
+    at 300 on east until 5000: if free has Ana; remove free Ana; add gym Ana
+    at 1100 heal
+
+Build the program, and run the scenario:
+
+    stet build
+    tmp/main scenarios/booking.txt
+
+It prints a timeline, the rosters as they ended, and a serial history:
+
+    Timeline
+       100 ms  the district splits: north | east south
+       152 ms  view 4 forms: north, with a majority of no roster
+       156 ms  view 2 forms: east south, with a majority of free, art, gym
+       200 ms  T1 begins on north: if free has Ana; remove free Ana; add art Ana
+       200 ms  T1 aborts: its view has no majority of free
+       300 ms  T2 begins on east: if free has Ana; remove free Ana; add gym Ana
+       317 ms  T2 commits in view 2
+      1100 ms  the district heals
+      1126 ms  view 7 forms: north east south, with a majority of free, art, gym
+      1132 ms  north's copy of free is refreshed to [Bo]
+      1132 ms  north's copy of gym is refreshed to [Ana]
+      1176 ms  T1.2 begins on north: if free has Ana; remove free Ana; add art Ana
+      1178 ms  T1.2 is declined in view 7: free lacks Ana
+
+    Group north east south, in view 7
+      free (3 of 3 votes): usable [Bo]
+      art (3 of 3 votes): usable []
+      gym (3 of 3 votes): usable [Ana]
 
     Equivalent serial history
-      T1 in view 1: read math [Ana Bo]; write math [Ana Bo Di]
-      T4 in view 3: read art [Cy]; write art [Cy Flo]
-      T3 in view 6: read math [Ana Bo Di]; write math [Ana Bo Di Eli]
-      T6 in view 7: read math [Ana Bo Di Eli]; read art [Cy Flo]
+      T2 in view 2: read free [Ana Bo]; read free [Ana Bo]; write free [Bo]; read gym []; write gym [Ana]
+      T1.2 in view 7: read free [Bo]; declined
 
-It exits with 1 for a mistake in the scenario, 2 for a bad option or a file that it can't read, and
-3 if output was lost. Every server sends heartbeats to every other, so a run's cost grows with the
-square of their number: two simulated seconds of 500 servers take about ten real ones. It also grows
-with the square of the transactions that run at once: 8,000 that add to one roster at the same
-moment take about a second, if they have no deadline. [Busy rosters](#busy-rosters) has the cost of
-a backlog that's tried until it commits.
+After the split, each group of servers agrees on a numbered *view* of who can talk. A view may use a
+roster only if it holds a majority of that roster's votes, and only after refreshing its copies. A
+transaction then reads one copy, and writes every copy in the view.
 
-## Scenarios
+North has no majority by itself, so the first *try* of its booking, T1, aborts. East's booking, T2,
+commits. After the heal, north's copies are refreshed, and T1's second try, T1.2, finds that Ana is
+taken. The *serial history* is an order in which the transactions could have run one at a time, on a
+single copy of each roster, with the same answers.
+
+## Other ways to run it
+
+    tmp/main scenarios/booking.txt --results     # prints only each transaction's result
+    tmp/main scenarios/booking.txt --seed 2      # runs it with other network timing
+    tmp/main scenarios/split.txt                 # splits the district during a transaction
+    tmp/main scenarios/doubt.txt                 # splits it during a commit
+    tmp/main --generate --seed 7 | tmp/main      # makes up a scenario, and runs it
+
+The same scenario and seed always give the same output. The program exits with 1 for a mistake in
+the scenario, 2 for a bad option or a file that it can't read, and 3 if output was lost.
+
+`--results` prints a line for each transaction, in order of number. A transaction has committed, has
+been declined, or has failed, and a failure gives the reason that its last try aborted.
+
+    T1 committed
+    T2 declined: free lacks Ana
+    T3 failed: its view has no majority of art
+
+## Writing a scenario
 
     servers north east south west               # this line comes first
     roster math on north=2 east south: Ana Bo   # north's copy has 2 votes, and the others have 1
@@ -49,68 +93,51 @@ a backlog that's tried until it commits.
     at 400 on west: write math Di Eli           # a server needs no copy to run a transaction
 
 Times are in milliseconds. Transactions are called T1, T2 and so on, in the order of their lines.
-`add` and `remove` read the roster and then write it, and `write` replaces it.
+`add` and `remove` read the roster and then write it, and `write` replaces it. Servers never crash,
+so to stand for one that's down, split it off by itself.
 
 A `#` starts a comment only at the start of a line, or after a space or a tab. Any other `#` outside
 a comment is a mistake, so `add math Room#2` is refused.
 
 ### Conditions and deadlines
 
-    at 20 on east until 2000: if free has Ana; if art lacks Ana; remove free Ana; add art Ana
-
 `if ROSTER has NAME` and `if ROSTER lacks NAME` read their roster, and come before all other steps.
 At the first that's false, the transaction is *declined*. It writes nothing, and its reads so far
 have their place in the serial history.
 
-`until` gives a deadline, which has to be later than the `at`. A transaction that has one is tried
-again whenever it aborts, from its first step and on the same server. Its tries are called T2, T2.2,
-T2.3 and so on. The next begins 50 ms after the abort, or if there was no majority, 50 ms after its
-server next enters a view. Tries begin only before the deadline, and one that's running then runs to
-its end. The transaction gives up when its deadline has come and no try is running, or when 100 of
-its tries have aborted. A try that gave way to a lower number doesn't count toward those, so there
-can be a T150.120.
+A transaction with no deadline gets one try, and fails if that aborts. `until` gives it a deadline,
+which has to be later than the `at`. It's then tried again whenever a try aborts, from its first
+step and on the same server. Its tries are called T2, T2.2, T2.3 and so on. The next begins 50 ms
+after the abort, or if there was no majority, 50 ms after its server next enters a view.
 
-`--results` prints only a line for each transaction, in order of number. A failure gives its last
-try's reason, and an abort with no deadline is a failure too.
-
-    T1 committed
-    T2 declined: free lacks Ana
-    T3 failed: its view has no majority of art
+Tries begin only before the deadline, and one that's running then runs to its end. The transaction
+gives up when its deadline has come and no try is running, or when 100 of its tries have aborted. A
+try that gave way to a lower number doesn't count toward those, so there can be a T150.120.
 
 ### Busy rosters
 
-When two transactions want the same copy and one is writing, the lower number goes first. The other
-waits in line. It gives way if it has the copy already, or has let others go first for most of a
-second. So a backlog with distant deadlines all commits, at about 20 to 50 bookings a simulated
-second. But a try that's kept out for a whole second by one holder has `waited too long`, and that
-does count toward its 100.
-
-A large backlog is slow to simulate. Bookings that `add` all read the roster at once, and all but
-one give way, so the tries grow with the square of their number, and each copies the roster. Plain
-writes stand in line, and cost less. These all woke after a heal, on one roster with three copies:
-
-| Backlog | Time | Memory, with `--results` |
-|-|-|-|
-| 150 `add`s | 0.1 seconds | 10 MB |
-| 1,000 `add`s | 25 seconds | 400 MB |
-| 2,000 `add`s | 4 minutes | 1.5 GB |
-| 6,000 `write`s | 50 seconds | 200 MB |
+When two tries want the same copy and one is writing, the transaction with the lower number goes
+first. The other try waits in line. It gives way, which is an abort, if it has the copy already and
+hasn't committed, or if it has let others go first for most of a second. So a backlog with distant
+deadlines all commits, at about 20 to 50 bookings a simulated second. But a try that's kept out for
+a whole second by one holder has `waited too long`, and that does count toward the 100.
 
 ### Shows
 
-`at 900 show` prints a section for each group that the district is in at that moment:
+The line `at 900 show` prints a section for each group that the district is in at that moment, after
+the timeline:
 
     At 900 ms, group east south
       math (2 of 3 votes): usable [Ana Bo]
       art (1 of 2 votes): no majority
 
-A roster may also be `waiting for the outcome of T1`, or `not ready` while its group is still
-forming a view or refreshing its copies. The sections are in order of time, and a show takes its
-turn among the `at` lines of its own time. One that's after the end shows things as they ended.
+A roster may also be `not ready`, while its group is still forming a view or refreshing its copies.
+Or it may be `waiting for the outcome of T1`, while one of its copies is *in doubt*. That means that
+the copy voted for a write in an earlier view, and hasn't heard whether the write committed.
 
-A show only looks, so the rest of the output is the same without it. With `--results` it prints
-nothing. The report is held in memory: 50,000 shows of 50 rosters print 190 MB, and take five
-seconds and 800 MB.
+The sections are in order of time, and a show takes its turn among the `at` lines of its own time.
+One that's after the end shows things as they ended. A show only looks, so the rest of the output is
+the same without it. With `--results` it prints nothing.
 
 ### The network
 
@@ -119,34 +146,48 @@ about 60 ms, though losses can hold up its new view for much longer. Once every 
 its result, and the last split or heal has come, the network stops losing, repeating and delaying
 messages, and the servers settle within the groups of the last split.
 
-## The code
+## Limits
 
-The rules that a server follows use only messages and ticks. They're in these files in src/:
+- Names are compared byte for byte. So names that look alike, such as two encodings of `Zoë`, are
+  different.
+- Every word after a `write`'s roster is a name, so a missing `;` turns the next step into names.
+  `write m Bo add m Cy` commits, and leaves `[Bo add m Cy]`.
+- The simulator skips long waits, and plays at most 30 seconds of each. With heavy losses, the
+  servers may not have settled by then, so a skipped wait can cost a booking, or leave a show
+  `not ready`. The timeline tells when a wait ran out its 30 seconds, but `--results` doesn't tell
+  of a skip.
 
-| File | What it decides |
-|-|-|
-| district.stet | Which groups have a majority of a roster's votes |
-| membership.stet | How servers agree on a view |
-| replica.stet, store.stet | When a copy is refreshed, read, locked and written |
-| line.stet, turns.stet | Whose turn it is, when several are waiting for a copy |
-| tries.stet | Which copies a try uses, and when it commits |
-| server.stet | How those fit together |
+## Costs
 
-cluster.stet puts the servers together, and has the claims about all of them at once. network.stet
-and simulation.stet play a scenario, and ledger.stet decides when a transaction is tried again, and
-keeps its result. onlooker.stet answers the shows. history.stet and summary.stet check the run, and
-report.stet prints it.
+A small scenario runs at once. These are the kinds that take real time or memory:
 
-facts.stet and the folders facts/ and proofs/ are only for the proofs, and none of their code runs.
-To follow the argument, read facts.stet, the claims on `Cluster`, and then proofs/writes.stet.
+| Scenario | Time | Memory |
+|-|-|-|
+| Two simulated seconds of 500 servers | 10 seconds | |
+| 8,000 `add`s to one roster at the same moment, with no deadline | 1 second | |
+| A backlog of 150 `add`s | 0.1 seconds | 10 MB |
+| A backlog of 1,000 `add`s | 25 seconds | 400 MB |
+| A backlog of 2,000 `add`s | 4 minutes | 1.5 GB |
+| A backlog of 6,000 `write`s | 50 seconds | 200 MB |
+| 20,000 moves on a roster of 500 names | 8 seconds | 3.9 GB |
+| With 30 servers, each booking with a distant deadline on a roster in doubt | 1 second | |
+| 50,000 shows of 50 rosters, which print 190 MB | 5 seconds | 800 MB |
+
+Every server sends heartbeats to every other, so a run's cost grows with the square of their number.
+It also grows with the square of the transactions that run at once. A booking on a roster in doubt
+is slow because it plays out all 100 of its tries, for a simulated second each.
+
+The backlogs all woke after a heal, on one roster with three copies, and were run with `--results`.
+Bookings that `add` all read the roster at once, and all but one give way, so the tries grow with
+the square of their number, and each copies the roster. Plain writes stand in line, and cost less.
+
+A run keeps every list of names that a commit read or wrote, even with `--results`, so a long roster
+takes a lot of memory. The report is held in memory too, until it's printed.
 
 ## What's proved
 
-To the servers, each try is a transaction of its own, and one that's declined commits just its
-reads. So the first two lists cover every try, and what they say of a commit holds for a decline.
-
-A copy is *in doubt* when it voted for a write in an earlier view, and hasn't heard whether that
-write committed.
+The compiler proves these for every input. A try that's declined commits just its reads, so what the
+first two lists say of a commit holds for a decline too.
 
 These are about one server's rules, and hold whatever messages it gets, in whatever order.
 
@@ -155,19 +196,19 @@ These are about one server's rules, and hold whatever messages it gets, in whate
 - **A copy answers a read or a write only once it's been refreshed for the request's view.** By then
   every copy in the view has told it what it holds, and it's at least as new as each. A copy doesn't
   tell while it's waiting for the outcome of a write that it voted for.
-- **A transaction never commits with operations from two different views.** A copy marks each
-  operation with the view that it's in, and an answer with another view's mark doesn't count.
-- A read sees the copy's committed roster or its own transaction's write, and never another's.
-- A read or a write takes its lock, which only a new view or its transaction's outcome frees. While
-  a read holds its lock, the copy's committed roster doesn't change.
+- **A try never commits with operations from two different views.** A copy marks each operation
+  with the view that it's in, and an answer with another view's mark doesn't count.
+- A read sees the copy's committed roster or its own try's write, and never another's.
+- A read or a write takes its lock, which only a new view or its try's outcome frees. While a read
+  holds its lock, the copy's committed roster doesn't change.
 - **A copy lets nobody in ahead of a lower number that's in line for it,** unless both only read. A
   request that others keep out gets a place in that line, and no other try takes it away.
 - The copies chosen for a write are all of those in the view, and for a read, one of them.
-- A write is over only when every copy in the view has answered it. A transaction commits only with
-  the vote of each of those copies, for every roster that it wrote.
-- A transaction commits only when it has done every step on its line of the scenario, in order, and
-  nothing else, or is declined at its first false condition, having written nothing. An `add` or a
-  `remove` changes whether its own name is listed, and no other.
+- A write is over only when every copy in the view has answered it. A try commits only with the vote
+  of each of those copies, for every roster that it wrote.
+- A try commits only when it has done every step on its line of the scenario, in order, and nothing
+  else, or is declined at its first false condition, having written nothing. An `add` or a `remove`
+  changes whether its own name is listed, and no other.
 - A server only moves to a later view, and only to one that it accepted. Its copies move with it.
 
 These are about the servers together, in a district of any size. They hold after every step, however
@@ -244,10 +285,12 @@ twice, and see that each is refused. No test makes the other checks fail.
 
 ## What's only tested
 
+The tests check these, and no proof covers them:
+
 - That the servers always pass the other checks: they settle after a split, and recover from a heal.
 - That transactions do commit, that each one ends, and that two never wait for each other.
-- That with no split or network fault, a transaction aborts only if a lower number was in its way.
-  Also how long a place in line lasts, when a try gives way, and that a backlog all commits.
+- That with no split or network fault, a try aborts only if a lower number was in its way.
+- How long a place in line lasts, when a try gives way, and that a backlog all commits.
 - The exact times at which a transaction is tried again or gives up, and that a failure has its last
   try's reason.
 - That `add` and `remove` keep a roster's names in order, and never list one twice.
@@ -259,3 +302,32 @@ twice, and see that each is refused. No test makes the other checks fail.
 
 The tests compare generated scenarios with a plain model. They also run servers under an adversary
 that cuts links in one direction, and holds, loses and repeats any message.
+
+## The code
+
+The rules that a server follows use only messages and ticks. They're in these files in src/:
+
+| File | What it decides |
+|-|-|
+| district.stet | Which groups have a majority of a roster's votes |
+| membership.stet | How servers agree on a view |
+| replica.stet, store.stet | When a copy is refreshed, read, locked and written |
+| turns.stet, line.stet | Whose turn it is, when several tries want a copy |
+| tries.stet | Which copies a try uses, and when it commits |
+| server.stet | How those fit together |
+
+cluster.stet puts the servers together, and has the claims about all of them at once. network.stet
+and simulation.stet play a scenario. transaction.stet says what a transaction is, and ledger.stet
+decides when one is tried again, and keeps its result. onlooker.stet answers the shows, and
+history.stet and summary.stet check the run. groups.stet has what the shows and the summary share,
+and report.stet words the output.
+
+facts.stet and the folders facts/ and proofs/ are only for the proofs, and none of their code runs.
+To follow the argument, read facts.stet, the claims on `Cluster`, and then proofs/writes.stet.
+Comments cite the numbered rules in NOTES.md, which also has the finer points of what the program
+does.
+
+A module's tests are beside it, and fixtures.tests has the helpers that they share. src/command/
+tests the whole command, by topic, and src/models/ has the slow, plain models. The scripts in test/
+run the built program on large scenarios. To check everything, run `stet prove --thorough` and then
+`stet test --thorough --scripts`.

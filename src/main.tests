@@ -3,13 +3,19 @@
 import server/scenarios { CommandResult, run_command, start_command, write_file }
 import ./fixtures { booking_district }
 
+const readme: [u8] = embed "../README.md"
+const booking_scenario: [u8] = embed "../scenarios/booking.txt"
 const split_scenario: [u8] = embed "../scenarios/split.txt"
 const split_report: [u8] = embed "../test/expected/split.txt"
 const doubt_scenario: [u8] = embed "../scenarios/doubt.txt"
 const doubt_report: [u8] = embed "../test/expected/doubt.txt"
 
 pub fn with_tool(scene: fn()) {
-  files: [(Str, [u8])] = [("split", split_scenario), ("doubt", doubt_scenario)]
+  files: [(Str, [u8])] = [
+    ("booking", booking_scenario),
+    ("split", split_scenario),
+    ("doubt", doubt_scenario),
+  ]
   scenarios.run(main, autostart: false, files: files, scene)
 }
 
@@ -27,6 +33,20 @@ pub fn expect_mistake(input: Str, message: Str, arguments: Str = "") {
   stderr = "rosters: {message}\n"
   with_tool(() => {
     expect run_command(arguments, input: input) == CommandResult { exit_code: 1, stderr }
+  })
+}
+
+// Whether README.md has this text as a whole indented block.
+fn is_in_readme(text: Str) -> Bool {
+  block = text.lines().map(line => if line.is_empty() { "\n" } else { "    {line}\n" }).join("")
+  not block.is_empty() and readme.contains("\n\n{block}\n")
+}
+
+test "README.md's first run goes as it's shown" with scenarios {
+  expect is_in_readme(booking_scenario.utf8_lossy())
+  with_tool(() => {
+    expect run_command("booking") is CommandResult { exit_code: 0, stdout, .. }
+      and is_in_readme(stdout)
   })
 }
 
